@@ -1,0 +1,91 @@
+// These tests run the real main on a simulated network, disk and clock.
+import server/scenarios { checkpoint, run_command, send_sigterm, start, write_bytes, write_file }
+
+with scenarios
+
+const arguments = "--listen 127.0.0.1:8090 --election election.json --data data"
+
+const election_file =
+  `{"quorum": 2, "columns": ["red", "blue"], "regions": {"volta": ["v1", "v2"], "oti": ["o1"]}}`
+
+fn with_server(scenario: fn()) {
+  scenarios.run(
+    main,
+    settings: arguments.words().list(),
+    files: [("election.json", election_file)],
+    scenario,
+  )
+}
+
+// Sends a request on the named connection, which stays open, and returns what comes back.
+fn send(connection: Str, request: Str) -> Text {
+  write_bytes(connection, "{request}\n", 10s).bytes().utf8_lossy().trim_end()
+}
+
+// Returns the name of the error that a request gets.
+fn refusal(connection: Str, request: Str) -> Text? {
+  reply = send(connection, request)
+  ["ERR", name, ..] = reply.words().list() else return none
+  name
+}
+
+// ## Starting and stopping
+
+test "the stations come from the election file" {
+  with_server(() => {
+    expect send("esi", "show V1") == "OK station=v1 region=volta"
+    expect refusal("esi", "SHOW v3") == "no_such_station"
+  })
+}
+
+test "a restart may add a station" {
+  with_server(() => {
+    write_file("election.json", election_file.replace(`"v2"`, `"v2", "v3"`))
+    start([])
+    expect send("esi", "SHOW v3").starts_with("OK station=v3 region=volta")
+  })
+}
+
+test "a restart can't change the quorum or the columns, or move or drop a station" {
+  with_server(() => {
+    (was, now) = each(
+      (`"quorum": 2`, `"quorum": 3`),
+      (`"red", "blue"`, `"blue", "red"`),
+      (`"oti"`, `"bono"`),
+      (`"v1", "v2"`, `"v1"`),
+    )
+    send_sigterm()
+    write_file("election.json", election_file.replace(was, now))
+    outcome = run_command(arguments)
+    expect outcome.exit_code == 2
+    expect outcome.stderr.contains("--election")
+  })
+}
+
+test "a shutdown doesn't wait for an idle client" {
+  with_server(() => {
+    expect send("esi", "SHOW v1").starts_with("OK")
+    since = checkpoint()
+    send_sigterm()
+    expect since.exit_codes() == [0]
+    expect checkpoint().at - since.at < 1000
+  })
+}
+
+// ## Bad input
+
+test "a line that isn't a command closes the connection, and the lines after it aren't run" {
+  with_server(() => {
+    reply = write_bytes("esi", "HELLO\nSHOW v1\n", 1s)
+    expect reply.bytes() == "ERR unknown_command there's no such command\n"
+    expect reply.is_closed()
+  })
+}
+
+test "a line that's too long closes the connection" {
+  with_server(() => {
+    reply = write_bytes("esi", "SHOW {"v".repeat(5_000)}\n", 1s)
+    expect reply.bytes().starts_with("ERR too_long")
+    expect reply.is_closed()
+  })
+}
