@@ -1,5 +1,7 @@
 // These tests run the real main on a simulated network, disk and clock.
-import server/scenarios { checkpoint, run_command, send_sigterm, start, write_bytes, write_file }
+import server/scenarios {
+  checkpoint, power_loss, set_disk_fault, run_command, send_sigterm, start, write_bytes, write_file,
+}
 
 with scenarios
 
@@ -7,6 +9,9 @@ const arguments = "--listen 127.0.0.1:8090 --election election.json --data data"
 
 const election_file =
   `{"quorum": 2, "columns": ["red", "blue"], "regions": {"volta": ["v1", "v2"], "oti": ["o1"]}}`
+
+const posted = "red=120 blue=98 total=218"
+const unbalanced = "red=102 blue=98 total=218"
 
 fn with_server(scenario: fn()) {
   scenarios.run(
@@ -33,7 +38,7 @@ fn refusal(connection: Str, request: Str) -> Text? {
 
 test "the stations come from the election file" {
   with_server(() => {
-    expect send("esi", "show V1") == "OK station=v1 region=volta"
+    expect send("esi", "show V1") == "OK station=v1 region=volta reports=0"
     expect refusal("esi", "SHOW v3") == "no_such_station"
   })
 }
@@ -69,6 +74,36 @@ test "a shutdown doesn't wait for an idle client" {
     send_sigterm()
     expect since.exit_codes() == [0]
     expect checkpoint().at - since.at < 1000
+  })
+}
+
+// ## Reports
+
+test "acknowledged reports survive a power failure, and a repeat is still known for one" {
+  with_server(() => {
+    expect send("a", "REPORT v1 ama a p1 {posted}") == "OK recorded report=1 adds_up=yes"
+    expect send("b", "REPORT v1 kofi b p2 {unbalanced}") == "OK recorded report=2 adds_up=no"
+
+    power_loss()
+    start([])
+    scenarios.close("a")
+    expect send("a", "REPORT v1 ama a p1 {posted}") == "OK repeat report=1 adds_up=yes"
+    expect send("esi", "SHOW v1") == """
+      OK station=v1 region=volta reports=2
+      report=1 observer=ama team=a source=p1 : {posted}
+      report=2 observer=kofi team=b source=p2 : {unbalanced}
+      """
+  })
+}
+
+test "a report that can't be saved isn't acknowledged" {
+  with_server(() => {
+    set_disk_fault(:full)
+    expect refusal("a", "REPORT v1 ama a p1 {posted}") == "try_again"
+    expect send("esi", "SHOW v1").ends_with("reports=0")
+
+    set_disk_fault(:ok)
+    expect send("a", "REPORT v1 ama a p1 {posted}") == "OK recorded report=1 adds_up=yes"
   })
 }
 

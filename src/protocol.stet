@@ -1,17 +1,48 @@
 // Parses a line into a request. README.md describes the protocol.
+import ./evidence { Report }
 import ./names { Name }
 import ./rejection { Rejection }
+import ./tally { Count, Tally }
 
-pub type Request = | show(station: Name)
+pub type Request = report(station: Name, report: Report) | show(station: Name)
 
-pub fn parse(line: [u8]) -> Request {
+pub fn parse(line: [u8], columns: [Name]) -> Request {
   words = (line.utf8() else fail Rejection.unknown_command).words().list()
   verb = words.first() else fail Rejection.unknown_command
   match (verb.upper_ascii(), words[1..]) {
+    ("REPORT", [station, observer, team, source, ..]) => {
+      :report(parse_name(station), Report {
+        observer: parse_name(observer),
+        team: parse_name(team),
+        source: parse_name(source),
+        tally: parse_tally(words[5..], columns),
+      })
+    }
     ("SHOW", [station]) => :show(parse_name(station))
-    ("SHOW", _) => fail Rejection.bad_arguments
+    ("REPORT" | "SHOW", _) => fail Rejection.bad_arguments
     else => fail Rejection.unknown_command
   }
 }
 
 fn parse_name(word: Str) -> Name { names.parse(word) else fail Rejection.bad_name }
+
+// Figures are labeled, as in `total=218`, and may come in any order. There are only as many words
+// as labels, so if each label is found then none is repeated or unknown.
+fn parse_tally(words: [Str], columns: [Name]) -> Tally {
+  if words.size != columns.size + 1 { fail Rejection.bad_figures }
+  Tally {
+    parts: columns.map(column => find_figure(words, column)),
+    total: find_figure(words, "total"),
+  }
+}
+
+fn find_figure(words: [Str], wanted: Str) -> Count {
+  for word in words {
+    if word.cut('=') is (label, some(digits)) and label.equals_no_case_ascii(wanted) {
+      number = digits.parse_digits(10) else fail Rejection.bad_count
+      return Count.of(number) else fail Rejection.bad_count
+    }
+  }
+
+  fail Rejection.bad_figures
+}

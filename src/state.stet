@@ -2,10 +2,11 @@
 import server/saved_state
 import server/store
 import ./election { Election, InvalidElection, Quorum }
+import ./evidence { Evidence, Receipt, Report }
 import ./names { Name }
 import ./rejection { Rejection }
 
-pub data Station { region: Name }
+pub data Station { region: Name, evidence: Evidence = Evidence() }
 
 pub type State {
   pub readonly quorum: Quorum = 2,
@@ -46,4 +47,11 @@ pub fn State.adopt(edit self, election: Election) {
 
 pub fn State.station(self, code: Name) -> Station {
   @stations.get(code) else fail Rejection.no_such_station
+}
+
+pub fn State.file(edit self, code: Name, report: Report) -> Receipt {
+  var station = @station(code)
+  receipt = station.evidence.file(report)
+  if receipt.is_new { @stations.put(code, station) }
+  receipt
 }

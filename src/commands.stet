@@ -1,0 +1,23 @@
+// Carries out requests, and returns their replies. Nothing here waits. A command that writes edits
+// a draft of the State, which is discarded if it fails.
+import ./evidence { Report }
+import ./names { Name }
+import ./state { State }
+import ./wording
+
+pub fn file_report(edit state: State, code: Name, report: Report) -> Text {
+  receipt = state.file(code, report)
+  outcome = if receipt.is_new { "recorded" } else { "repeat" }
+  "OK {outcome} report={receipt.number} adds_up={wording.yes_or_no(report.tally.adds_up())}"
+}
+
+pub fn show(state: State, code: Name) -> Text {
+  station = state.station(code)
+  entries = station.evidence.entries
+  var reply = "OK station={code} region={station.region} reports={entries.size}"
+  for index, entry in entries {
+    reply.add("\n{wording.report(index + 1, entry.report, state.columns)}")
+  }
+
+  reply
+}
