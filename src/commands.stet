@@ -16,7 +16,7 @@ pub fn show(state: State, code: Name) -> Text {
   entries = station.evidence.entries
   var reply = "OK station={code} region={station.region} reports={entries.size}"
   for index, entry in entries {
-    reply.add("\n{wording.report(index + 1, entry.report, state.columns)}")
+    reply.add("\n{wording.entry(index + 1, entry, state.columns)}")
   }
 
   reply

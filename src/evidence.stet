@@ -1,4 +1,6 @@
-// The reports about one station.
+// The reports about one station, grouped into voices.
+part evidence_lemmas
+
 import server/store
 import ./names { Name }
 import ./rejection { Rejection }
@@ -11,14 +13,64 @@ const max_reports_per_team = 32
 // `source` is where the figures first came from, such as a photo of the posted sheet.
 pub data Report { observer: Name, team: Name, source: Name, tally: Tally }
 
-pub data Entry { report: Report }
+// Linked reports aren't independent of each other.
+pub fn Report.is_linked_to(self, other: Report) -> Bool {
+  @team == other.team or @observer == other.observer or @passes_on(other) or other.passes_on(self)
+}
+
+// Someone who relays a report may name whoever they had it from, in place of its original source.
+fn Report.passes_on(self, other: Report) -> Bool {
+  @source == other.source or @source == other.observer or @source == other.team
+}
+
+// A voice is all the reports that a chain of links joins. It has the number of its first report.
+pub data Entry { report: Report, voice: Int }
+
+pub fn Entry.backs(self, tally: Tally) -> Bool { @report.tally == tally }
 
 // Entries are never removed, and a report's number is its position, counting from 1.
 pub type Evidence { pub readonly entries: List<Entry> = [] }
+  claim links_are_kept(@entries)
+
+// Linked reports are always one voice.
+fn links_are_kept(entries: [Entry]) -> Bool {
+  entries.all(a => entries.all(b => a.voice == b.voice or not a.report.is_linked_to(b.report)))
+}
 
 pub Evidence is store.Row
 
 pub fn Evidence.new() -> Evidence { Evidence {} }
+
+// The number of separate voices that give exactly these figures.
+pub fn Evidence.support(self, tally: Tally) -> Int { count_voices(@entries, tally) }
+
+fn count_voices(entries: [Entry], tally: Tally) -> Int {
+  claim result == voices_among(entries, entries.size, tally)
+
+  var voices = 0
+  for index in 0..entries.size {
+    invariant voices == voices_among(entries, index, tally)
+
+    if speaks_for_voice(entries, index, tally) { voices += 1 }
+  }
+
+  voices
+}
+
+// Of a voice's reports that back a tally, only the first is counted.
+fn speaks_for_voice(entries: [Entry], index: Int, tally: Tally) -> Bool {
+  require 0 <= index < entries.size
+
+  entries[index].backs(tally) and every earlier in 0..index {
+    entries[earlier].voice != entries[index].voice or not entries[earlier].backs(tally)
+  }
+}
+
+spec fn is_copy(report: Report, entries: [Entry]) -> Bool {
+  any entry in entries {
+    entry.backs(report.tally) and entry.report.is_linked_to(report)
+  }
+}
 
 pub data Receipt { number: Int, is_new: Bool }
 
@@ -27,13 +79,48 @@ pub fn Evidence.file(edit self, report: Report) -> Receipt {
   // Sending a report again changes nothing.
   claim if (old @entries).any(entry => entry.report == report) { self == old self }
 
+  // A report that copies a linked one's figures adds nothing to any tally's support.
+  claim if is_copy(report, old @entries) {
+    every tally: Tally { @support(tally) <= (old self).support(tally) }
+  }
+
   if @entries.find_where(entry => entry.report == report) is some(index) {
     return Receipt { number: index + 1, is_new: false }
   }
 
   @check_room_for(report.team)
-  @entries.push(Entry { report })
+  @entries = with_report(@entries, report)
   Receipt { number: @entries.size, is_new: true }
+}
+
+// Adds a report, and merges the voices that it's linked to.
+fn with_report(entries: [Entry], report: Report) -> List<Entry> {
+  claim if links_are_kept(entries) { links_are_kept(result) }
+  claim if is_copy(report, entries) {
+    every tally: Tally {
+      voices_among(result, result.size, tally) <= voices_among(entries, entries.size, tally)
+    }
+  }
+
+  linked = entries.filter(entry => entry.report.is_linked_to(report)).map(entry => entry.voice)
+  voice = linked.min() else (entries.size + 1)
+  var merged = entries.map(entry => {
+    if linked.has(entry.voice) { Entry { ..entry, voice } } else { entry }
+  })
+
+  merged.push(Entry { report, voice })
+
+  prove every i in 0..entries.size {
+    if entries[i].report.is_linked_to(report) { merged[i].voice == voice }
+  }
+
+  prove every tally: Tally {
+    voices_among(merged, entries.size, tally) <= voices_among(entries, entries.size, tally)
+  } by {
+    merging_adds_no_voice(entries, merged, entries.size, tally)
+  }
+
+  merged
 }
 
 fn Evidence.check_room_for(self, team: Name) {

@@ -1,4 +1,41 @@
-import ./samples { evidence_of, report_by }
+import ./samples { evidence_of, posted, report_by, swapped }
+
+test "reports with nothing in common are separate voices" {
+  evidence = evidence_of([
+    report_by("ama", "a", "p1"),
+    report_by("kofi", "b", "p2"),
+    report_by("yaw", "c", "p3", swapped),
+  ])
+  expect evidence.support(posted) == 2
+  expect evidence.support(swapped) == 1
+}
+
+test "linked reports are one voice, whichever comes first" {
+  original = report_by("ama", "a", "p1")
+  linked = each(
+    report_by("kofi", "a", "p2"),
+    report_by("kofi", "b", "p1"),
+    report_by("ama", "b", "p2"),
+    report_by("kofi", "b", "ama"),
+    report_by("kofi", "b", "a"),
+  )
+  expect evidence_of([original, linked]).support(posted) == 1
+  expect evidence_of([linked, original]).support(posted) == 1
+}
+
+test "a report that's linked to two voices merges all of both, whatever figures it gives" {
+  var evidence = evidence_of([
+    report_by("ama", "a", "p1"),
+    report_by("kofi", "b", "p2"),
+    report_by("abena", "b", "p3"),
+    report_by("yaw", "c", "p4"),
+  ])
+  expect evidence.support(posted) == 3
+
+  _ = evidence.file(report_by("kojo", "a", "p2", each(posted, swapped)))
+  expect evidence.support(posted) == 2
+  expect evidence.entries.map(entry => entry.voice) == [1, 1, 1, 4, 1]
+}
 
 test "a repeat gets the first report's number" {
   var evidence = evidence_of([report_by("ama", "a", "p1"), report_by("kofi", "b", "p2")])

@@ -90,8 +90,8 @@ test "acknowledged reports survive a power failure, and a repeat is still known 
     expect send("a", "REPORT v1 ama a p1 {posted}") == "OK repeat report=1 adds_up=yes"
     expect send("esi", "SHOW v1") == """
       OK station=v1 region=volta reports=2
-      report=1 observer=ama team=a source=p1 : {posted}
-      report=2 observer=kofi team=b source=p2 : {unbalanced}
+      report=1 voice=1 observer=ama team=a source=p1 : {posted}
+      report=2 voice=2 observer=kofi team=b source=p2 : {unbalanced}
       """
   })
 }

@@ -1,5 +1,5 @@
 // How the broker's data is written in replies. A value is always one word, after its label.
-import ./evidence { Report }
+import ./evidence { Entry }
 import ./names { Name }
 import ./tally { Tally }
 
@@ -9,9 +9,10 @@ pub fn tally(figures: Tally, columns: [Name]) -> Text {
   "{text}total={figures.total}"
 }
 
-pub fn report(number: Int, filed: Report, columns: [Name]) -> Text {
-  origin = "observer={filed.observer} team={filed.team} source={filed.source}"
-  "report={number} {origin} : {tally(filed.tally, columns)}"
+pub fn entry(number: Int, filed: Entry, columns: [Name]) -> Text {
+  report = filed.report
+  origin = "observer={report.observer} team={report.team} source={report.source}"
+  "report={number} voice={filed.voice} {origin} : {tally(report.tally, columns)}"
 }
 
 pub fn yes_or_no(is_true: Bool) -> Str {
