@@ -8,16 +8,20 @@ import ./wording
 pub fn file_report(edit state: State, code: Name, report: Report) -> Text {
   receipt = state.file(code, report)
   outcome = if receipt.is_new { "recorded" } else { "repeat" }
-  "OK {outcome} report={receipt.number} adds_up={wording.yes_or_no(report.tally.adds_up())}"
+  adds_up = wording.yes_or_no(report.tally.adds_up())
+  "OK {outcome} report={receipt.number} adds_up={adds_up} {status(state, code)}"
 }
 
 pub fn show(state: State, code: Name) -> Text {
   station = state.station(code)
   entries = station.evidence.entries
-  var reply = "OK station={code} region={station.region} reports={entries.size}"
+  var reply =
+    "OK station={code} region={station.region} {status(state, code)} reports={entries.size}"
   for index, entry in entries {
     reply.add("\n{wording.entry(index + 1, entry, state.columns)}")
   }
 
   reply
 }
+
+fn status(state: State, code: Name) -> Text { "status={state.verdict(code).status().name}" }

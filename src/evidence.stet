@@ -41,8 +41,30 @@ pub Evidence is store.Row
 
 pub fn Evidence.new() -> Evidence { Evidence {} }
 
+// The different tallies that have any support, oldest first.
+pub fn Evidence.tallies(self) -> List<Tally> {
+  claim every tally: Tally {
+    result.has(tally) == @entries.any(entry => entry.backs(tally))
+  }
+
+  var tallies = List<Tally>()
+  for entry in @entries { tallies.push_unique(entry.report.tally) }
+  tallies
+}
+
 // The number of separate voices that give exactly these figures.
-pub fn Evidence.support(self, tally: Tally) -> Int { count_voices(@entries, tally) }
+pub fn Evidence.support(self, tally: Tally) -> Int {
+  claim if result >= 2 {
+    any a in @entries {
+      any b in @entries {
+        a.backs(tally) and b.backs(tally) and not a.report.is_linked_to(b.report)
+      }
+    }
+  }
+
+  proof counted_voices_exist(@entries, @entries.size, tally)
+  count_voices(@entries, tally)
+}
 
 fn count_voices(entries: [Entry], tally: Tally) -> Int {
   claim result == voices_among(entries, entries.size, tally)

@@ -38,7 +38,7 @@ fn refusal(connection: Str, request: Str) -> Text? {
 
 test "the stations come from the election file" {
   with_server(() => {
-    expect send("esi", "show V1") == "OK station=v1 region=volta reports=0"
+    expect send("esi", "show V1") == "OK station=v1 region=volta status=pending reports=0"
     expect refusal("esi", "SHOW v3") == "no_such_station"
   })
 }
@@ -79,17 +79,30 @@ test "a shutdown doesn't wait for an idle client" {
 
 // ## Reports
 
+test "a station is confirmed by a second voice, and not by a repeat, a teammate or a relay" {
+  with_server(() => {
+    expect send("a", "REPORT v1 ama a p1 {posted}").ends_with("status=pending")
+    expect send("a", "REPORT v1 ama a p1 {posted}").ends_with("status=pending")
+    expect send("a", "REPORT v1 yaw a p2 {posted}").ends_with("status=pending")
+    expect send("b", "REPORT v1 kofi b P1 {posted}").ends_with("status=pending")
+    expect send("c", "REPORT v1 abena c p3 {posted}").ends_with("status=confirmed")
+  })
+}
+
 test "acknowledged reports survive a power failure, and a repeat is still known for one" {
   with_server(() => {
-    expect send("a", "REPORT v1 ama a p1 {posted}") == "OK recorded report=1 adds_up=yes"
-    expect send("b", "REPORT v1 kofi b p2 {unbalanced}") == "OK recorded report=2 adds_up=no"
+    expect send("a", "REPORT v1 ama a p1 {posted}")
+      == "OK recorded report=1 adds_up=yes status=pending"
+    expect send("b", "REPORT v1 kofi b p2 {unbalanced}")
+      == "OK recorded report=2 adds_up=no status=pending"
 
     power_loss()
     start([])
     scenarios.close("a")
-    expect send("a", "REPORT v1 ama a p1 {posted}") == "OK repeat report=1 adds_up=yes"
+    expect send("a", "REPORT v1 ama a p1 {posted}")
+      == "OK repeat report=1 adds_up=yes status=pending"
     expect send("esi", "SHOW v1") == """
-      OK station=v1 region=volta reports=2
+      OK station=v1 region=volta status=pending reports=2
       report=1 voice=1 observer=ama team=a source=p1 : {posted}
       report=2 voice=2 observer=kofi team=b source=p2 : {unbalanced}
       """
@@ -103,7 +116,8 @@ test "a report that can't be saved isn't acknowledged" {
     expect send("esi", "SHOW v1").ends_with("reports=0")
 
     set_disk_fault(:ok)
-    expect send("a", "REPORT v1 ama a p1 {posted}") == "OK recorded report=1 adds_up=yes"
+    expect send("a", "REPORT v1 ama a p1 {posted}")
+      == "OK recorded report=1 adds_up=yes status=pending"
   })
 }
 

@@ -5,6 +5,7 @@ import ./election { Election, InvalidElection, Quorum }
 import ./evidence { Evidence, Receipt, Report }
 import ./names { Name }
 import ./rejection { Rejection }
+import ./verdict { Verdict }
 
 pub data Station { region: Name, evidence: Evidence = Evidence() }
 
@@ -47,6 +48,10 @@ pub fn State.adopt(edit self, election: Election) {
 
 pub fn State.station(self, code: Name) -> Station {
   @stations.get(code) else fail Rejection.no_such_station
+}
+
+pub fn State.verdict(self, code: Name) -> Verdict {
+  verdict.judge(@station(code).evidence, @quorum)
 }
 
 pub fn State.file(edit self, code: Name, report: Report) -> Receipt {

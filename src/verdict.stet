@@ -1,0 +1,64 @@
+// Decides what a station's reports amount to. The order that they came in makes no difference.
+import ./election { Quorum }
+import ./evidence { Evidence }
+import ./tally { Tally }
+
+pub type Verdict = pending | confirmed(Tally) | disputed
+
+pub fn judge(reports: Evidence, quorum: Quorum) -> Verdict {
+  // A confirmed tally adds up, and has a quorum of voices.
+  claim if result is :confirmed(figures) {
+    figures.parts.sum() == figures.total and reports.support(figures) >= quorum
+  }
+
+  // However voices are counted, no one observer, team or source can confirm a tally alone.
+  claim if result is :confirmed(figures) {
+    any a in reports.entries {
+      any b in reports.entries {
+        a.backs(figures)
+          and b.backs(figures)
+          and a.report.observer != b.report.observer
+          and a.report.team != b.report.team
+          and a.report.source != b.report.source
+      }
+    }
+  }
+
+  // Nobody whose figures add up is overruled.
+  claim if result is :confirmed(figures) {
+    every other in reports.tallies() { other == figures or not other.adds_up() }
+  }
+
+  // A tally that adds up and has a quorum is only held back by a rival.
+  claim every figures in reports.tallies() {
+    if figures.adds_up() and reports.support(figures) >= quorum {
+      result == :confirmed(figures) or any other in reports.tallies() {
+        other != figures and is_credible(reports, other, quorum)
+      }
+    }
+  }
+
+  tallies = reports.tallies()
+  first = tallies.first_where(figures => is_credible(reports, figures, quorum)) else return :pending
+  if tallies.any(other => other != first and is_credible(reports, other, quorum)) {
+    return :disputed
+  }
+
+  if first.adds_up() and reports.support(first) >= quorum { :confirmed(first) } else { :pending }
+}
+
+// Figures that don't add up are taken for a slip, until so many voices give them that the posted
+// sheet may really say so.
+fn is_credible(reports: Evidence, figures: Tally, quorum: Quorum) -> Bool {
+  figures.adds_up() or reports.support(figures) >= quorum
+}
+
+pub type Status = pending | confirmed | disputed
+
+pub fn Verdict.status(self) -> Status {
+  match self {
+    :pending => :pending
+    :confirmed(_) => :confirmed
+    :disputed => :disputed
+  }
+}

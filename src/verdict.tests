@@ -1,0 +1,30 @@
+import ./samples { evidence_of, posted, report_by, swapped, unbalanced }
+
+// Each of the tallies comes from a voice of its own.
+fn verdict_on(tallies: [Tally], quorum: Quorum = 2) -> Verdict {
+  reports = List.filled_by(tallies.size, i => report_by("o{i}", "t{i}", "p{i}", tallies[i]))
+  judge(evidence_of(reports), quorum)
+}
+
+test "a tally is confirmed once it has a quorum" {
+  expect verdict_on([]) == :pending
+  expect verdict_on([posted]) == :pending
+  expect verdict_on([posted, posted]) == :confirmed(posted)
+  expect verdict_on([posted, posted], 3) == :pending
+  expect verdict_on([posted, posted, posted], 3) == :confirmed(posted)
+}
+
+test "one rival that adds up disputes a station, whenever it comes" {
+  expect verdict_on([posted, swapped]) == :disputed
+  expect verdict_on([swapped, posted, posted, posted]) == :disputed
+  expect verdict_on([posted, posted, posted, swapped]) == :disputed
+}
+
+test "a tally that doesn't add up isn't confirmed, however many agree" {
+  expect verdict_on(List.filled(9, unbalanced)) == :pending
+}
+
+test "a rival that doesn't add up needs a quorum to dispute a station" {
+  expect verdict_on([unbalanced, posted, posted]) == :confirmed(posted)
+  expect verdict_on([unbalanced, posted, posted, unbalanced]) == :disputed
+}
