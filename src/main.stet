@@ -9,32 +9,35 @@ import server/config
 import server/listener
 import server/rules
 import server/saved_state
-import ./election { InvalidElection }
+import ./access { Roster }
+import ./election { Election, InvalidElection }
 import ./state { database }
 import ./talk
 
 data Options is cli.Cli {
   listen: net.Address,  // where clients connect
   election: cli.File,   // the quorum, columns, regions and stations, as JSON
+  tokens: cli.File,     // who may connect, and in what role
   data: cli.File,       // the folder where reports are saved
 }
 
-fn adopt_election(file: Path) {
+fn adopt_election(file: Path) -> Election {
   {
     described = election.parse(io.read(file))
     database.change(rules.no_caller(), (state, _) => state.adopt(described))
+    described
   } catch InvalidElection(invalid) {
     fail config.invalid("--election", invalid.reason)
   }
 }
 
-fn serve(address: net.Address) {
+fn serve(address: net.Address, roster: Roster) {
   has_listened = listener.serve(
     address.host,
     address.port,
     talk.options,
     port => Console.line("listening on {address.line_with_port(port)}"),
-    connection => talk.handle_connection(edit connection),
+    connection => talk.handle_connection(edit connection, roster),
     talk.send_goodbye,
   )
   if not has_listened { tasks.quit(1) }
@@ -44,7 +47,8 @@ fn main() {
   system.private_file_modes()  // The saved reports name the volunteers.
   options = cli.read<Options>("tally-wire")
   with saved_state.Store = database.open_in(options.data.path()) {
-    adopt_election(options.election.path())
-    database.upkeep().run(() => serve(options.listen))
+    regions = adopt_election(options.election.path()).regions.values()
+    roster = access.read_roster(options.tokens.path(), regions)
+    database.upkeep().run(() => serve(options.listen, roster))
   }
 }

@@ -5,10 +5,22 @@ import server/scenarios {
 
 with scenarios
 
-const arguments = "--listen 127.0.0.1:8090 --election election.json --data data"
+const arguments = "--listen 127.0.0.1:8090 --election election.json --tokens tokens --data data"
 
 const election_file =
   `{"quorum": 2, "columns": ["red", "blue"], "regions": {"volta": ["v1", "v2"], "oti": ["o1"]}}`
+
+const tokens_file = """
+  a 1 test-token-for-a
+  a 1 another-token-for-a
+  b 1 test-token-for-b
+  c 1 test-token-for-c
+  volta 2 test-token-for-volta
+  oti 2 test-token-for-oti
+  esi 3 test-token-for-esi
+  """
+
+const everyone: List<Text> = ["a", "b", "c", "volta", "oti", "esi"]
 
 const posted = "red=120 blue=98 total=218"
 const unbalanced = "red=102 blue=98 total=218"
@@ -17,9 +29,27 @@ fn with_server(scenario: fn()) {
   scenarios.run(
     main,
     settings: arguments.words().list(),
-    files: [("election.json", election_file)],
-    scenario,
+    files: [("election.json", election_file), ("tokens", tokens_file)],
+    () => {
+      for name in everyone { sign_in(name) }
+      scenario()
+    },
   )
+}
+
+// Opens a connection that has the caller's name.
+fn sign_in(name: Str) {
+  expect send(name, "AUTH test-token-for-{name}").starts_with("OK")
+}
+
+fn reconnect(name: Str) {
+  scenarios.close(name)
+  sign_in(name)
+}
+
+fn restart() {
+  start([])
+  for name in everyone { reconnect(name) }
 }
 
 // Sends a request on the named connection, which stays open, and returns what comes back.
@@ -46,7 +76,7 @@ test "the stations come from the election file" {
 test "a restart may add a station" {
   with_server(() => {
     write_file("election.json", election_file.replace(`"v2"`, `"v2", "v3"`))
-    start([])
+    restart()
     expect send("esi", "SHOW v3").starts_with("OK station=v3 region=volta")
   })
 }
@@ -77,6 +107,52 @@ test "a shutdown doesn't wait for an idle client" {
   })
 }
 
+// ## Who may do what
+
+test "a connection that doesn't begin with a good token is closed" {
+  with_server(() => {
+    (first_line, reason) =
+      each(("AUTH test-token-for-z", "bad_token"), ("SHOW v1", "not_signed_in"))
+    reply = write_bytes("stranger", "{first_line}\nAUTH test-token-for-esi\n", 1s)
+    expect reply.bytes().starts_with("ERR {reason}") and not reply.bytes().contains("OK")
+    expect reply.is_closed()
+  })
+}
+
+test "a team may have several tokens" {
+  with_server(() => {
+    expect send("yaw", "AUTH another-token-for-a") == "OK team=a"
+  })
+}
+
+test "only a team can report, and only as itself" {
+  with_server(() => {
+    expect refusal("a", "REPORT v1 kofi b p2 {posted}") == "forbidden"
+    expect refusal("volta", "REPORT v1 kofi volta p2 {posted}") == "forbidden"
+    expect refusal("esi", "REPORT v1 esi esi p2 {posted}") == "forbidden"
+  })
+}
+
+test "only a checker can read reports" {
+  with_server(() => { expect refusal(each("a", "volta"), "SHOW v1") == "forbidden" })
+}
+
+test "the broker doesn't start with a mistake in the tokens file" {
+  with_server(() => {
+    (owner, complaint) = each(
+      ("a 3", "more than one role"),
+      ("bono 2", "isn't named after a region"),
+      ("d 4", "has to be 1, 2 or 3"),
+      ("d=e 1", "isn't a valid name"),
+    )
+    send_sigterm()
+    write_file("tokens", "{tokens_file}\n{owner} one-more-test-token\n")
+    outcome = run_command(arguments)
+    expect outcome.exit_code == 2
+    expect outcome.stderr.contains(complaint)
+  })
+}
+
 // ## Reports
 
 test "a station is confirmed by a second voice, and not by a repeat, a teammate or a relay" {
@@ -97,8 +173,7 @@ test "acknowledged reports survive a power failure, and a repeat is still known 
       == "OK recorded report=2 adds_up=no status=pending"
 
     power_loss()
-    start([])
-    scenarios.close("a")
+    restart()
     expect send("a", "REPORT v1 ama a p1 {posted}")
       == "OK repeat report=1 adds_up=yes status=pending"
     expect send("esi", "SHOW v1") == """

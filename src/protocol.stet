@@ -6,6 +6,14 @@ import ./tally { Count, Tally }
 
 pub type Request = report(station: Name, report: Report) | show(station: Name)
 
+// Returns the token in a connection's first line.
+pub fn parse_sign_in(line: [u8]) -> Text {
+  match line.utf8_lossy().words().list() {
+    [verb, token] if verb.equals_no_case_ascii("AUTH") => token
+    else => fail Rejection.not_signed_in
+  }
+}
+
 pub fn parse(line: [u8], columns: [Name]) -> Request {
   words = (line.utf8() else fail Rejection.unknown_command).words().list()
   verb = words.first() else fail Rejection.unknown_command

@@ -1,5 +1,11 @@
-// Why a request was rejected. The client gets "ERR", the case's name and its advice.
+// Why a request was rejected.
 pub table Rejection | advice: Str {
+  not_signed_in     | "the first line has to be AUTH and your token"
+  bad_token         | "that token isn't known"
+  forbidden         | "your token doesn't allow that"
+  busy              | "connect again later"
+  too_long          | "a line may have 4096 bytes"
+  try_again         | "that may not have been saved, and it's safe to send again"
   unknown_command   | "there's no such command"
   bad_arguments     | "that's the wrong number of words for this command"
   bad_name          | "a name is 1 to 64 letters, digits, hyphens, underscores or dots"
@@ -9,3 +15,5 @@ pub table Rejection | advice: Str {
   station_full      | "that station has as many reports as it can hold"
   no_such_station   | "that station isn't in this election"
 }
+
+pub fn Rejection.reply(self) -> Text { "ERR {@name} {@advice}" }

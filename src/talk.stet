@@ -4,6 +4,7 @@ import error
 import net
 import server/listener
 import server/rules
+import ./access { Caller, Roster }
 import ./commands
 import ./protocol { Request }
 import ./rejection { Rejection }
@@ -18,31 +19,42 @@ pub const options: listener.Options = listener.Options {
   files_per_connection: 0,
 }
 
-pub fn handle_connection(edit connection: listener.Connection) {
-  loop {
-    connection.mark_idle()
-    line = connection.read_line(max_line_size)
-    reply = respond(protocol.parse(line, database.state().columns)) catch e {
-      match e {
-        Rejection(reason) => {
-          refusal = "ERR {reason.name} {reason.advice}"
-
-          // The client may be speaking another protocol, so its later lines mustn't be run.
-          if reason is :unknown_command { return connection.send("{refusal}\n") }
-          refusal
-        }
-        error.Error(failure) => {
-          Log.line("can't save a change: {failure}")
-          "ERR try_again that may not have been saved, and it's safe to send again"
-        }
-      }
-    }
-
-    connection.send("{reply}\n")
+pub fn handle_connection(edit connection: listener.Connection, roster: Roster) {
+  converse(edit connection, roster) catch Rejection(reason) {
+    connection.send("{reason.reply()}\n")
   }
 }
 
-fn respond(request: Request) -> Text {
+// Fails with a Rejection if that should be the connection's last reply.
+fn converse(edit connection: listener.Connection, roster: Roster) {
+  connection.mark_idle()
+  token = protocol.parse_sign_in(connection.read_line(max_line_size))
+  caller = roster.identify(connection.socket, token)
+  connection.send("OK {caller.role.name}={caller.name}\n")
+
+  loop {
+    connection.mark_idle()
+    line = connection.read_line(max_line_size)
+    connection.send("{respond(caller, line)}\n")
+  }
+}
+
+fn respond(caller: Caller, line: [u8]) -> Text {
+  run(caller, protocol.parse(line, database.state().columns)) catch e {
+    match e {
+      // The client may be speaking another protocol, so its later lines mustn't be run.
+      Rejection(:unknown_command) => fail Rejection.unknown_command
+      Rejection(reason) => reason.reply()
+      error.Error(failure) => {
+        Log.line("can't save a change: {failure}")
+        Rejection.try_again.reply()
+      }
+    }
+  }
+}
+
+fn run(caller: Caller, request: Request) -> Text {
+  if not caller.may(request) { fail Rejection.forbidden }
   match request {
     :report(code, report) => database.change(rules.no_caller(), (state, _) => {
       commands.file_report(edit state, code, report)
@@ -53,8 +65,8 @@ fn respond(request: Request) -> Text {
 
 pub fn send_goodbye(socket: net.Conn, reason: listener.EndReason) {
   match reason {
-    :full => _ = Net.write(socket, "ERR busy connect again later\n")
-    :too_long => _ = Net.write(socket, "ERR too_long a line may have {max_line_size} bytes\n")
+    :full => _ = Net.write(socket, "{Rejection.busy.reply()}\n")
+    :too_long => _ = Net.write(socket, "{Rejection.too_long.reply()}\n")
     :draining | :idle | :stopped(_) | :closed | :aborted => {}
   }
 }

@@ -1,0 +1,61 @@
+// Who a token belongs to, and what they may do.
+import net
+import server/auth_throttle
+import server/config
+import ./names { Name }
+import ./protocol { Request }
+import ./rejection { Rejection }
+
+// `number` is how the tokens file writes the role.
+pub table Role | number: Int {
+  team         | 1
+  desk         | 2
+  checker      | 3
+}
+
+// A desk has its region's name.
+pub data Caller { role: Role, name: Name }
+
+// A token speaks for one team, so it's never worth more than one voice. Teams can't read reports,
+// or they could copy each other's.
+pub fn Caller.may(self, request: Request) -> Bool {
+  match request {
+    :report(_, report) => @role is :team and @name == report.team
+    :show(_) => @role is :checker
+  }
+}
+
+pub type Roster { tokens: config.Tokens, callers: Map<Text, Caller> }
+
+pub fn read_roster(file: Path, regions: [Name]) -> Roster {
+  tokens = config.tokens_from_file(file)
+  var callers = Map<Text, Caller>()
+  for role in Role.all {
+    for owner in tokens.names_with(role.number) {
+      name = names.parse(owner) else fail config.invalid("--tokens", "{owner} isn't a valid name")
+      if callers.get(owner) is some(earlier) and earlier.role != role {
+        fail config.invalid("--tokens", "{owner} has more than one role")
+      }
+
+      if role is :desk and not regions.has(name) {
+        fail config.invalid("--tokens", "desk {owner} isn't named after a region")
+      }
+
+      callers[owner] = Caller { role, name }
+    }
+  }
+
+  if tokens.names().first_where(owner => not callers.has(owner)) is some(owner) {
+    fail config.invalid("--tokens", "the role of {owner} has to be 1, 2 or 3")
+  }
+
+  Roster { tokens, callers }
+}
+
+pub fn Roster.identify(self, socket: net.Conn, token: Str) -> Caller {
+  match auth_throttle.verify_token_text(socket, token, @tokens) {
+    :valid(owner) => @callers.get(owner) else panic("every token's owner has a role")
+    :invalid => fail Rejection.bad_token
+    :try_later => fail Rejection.busy
+  }
+}
