@@ -22,6 +22,7 @@ pub fn Caller.may(self, request: Request) -> Bool {
   match request {
     :report(_, report) => @role is :team and @name == report.team
     :show(_) => @role is :checker
+    :total(region) => @role is :checker or (@role is :desk and @name == region)
   }
 }
 

@@ -2,6 +2,7 @@
 // a draft of the State, which is discarded if it fails.
 import ./evidence { Report }
 import ./names { Name }
+import ./rejection { Rejection }
 import ./state { State }
 import ./wording
 
@@ -22,6 +23,11 @@ pub fn show(state: State, code: Name) -> Text {
   }
 
   reply
+}
+
+pub fn total(state: State, region: Name) -> Text {
+  sum = state.results.totals.get(region) else fail Rejection.no_such_region
+  "OK {wording.total(region, sum, state.columns)}"
 }
 
 fn status(state: State, code: Name) -> Text { "status={state.verdict(code).status().name}" }

@@ -23,6 +23,7 @@ const tokens_file = """
 const everyone: List<Text> = ["a", "b", "c", "volta", "oti", "esi"]
 
 const posted = "red=120 blue=98 total=218"
+const swapped = "red=98 blue=120 total=218"
 const unbalanced = "red=102 blue=98 total=218"
 
 fn with_server(scenario: fn()) {
@@ -193,6 +194,34 @@ test "a report that can't be saved isn't acknowledged" {
     set_disk_fault(:ok)
     expect send("a", "REPORT v1 ama a p1 {posted}")
       == "OK recorded report=1 adds_up=yes status=pending"
+  })
+}
+
+// ## Totals
+
+fn confirm(station: Str, figures: Str) {
+  _ = send("a", "REPORT {station} ama a p1 {figures}")
+  expect send("b", "REPORT {station} kofi b p2 {figures}").ends_with("status=confirmed")
+}
+
+test "a region's total gains each confirmed station once, and loses a disputed one" {
+  with_server(() => {
+    confirm("v1", posted)
+    confirm("v2", "red=5 blue=7 total=12")
+    _ = send("c", "REPORT v2 abena c p3 red=5 blue=7 total=12")
+    expect send("volta", "TOTAL volta") == "OK region=volta stations=2 : red=125 blue=105 total=230"
+    expect send("oti", "TOTAL oti") == "OK region=oti stations=0 : red=0 blue=0 total=0"
+
+    expect send("c", "REPORT v1 abena c p3 {swapped}").ends_with("status=disputed")
+    expect send("volta", "TOTAL volta") == "OK region=volta stations=1 : red=5 blue=7 total=12"
+  })
+}
+
+test "a total is for its region's desk and the checkers" {
+  with_server(() => {
+    expect refusal(each("a", "oti"), "TOTAL volta") == "forbidden"
+    expect send("esi", "TOTAL volta").starts_with("OK")
+    expect refusal("esi", "TOTAL bono") == "no_such_region"
   })
 }
 

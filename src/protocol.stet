@@ -4,7 +4,7 @@ import ./names { Name }
 import ./rejection { Rejection }
 import ./tally { Count, Tally }
 
-pub type Request = report(station: Name, report: Report) | show(station: Name)
+pub type Request = report(station: Name, report: Report) | show(station: Name) | total(region: Name)
 
 // Returns the token in a connection's first line.
 pub fn parse_sign_in(line: [u8]) -> Text {
@@ -27,7 +27,8 @@ pub fn parse(line: [u8], columns: [Name]) -> Request {
       })
     }
     ("SHOW", [station]) => :show(parse_name(station))
-    ("REPORT" | "SHOW", _) => fail Rejection.bad_arguments
+    ("TOTAL", [region]) => :total(parse_name(region))
+    ("REPORT" | "SHOW" | "TOTAL", _) => fail Rejection.bad_arguments
     else => fail Rejection.unknown_command
   }
 }

@@ -13,6 +13,7 @@ pub table Rejection | advice: Str {
   bad_count         | "a count is a whole number from 0 to 999999999"
   over_quota        | "your team has sent as many reports as it may"
   station_full      | "that station has as many reports as it can hold"
+  no_such_region    | "that region isn't in this election"
   no_such_station   | "that station isn't in this election"
 }
 

@@ -5,6 +5,7 @@ import ./election { Election, InvalidElection, Quorum }
 import ./evidence { Evidence, Receipt, Report }
 import ./names { Name }
 import ./rejection { Rejection }
+import ./results { Confirmed, Results }
 import ./verdict { Verdict }
 
 pub data Station { region: Name, evidence: Evidence = Evidence() }
@@ -13,6 +14,7 @@ pub type State {
   pub readonly quorum: Quorum = 2,
   pub readonly columns: List<Name> = [],
   stations: store.Table<Name, Station> = store.Table(),
+  pub readonly results: Results = Results(),
 }
 
 pub State is store.Tables
@@ -20,7 +22,32 @@ pub State is store.Tables
 pub const database = saved_state.Database<State>.new()
 
 pub State is saved_state.Stored {
-  fn rules(_before: State, _after: State, edit _tx: saved_state.Tx) {}
+  // This runs after every change, and nothing is saved if a rule is broken.
+  fn rules(before: State, after: State, edit tx: saved_state.Tx) {
+    follow_verdicts = after.stations.all_changes(
+      before.stations,
+      (code, _, _) => after.follows_verdict(code),
+    )
+      and after.results.confirmed.all_changes(
+        before.results.confirmed,
+        (code, _, _) => after.follows_verdict(code),
+      )
+    tx.guard_rule("the results have just the tallies that the reports confirm", follow_verdicts)
+
+    if not tx.skips_proof {
+      proved require if before.results.add_up() { after.results.add_up() }
+    }
+  }
+}
+
+pub proof fn new_results_add_up() { claim State {}.results.add_up() }
+
+fn State.follows_verdict(self, code: Name) -> Bool {
+  station = @stations.get(code) else return false
+  match verdict.judge(station.evidence, @quorum) {
+    :confirmed(tally) => @results.confirmed.get(code) == Confirmed { region: station.region, tally }
+    :pending | :disputed => not @results.confirmed.has(code)
+  }
 }
 
 // Takes up the election file at startup. A later start may add stations, but any other change
@@ -42,6 +69,7 @@ pub fn State.adopt(edit self, election: Election) {
   }
 
   for code, region in election.regions {
+    @results.open_region(region, @columns.size)
     if not @stations.has(code) { @stations.insert(code, Station { region }) }
   }
 }
@@ -57,6 +85,18 @@ pub fn State.verdict(self, code: Name) -> Verdict {
 pub fn State.file(edit self, code: Name, report: Report) -> Receipt {
   var station = @station(code)
   receipt = station.evidence.file(report)
-  if receipt.is_new { @stations.put(code, station) }
+  if receipt.is_new { @revise(code, station) }
   receipt
+}
+
+// Saves a station whose reports have changed, and brings the results into line with it.
+fn State.revise(edit self, code: Name, station: Station) {
+  @stations.put(code, station)
+  match verdict.judge(station.evidence, @quorum) {
+    :confirmed(tally) => if @results.confirmed.get(code)?.tally != tally {
+      @results.withdraw(code)
+      @results.confirm(code, Confirmed { region: station.region, tally })
+    }
+    :pending | :disputed => @results.withdraw(code)
+  }
 }

@@ -60,6 +60,7 @@ fn run(caller: Caller, request: Request) -> Text {
       commands.file_report(edit state, code, report)
     })
     :show(code) => commands.show(database.state(), code)
+    :total(region) => commands.total(database.state(), region)
   }
 }
 

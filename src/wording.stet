@@ -1,12 +1,22 @@
 // How the broker's data is written in replies. A value is always one word, after its label.
 import ./evidence { Entry }
 import ./names { Name }
+import ./results { Total }
 import ./tally { Tally }
 
 pub fn tally(figures: Tally, columns: [Name]) -> Text {
+  labeled(columns, column => figures.parts[column], figures.total)
+}
+
+pub fn total(region: Name, sum: Total, columns: [Name]) -> Text {
+  figures = labeled(columns, column => sum.parts[column], sum.total)
+  "region={region} stations={sum.stations} : {figures}"
+}
+
+fn labeled(columns: [Name], part: fn(Size) -> Int, sum: Int) -> Text {
   var text = ""
-  for index, column in columns { text.add("{column}={figures.parts[index]} ") }
-  "{text}total={figures.total}"
+  for index, column in columns { text.add("{column}={part(index)} ") }
+  "{text}total={sum}"
 }
 
 pub fn entry(number: Int, filed: Entry, columns: [Name]) -> Text {

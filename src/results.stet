@@ -1,0 +1,92 @@
+// What the desks are given: the confirmed tallies, and each region's total. Only this module can
+// edit them, and it always edits them together.
+import server/store
+import ./names { Name }
+import ./tally { Tally }
+
+pub data Confirmed { region: Name, tally: Tally } where tally.adds_up()
+
+// The sum of `stations` tallies.
+pub data Total { stations: Int, parts: List<Int>, total: Int }
+
+pub type Results {
+  pub readonly confirmed: store.Table<Name, Confirmed> = store.Table(),
+  pub readonly totals: store.Table<Name, Total> = store.Table(),
+}
+
+pub Results is store.Tables
+
+pub fn Results.new() -> Results { Results {} }
+
+// ## The rule
+
+// One of the numbers in a Total.
+type Measure = stations | part(column: Int) | total
+
+spec fn Total.measure(self, measure: Measure) -> Int {
+  match measure {
+    :stations => @stations
+    :part(column) => @parts.get(column) else 0
+    :total => @total
+  }
+}
+
+spec fn Confirmed.share(self, region: Name, measure: Measure) -> Int {
+  if @region != region { return 0 }
+  match measure {
+    :stations => 1
+    :part(column) => @tally.parts.get(column) else 0
+    :total => @tally.total
+  }
+}
+
+// Each number in a region's total is the sum over that region's confirmed stations.
+pub spec fn Results.add_up(self) -> Bool {
+  every region: Name {
+    every measure: Measure {
+      (@totals.row(region)?.measure(measure) else 0)
+        == @confirmed.sum(station => station.share(region, measure))
+    }
+  }
+}
+
+// ## Changes
+
+pub fn Results.open_region(edit self, region: Name, column_count: Size) {
+  claim if (old self).add_up() { @add_up() }
+
+  if @totals.has(region) { return }
+  @totals.insert(region, Total { stations: 0, parts: List.filled(column_count, 0), total: 0 })
+}
+
+pub fn Results.confirm(edit self, code: Name, station: Confirmed) {
+  require not @confirmed.has(code)
+
+  claim if (old self).add_up() { @add_up() }
+
+  @totals.put(station.region, @total(station.region).plus(1, station.tally))
+  @confirmed.insert(code, station)
+}
+
+// Does nothing unless the station is confirmed.
+pub fn Results.withdraw(edit self, code: Name) {
+  claim if (old self).add_up() { @add_up() }
+
+  station = @confirmed.get(code) else return
+  @totals.put(station.region, @total(station.region).plus(-1, station.tally))
+  @confirmed.remove(code)
+}
+
+fn Results.total(self, region: Name) -> Total {
+  @totals.get(region) else panic("every station's region has been opened")
+}
+
+fn Total.plus(self, times: Int, figures: Tally) -> Total {
+  require figures.parts.size == @parts.size
+
+  Total {
+    stations: @stations + times,
+    parts: List.filled_by(@parts.size, column => @parts[column] + times * figures.parts[column]),
+    total: @total + times * figures.total,
+  }
+}
