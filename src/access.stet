@@ -2,6 +2,7 @@
 import net
 import server/auth_throttle
 import server/config
+import ./evidence { Report }
 import ./names { Name }
 import ./protocol { Request }
 import ./rejection { Rejection }
@@ -21,9 +22,14 @@ pub data Caller { role: Role, name: Name }
 pub fn Caller.may(self, request: Request) -> Bool {
   match request {
     :report(_, report) => @role is :team and @name == report.team
+    :retract(_, _) => @role is :team | :checker  // `may_retract` says which reports.
     :show(_) => @role is :checker
     :total(region) => @role is :checker or (@role is :desk and @name == region)
   }
+}
+
+pub fn Caller.may_retract(self, report: Report) -> Bool {
+  @role is :checker or (@role is :team and @name == report.team)
 }
 
 pub type Roster { tokens: config.Tokens, callers: Map<Text, Caller> }

@@ -1,5 +1,6 @@
 // Carries out requests, and returns their replies. Nothing here waits. A command that writes edits
 // a draft of the State, which is discarded if it fails.
+import ./access { Caller }
 import ./evidence { Report }
 import ./names { Name }
 import ./rejection { Rejection }
@@ -11,6 +12,13 @@ pub fn file_report(edit state: State, code: Name, report: Report) -> Text {
   outcome = if receipt.is_new { "recorded" } else { "repeat" }
   adds_up = wording.yes_or_no(report.tally.adds_up())
   "OK {outcome} report={receipt.number} adds_up={adds_up} {status(state, code)}"
+}
+
+pub fn retract(edit state: State, caller: Caller, code: Name, number: Int) -> Text {
+  station = state.station(code)
+  if not caller.may_retract(station.evidence.entry(number).report) { fail Rejection.forbidden }
+  state.retract(code, number)
+  "OK retracted report={number} {status(state, code)}"
 }
 
 pub fn show(state: State, code: Name) -> Text {

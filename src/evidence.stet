@@ -23,10 +23,12 @@ fn Report.passes_on(self, other: Report) -> Bool {
   @source == other.source or @source == other.observer or @source == other.team
 }
 
-// A voice is all the reports that a chain of links joins. It has the number of its first report.
-pub data Entry { report: Report, voice: Int }
+fn Report.relays(self, other: Report) -> Bool { @tally == other.tally and @passes_on(other) }
 
-pub fn Entry.backs(self, tally: Tally) -> Bool { @report.tally == tally }
+// A voice is all the reports that a chain of links joins. It has the number of its first report.
+pub data Entry { report: Report, voice: Int, is_retracted: Bool = false }
+
+pub fn Entry.backs(self, tally: Tally) -> Bool { not @is_retracted and @report.tally == tally }
 
 // Entries are never removed, and a report's number is its position, counting from 1.
 pub type Evidence { pub readonly entries: List<Entry> = [] }
@@ -48,7 +50,10 @@ pub fn Evidence.tallies(self) -> List<Tally> {
   }
 
   var tallies = List<Tally>()
-  for entry in @entries { tallies.push_unique(entry.report.tally) }
+  for entry in @entries {
+    if not entry.is_retracted { tallies.push_unique(entry.report.tally) }
+  }
+
   tallies
 }
 
@@ -101,13 +106,21 @@ pub fn Evidence.file(edit self, report: Report) -> Receipt {
   // Sending a report again changes nothing.
   claim if (old @entries).any(entry => entry.report == report) { self == old self }
 
-  // A report that copies a linked one's figures adds nothing to any tally's support.
-  claim if is_copy(report, old @entries) {
+  // A report adds nothing to any tally's support if it copies a linked report that stands, or
+  // relays any report at all.
+  claim if is_copy(report, old @entries)
+      or (old @entries).any(entry => report.relays(entry.report)) {
     every tally: Tally { @support(tally) <= (old self).support(tally) }
   }
 
-  if @entries.find_where(entry => entry.report == report) is some(index) {
+  if @entries.find_where(entry => entry.report == report and not entry.is_retracted)
+      is some(index) {
     return Receipt { number: index + 1, is_new: false }
+  }
+
+  // A copy that arrives late mustn't bring back what was retracted.
+  if @entries.any(entry => entry.is_retracted and report.relays(entry.report)) {
+    fail Rejection.retracted
   }
 
   @check_room_for(report.team)
@@ -150,4 +163,17 @@ fn Evidence.check_room_for(self, team: Name) {
   if @entries.count(entry => entry.report.team == team) >= max_reports_per_team {
     fail Rejection.over_quota
   }
+}
+
+pub fn Evidence.entry(self, number: Int) -> read Entry {
+  if not (1 <= number <= @entries.size) { fail Rejection.no_such_report }
+  @entries[number - 1]
+}
+
+// The report keeps its links. Otherwise a relay could be retracted and sent again under another
+// source, and would then count as a new voice.
+pub fn Evidence.retract(edit self, number: Int) {
+  require 1 <= number <= @entries.size
+
+  @entries[number - 1].is_retracted = true
 }

@@ -54,3 +54,21 @@ test "a station holds 256 reports" {
   var evidence = evidence_of(List.filled_by(256, i => report_by("o{i}", "t{i}", "p{i}")))
   expect evidence.file(report_by("ama", "a", "new")) fails :station_full
 }
+
+test "a retracted report comes back by a fresh look, and not by a repeat or a relay" {
+  var evidence = evidence_of([report_by("ama", "a", "p1")])
+  evidence.retract(1)
+  expect evidence.file(report_by("ama", "a", "p1")) fails :retracted
+  expect evidence.file(report_by("kofi", "b", each("p1", "ama"))) fails :retracted
+  expect evidence.support(posted) == 0 and evidence.tallies().is_empty()
+
+  _ = evidence.file(report_by("ama", "a", "p2"))
+  expect evidence.support(posted) == 1
+}
+
+test "a relay can't become a voice by being retracted and sent under another source" {
+  var evidence = evidence_of([report_by("ama", "a", "p1"), report_by("kofi", "b", "p1")])
+  evidence.retract(2)
+  _ = evidence.file(report_by("kofi", "b", "p2"))
+  expect evidence.support(posted) == 1
+}

@@ -179,8 +179,8 @@ test "acknowledged reports survive a power failure, and a repeat is still known 
       == "OK repeat report=1 adds_up=yes status=pending"
     expect send("esi", "SHOW v1") == """
       OK station=v1 region=volta status=pending reports=2
-      report=1 voice=1 observer=ama team=a source=p1 : {posted}
-      report=2 voice=2 observer=kofi team=b source=p2 : {unbalanced}
+      report=1 stands=yes voice=1 observer=ama team=a source=p1 : {posted}
+      report=2 stands=yes voice=2 observer=kofi team=b source=p2 : {unbalanced}
       """
   })
 }
@@ -222,6 +222,25 @@ test "a total is for its region's desk and the checkers" {
     expect refusal(each("a", "oti"), "TOTAL volta") == "forbidden"
     expect send("esi", "TOTAL volta").starts_with("OK")
     expect refusal("esi", "TOTAL bono") == "no_such_region"
+  })
+}
+
+// ## Retractions
+
+test "a dispute ends when the report's team or a checker retracts it" {
+  with_server(() => {
+    confirm("v1", posted)
+    expect send("c", "REPORT v1 abena c p3 {swapped}").ends_with("status=disputed")
+    for caller in ["a", "volta"] { expect refusal(caller, "RETRACT v1 3") == "forbidden" }
+    for number in [0, 4] {
+      expect refusal("esi", "RETRACT v1 {number}") == "no_such_report"
+    }
+
+    expect send(each("c", "esi"), "RETRACT v1 3") == "OK retracted report=3 status=confirmed"
+    expect send("c", "RETRACT v1 3") == "OK retracted report=3 status=confirmed"
+    expect refusal("c", "REPORT v1 abena c p3 {swapped}") == "retracted"
+    expect send("volta", "TOTAL volta") == "OK region=volta stations=1 : {posted}"
+    expect send("esi", "SHOW v1").contains("report=3 stands=no")
   })
 }
 

@@ -4,7 +4,11 @@ import ./names { Name }
 import ./rejection { Rejection }
 import ./tally { Count, Tally }
 
-pub type Request = report(station: Name, report: Report) | show(station: Name) | total(region: Name)
+pub type Request =
+  | report(station: Name, report: Report)
+  | retract(station: Name, number: Int)
+  | show(station: Name)
+  | total(region: Name)
 
 // Returns the token in a connection's first line.
 pub fn parse_sign_in(line: [u8]) -> Text {
@@ -26,14 +30,20 @@ pub fn parse(line: [u8], columns: [Name]) -> Request {
         tally: parse_tally(words[5..], columns),
       })
     }
+    ("RETRACT", [station, number]) => :retract(parse_name(station), parse_number(number))
     ("SHOW", [station]) => :show(parse_name(station))
     ("TOTAL", [region]) => :total(parse_name(region))
-    ("REPORT" | "SHOW" | "TOTAL", _) => fail Rejection.bad_arguments
+    ("REPORT" | "RETRACT" | "SHOW" | "TOTAL", _) => fail Rejection.bad_arguments
     else => fail Rejection.unknown_command
   }
 }
 
 fn parse_name(word: Str) -> Name { names.parse(word) else fail Rejection.bad_name }
+
+fn parse_number(word: Str) -> Count {
+  number = word.parse_digits(10) else fail Rejection.bad_number
+  Count.of(number) else fail Rejection.bad_number
+}
 
 // Figures are labeled, as in `total=218`, and may come in any order. There are only as many words
 // as labels, so if each label is found then none is repeated or unknown.
@@ -48,8 +58,7 @@ fn parse_tally(words: [Str], columns: [Name]) -> Tally {
 fn find_figure(words: [Str], wanted: Str) -> Count {
   for word in words {
     if word.cut('=') is (label, some(digits)) and label.equals_no_case_ascii(wanted) {
-      number = digits.parse_digits(10) else fail Rejection.bad_count
-      return Count.of(number) else fail Rejection.bad_count
+      return parse_number(digits)
     }
   }
 

@@ -28,7 +28,7 @@ test "each column and the total have to be given once" {
 
 test "a count is a whole number of at most nine digits" {
   count = each("", "-1", "+1", "1.5", "1,000", "1=1", "1000000000", "99999999999999999999")
-  expect parse_report("red={count} blue=0 total=0") fails :bad_count
+  expect parse_report("red={count} blue=0 total=0") fails :bad_number
 }
 
 test "figures read back as they're written" (red: Count, blue: Count, total: Count) {

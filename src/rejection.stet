@@ -10,9 +10,11 @@ pub table Rejection | advice: Str {
   bad_arguments     | "that's the wrong number of words for this command"
   bad_name          | "a name is 1 to 64 letters, digits, hyphens, underscores or dots"
   bad_figures       | "give each column and the total once, as in total=218"
-  bad_count         | "a count is a whole number from 0 to 999999999"
+  bad_number        | "a number has only digits, and is at most 999999999"
   over_quota        | "your team has sent as many reports as it may"
   station_full      | "that station has as many reports as it can hold"
+  retracted         | "those figures from that source were retracted, so they need a new source"
+  no_such_report    | "that station has no report with that number"
   no_such_region    | "that region isn't in this election"
   no_such_station   | "that station isn't in this election"
 }

@@ -89,6 +89,13 @@ pub fn State.file(edit self, code: Name, report: Report) -> Receipt {
   receipt
 }
 
+pub fn State.retract(edit self, code: Name, number: Int) {
+  var station = @station(code)
+  if station.evidence.entry(number).is_retracted { return }
+  station.evidence.retract(number)
+  @revise(code, station)
+}
+
 // Saves a station whose reports have changed, and brings the results into line with it.
 fn State.revise(edit self, code: Name, station: Station) {
   @stations.put(code, station)

@@ -59,6 +59,9 @@ fn run(caller: Caller, request: Request) -> Text {
     :report(code, report) => database.change(rules.no_caller(), (state, _) => {
       commands.file_report(edit state, code, report)
     })
+    :retract(code, number) => database.change(rules.no_caller(), (state, _) => {
+      commands.retract(edit state, caller, code, number)
+    })
     :show(code) => commands.show(database.state(), code)
     :total(region) => commands.total(database.state(), region)
   }

@@ -22,7 +22,8 @@ fn labeled(columns: [Name], part: fn(Size) -> Int, sum: Int) -> Text {
 pub fn entry(number: Int, filed: Entry, columns: [Name]) -> Text {
   report = filed.report
   origin = "observer={report.observer} team={report.team} source={report.source}"
-  "report={number} voice={filed.voice} {origin} : {tally(report.tally, columns)}"
+  stands = yes_or_no(not filed.is_retracted)
+  "report={number} stands={stands} voice={filed.voice} {origin} : {tally(report.tally, columns)}"
 }
 
 pub fn yes_or_no(is_true: Bool) -> Str {
