@@ -1,6 +1,7 @@
 // These tests run the real main on a simulated network, disk and clock.
 import server/scenarios {
-  checkpoint, power_loss, set_disk_fault, run_command, send_sigterm, start, write_bytes, write_file,
+  checkpoint, power_loss, set_disk_fault, run_command, send_sigterm, start, wait, write_bytes,
+  write_file,
 }
 
 with scenarios
@@ -58,6 +59,10 @@ fn send(connection: Str, request: Str) -> Text {
   write_bytes(connection, "{request}\n", 10s).bytes().utf8_lossy().trim_end()
 }
 
+fn receive(connection: Str) -> Text {
+  write_bytes(connection, "", 1s).bytes().utf8_lossy().trim_end()
+}
+
 // Returns the name of the error that a request gets.
 fn refusal(connection: Str, request: Str) -> Text? {
   reply = send(connection, request)
@@ -98,8 +103,9 @@ test "a restart can't change the quorum or the columns, or move or drop a statio
   })
 }
 
-test "a shutdown doesn't wait for an idle client" {
+test "a shutdown doesn't wait for an idle client or a follower" {
   with_server(() => {
+    expect send("volta", "FOLLOW 0").starts_with("OK")
     expect send("esi", "SHOW v1").starts_with("OK")
     since = checkpoint()
     send_sigterm()
@@ -241,6 +247,85 @@ test "a dispute ends when the report's team or a checker retracts it" {
     expect refusal("c", "REPORT v1 abena c p3 {swapped}") == "retracted"
     expect send("volta", "TOTAL volta") == "OK region=volta stations=1 : {posted}"
     expect send("esi", "SHOW v1").contains("report=3 stands=no")
+  })
+}
+
+// ## Desks
+
+const v1_confirmed = "CONFIRMED station=v1 : {posted} | region=volta stations=1 : {posted}"
+const empty_volta = "region=volta stations=0 : red=0 blue=0 total=0"
+
+test "every desk of a region hears of a confirmation once, and of a dispute hours later" {
+  with_server(() => {
+    expect send("volta-2", "AUTH test-token-for-volta") == "OK desk=volta"
+    for desk in ["volta", "volta-2", "oti"] {
+      expect send(desk, "FOLLOW 0") == "OK following latest=0"
+    }
+
+    _ = send("a", "REPORT v1 ama a p1 {posted}")
+    expect receive("volta") == ""
+
+    _ = send("b", "REPORT v1 kofi b p2 {posted}")
+    _ = send("b", "REPORT v1 yaw b p2 {posted}")
+    for desk in ["volta", "volta-2"] { expect receive(desk) == "1 {v1_confirmed}" }
+
+    wait(2h)
+    reconnect("c")
+    _ = send("c", "REPORT v1 abena c p3 {swapped}")
+    for desk in ["volta", "volta-2"] {
+      expect receive(desk) == "2 DISPUTED station=v1 : {posted} | {empty_volta}"
+    }
+
+    expect receive("oti") == ""
+  })
+}
+
+test "a desk that was offline hears of the dispute when it's back, even after a restart" {
+  with_server(() => {
+    confirm("v1", posted)
+    expect send("volta", "FOLLOW 0") == "OK following latest=1\n1 {v1_confirmed}"
+    reconnect("volta")
+    _ = send("c", "REPORT v1 abena c p3 {swapped}")
+
+    power_loss()
+    restart()
+    expect refusal("volta", "FOLLOW 3") == "no_such_notice"
+    expect send("volta", "FOLLOW 1")
+      == "OK following latest=2\n2 DISPUTED station=v1 : {posted} | {empty_volta}"
+    expect send("volta", "TOTAL volta") == "OK {empty_volta}"
+
+    _ = send("esi", "RETRACT v1 3")
+    expect receive("volta") == "3 {v1_confirmed}"
+  })
+}
+
+test "a tally is withdrawn if it loses a voice, by a retraction or a merger" {
+  with_server(() => {
+    confirm("v1", posted)
+    _ = send("volta", "FOLLOW 1")
+    _ = send("a", each("RETRACT v1 1", "REPORT v1 yaw a p2 {posted}"))
+    expect receive("volta") == "2 WITHDRAWN station=v1 : {posted} | {empty_volta}"
+  })
+}
+
+test "a desk hears nothing of figures that were never confirmed, and a team has no feed" {
+  with_server(() => {
+    _ = send("a", "REPORT v1 ama a p1 {posted}")
+    _ = send("c", "REPORT v1 abena c p3 {swapped}")
+    expect send("volta", "FOLLOW 0") == "OK following latest=0"
+    expect refusal("a", "FOLLOW 0") == "forbidden"
+  })
+}
+
+test "a desk that's more than a batch behind gets every notice, in order" {
+  with_server(() => {
+    confirm("v1", posted)
+    for number in 3..23 {
+      _ = send("c", "REPORT v1 abena c p{number} {swapped}\nRETRACT v1 {number}")
+    }
+
+    numbers = send("volta", "FOLLOW 0").lines()[1..].map(line => line.cut(' ').0.to_int())
+    expect numbers == List.filled_by(41, i => some(i + 1))
   })
 }
 

@@ -9,6 +9,7 @@ pub type Request =
   | retract(station: Name, number: Int)
   | show(station: Name)
   | total(region: Name)
+  | follow(after: Int)
 
 // Returns the token in a connection's first line.
 pub fn parse_sign_in(line: [u8]) -> Text {
@@ -33,7 +34,8 @@ pub fn parse(line: [u8], columns: [Name]) -> Request {
     ("RETRACT", [station, number]) => :retract(parse_name(station), parse_number(number))
     ("SHOW", [station]) => :show(parse_name(station))
     ("TOTAL", [region]) => :total(parse_name(region))
-    ("REPORT" | "RETRACT" | "SHOW" | "TOTAL", _) => fail Rejection.bad_arguments
+    ("FOLLOW", [after]) => :follow(parse_number(after))
+    ("REPORT" | "RETRACT" | "SHOW" | "TOTAL" | "FOLLOW", _) => fail Rejection.bad_arguments
     else => fail Rejection.unknown_command
   }
 }

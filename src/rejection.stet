@@ -14,6 +14,7 @@ pub table Rejection | advice: Str {
   over_quota        | "your team has sent as many reports as it may"
   station_full      | "that station has as many reports as it can hold"
   retracted         | "those figures from that source were retracted, so they need a new source"
+  no_such_notice    | "your feed hasn't reached that number, so start again with FOLLOW 0"
   no_such_report    | "that station has no report with that number"
   no_such_region    | "that region isn't in this election"
   no_such_station   | "that station isn't in this election"

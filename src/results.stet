@@ -77,7 +77,7 @@ pub fn Results.withdraw(edit self, code: Name) {
   @confirmed.remove(code)
 }
 
-fn Results.total(self, region: Name) -> Total {
+pub fn Results.total(self, region: Name) -> Total {
   @totals.get(region) else panic("every station's region has been opened")
 }
 

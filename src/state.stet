@@ -5,16 +5,23 @@ import ./election { Election, InvalidElection, Quorum }
 import ./evidence { Evidence, Receipt, Report }
 import ./names { Name }
 import ./rejection { Rejection }
-import ./results { Confirmed, Results }
-import ./verdict { Verdict }
+import ./results { Confirmed, Results, Total }
+import ./tally { Tally }
+import ./verdict { Status, Verdict }
 
 pub data Station { region: Name, evidence: Evidence = Evidence() }
+
+// Tells a desk that a tally has joined its region's total, if `status` is confirmed, or else has
+// left it. `total` is the new total.
+pub data Bulletin { station: Name, status: Status, tally: Tally, total: Total }
 
 pub type State {
   pub readonly quorum: Quorum = 2,
   pub readonly columns: List<Name> = [],
   stations: store.Table<Name, Station> = store.Table(),
   pub readonly results: Results = Results(),
+  // Each region's bulletins are numbered from 1.
+  pub readonly bulletins: store.Table<(Name, Int), Bulletin> = store.Table(),
 }
 
 pub State is store.Tables
@@ -34,6 +41,19 @@ pub State is saved_state.Stored {
       )
     tx.guard_rule("the results have just the tallies that the reports confirm", follow_verdicts)
 
+    desks_are_told = after.results.confirmed.all_changes(
+      before.results.confirmed,
+      (code, was, now) => {
+        was == now
+          or (after.announces(before, code, was, false)
+            and after.announces(before, code, now, true))
+      },
+    )
+    tx.guard_rule("a desk is told of each tally that joins or leaves its total", desks_are_told)
+
+    bulletins_are_fixed = after.bulletins.all_old_rows(before.bulletins, _ => false)
+    tx.guard_rule("a bulletin is never changed or removed", bulletins_are_fixed)
+
     if not tx.skips_proof {
       proved require if before.results.add_up() { after.results.add_up() }
     }
@@ -48,6 +68,17 @@ fn State.follows_verdict(self, code: Name) -> Bool {
     :confirmed(tally) => @results.confirmed.get(code) == Confirmed { region: station.region, tally }
     :pending | :disputed => not @results.confirmed.has(code)
   }
+}
+
+// Returns whether there's a bulletin since `before` about this result, if there is a result.
+fn State.announces(self, before: State, code: Name, outcome: Confirmed?, has_joined: Bool) -> Bool {
+  Confirmed { region, tally } = outcome else return true
+  added = @bulletins.all().under(region).after((region, before.bulletins.count_under(region)))
+  added.values().any(bulletin => {
+    bulletin.station == code
+      and bulletin.tally == tally
+      and (bulletin.status is :confirmed) == has_joined
+  })
 }
 
 // Takes up the election file at startup. A later start may add stations, but any other change
@@ -96,14 +127,24 @@ pub fn State.retract(edit self, code: Name, number: Int) {
   @revise(code, station)
 }
 
-// Saves a station whose reports have changed, and brings the results into line with it.
+// Saves a station whose reports have changed, brings the results into line with it, and tells its
+// region's desk of any difference.
 fn State.revise(edit self, code: Name, station: Station) {
   @stations.put(code, station)
-  match verdict.judge(station.evidence, @quorum) {
-    :confirmed(tally) => if @results.confirmed.get(code)?.tally != tally {
-      @results.withdraw(code)
-      @results.confirm(code, Confirmed { region: station.region, tally })
-    }
-    :pending | :disputed => @results.withdraw(code)
+  judged = verdict.judge(station.evidence, @quorum)
+  if @results.confirmed.get(code) is some(released) {
+    if judged == :confirmed(released.tally) { return }
+    @results.withdraw(code)
+    @tell_desk(station.region, code, judged.status(), released.tally)
   }
+
+  if judged is :confirmed(tally) {
+    @results.confirm(code, Confirmed { region: station.region, tally })
+    @tell_desk(station.region, code, :confirmed, tally)
+  }
+}
+
+fn State.tell_desk(edit self, region: Name, station: Name, status: Status, tally: Tally) {
+  bulletin = Bulletin { station, status, tally, total: @results.total(region) }
+  @bulletins.insert((region, @bulletins.count_under(region) + 1), bulletin)
 }

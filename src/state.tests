@@ -29,3 +29,14 @@ test "the results can't change unless the reports do" {
     state.results.confirm("v2", Confirmed { region: "volta", tally: posted })
   })
 }
+
+test "a tally can't leave the results without a word to the desk" {
+  expect not is_allowed(state => {
+    _ = state.stations.update("v1", station => { _ = station.evidence.file(dissent) })
+    state.results.withdraw("v1")
+  })
+}
+
+test "a bulletin can't be taken back" {
+  expect not is_allowed(state => state.bulletins.remove(("volta", 1)))
+}

@@ -6,6 +6,7 @@ import server/listener
 import server/rules
 import ./access { Caller, Roster }
 import ./commands
+import ./feeds { Cursor, Feed }
 import ./protocol { Request }
 import ./rejection { Rejection }
 import ./state { database }
@@ -18,6 +19,9 @@ pub const options: listener.Options = listener.Options {
   shutdown_timeout: 4s,
   files_per_connection: 0,
 }
+
+// `cursor` is set once the caller follows a feed.
+data Session { caller: Caller, cursor: Cursor? = none }
 
 pub fn handle_connection(edit connection: listener.Connection, roster: Roster) {
   converse(edit connection, roster) catch Rejection(reason) {
@@ -32,15 +36,37 @@ fn converse(edit connection: listener.Connection, roster: Roster) {
   caller = roster.identify(connection.socket, token)
   connection.send("OK {caller.role.name}={caller.name}\n")
 
+  var session = Session { caller }
   loop {
     connection.mark_idle()
-    line = connection.read_line(max_line_size)
-    connection.send("{respond(caller, line)}\n")
+    line = if edit session.cursor is some(cursor) {
+      send_notices_until_line(edit connection, edit cursor)
+    } else {
+      connection.read_line(max_line_size)
+    }
+
+    reply = session.respond(line)
+    connection.send("{reply}\n")
   }
 }
 
-fn respond(caller: Caller, line: [u8]) -> Text {
-  run(caller, protocol.parse(line, database.state().columns)) catch e {
+fn send_notices_until_line(edit connection: listener.Connection, edit cursor: Cursor) -> List<u8> {
+  connection.idle_timeout = forever  // A follower may only listen. TCP keepalive drops a dead one.
+  loop {
+    notices = cursor.advance(database.state())
+    connection.send(notices)
+    news = database.watch(state => cursor.is_behind(state)) catch e {
+      Log.line("can't watch a feed: {e}")
+      fail listener.EndReason.aborted
+    }
+
+    connection.mark_idle()
+    return connection.read_line_or(max_line_size, news.key, () => news.is_due()) else continue
+  }
+}
+
+fn Session.respond(edit self, line: [u8]) -> Text {
+  @run(protocol.parse(line, database.state().columns)) catch e {
     match e {
       // The client may be speaking another protocol, so its later lines mustn't be run.
       Rejection(:unknown_command) => fail Rejection.unknown_command
@@ -53,17 +79,23 @@ fn respond(caller: Caller, line: [u8]) -> Text {
   }
 }
 
-fn run(caller: Caller, request: Request) -> Text {
-  if not caller.may(request) { fail Rejection.forbidden }
+fn Session.run(edit self, request: Request) -> Text {
+  if not @caller.may(request) { fail Rejection.forbidden }
   match request {
     :report(code, report) => database.change(rules.no_caller(), (state, _) => {
       commands.file_report(edit state, code, report)
     })
     :retract(code, number) => database.change(rules.no_caller(), (state, _) => {
-      commands.retract(edit state, caller, code, number)
+      commands.retract(edit state, @caller, code, number)
     })
     :show(code) => commands.show(database.state(), code)
     :total(region) => commands.total(database.state(), region)
+    :follow(after) => {
+      feed = Feed.desk(@caller.name)
+      state = database.state()
+      @cursor = feed.follow_after(state, after)
+      "OK following latest={feed.latest(state)}"
+    }
   }
 }
 

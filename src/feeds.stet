@@ -1,0 +1,47 @@
+// A client's place in the numbered notices that it's sent. They're read from the store, so one that
+// is slow or offline delays nobody and misses nothing.
+import ./names { Name }
+import ./rejection { Rejection }
+import ./state { State }
+import ./wording
+
+const batch_size = 32
+
+pub type Feed = desk(region: Name)
+
+pub fn Feed.latest(self, state: State) -> Int {
+  match self {
+    :desk(region) => state.bulletins.count_under(region)
+  }
+}
+
+fn Feed.notice(self, state: State, number: Int) -> Text {
+  match self {
+    :desk(region) => {
+      bulletin = state.bulletins.get((region, number)) else panic("a feed has no gaps")
+      wording.bulletin(region, bulletin, state.columns)
+    }
+  }
+}
+
+pub type Cursor { feed: Feed, last_sent: Int }
+
+pub fn Feed.follow_after(self, state: State, number: Int) -> Cursor {
+  // Waiting for that number would skip the notices before it.
+  if number > @latest(state) { fail Rejection.no_such_notice }
+  Cursor { feed: self, last_sent: number }
+}
+
+pub fn Cursor.is_behind(self, state: State) -> Bool { @last_sent < @feed.latest(state) }
+
+// Returns the lines for the next few notices, and moves past them.
+pub fn Cursor.advance(edit self, state: State) -> Text {
+  last = min(@last_sent + batch_size, @feed.latest(state))
+  var lines = ""
+  while @last_sent < last {
+    @last_sent += 1
+    lines.add("{@last_sent} {@feed.notice(state, @last_sent)}\n")
+  }
+
+  lines
+}
