@@ -25,7 +25,7 @@ pub fn Caller.may(self, request: Request) -> Bool {
     :retract(_, _) => @role is :team | :checker  // `may_retract` says which reports.
     :show(_) => @role is :checker
     :total(region) => @role is :checker or (@role is :desk and @name == region)
-    :follow(_) => @role is :desk
+    :follow(_) => @role is :desk | :checker
   }
 }
 

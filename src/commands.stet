@@ -17,7 +17,7 @@ pub fn file_report(edit state: State, code: Name, report: Report) -> Text {
 pub fn retract(edit state: State, caller: Caller, code: Name, number: Int) -> Text {
   station = state.station(code)
   if not caller.may_retract(station.evidence.entry(number).report) { fail Rejection.forbidden }
-  state.retract(code, number)
+  state.retract(code, number, caller.name)
   "OK retracted report={number} {status(state, code)}"
 }
 

@@ -7,11 +7,12 @@ import ./wording
 
 const batch_size = 32
 
-pub type Feed = desk(region: Name)
+pub type Feed = desk(region: Name) | checkers
 
 pub fn Feed.latest(self, state: State) -> Int {
   match self {
     :desk(region) => state.bulletins.count_under(region)
+    :checkers => state.alerts.size()
   }
 }
 
@@ -20,6 +21,11 @@ fn Feed.notice(self, state: State, number: Int) -> Text {
     :desk(region) => {
       bulletin = state.bulletins.get((region, number)) else panic("a feed has no gaps")
       wording.bulletin(region, bulletin, state.columns)
+    }
+    :checkers => {
+      alert = state.alerts.get(number) else panic("a feed has no gaps")
+      station = state.stations.get(alert.station) else panic("a station is never removed")
+      wording.alert(alert, station.evidence.entries, state.columns)
     }
   }
 }

@@ -329,6 +329,52 @@ test "a desk that's more than a batch behind gets every notice, in order" {
   })
 }
 
+// ## Checkers
+
+test "checkers hear of each disagreement, with its likely slips, and of how it ends" {
+  with_server(() => {
+    expect send("esi", "FOLLOW 0") == "OK following latest=0"
+    confirm("v1", posted)
+    expect receive("esi") == ""
+
+    first = "report=1 observer=ama team=a source=p1 : {posted}"
+    third = "report=3 observer=abena team=c source=p3 : {unbalanced}"
+    for _ in 0..2 { _ = send("c", "REPORT v1 abena c p3 {unbalanced}") }
+    expect receive("esi") == """
+      1 UNBALANCED station=v1 status=confirmed sum=200 | {third}
+      2 DISAGREEMENT station=v1 status=confirmed slips=swapped_digits:red | {third} | {first}
+      """
+
+    fourth = "report=4 observer=yaw team=c source=p4 : {swapped}"
+    _ = send("c", "REPORT v1 yaw c p4 {swapped}")
+    for _ in 0..2 { _ = send("c", "RETRACT v1 4") }
+    expect receive("esi") == """
+      3 DISAGREEMENT station=v1 status=disputed slips=swapped_columns:red/blue | {fourth} | {first}
+      4 RETRACTED station=v1 status=confirmed by=c | {fourth}
+      """
+  })
+}
+
+test "checkers hear of a report that merges two voices" {
+  with_server(() => {
+    confirm("v1", posted)
+    _ = send("a", "REPORT v1 yaw a p2 {posted}")
+    expect send("esi", "FOLLOW 0") == """
+      OK following latest=1
+      1 MERGED station=v1 status=pending | report=3 observer=yaw team=a source=p2 : {posted}
+      """
+  })
+}
+
+test "several slips are listed together" {
+  with_server(() => {
+    confirm("v1", posted)
+    _ = send("c", "REPORT v1 abena c p3 red=12 blue=41 total=278")
+    expect send("esi", "FOLLOW 0")
+      .contains(" slips=missing_digit:red,unexplained:blue,wrong_digit:total ")
+  })
+}
+
 // ## Bad input
 
 test "a line that isn't a command closes the connection, and the lines after it aren't run" {

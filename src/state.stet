@@ -1,6 +1,7 @@
 // The stored data, and the rules that every change to it has to follow.
 import server/saved_state
 import server/store
+import ./alerts { Alert, Cause }
 import ./election { Election, InvalidElection, Quorum }
 import ./evidence { Evidence, Receipt, Report }
 import ./names { Name }
@@ -18,10 +19,11 @@ pub data Bulletin { station: Name, status: Status, tally: Tally, total: Total }
 pub type State {
   pub readonly quorum: Quorum = 2,
   pub readonly columns: List<Name> = [],
-  stations: store.Table<Name, Station> = store.Table(),
+  pub readonly stations: store.Table<Name, Station> = store.Table(),
   pub readonly results: Results = Results(),
-  // Each region's bulletins are numbered from 1.
+  // Each region's bulletins are numbered from 1, and so are the checkers' alerts.
   pub readonly bulletins: store.Table<(Name, Int), Bulletin> = store.Table(),
+  pub readonly alerts: store.Table<Int, Alert> = store.Table(),
 }
 
 pub State is store.Tables
@@ -114,17 +116,25 @@ pub fn State.verdict(self, code: Name) -> Verdict {
 }
 
 pub fn State.file(edit self, code: Name, report: Report) -> Receipt {
-  var station = @station(code)
+  before = @station(code)
+  var station = copy before
   receipt = station.evidence.file(report)
-  if receipt.is_new { @revise(code, station) }
+  if not receipt.is_new { return receipt }
+
+  @revise(code, station)
+  for cause in alerts.causes(before.evidence, station.evidence) {
+    @tell_checkers(code, receipt.number, cause)
+  }
+
   receipt
 }
 
-pub fn State.retract(edit self, code: Name, number: Int) {
+pub fn State.retract(edit self, code: Name, number: Int, caller: Name) {
   var station = @station(code)
   if station.evidence.entry(number).is_retracted { return }
   station.evidence.retract(number)
   @revise(code, station)
+  @tell_checkers(code, number, :retracted(caller))
 }
 
 // Saves a station whose reports have changed, brings the results into line with it, and tells its
@@ -147,4 +157,9 @@ fn State.revise(edit self, code: Name, station: Station) {
 fn State.tell_desk(edit self, region: Name, station: Name, status: Status, tally: Tally) {
   bulletin = Bulletin { station, status, tally, total: @results.total(region) }
   @bulletins.insert((region, @bulletins.count_under(region) + 1), bulletin)
+}
+
+fn State.tell_checkers(edit self, station: Name, report: Int, cause: Cause) {
+  alert = Alert { station, report, cause, status: @verdict(station).status() }
+  @alerts.insert(@alerts.size() + 1, alert)
 }

@@ -91,7 +91,7 @@ fn Session.run(edit self, request: Request) -> Text {
     :show(code) => commands.show(database.state(), code)
     :total(region) => commands.total(database.state(), region)
     :follow(after) => {
-      feed = Feed.desk(@caller.name)
+      feed: Feed = if @caller.role is :checker { :checkers } else { :desk(@caller.name) }
       state = database.state()
       @cursor = feed.follow_after(state, after)
       "OK following latest={feed.latest(state)}"

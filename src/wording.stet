@@ -1,7 +1,9 @@
 // How the broker's data is written in replies. A value is always one word, after its label.
-import ./evidence { Entry }
+import ./alerts { Alert }
+import ./evidence { Entry, Report }
 import ./names { Name }
 import ./results { Total }
+import ./slips { Slip }
 import ./state { Bulletin }
 import ./tally { Tally }
 import ./verdict { Status }
@@ -22,10 +24,41 @@ fn labeled(columns: [Name], part: fn(Size) -> Int, sum: Int) -> Text {
 }
 
 pub fn entry(number: Int, filed: Entry, columns: [Name]) -> Text {
-  report = filed.report
-  origin = "observer={report.observer} team={report.team} source={report.source}"
   stands = yes_or_no(not filed.is_retracted)
-  "report={number} stands={stands} voice={filed.voice} {origin} : {tally(report.tally, columns)}"
+  "report={number} stands={stands} voice={filed.voice} {report(filed.report, columns)}"
+}
+
+fn report(sent: Report, columns: [Name]) -> Text {
+  "observer={sent.observer} team={sent.team} source={sent.source} : {tally(sent.tally, columns)}"
+}
+
+// This uses only the parts of an entry that never change, so an alert always reads the same.
+pub fn alert(news: Alert, entries: [Entry], columns: [Name]) -> Text {
+  sent = entries[news.report - 1].report
+  station = "station={news.station} status={news.status.name}"
+  subject = "report={news.report} {report(sent, columns)}"
+  match news.cause {
+    :unbalanced => "UNBALANCED {station} sum={sent.tally.sum_of_parts()} | {subject}"
+    :merged => "MERGED {station} | {subject}"
+    :retracted(caller) => "RETRACTED {station} by={caller} | {subject}"
+    :disagreement(number) => {
+      rival = entries[number - 1].report
+      likely = slips.between(sent.tally, rival.tally).map(each => slip(each, columns)).join(",")
+      "DISAGREEMENT {station} slips={likely} | {subject} | report={number} {report(rival, columns)}"
+    }
+  }
+}
+
+fn slip(found: Slip, columns: [Name]) -> Text {
+  match found {
+    :swapped_columns(first, second) =>
+      "swapped_columns:{label(first, columns)}/{label(second, columns)}"
+    :miscopied(figure, how) => "{how.name}:{label(figure, columns)}"
+  }
+}
+
+fn label(figure: Size, columns: [Name]) -> Str {
+  if figure == columns.size { "total" } else { columns[figure] }
 }
 
 pub fn bulletin(region: Name, news: Bulletin, columns: [Name]) -> Text {
