@@ -1,4 +1,5 @@
 // These tests run the real main on a simulated network, disk and clock.
+import tasks
 import server/scenarios {
   checkpoint, power_loss, set_disk_fault, run_command, send_sigterm, start, wait, write_bytes,
   write_file,
@@ -372,6 +373,55 @@ test "several slips are listed together" {
     _ = send("c", "REPORT v1 abena c p3 red=12 blue=41 total=278")
     expect send("esi", "FOLLOW 0")
       .contains(" slips=missing_digit:red,unexplained:blue,wrong_digit:total ")
+  })
+}
+
+// ## Races and failures
+
+test "when three teams report at once, each report is kept and the station is counted once" {
+  with_server(() => {
+    _ = send("volta", "FOLLOW 0")
+    replies = simulate(only: [], () => {
+      tasks.map(["a", "b", "c"], team => send(team, "REPORT v1 o-{team} {team} p-{team} {posted}"))
+    })
+
+    expect replies.sorted() == [
+      "OK recorded report=1 adds_up=yes status=pending",
+      "OK recorded report=2 adds_up=yes status=confirmed",
+      "OK recorded report=3 adds_up=yes status=confirmed",
+    ]
+    expect receive("volta") == "1 {v1_confirmed}"
+  })
+}
+
+test "a desk that starts to follow just as a dispute arrives doesn't miss it" {
+  with_server(() => {
+    confirm("v1", posted)
+    (reply, _) = simulate(only: [], () => {
+      tasks.all(() => send("volta", "FOLLOW 0"), () => send("c", "REPORT v1 abena c p3 {swapped}"))
+    })
+
+    expect "{reply}\n{receive("volta")}".trim_end().lines()[1..]
+      == ["1 {v1_confirmed}", "2 DISPUTED station=v1 : {posted} | {empty_volta}"]
+  })
+}
+
+test "whatever fails, a dispute is saved whole or not at all, and it's safe to send again" {
+  with_server(() => {
+    confirm("v1", posted)
+    dissent = "REPORT v1 abena c p3 {swapped}"
+    reply = simulate(() => send("c", dissent))
+
+    for name in ["c", "volta", "esi"] { reconnect(name) }
+    was_saved = send("esi", "SHOW v1").contains("status=disputed reports=3")
+    expect was_saved or not reply.starts_with("OK")
+    expect (send("volta", "TOTAL volta") == "OK {empty_volta}") == was_saved
+
+    outcome = if was_saved { "repeat" } else { "recorded" }
+    expect send("c", dissent) == "OK {outcome} report=3 adds_up=yes status=disputed"
+    expect send("volta", "FOLLOW 1")
+      == "OK following latest=2\n2 DISPUTED station=v1 : {posted} | {empty_volta}"
+    expect send("esi", "FOLLOW 0").starts_with("OK following latest=1\n1 DISAGREEMENT")
   })
 }
 
