@@ -1,0 +1,52 @@
+"""Starts the built broker and talks to it. The test runner sets PROGRAM and PORT."""
+import contextlib
+import json
+import os
+import socket
+import subprocess
+
+ADDRESS = ("127.0.0.1", int(os.environ["PORT"]))
+
+
+def configure(columns, regions, teams):
+    """Writes the broker's files, with a desk for each region and a checker called esi."""
+    with open("election.json", "w") as file:
+        json.dump({"columns": columns, "regions": regions}, file)
+    with open("tokens", "w") as file:
+        for role, names in enumerate([teams, regions, ["esi"]], 1):
+            file.writelines(f"{name} {role} test-token-for-{name}\n" for name in names)
+    os.chmod("tokens", 0o600)
+
+
+@contextlib.contextmanager
+def running(data):
+    """Runs the broker on a data folder, and kills it afterward."""
+    command = [os.environ["PROGRAM"], "--listen", "%s:%d" % ADDRESS, "--data", data,
+               "--election", "election.json", "--tokens", "tokens"]
+    with subprocess.Popen(command, stdout=subprocess.PIPE) as process:
+        try:
+            assert process.stdout.readline().startswith(b"listening"), "the broker didn't start"
+            yield process
+        finally:
+            process.kill()
+
+
+class Client:
+    def __init__(self, name):
+        self.socket = socket.create_connection(ADDRESS, timeout=120)
+        self.lines = self.socket.makefile()
+        self.ask(f"AUTH test-token-for-{name}")
+
+    def read(self):
+        return self.lines.readline().rstrip("\n")
+
+    def ask(self, request, expected="OK"):
+        self.socket.sendall(f"{request}\n".encode())
+        reply = self.read()
+        assert reply.startswith(expected), f"{request} gave {reply}"
+        return reply
+
+
+def figures(columns, parts):
+    labeled = " ".join(f"{column}={part}" for column, part in zip(columns, parts))
+    return f"{labeled} total={sum(parts)}"
