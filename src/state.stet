@@ -10,6 +10,9 @@ import ./results { Confirmed, Results, Total }
 import ./tally { Tally }
 import ./verdict { Status, Verdict }
 
+// The most reports that a team may send in all, so that it can't fill the broker's memory.
+const team_quota = 200_000
+
 pub data Station { region: Name, evidence: Evidence = Evidence() }
 
 // Tells a desk that a tally has joined its region's total, if `status` is confirmed, or else has
@@ -20,6 +23,7 @@ pub type State {
   pub readonly quorum: Quorum = 2,
   pub readonly columns: List<Name> = [],
   pub readonly stations: store.Table<Name, Station> = store.Table(),
+  reports_by_team: store.Table<Name, Int> = store.Table(),
   pub readonly results: Results = Results(),
   // Each region's bulletins are numbered from 1, and so are the checkers' alerts.
   pub readonly bulletins: store.Table<(Name, Int), Bulletin> = store.Table(),
@@ -123,12 +127,19 @@ pub fn State.file(edit self, code: Name, report: Report) -> Receipt {
   receipt = station.evidence.file(report)
   if not receipt.is_new { return receipt }
 
+  @spend_quota(report.team)
   @revise(code, station)
   for cause in alerts.causes(before.evidence, station.evidence) {
     @tell_checkers(code, receipt.number, cause)
   }
 
   receipt
+}
+
+fn State.spend_quota(edit self, team: Name) {
+  sent = @reports_by_team.get(team) else 0
+  if sent >= team_quota { fail Rejection.over_quota }
+  @reports_by_team.put(team, sent + 1)
 }
 
 pub fn State.retract(edit self, code: Name, number: Int, caller: Name) {

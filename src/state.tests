@@ -1,20 +1,33 @@
-// These tests break each rule in `State.rules` on purpose, which the commands never do.
 import ./samples { posted, report_by, swapped }
 
-// Returns whether the rules allow this edit, starting from a State in which v1 is confirmed.
-fn is_allowed(make_edit: fn(edit State) fails Rejection) -> Bool {
-  var before = State {}
-  before.adopt(election.parse(`{"columns": ["red", "blue"], "regions": {"volta": ["v1", "v2"]}}`))
-  _ = before.file("v1", report_by("ama", "a", "p1"))
-  _ = before.file("v1", report_by("kofi", "b", "p2"))
+const dissent = report_by("yaw", "c", "p3", swapped)
 
+fn with_v1_confirmed() -> State {
+  var state = State()
+  state.adopt(election.parse(`{"columns": ["red", "blue"], "regions": {"volta": ["v1", "v2"]}}`))
+  _ = state.file("v1", report_by("ama", "a", "p1"))
+  _ = state.file("v1", report_by("kofi", "b", "p2"))
+  state
+}
+
+test "a team's quota covers all stations, and a repeat doesn't use it" {
+  var state = with_v1_confirmed()
+  state.reports_by_team.put("a", 199_999)
+  expect not state.file("v1", report_by("ama", "a", "p1")).is_new
+  expect state.file("v1", report_by("ama", "a", "p4")).is_new
+  expect state.file("v2", report_by("ama", "a", "p5")) fails :over_quota
+  expect state.file("v2", report_by("kofi", "b", "p6")).number == 1
+}
+
+// ## Breaking each rule on purpose, which the commands never do
+
+fn is_allowed(make_edit: fn(edit State) fails Rejection) -> Bool {
+  before = with_v1_confirmed()
   var after = copy before, tx = saved_state.fake_tx("", Moment.epoch())
   make_edit(edit after)
   saved_state.run_rules(before, after, edit tx)
   tx.broken_rule is none
 }
-
-const dissent = report_by("yaw", "c", "p3", swapped)
 
 test "a disputed station can't stay in the results" {
   expect is_allowed(state => { _ = state.file("v1", dissent) })
