@@ -32,3 +32,7 @@ test "an election needs columns and stations" {
   expect problem(`"columns": ["a"], "regions": {}`) == "there have to be 1 to 100000 stations"
   expect problem(`"columns": ["a"], "regions": {"r": []}`) == "region r has no stations"
 }
+
+test "a region that's listed twice doesn't silently lose stations" {
+  expect problem(`"columns": ["a"], "regions": {"r": ["s1"], "r": ["s2"]}`) is not none
+}

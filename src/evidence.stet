@@ -113,10 +113,8 @@ pub fn Evidence.file(edit self, report: Report) -> Receipt {
     every tally: Tally { @support(tally) <= (old self).support(tally) }
   }
 
-  if @entries.find_where(entry => entry.report == report and not entry.is_retracted)
-      is some(index) {
-    return Receipt { number: index + 1, is_new: false }
-  }
+  original = @entries.find_where(entry => entry.report == report and not entry.is_retracted)
+  if original is some(index) { return Receipt { number: index + 1, is_new: false } }
 
   // A copy that arrives late mustn't bring back what was retracted.
   if @entries.any(entry => entry.is_retracted and report.relays(entry.report)) {

@@ -39,29 +39,29 @@ pub fn State.new() -> State { State {} }
 pub State is saved_state.Stored {
   // This runs after every change, and nothing is saved if a rule is broken.
   fn rules(before: State, after: State, edit tx: saved_state.Tx) {
-    follow_verdicts = after.stations.all_changes(
-      before.stations,
-      (code, _, _) => after.follows_verdict(code),
-    )
-      and after.results.confirmed.all_changes(
-        before.results.confirmed,
-        (code, _, _) => after.follows_verdict(code),
-      )
-    tx.guard_rule("the results have just the tallies that the reports confirm", follow_verdicts)
+    had_confirmed = before.results.confirmed
+    confirmed = after.results.confirmed
 
-    desks_are_told = after.results.confirmed.all_changes(
-      before.results.confirmed,
-      (code, was, now) => {
-        was == now
-          or (after.announces(before, code, was, false)
-            and after.announces(before, code, now, true))
-      },
-    )
+    follow_verdicts =
+      after.stations.all_changes(before.stations, (code, _, _) => after.follows_verdict(code))
+    tx.guard_rule("the results keep up with the reports", follow_verdicts)
+
+    have_verdicts =
+      confirmed.all_changes(had_confirmed, (code, _, _) => after.follows_verdict(code))
+    tx.guard_rule("the results change only as the reports do", have_verdicts)
+
+    desks_are_told = confirmed.all_changes(had_confirmed, (code, was, now) => {
+      is_told = after.announces(before, code, was, has_joined: false)
+        and after.announces(before, code, now, has_joined: true)
+      is_told or was == now
+    })
+
     tx.guard_rule("a desk is told of each tally that joins or leaves its total", desks_are_told)
 
     bulletins_are_fixed = after.bulletins.all_old_rows(before.bulletins, _ => false)
     tx.guard_rule("a bulletin is never changed or removed", bulletins_are_fixed)
 
+    // With `new_results_add_up`, this shows that the totals are right in every saved State.
     if not tx.skips_proof {
       proved require if before.results.add_up() { after.results.add_up() }
     }
@@ -162,6 +162,7 @@ fn State.revise(edit self, code: Name, station: Station) {
   }
 
   if judged is :confirmed(tally) {
+    // allow(slow-guard): it adds up at most 32 numbers.
     @results.confirm(code, Confirmed { region: station.region, tally })
     @tell_desk(station.region, code, :confirmed, tally)
   }

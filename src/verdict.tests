@@ -28,3 +28,14 @@ test "a rival that doesn't add up needs a quorum to dispute a station" {
   expect verdict_on([unbalanced, posted, posted]) == :confirmed(posted)
   expect verdict_on([unbalanced, posted, posted, unbalanced]) == :disputed
 }
+
+test "a rival that doesn't add up is taken for a slip again if its voices prove to be one" {
+  var reports = evidence_of([
+    report_by("ama", "a", "p1"),
+    report_by("kofi", "b", "p2"),
+    report_by("abena", "c", "p3", unbalanced),
+    report_by("yaw", "d", "p4", unbalanced),
+  ])
+  _ = reports.file(report_by("yaw", "d", "p3", unbalanced))
+  expect judge(reports, 2) == :confirmed(posted)
+}
