@@ -5,6 +5,7 @@ import io
 import net
 import system
 import tasks
+import tls
 import server/config
 import server/listener
 import server/rules
@@ -15,10 +16,12 @@ import ./state { database }
 import ./talk
 
 data Options is cli.Cli {
-  listen: net.Address,  // where clients connect
-  election: cli.File,   // the quorum, columns, regions and stations, as JSON
-  tokens: cli.File,     // who may connect, and in what role
-  data: cli.File,       // the folder where reports are saved
+  listen: net.Address,     // where clients connect
+  election: cli.File,      // the quorum, columns, regions and stations, as JSON
+  tokens: cli.File,        // who may connect, and in what role
+  data: cli.File,          // the folder where reports are saved
+  certificate: cli.File?,  // to require TLS, the certificate and its chain, as PEM
+  key: cli.File?,          // the certificate's private key, as PEM
 }
 
 fn adopt_election(file: Path) -> Election {
@@ -31,13 +34,27 @@ fn adopt_election(file: Path) -> Election {
   }
 }
 
-fn serve(address: net.Address, roster: Roster) {
+fn load_identity(options: Options) -> tls.Identity? {
+  match (options.certificate, options.key) {
+    (none, none) => none
+    (some(certificate), some(key)) => config.load_identity(certificate.path(), key.path())
+    else => fail config.invalid("--certificate", "it and --key have to be given together")
+  }
+}
+
+fn serve(address: net.Address, roster: Roster, identity: tls.Identity?) {
   has_listened = listener.serve(
     address.host,
     address.port,
     talk.options,
     port => Console.line("listening on {address.line_with_port(port)}"),
-    connection => talk.handle_connection(edit connection, roster),
+    connection => {
+      if identity is some(ours) {
+        connection.start_tls(socket => Tls.accept(socket, ours, [], none) is :secured)
+      }
+
+      talk.handle_connection(edit connection, roster)
+    },
     talk.send_goodbye,
   )
   if not has_listened { tasks.quit(1) }
@@ -46,9 +63,10 @@ fn serve(address: net.Address, roster: Roster) {
 fn main() {
   system.private_file_modes()  // The saved reports name the volunteers.
   options = cli.read<Options>("tally-wire")
+  identity = load_identity(options)
   with saved_state.Store = database.open_in(options.data.path()) {
     regions = adopt_election(options.election.path()).regions.values()
     roster = access.read_roster(options.tokens.path(), regions)
-    database.upkeep().run(() => serve(options.listen, roster))
+    database.upkeep().run(() => serve(options.listen, roster, identity))
   }
 }

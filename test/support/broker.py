@@ -19,10 +19,10 @@ def configure(columns, regions, teams):
 
 
 @contextlib.contextmanager
-def running(data):
+def running(data, *flags):
     """Runs the broker on a data folder, and kills it afterward."""
     command = [os.environ["PROGRAM"], "--listen", "%s:%d" % ADDRESS, "--data", data,
-               "--election", "election.json", "--tokens", "tokens"]
+               "--election", "election.json", "--tokens", "tokens", *flags]
     with subprocess.Popen(command, stdout=subprocess.PIPE) as process:
         try:
             assert process.stdout.readline().startswith(b"listening"), "the broker didn't start"
@@ -32,8 +32,10 @@ def running(data):
 
 
 class Client:
-    def __init__(self, name):
+    def __init__(self, name, tls=None):
         self.socket = socket.create_connection(ADDRESS, timeout=120)
+        if tls:
+            self.socket = tls.wrap_socket(self.socket, server_hostname="localhost")
         self.lines = self.socket.makefile()
         self.ask(f"AUTH test-token-for-{name}")
 
