@@ -4,8 +4,8 @@
 SPEC.md is silent on these. Each has the answer that the broker gives today.
 
 - **How many voices are enough?** The election file says. It's two by default, and never fewer.
-- **Can a majority outvote a dissenter?** No. One report of other figures that add up disputes a station, whether it comes before or after the others agree, until its team or a checker retracts it. So one team can hold a station back, but can't push one through.
-- **Do figures that don't add up dispute a station?** Only once as many voices give them as would confirm a tally, since the posted sheet may really say that. Until then they're taken for a slip, and only the checkers hear of them.
+- **Can a majority outvote a dissenter?** No. One report of other figures that add up disputes a station, whether it comes before or after the others agree, until its team or a checker retracts it. So one team can hold a station back, but can't confirm one alone.
+- **Do figures that don't add up dispute a station?** Only once as many voices give them as would confirm a tally, since the posted sheet may really say that. Until then they're taken for a slip, and only the checkers hear of them. If those voices later prove to be one, the dispute ends.
 - **Is sharing passed along a chain?** Yes. If A shares a team with B, and B a source with C, all three are one voice, whatever figures they give. So a relay can join two voices, and that can withdraw a confirmation. Retracting the relay doesn't part them again: it takes another team with another source.
 
 ## Rules that must always hold
@@ -16,3 +16,15 @@ SPEC.md is silent on these. Each has the answer that the broker gives today.
 5. A desk that was given a tally is told if it's later disputed, even if the desk was offline at the time.
 6. A report that the broker has acknowledged is never lost.
 7. Nobody can speak for another team.
+
+## Other rules
+- Names ignore case. They're 1 to 64 ASCII letters, digits, hyphens, underscores or dots.
+- Voices are worked out for each station apart. Two reports are also linked if one's source is the other's observer or team. So volunteers need names that differ across teams.
+- An observer's second report doesn't replace the first. If they differ and both add up, they dispute the station.
+- A retraction is final, and covers one report. Relays of it that are already on file stand until they're retracted too. A later report of the same figures from the same source is refused, so standing by them again takes a new source.
+- A desk hears nothing of a station that isn't in its total, until it's confirmed.
+- A disagreement compares the new report with one rival: for choice one that adds up, then the best supported, then the one that slips explain best.
+- The election and tokens files are read at startup, so revoking a token takes a restart. After the first start, the election may only gain stations and regions. Any other change to it stops the broker from starting.
+- An election has at most 32 columns and 100,000 stations. A count is at most 999,999,999, and a request 4,096 bytes.
+- A station holds 256 reports. A team may send 32 for a station, and 200,000 in all. Retracted reports count toward those, and exact repeats don't.
+- A connection is closed after a bad sign-in, an unknown command or an overlong line. Unless it follows a feed, it's also closed after five silent minutes.
