@@ -113,6 +113,15 @@ pub fn Evidence.file(edit self, report: Report) -> Receipt {
     every tally: Tally { @support(tally) <= (old self).support(tally) }
   }
 
+  // The spec's own cases, in words that don't depend on how links and relays are defined.
+  claim every earlier in old @entries {
+    if earlier.report.tally == report.tally
+        and (earlier.report.source == report.source
+          or (earlier.report.team == report.team and not earlier.is_retracted)) {
+      @support(report.tally) <= (old self).support(report.tally)
+    }
+  }
+
   original = @entries.find_where(entry => entry.report == report and not entry.is_retracted)
   if original is some(index) { return Receipt { number: index + 1, is_new: false } }
 

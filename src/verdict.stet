@@ -26,7 +26,11 @@ pub fn judge(reports: Evidence, quorum: Quorum) -> Verdict {
 
   // Nobody whose figures add up is overruled.
   claim if result is :confirmed(figures) {
-    every other in reports.tallies() { other == figures or not other.adds_up() }
+    every entry in reports.entries {
+      entry.is_retracted
+        or entry.report.tally == figures
+        or entry.report.tally.parts.sum() != entry.report.tally.total
+    }
   }
 
   // A tally that adds up and has a quorum is only held back by a rival.
