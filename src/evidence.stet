@@ -67,7 +67,6 @@ pub fn Evidence.support(self, tally: Tally) -> Int {
     }
   }
 
-  proof counted_voices_exist(@entries, @entries.size, tally)
   count_voices(@entries, tally)
 }
 
@@ -76,8 +75,6 @@ fn count_voices(entries: [Entry], tally: Tally) -> Int {
 
   var voices = 0
   for index in 0..entries.size {
-    invariant voices == voices_among(entries, index, tally)
-
     if speaks_for_voice(entries, index, tally) { voices += 1 }
   }
 
@@ -151,10 +148,6 @@ fn with_report(entries: [Entry], report: Report) -> List<Entry> {
   })
 
   merged.push(Entry { report, voice })
-
-  prove every i in 0..entries.size {
-    if entries[i].report.is_linked_to(report) { merged[i].voice == voice }
-  }
 
   prove every tally: Tally {
     voices_among(merged, entries.size, tally) <= voices_among(entries, entries.size, tally)

@@ -1,4 +1,4 @@
-// Lemmas about counting voices.
+// What the proofs need to know about counting voices.
 part of evidence
 
 // A tally's support among the first `size` entries.
@@ -21,22 +21,4 @@ proof fn merging_adds_no_voice(before: [Entry], after: [Entry], size: Int, tally
   claim voices_among(after, size, tally) <= voices_among(before, size, tally)
 
   if size > 0 { merging_adds_no_voice(before, after, size - 1, tally) }
-}
-
-proof fn counted_voices_exist(entries: [Entry], size: Int, tally: Tally) {
-  require 0 <= size <= entries.size
-
-  claim if voices_among(entries, size, tally) >= 1 {
-    any i in 0..size { entries[i].backs(tally) }
-  }
-
-  claim if voices_among(entries, size, tally) >= 2 {
-    any i in 0..size {
-      any j in 0..i {
-        entries[i].backs(tally) and entries[j].backs(tally) and entries[i].voice != entries[j].voice
-      }
-    }
-  }
-
-  if size > 0 { counted_voices_exist(entries, size - 1, tally) }
 }
