@@ -36,7 +36,7 @@ fn voices_for(heard: [Heard], figures: [Int; 3]) -> Int {
   voices
 }
 
-fn confirmed_figures(heard: [Heard], quorum: Int) -> [Int; 3]? {
+fn credible_figures(heard: [Heard], quorum: Int) -> List<[Int; 3]> {
   var credible = List<[Int; 3]>()
   for report in heard {
     [red, blue, sum] = report.figures
@@ -45,7 +45,11 @@ fn confirmed_figures(heard: [Heard], quorum: Int) -> [Int; 3]? {
     }
   }
 
-  [only] = credible else return none
+  credible
+}
+
+fn confirmed_figures(heard: [Heard], quorum: Int) -> [Int; 3]? {
+  [only] = credible_figures(heard, quorum) else return none
   if only[0] + only[1] == only[2] and voices_for(heard, only) >= quorum { only } else { none }
 }
 
@@ -57,20 +61,62 @@ fn hear(edit heard: List<Heard>, report: Heard) {
   if not is_stale { heard.push_unique(report) }
 }
 
-// ## The comparison
+// Station n is in `region_of[n]`. Oti's name begins Oti-north's, so their notices are stored side
+// by side.
+const region_of: List<Name> = ["oti", "oti", "oti-north"]
+
+type Model { quorum: Int, stations: [List<Heard>; 3] = [[], [], []], feeds: Map<Name, List<Text>> }
 
 fn written(figures: [Int; 3]) -> Text { "red={figures[0]} blue={figures[1]} total={figures[2]}" }
 
+fn Model.total(self, region: Name) -> Text {
+  var sum = [0, 0, 0], count = 0
+  for station, heard in @stations {
+    if region_of[station] == region and confirmed_figures(heard, @quorum) is some(figures) {
+      count += 1
+      for column, figure in figures { sum[column] += figure }
+    }
+  }
+
+  "region={region} stations={count} : {written(sum)}"
+}
+
+// Edits a station's reports, and adds any notice that its desk is then owed.
+fn Model.change(edit self, station: Int, make_edit: fn(edit List<Heard>)) {
+  was = confirmed_figures(@stations[station], @quorum)
+  make_edit(edit @stations[station])
+  now = confirmed_figures(@stations[station], @quorum)
+  if was == now { return }
+
+  is_disputed = credible_figures(@stations[station], @quorum).size > 1
+  if was is some(figures) {
+    @announce(station, if is_disputed { "DISPUTED" } else { "WITHDRAWN" }, figures)
+  }
+
+  if now is some(figures) { @announce(station, "CONFIRMED", figures) }
+}
+
+fn Model.announce(edit self, station: Int, headline: Str, figures: [Int; 3]) {
+  region = copy region_of[station]
+  notice = "{headline} station=v{station} : {written(figures)} | {@total(region)}"
+  edit feed = @feeds.get_or_insert(region, [])
+  feed.push("{feed.size + 1} {notice}")
+}
+
+// ## The comparison
+
 // Most reports agree, and names overlap now and then, so that stations go in and out of the total.
-fn draw_report(edit rng: random.Rng) -> Heard {
+// Each station has figures of its own, so that one can't pass for another in a sum.
+fn draw_report(edit rng: random.Rng, station: Int) -> Heard {
+  more = 1_000 * station
   Heard {
     observer: "o{rng.below(30)}",
     team: "t{rng.below(8)}",
     source: "{["p", "p", "o", "t"][rng.below(4)]}{rng.below(12)}",
     figures: match rng.below(10) {
-      0 => [98, 120, 218]
-      1 | 2 => [102, 98, 218]
-      else => [120, 98, 218]
+      0 => [98, 120 + more, 218 + more]
+      1 | 2 => [102 + more, 98, 218 + more]
+      else => [120 + more, 98, 218 + more]
     },
   }
 }
@@ -81,46 +127,34 @@ fn Heard.as_report(self) -> Report {
   report
 }
 
-test "a desk's feed and its total always match the model" (seed: u64, needs_three: Bool) {
-  quorum = if needs_three { 3 } else { 2 }
-  var state = State()
-  state.adopt(
-    election.parse(
-      "\{\"quorum\": {quorum}," + `"columns": ["red", "blue"], "regions": {"volta": ["v0", "v1"]}}`
-    )
-  )
+fn notices_for(state: State, region: Name) -> List<Text> {
+  var cursor = Feed.desk(region).follow_after(state, 0), lines = ""
+  while cursor.is_behind(state) { lines.add(cursor.advance(state)) }
+  lines.lines().map(line => copy line)
+}
 
-  var rng = random.new(seed), model: [List<Heard>; 2] = [[], []]
-  var cursor = Feed.desk("volta").follow_after(state, 0), at_desk = Map<Text, Text>()
-  for _ in 0..30 {
-    station = rng.below(2)
-    if rng.below(4) == 0 and not model[station].is_empty() {
-      index = rng.below(model[station].size)
-      model[station][index].stands = false
+test "each desk's notices and total always match the model" (seed: u64, needs_three: Bool) {
+  quorum = if needs_three { 3 } else { 2 }
+  rest = `"columns": ["red", "blue"], "regions": {"oti": ["v0", "v1"], "oti-north": ["v2"]}}`
+  var state = State()
+  state.adopt(election.parse("\{\"quorum\": {quorum}, {rest}"))
+
+  var rng = random.new(seed), model = Model { quorum, feeds: Map() }
+  for _ in 0..45 {
+    station = rng.below(3)
+    if rng.below(4) == 0 and not model.stations[station].is_empty() {
+      index = rng.below(model.stations[station].size)
+      model.change(station, heard => heard[index].stands = false)
       _ = retract(edit state, Caller { role: :checker, name: "esi" }, "v{station}", index + 1)
     } else {
-      report = draw_report(edit rng)
-      hear(edit model[station], report)
+      report = draw_report(edit rng, station)
+      model.change(station, heard => hear(edit heard, report))
       _ = file_report(edit state, "v{station}", report.as_report()) catch :retracted {}
     }
 
-    for line in cursor.advance(state).lines() {
-      words = line.words().list()
-      if words[1] == "CONFIRMED" {
-        expect not at_desk.has(words[2])
-        at_desk[words[2]] = words[4..7].join(" ")
-      } else {
-        expect at_desk.swap_remove(words[2]) == words[4..7].join(" ")
-      }
+    for region in Set.of(region_of) {
+      expect notices_for(state, region) == (model.feeds.get(region) else [])
+      expect total(state, region) == "OK {model.total(region)}"
     }
-
-    var sum = [0, 0, 0]
-    for index, heard in model {
-      figures = confirmed_figures(heard, quorum)
-      expect at_desk.get("station=v{index}") == figures.map(each => written(each))
-      for column, count in figures else [0, 0, 0] { sum[column] += count }
-    }
-
-    expect total(state, "volta") == "OK region=volta stations={at_desk.size} : {written(sum)}"
   }
 }
