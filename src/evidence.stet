@@ -2,6 +2,7 @@
 part evidence_lemmas
 
 import server/store
+import ./independence { Picks, agree_separately, are_joined, has_voices, is_chain }
 import ./names { Name }
 import ./rejection { Rejection }
 import ./tally { Tally }
@@ -59,6 +60,10 @@ pub fn Evidence.tallies(self) -> List<Tally> {
 
 // The number of separate voices that give exactly these figures.
 pub fn Evidence.support(self, tally: Tally) -> Int {
+  claim has_voices(@entries, tally, at_least: result) by {
+    counted_voices_are_separate(@entries, tally)
+  }
+
   claim if result >= 2 {
     any a in @entries {
       any b in @entries {

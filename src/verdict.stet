@@ -1,6 +1,7 @@
 // Decides what a station's reports amount to. The order that they came in makes no difference.
 import ./election { Quorum }
 import ./evidence { Evidence }
+import ./independence
 import ./tally { Tally }
 
 pub type Verdict = pending | confirmed(Tally) | disputed
@@ -9,6 +10,11 @@ pub fn judge(reports: Evidence, quorum: Quorum) -> Verdict {
   // A confirmed tally adds up, and has a quorum of voices.
   claim if result is :confirmed(figures) {
     figures.parts.sum() == figures.total and reports.support(figures) >= quorum
+  }
+
+  // That's as many reports as the quorum, whatever it is, and no chain of links joins any two.
+  claim if result is :confirmed(figures) {
+    independence.has_voices(reports.entries, figures, at_least: quorum)
   }
 
   // However voices are counted, no one observer, team or source can confirm a tally alone.

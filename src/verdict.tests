@@ -39,3 +39,19 @@ test "a rival that doesn't add up is taken for a slip again if its voices prove 
   _ = reports.file(report_by("yaw", "d", "p3", unbalanced))
   expect judge(reports, 2) == :confirmed(posted)
 }
+
+test "three reports with nothing in common aren't three voices if a chain joins two of them" {
+  var reports = evidence_of([
+    report_by("ama", "a", "p1"),
+    report_by("kofi", "b", "p2"),
+    report_by("abena", "c", "p3"),
+    report_by("yaw", "d", "p1", unbalanced),
+    report_by("kojo", "e", "p3", unbalanced),
+  ])
+  reports.retract(4)
+  expect judge(reports, 3) == :confirmed(posted)
+
+  _ = reports.file(report_by("efua", "d", "kojo", unbalanced))
+  expect judge(reports, 3) == :pending
+  expect judge(reports, 2) == :confirmed(posted)
+}

@@ -1,0 +1,48 @@
+// What NOTES.md means by separate voices, for claims to use. It's written from the reports alone,
+// and shares nothing with the code that links them, numbers their voices or counts those.
+import ./evidence { Entry, Report }
+import ./tally { Tally }
+
+pub spec fn share_something(a: Report, b: Report) -> Bool {
+  a.team == b.team
+    or a.source == b.source
+    or a.observer == b.observer
+    or a.source == b.team
+    or a.source == b.observer
+    or b.source == a.team
+    or b.source == a.observer
+}
+
+// Some positions in a station's reports.
+pub spec data Picks { at: List<Int> }
+
+// Each report in the chain shares something with the next. It may go through reports that were
+// retracted, or that give other figures.
+pub spec fn is_chain(entries: [Entry], chain: [Int]) -> Bool {
+  chain.all(index => 0 <= index < entries.size) and every step in 1..chain.size {
+    share_something(entries[chain[step - 1]].report, entries[chain[step]].report)
+  }
+}
+
+// A report is joined to itself, by a chain of one.
+pub spec fn are_joined(entries: [Entry], from: Int, to: Int) -> Bool {
+  any chain: Picks {
+    is_chain(entries, chain.at) and chain.at.first() == from and chain.at.last() == to
+  }
+}
+
+// These reports all stand and give the tally, and no chain joins any two of them.
+pub spec fn agree_separately(entries: [Entry], picked: [Int], tally: Tally) -> Bool {
+  picked.all(index => {
+    entries.get(index) is some(entry) and not entry.is_retracted and entry.report.tally == tally
+  })
+    and every later in 0..picked.size {
+      every earlier in 0..later { not are_joined(entries, picked[earlier], picked[later]) }
+    }
+}
+
+pub spec fn has_voices(entries: [Entry], tally: Tally, at_least: Int) -> Bool {
+  any picked: Picks {
+    picked.at.size >= at_least and agree_separately(entries, picked.at, tally)
+  }
+}
