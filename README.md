@@ -80,6 +80,6 @@ A **notice** begins with its number, which is what to pass to `FOLLOW` after rec
 - A tally is judged confirmed only if its parts add up to its total, it has a quorum of voices, and no report that stands gives other figures that add up. At least two of its reports differ in observer, team and source. One that adds up and has a quorum is held back only by a rival ([verdict.stet](src/verdict.stet)).
 - After every change, including a dispute, each figure in a region's saved total equals the sum over its confirmed stations ([results.stet](src/results.stet)). This takes the storage library on trust.
 
-**Checked on every change,** which isn't saved otherwise ([state.stet](src/state.stet)): the confirmed stations are just those judged so, a notice is saved for the desk whenever a tally joins or leaves them, and a desk's saved notices never change.
+**Checked on every change,** which isn't saved otherwise ([state_rules.stet](src/state_rules.stet)): the confirmed stations are just those judged so, a notice is saved for the desk whenever a tally joins or leaves them, and a desk's saved notices never change.
 
 **Only tested:** that unrelated reports stay separate voices and that a desk's feed matches a slow model; that notices are delivered, and acknowledged reports kept, through races, crashes and disk faults; who may do what; the slips and the checkers' notices; and reading and writing lines. Scripts run the built broker at its limits, over TLS, and on 41,000 stations with 200 teams reporting at once.

@@ -1,0 +1,55 @@
+// The rules that every change to the stored data has to follow.
+part of state
+
+pub State is saved_state.Stored {
+  // This runs after every change, and nothing is saved if a rule is broken.
+  fn rules(before: State, after: State, edit tx: saved_state.Tx) {
+    had_confirmed = before.results.confirmed
+    confirmed = after.results.confirmed
+
+    follow_verdicts =
+      after.stations.all_changes(before.stations, (code, _, _) => after.follows_verdict(code))
+    tx.guard_rule("the results keep up with the reports", follow_verdicts)
+
+    have_verdicts =
+      confirmed.all_changes(had_confirmed, (code, _, _) => after.follows_verdict(code))
+    tx.guard_rule("the results change only as the reports do", have_verdicts)
+
+    desks_are_told = confirmed.all_changes(had_confirmed, (code, was, now) => {
+      is_told = after.announces(before, code, was, has_joined: false)
+        and after.announces(before, code, now, has_joined: true)
+      is_told or was == now
+    })
+
+    tx.guard_rule("a desk is told of each tally that joins or leaves its total", desks_are_told)
+
+    bulletins_are_fixed = after.bulletins.all_old_rows(before.bulletins, _ => false)
+    tx.guard_rule("a bulletin is never changed or removed", bulletins_are_fixed)
+
+    // With `new_results_add_up`, this shows that the totals are right in every saved State.
+    if not tx.skips_proof {
+      proved require if before.results.add_up() { after.results.add_up() }
+    }
+  }
+}
+
+pub proof fn new_results_add_up() { claim State {}.results.add_up() }
+
+fn State.follows_verdict(self, code: Name) -> Bool {
+  station = @stations.get(code) else return false
+  match verdict.judge(station.evidence, @quorum) {
+    :confirmed(tally) => @results.confirmed.get(code) == Confirmed { region: station.region, tally }
+    :pending | :disputed => not @results.confirmed.has(code)
+  }
+}
+
+// Returns whether there's a bulletin since `before` about this result, if there is a result.
+fn State.announces(self, before: State, code: Name, outcome: Confirmed?, has_joined: Bool) -> Bool {
+  Confirmed { region, tally } = outcome else return true
+  added = @bulletins.all().under(region).after((region, before.bulletins.count_under(region)))
+  added.values().any(bulletin => {
+    bulletin.station == code
+      and bulletin.tally == tally
+      and (bulletin.status is :confirmed) == has_joined
+  })
+}
