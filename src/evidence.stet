@@ -103,8 +103,48 @@ spec fn is_copy(report: Report, entries: [Entry]) -> Bool {
 
 pub data Receipt { number: Int, is_new: Bool }
 
+// The report is on file under this number, and stands.
+pub spec fn Evidence.holds(self, number: Int, report: Report) -> Bool {
+  @entries.get(number - 1) is some(entry) and entry.report == report and not entry.is_retracted
+}
+
+// Each of the earlier reports is in its place, and is retracted only if it was.
+spec fn begins_with(entries: [Entry], earlier: [Entry]) -> Bool {
+  entries.size >= earlier.size and every index in 0..earlier.size {
+    entries[index].report == earlier[index].report
+      and entries[index].is_retracted == earlier[index].is_retracted
+  }
+}
+
 // Files a report, unless it's already on file.
 pub fn Evidence.file(edit self, report: Report) -> Receipt {
+  // The receipt is for this very report, and nothing else is added, altered or retracted.
+  claim if succeeds { @holds(result.number, report) }
+  claim if succeeds and result.is_new {
+    begins_with(@entries, old @entries)
+      and @entries.size == result.number == (old @entries).size + 1
+  } else {
+    self == old self
+  }
+
+  // A report is accepted if there's room for it, unless its figures were retracted.
+  claim if (old @entries).size < 256
+      and (old @entries).count(entry => entry.report.team == report.team) < 32
+      and not (old @entries).any(
+        entry => entry.is_retracted and entry.report.tally == report.tally
+      ) {
+    succeeds
+  }
+
+  // Retracted figures never come back from the same source.
+  claim every earlier in old @entries {
+    if earlier.is_retracted
+        and earlier.report.tally == report.tally
+        and earlier.report.source == report.source {
+      self == old self
+    }
+  }
+
   // Sending a report again changes nothing.
   claim if (old @entries).any(entry => entry.report == report) { self == old self }
 
@@ -139,6 +179,8 @@ pub fn Evidence.file(edit self, report: Report) -> Receipt {
 
 // Adds a report, and merges the voices that it's linked to.
 fn with_report(entries: [Entry], report: Report) -> List<Entry> {
+  claim result.size == entries.size + 1 and begins_with(result, entries)
+  claim result[entries.size].report == report and not result[entries.size].is_retracted
   claim if links_are_kept(entries) { links_are_kept(result) }
   claim if is_copy(report, entries) {
     every tally: Tally {
@@ -179,6 +221,12 @@ pub fn Evidence.entry(self, number: Int) -> read Entry {
 // source, and would then count as a new voice.
 pub fn Evidence.retract(edit self, number: Int) {
   require 1 <= number <= @entries.size
+
+  // It retracts that report, and changes nothing else.
+  claim @entries == (old @entries).with_item_at(number - 1, Entry {
+    ..(old @entries)[number - 1],
+    is_retracted: true,
+  })
 
   @entries[number - 1].is_retracted = true
 }

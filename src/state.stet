@@ -57,6 +57,10 @@ pub fn State.adopt(edit self, election: Election) {
   }
 
   for code, region in election.regions {
+    invariant every known: Name {
+      if (old @stations).row(known) is some(station) { @stations.row(known) == station }
+    }
+
     @results.open_region(region, @columns.size)
     if not @stations.has(code) { @stations.insert(code, Station { region }) }
   }
@@ -71,6 +75,11 @@ pub fn State.verdict(self, code: Name) -> Verdict {
 }
 
 pub fn State.file(edit self, code: Name, report: Report) -> Receipt {
+  // A report that gets a receipt is among its station's, under that number.
+  claim if succeeds {
+    @stations.row(code) is some(station) and station.evidence.holds(result.number, report)
+  }
+
   before = @station(code)
   var station = copy before
   receipt = station.evidence.file(report)
@@ -92,6 +101,11 @@ fn State.spend_quota(edit self, team: Name) {
 }
 
 pub fn State.retract(edit self, code: Name, number: Int, caller: Name) {
+  claim if succeeds {
+    @stations.row(code) is some(station)
+      and station.evidence.entries.get(number - 1)?.is_retracted == true
+  }
+
   var station = @station(code)
   if station.evidence.entry(number).is_retracted { return }
   station.evidence.retract(number)

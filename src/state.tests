@@ -1,4 +1,4 @@
-import ./samples { posted, report_by, swapped }
+import ./samples { evidence_of, posted, report_by, swapped }
 
 const dissent = report_by("yaw", "c", "p3", swapped)
 
@@ -21,35 +21,70 @@ test "a team's quota covers all stations, and a repeat doesn't use it" {
 
 // ## Breaking each rule on purpose, which the commands never do
 
-fn is_allowed(make_edit: fn(edit State) fails Rejection) -> Bool {
-  before = with_v1_confirmed()
+fn is_allowed(before: State, make_edit: fn(edit State) fails Rejection) -> Bool {
   var after = copy before, tx = saved_state.fake_tx("", Moment.epoch())
   make_edit(edit after)
   saved_state.run_rules(before, after, edit tx)
   tx.broken_rule is none
 }
 
+fn replace_reports(edit state: State, reports: [Report]) {
+  state.stations.put("v1", Station { region: "volta", evidence: evidence_of(reports) })
+}
+
+test "a report can't be dropped, altered or renumbered, even if the verdict stays the same" {
+  ama = report_by("ama", "a", "p1")
+  kofi = report_by("kofi", "b", "p2")
+  yaw = report_by("yaw", "c", "p3")
+  var before = with_v1_confirmed()
+  _ = before.file("v1", yaw)
+  expect is_allowed(before, state => replace_reports(edit state, [
+    ama,
+    kofi,
+    yaw,
+    report_by("efua", "d", "p4"),
+  ]))
+  expect not is_allowed(before, state => replace_reports(edit state, [ama, kofi]))
+  expect not is_allowed(before, state => replace_reports(edit state, [ama, yaw, kofi]))
+  expect not is_allowed(before, state => replace_reports(edit state, [
+    ama,
+    kofi,
+    report_by("yaw", "d", "p3"),
+  ]))
+
+  before.retract("v1", 3, "c")
+  expect not is_allowed(before, state => replace_reports(edit state, [ama, kofi, yaw]))
+}
+
+test "a station can't be dropped or moved, and the quorum and the columns can't change" {
+  before = with_v1_confirmed()
+  expect not is_allowed(before, state => state.stations.remove("v2"))
+  expect not is_allowed(before, state => state.stations.put("v2", Station { region: "oti" }))
+  expect not is_allowed(before, state => state.quorum = 3)
+  expect not is_allowed(before, state => state.columns.reverse())
+}
+
 test "a disputed station can't stay in the results" {
-  expect is_allowed(state => { _ = state.file("v1", dissent) })
-  expect not is_allowed(state => {
+  expect is_allowed(with_v1_confirmed(), state => { _ = state.file("v1", dissent) })
+  expect not is_allowed(with_v1_confirmed(), state => {
     _ = state.stations.update("v1", station => { _ = station.evidence.file(dissent) })
   })
 }
 
 test "the results can't change unless the reports do" {
-  expect not is_allowed(state => state.results.withdraw("v1"))
-  expect not is_allowed(state => {
+  expect not is_allowed(with_v1_confirmed(), state => state.results.withdraw("v1"))
+  expect not is_allowed(with_v1_confirmed(), state => {
     state.results.confirm("v2", Confirmed { region: "volta", tally: posted })
   })
 }
 
 test "a tally can't leave the results without a word to the desk" {
-  expect not is_allowed(state => {
+  expect not is_allowed(with_v1_confirmed(), state => {
     _ = state.stations.update("v1", station => { _ = station.evidence.file(dissent) })
     state.results.withdraw("v1")
   })
 }
 
 test "a bulletin can't be taken back" {
-  expect not is_allowed(state => state.bulletins.remove(("volta", 1)))
+  expect not is_allowed(with_v1_confirmed(), state => state.bulletins.remove(("volta", 1)))
 }

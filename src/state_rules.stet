@@ -7,6 +7,22 @@ pub State is saved_state.Stored {
     had_confirmed = before.results.confirmed
     confirmed = after.results.confirmed
 
+    reports_are_kept = after.stations.all_changes(before.stations, (_, was, now) => {
+      earlier = was else return true
+      now is some(later) and later.keeps(earlier)
+    })
+
+    kept_reports =
+      tx.keeps_rule("no report is lost or altered, and no retraction undone", reports_are_kept)
+    proved require kept_reports
+
+    is_same_election = after.quorum == before.quorum and after.columns == before.columns
+    kept_election = tx.keeps_rule(
+      "the quorum and the columns are fixed",
+      is_same_election or before.stations.size() == 0,
+    )
+    proved require kept_election
+
     follow_verdicts =
       after.stations.all_changes(before.stations, (code, _, _) => after.follows_verdict(code))
     tx.guard_rule("the results keep up with the reports", follow_verdicts)
@@ -34,6 +50,16 @@ pub State is saved_state.Stored {
 }
 
 pub proof fn new_results_add_up() { claim State {}.results.add_up() }
+
+// A station may gain reports and retractions, and its voices may merge.
+fn Station.keeps(self, earlier: Station) -> Bool {
+  entries = @evidence.entries
+  @region == earlier.region and every index, was in earlier.evidence.entries {
+    entries.get(index) is some(now)
+      and now.report == was.report
+      and (now.is_retracted or not was.is_retracted)
+  }
+}
 
 fn State.follows_verdict(self, code: Name) -> Bool {
   station = @stations.get(code) else return false
