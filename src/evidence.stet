@@ -58,12 +58,18 @@ pub fn Evidence.tallies(self) -> List<Tally> {
   tallies
 }
 
-// The number of separate voices that give exactly these figures.
-pub fn Evidence.support(self, tally: Tally) -> Int {
+// `support`, for a proof that can't call code.
+pub spec fn Evidence.voices_for(self, tally: Tally) -> Int {
   claim has_voices(@entries, tally, at_least: result) by {
     counted_voices_are_separate(@entries, tally)
   }
 
+  voices_among(@entries, @entries.size, tally)
+}
+
+// The number of separate voices that give exactly these figures.
+pub fn Evidence.support(self, tally: Tally) -> Int {
+  claim result == @voices_for(tally)
   claim if result >= 2 {
     any a in @entries {
       any b in @entries {

@@ -1,11 +1,12 @@
 // The stored data, and the changes that can be made to it.
-part state_rules
+part state_facts, state_rules
 
 import server/saved_state
 import server/store
 import ./alerts { Alert, Cause }
 import ./election { Election, InvalidElection, Quorum }
 import ./evidence { Evidence, Receipt, Report }
+import ./independence
 import ./names { Name }
 import ./rejection { Rejection }
 import ./results { Confirmed, Results, Total }
@@ -60,6 +61,8 @@ pub fn State.adopt(edit self, election: Election) {
     invariant every known: Name {
       if (old @stations).row(known) is some(station) { @stations.row(known) == station }
     }
+
+    invariant if (old self).confirms_as_judged() { @confirms_as_judged() }
 
     @results.open_region(region, @columns.size)
     if not @stations.has(code) { @stations.insert(code, Station { region }) }
@@ -116,6 +119,10 @@ pub fn State.retract(edit self, code: Name, number: Int, caller: Name) {
 // Saves a station whose reports have changed, brings the results into line with it, and tells its
 // region's desk of any difference.
 fn State.revise(edit self, code: Name, station: Station) {
+  claim if (old self).confirms_as_judged() and (old @stations).row(code)?.region == station.region {
+    @confirms_as_judged()
+  }
+
   @stations.put(code, station)
   judged = verdict.judge(station.evidence, @quorum)
   if @results.confirmed.get(code) is some(released) {

@@ -42,14 +42,13 @@ pub State is saved_state.Stored {
     bulletins_are_fixed = after.bulletins.all_old_rows(before.bulletins, _ => false)
     tx.guard_rule("a bulletin is never changed or removed", bulletins_are_fixed)
 
-    // With `new_results_add_up`, this shows that the totals are right in every saved State.
+    // With `new_state_is_valid`, this shows that the facts in state_facts.stet always hold.
     if not tx.skips_proof {
       proved require if before.results.add_up() { after.results.add_up() }
+      proved require if before.confirms_as_judged() { after.confirms_as_judged() }
     }
   }
 }
-
-pub proof fn new_results_add_up() { claim State {}.results.add_up() }
 
 // A station may gain reports and retractions, and its voices may merge.
 fn Station.keeps(self, earlier: Station) -> Bool {

@@ -1,12 +1,43 @@
 // Decides what a station's reports amount to. The order that they came in makes no difference.
 import ./election { Quorum }
-import ./evidence { Evidence }
+import ./evidence { Entry, Evidence }
 import ./independence
 import ./tally { Tally }
 
 pub type Verdict = pending | confirmed(Tally) | disputed
 
+// The rules in NOTES.md, for claims to use.
+pub spec fn confirms(reports: Evidence, figures: Tally, quorum: Quorum) -> Bool {
+  figures.parts.sum() == figures.total
+    and reports.voices_for(figures) >= quorum
+    and every entry in reports.entries {
+      if can_dispute(entry, reports, quorum) { entry.report.tally == figures }
+    }
+}
+
+pub spec fn is_disputed(reports: Evidence, quorum: Quorum) -> Bool {
+  any a in reports.entries {
+    any b in reports.entries {
+      can_dispute(a, reports, quorum)
+        and can_dispute(b, reports, quorum)
+        and a.report.tally != b.report.tally
+    }
+  }
+}
+
+spec fn can_dispute(entry: Entry, reports: Evidence, quorum: Quorum) -> Bool {
+  figures = entry.report.tally
+  not entry.is_retracted
+    and (figures.parts.sum() == figures.total or reports.voices_for(figures) >= quorum)
+}
+
 pub fn judge(reports: Evidence, quorum: Quorum) -> Verdict {
+  claim every figures: Tally {
+    (result == :confirmed(figures)) == confirms(reports, figures, quorum)
+  }
+
+  claim (result is :disputed) == is_disputed(reports, quorum)
+
   // A confirmed tally adds up, and has a quorum of voices.
   claim if result is :confirmed(figures) {
     figures.parts.sum() == figures.total and reports.support(figures) >= quorum
