@@ -21,9 +21,9 @@ pub fn Results.new() -> Results { Results {} }
 // ## The rule
 
 // One of the numbers in a Total.
-type Measure = stations | part(column: Int) | total
+pub type Measure = stations | part(column: Int) | total
 
-spec fn Total.measure(self, measure: Measure) -> Int {
+pub spec fn Total.measure(self, measure: Measure) -> Int {
   match measure {
     :stations => @stations
     :part(column) => @parts.get(column) else 0
@@ -31,21 +31,37 @@ spec fn Total.measure(self, measure: Measure) -> Int {
   }
 }
 
-spec fn Confirmed.share(self, region: Name, measure: Measure) -> Int {
-  if @region != region { return 0 }
+// What one station with this tally adds to a Total.
+pub spec fn share_of(tally: Tally, measure: Measure) -> Int {
   match measure {
     :stations => 1
-    :part(column) => @tally.parts.get(column) else 0
-    :total => @tally.total
+    :part(column) => tally.parts.get(column) else 0
+    :total => tally.total
   }
+}
+
+spec fn Confirmed.share(self, region: Name, measure: Measure) -> Int {
+  if @region == region { share_of(@tally, measure) } else { 0 }
+}
+
+pub spec fn Results.measure(self, region: Name, measure: Measure) -> Int {
+  @totals.row(region)?.measure(measure) else 0
 }
 
 // Each number in a region's total is the sum over that region's confirmed stations.
 pub spec fn Results.add_up(self) -> Bool {
   every region: Name {
     every measure: Measure {
-      (@totals.row(region)?.measure(measure) else 0)
-        == @confirmed.sum(station => station.share(region, measure))
+      @measure(region, measure) == @confirmed.sum(station => station.share(region, measure))
+    }
+  }
+}
+
+spec fn Results.has_moved(self, before: Results, station: Confirmed, times: Int) -> Bool {
+  every region: Name {
+    every measure: Measure {
+      @measure(region, measure)
+        == before.measure(region, measure) + times * station.share(region, measure)
     }
   }
 }
@@ -63,6 +79,7 @@ pub fn Results.confirm(edit self, code: Name, station: Confirmed) {
   require not @confirmed.has(code)
 
   claim if (old self).add_up() { @add_up() }
+  claim @has_moved(old self, station, times: 1)
 
   @totals.put(station.region, @total(station.region).plus(1, station.tally))
   @confirmed.insert(code, station)
@@ -71,6 +88,7 @@ pub fn Results.confirm(edit self, code: Name, station: Confirmed) {
 // Does nothing unless the station is confirmed.
 pub fn Results.withdraw(edit self, code: Name) {
   claim if (old self).add_up() { @add_up() }
+  claim if (old @confirmed).row(code) is some(station) { @has_moved(old self, station, times: -1) }
 
   station = @confirmed.get(code) else return
   @totals.put(station.region, @total(station.region).plus(-1, station.tally))

@@ -9,7 +9,7 @@ import ./evidence { Evidence, Receipt, Report }
 import ./independence
 import ./names { Name }
 import ./rejection { Rejection }
-import ./results { Confirmed, Results, Total }
+import ./results { Confirmed, Measure, Results, Total }
 import ./tally { Tally }
 import ./verdict { Status, Verdict }
 
@@ -21,6 +21,8 @@ pub data Station { region: Name, evidence: Evidence = Evidence() }
 // Tells a desk that a tally has joined its region's total, if `status` is confirmed, or else has
 // left it. `total` is the new total.
 pub data Bulletin { station: Name, status: Status, tally: Tally, total: Total }
+
+pub type Bulletins = store.Table<(Name, Int), Bulletin>
 
 pub type State {
   pub readonly quorum: Quorum = 2,
@@ -63,6 +65,7 @@ pub fn State.adopt(edit self, election: Election) {
     }
 
     invariant if (old self).confirms_as_judged() { @confirms_as_judged() }
+    invariant if (old self).feeds_add_up() { @feeds_add_up() }
 
     @results.open_region(region, @columns.size)
     if not @stations.has(code) { @stations.insert(code, Station { region }) }
@@ -123,24 +126,63 @@ fn State.revise(edit self, code: Name, station: Station) {
     @confirms_as_judged()
   }
 
+  claim if (old self).feeds_add_up() { @feeds_add_up() }
+
   @stations.put(code, station)
   judged = verdict.judge(station.evidence, @quorum)
   if @results.confirmed.get(code) is some(released) {
     if judged == :confirmed(released.tally) { return }
-    @results.withdraw(code)
-    @tell_desk(station.region, code, judged.status(), released.tally)
+    @take_back(code, released, if judged is :pending { :pending } else { :disputed })
   }
 
   if judged is :confirmed(tally) {
     // allow(slow-guard): it adds up at most 32 numbers.
-    @results.confirm(code, Confirmed { region: station.region, tally })
-    @tell_desk(station.region, code, :confirmed, tally)
+    @release(code, Confirmed { region: station.region, tally })
   }
 }
 
-fn State.tell_desk(edit self, region: Name, station: Name, status: Status, tally: Tally) {
-  bulletin = Bulletin { station, status, tally, total: @results.total(region) }
-  @bulletins.insert((region, @bulletins.count_under(region) + 1), bulletin)
+fn State.release(edit self, code: Name, outcome: Confirmed) {
+  claim if (old self).feeds_add_up() { @feeds_add_up() }
+
+  @results.confirm(code, outcome)
+  total = @results.total(outcome.region)
+  append(edit @bulletins, outcome.region, Bulletin {
+    station: code,
+    status: :confirmed,
+    tally: outcome.tally,
+    total,
+  })
+}
+
+fn State.take_back(edit self, code: Name, outcome: Confirmed, status: Status) {
+  proved require @results.confirmed.row(code) == outcome and status is not :confirmed
+
+  claim if (old self).feeds_add_up() { @feeds_add_up() }
+
+  @results.withdraw(code)
+  total = @results.total(outcome.region)
+  append(edit @bulletins, outcome.region, Bulletin {
+    station: code,
+    status,
+    tally: outcome.tally,
+    total,
+  })
+}
+
+fn append(edit bulletins: Bulletins, region: Name, bulletin: Bulletin) {
+  claim if have_no_gaps(old bulletins) { have_no_gaps(bulletins) }
+  claim if have_no_gaps(old bulletins)
+      and totals_follow_on(old bulletins)
+      and bulletin.follows(latest(old bulletins, region)) {
+    totals_follow_on(bulletins)
+  }
+
+  claim latest(bulletins, region) == bulletin
+  claim every other: Name {
+    if other != region { latest(bulletins, other) == latest(old bulletins, other) }
+  }
+
+  bulletins.insert((region, bulletins.count_under(region) + 1), bulletin)
 }
 
 fn State.tell_checkers(edit self, station: Name, report: Int, cause: Cause) {

@@ -5,6 +5,7 @@ part of state
 pub proof fn new_state_is_valid() {
   claim State {}.results.add_up()
   claim State {}.confirms_as_judged()
+  claim State {}.feeds_add_up()
 }
 
 // The confirmed stations are just those that their reports confirm, each with those figures and in
@@ -35,4 +36,53 @@ pub proof fn confirmed_stations_are_corroborated(state: State, code: Name) {
       and state.stations.row(code) is some(station)
       and independence.has_voices(station.evidence.entries, released.tally, at_least: state.quorum)
   }
+}
+
+// The running total in each desk's latest bulletin is its region's saved total, and each earlier
+// one leads to the next.
+spec fn State.feeds_add_up(self) -> Bool {
+  have_no_gaps(@bulletins) and totals_follow_on(@bulletins) and every region: Name {
+    every measure: Measure {
+      latest_total(@bulletins, region, measure) == @results.measure(region, measure)
+    }
+  }
+}
+
+spec fn have_no_gaps(bulletins: Bulletins) -> Bool {
+  opaque
+  every region: Name {
+    every number: Int {
+      (bulletins.row((region, number)) is not none)
+        == (1 <= number <= bulletins.count_in(:under(region)))
+    }
+  }
+}
+
+spec fn totals_follow_on(bulletins: Bulletins) -> Bool {
+  opaque
+  every region: Name {
+    every number: Size {
+      if bulletins.row((region, number + 1)) is some(next) {
+        next.follows(bulletins.row((region, number)))
+      }
+    }
+  }
+}
+
+// A bulletin has the total of the one before, plus the tally that it confirms or less the one that
+// it takes back. A feed starts from 0.
+spec fn Bulletin.follows(self, previous: Bulletin?) -> Bool {
+  every measure: Measure {
+    share = results.share_of(@tally, measure)
+    change = if @status is :confirmed { share } else { -share }
+    @total.measure(measure) == (previous?.total.measure(measure) else 0) + change
+  }
+}
+
+spec fn latest(bulletins: Bulletins, region: Name) -> Bulletin? {
+  bulletins.row((region, try Int.of(bulletins.count_in(:under(region)))))
+}
+
+spec fn latest_total(bulletins: Bulletins, region: Name, measure: Measure) -> Int {
+  latest(bulletins, region)?.total.measure(measure) else 0
 }
