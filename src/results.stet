@@ -95,6 +95,11 @@ pub fn Results.withdraw(edit self, code: Name) {
   @confirmed.remove(code)
 }
 
+// Returns whether the region's total has these figures for the station.
+pub fn Results.counts(self, code: Name, region: Name, tally: Tally) -> Bool {
+  @confirmed.get(code) is some(station) and station.region == region and station.tally == tally
+}
+
 pub fn Results.total(self, region: Name) -> Total {
   @totals.get(region) else panic("every station's region has been opened")
 }

@@ -65,7 +65,9 @@ pub fn State.adopt(edit self, election: Election) {
     }
 
     invariant if (old self).confirms_as_judged() { @confirms_as_judged() }
+    invariant identical(@results.confirmed, old @results.confirmed)
     invariant if (old self).feeds_add_up() { @feeds_add_up() }
+    invariant if (old self).desks_are_up_to_date() { @desks_are_up_to_date() }
 
     @results.open_region(region, @columns.size)
     if not @stations.has(code) { @stations.insert(code, Station { region }) }
@@ -127,6 +129,7 @@ fn State.revise(edit self, code: Name, station: Station) {
   }
 
   claim if (old self).feeds_add_up() { @feeds_add_up() }
+  claim if (old self).desks_are_up_to_date() { @desks_are_up_to_date() }
 
   @stations.put(code, station)
   judged = verdict.judge(station.evidence, @quorum)
@@ -143,6 +146,7 @@ fn State.revise(edit self, code: Name, station: Station) {
 
 fn State.release(edit self, code: Name, outcome: Confirmed) {
   claim if (old self).feeds_add_up() { @feeds_add_up() }
+  claim if (old self).desks_are_up_to_date() { @desks_are_up_to_date() }
 
   @results.confirm(code, outcome)
   total = @results.total(outcome.region)
@@ -158,6 +162,7 @@ fn State.take_back(edit self, code: Name, outcome: Confirmed, status: Status) {
   proved require @results.confirmed.row(code) == outcome and status is not :confirmed
 
   claim if (old self).feeds_add_up() { @feeds_add_up() }
+  claim if (old self).desks_are_up_to_date() { @desks_are_up_to_date() }
 
   @results.withdraw(code)
   total = @results.total(outcome.region)
@@ -175,6 +180,13 @@ fn append(edit bulletins: Bulletins, region: Name, bulletin: Bulletin) {
       and totals_follow_on(old bulletins)
       and bulletin.follows(latest(old bulletins, region)) {
     totals_follow_on(bulletins)
+  }
+
+  claim every code: Name {
+    every tally: Tally {
+      net_confirmations(bulletins, code, tally)
+        == net_confirmations(old bulletins, code, tally) + bulletin.effect_on(code, tally)
+    }
   }
 
   claim latest(bulletins, region) == bulletin

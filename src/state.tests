@@ -85,6 +85,23 @@ test "a tally can't leave the results without a word to the desk" {
   })
 }
 
+test "a desk can't be told that a tally has joined or left its total when it hasn't" {
+  (station, status) =
+    each(("v2", Status.confirmed), ("v1", :confirmed), ("v1", :disputed), ("v2", :pending))
+  expect not is_allowed(with_v1_confirmed(), state => {
+    total = state.results.total("volta")
+    append(edit state.bulletins, "volta", Bulletin { station, status, tally: posted, total })
+  })
+}
+
+test "a dispute can't be sent to another region's desk too" {
+  expect not is_allowed(with_v1_confirmed(), state => {
+    _ = state.file("v1", dissent)
+    dispute = state.bulletins.get(("volta", 2)) else panic("the desk was told")
+    append(edit state.bulletins, "oti", dispute)
+  })
+}
+
 test "a bulletin can't be taken back" {
   expect not is_allowed(with_v1_confirmed(), state => state.bulletins.remove(("volta", 1)))
 }

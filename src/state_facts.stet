@@ -6,6 +6,7 @@ pub proof fn new_state_is_valid() {
   claim State {}.results.add_up()
   claim State {}.confirms_as_judged()
   claim State {}.feeds_add_up()
+  claim State {}.desks_are_up_to_date()
 }
 
 // The confirmed stations are just those that their reports confirm, each with those figures and in
@@ -36,6 +37,26 @@ pub proof fn confirmed_stations_are_corroborated(state: State, code: Name) {
       and state.stations.row(code) is some(station)
       and independence.has_voices(station.evidence.entries, released.tally, at_least: state.quorum)
   }
+}
+
+// Each bulletin that confirmed a tally has been matched by one that took it back, except for one
+// if the station has that tally now.
+spec fn State.desks_are_up_to_date(self) -> Bool {
+  every code: Name {
+    every tally: Tally {
+      net_confirmations(@bulletins, code, tally)
+        == Int(@results.confirmed.row(code)?.tally == tally)
+    }
+  }
+}
+
+spec fn net_confirmations(bulletins: Bulletins, code: Name, tally: Tally) -> Int {
+  opaque
+  bulletins.sum(bulletin => bulletin.effect_on(code, tally))
+}
+
+spec fn Bulletin.effect_on(self, code: Name, tally: Tally) -> Int {
+  if @station != code or @tally != tally { 0 } else if @status is :confirmed { 1 } else { -1 }
 }
 
 // The running total in each desk's latest bulletin is its region's saved total, and each earlier

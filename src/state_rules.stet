@@ -39,8 +39,21 @@ pub State is saved_state.Stored {
 
     tx.guard_rule("a desk is told of each tally that joins or leaves its total", desks_are_told)
 
+    bulletins_are_true = after.bulletins.all_changes(before.bulletins, ((region, _), _, now) => {
+      bulletin = now else return true
+      was_in = before.results.counts(bulletin.station, region, bulletin.tally)
+      is_in = after.results.counts(bulletin.station, region, bulletin.tally)
+      was_in != is_in and is_in == (bulletin.status is :confirmed)
+    })
+
+    tx.guard_rule(
+      "a desk is only told of a tally that joins or leaves its total",
+      bulletins_are_true,
+    )
+
     bulletins_are_fixed = after.bulletins.all_old_rows(before.bulletins, _ => false)
-    tx.guard_rule("a bulletin is never changed or removed", bulletins_are_fixed)
+    kept_bulletins = tx.keeps_rule("a bulletin is never changed or removed", bulletins_are_fixed)
+    proved require kept_bulletins
 
     // With `new_state_is_valid`, this shows that the facts in state_facts.stet always hold.
     if not tx.skips_proof {
@@ -49,6 +62,9 @@ pub State is saved_state.Stored {
       proved require if before.confirms_as_judged() and before.feeds_add_up() {
         after.feeds_add_up()
       }
+
+      proved require if before.desks_are_up_to_date() { after.desks_are_up_to_date() }
+      proved require if before.confirms_as_judged() and before.feeds_add_up() { bulletins_are_true }
     }
   }
 }
