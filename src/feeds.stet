@@ -30,7 +30,7 @@ fn Feed.notice(self, state: State, number: Int) -> Text {
   }
 }
 
-pub type Cursor { feed: Feed, last_sent: Int }
+pub type Cursor { pub readonly feed: Feed, last_sent: Int }
 
 pub fn Feed.follow_after(self, state: State, number: Int) -> Cursor {
   // Waiting for that number would skip the notices before it.

@@ -10,10 +10,13 @@ import server/config
 import server/listener
 import server/rules
 import server/saved_state
-import ./access { Roster }
+import ./access { Role, Roster }
 import ./election { Election, InvalidElection }
-import ./state { database }
+import ./evidence { Evidence }
+import ./names { Name }
+import ./state { State, database }
 import ./talk
+import ./wording
 
 data Options is cli.Cli {
   listen: net.Address,     // where clients connect
@@ -23,6 +26,48 @@ data Options is cli.Cli {
   certificate: cli.File?,  // to require TLS, the certificate and its chain, as PEM
   key: cli.File?,          // the certificate's private key, as PEM
 }
+
+// ## Who may do what
+// These hold on every path through the program, and don't rely on the checks in access.stet.
+
+// The caller whose token opened this connection has this role and name.
+spec fn is_caller(role: Role, name: Name) -> Bool {
+  any Roster.identify returned caller { caller.role == role and caller.name == name }
+}
+
+spec fn has_role(role: Role) -> Bool {
+  any Roster.identify returned caller { caller.role == role }
+}
+
+// A connection has one caller.
+claim before Roster.identify inside talk.handle_connection { Roster.identify never called }
+
+// Only its own team files a report, and only that team or a checker retracts it.
+claim before Evidence.file(_, report) inside talk.handle_connection {
+  is_caller(:team, report.team)
+}
+
+claim before Evidence.retract(reports, number) inside talk.handle_connection {
+  has_role(:checker)
+    or (reports.entries.get(number - 1) is some(entry) and is_caller(:team, entry.report.team))
+}
+
+// The checkers are told truly who retracted it.
+claim before State.retract(_, _, _, name) inside talk.handle_connection {
+  is_caller(:checker, name) or is_caller(:team, name)
+}
+
+// A report is only written out for a checker, and a region's figures for its desk or a checker.
+claim before wording.report inside talk.handle_connection { has_role(:checker) }
+claim before wording.bulletin(region) inside talk.handle_connection { is_caller(:desk, region) }
+
+claim before wording.total(region) inside talk.handle_connection {
+  has_role(:checker) or is_caller(:desk, region)
+}
+
+claim before wording.tally inside talk.handle_connection { has_role(:checker) or has_role(:desk) }
+
+// ## Starting
 
 fn adopt_election(file: Path) -> Election {
   {

@@ -145,6 +145,50 @@ test "only a checker can read reports" {
   with_server(() => { expect refusal(each("a", "volta"), "SHOW v1") == "forbidden" })
 }
 
+test "each request is granted to those whom README.md names, and forbidden to everyone else" {
+  (request, allowed) = each(
+    ("REPORT v1 yaw a p3 {posted}", "a"),
+    ("REPORT v1 a b a {swapped}", "b"),
+    ("REPORT v1 yaw volta p3 {posted}", ""),
+    ("REPORT v1 yaw esi p3 {posted}", ""),
+    ("RETRACT v1 1", "a esi"),
+    ("RETRACT v1 2", "b esi"),
+    ("SHOW v1", "esi"),
+    ("TOTAL volta", "volta esi"),
+    ("TOTAL oti", "oti esi"),
+    ("FOLLOW 0", "volta oti esi"),
+  )
+  with_server(() => {
+    confirm("v1", posted)
+    for caller in everyone {
+      if not allowed.words().has(caller) { expect refusal(caller, request) == "forbidden" }
+    }
+
+    expect send("esi", "SHOW v1") == """
+      OK station=v1 region=volta status=confirmed reports=2
+      report=1 stands=yes voice=1 observer=ama team=a source=p1 : {posted}
+      report=2 stands=yes voice=2 observer=kofi team=b source=p2 : {posted}
+      """
+    for caller in allowed.words() { expect send(caller, request).starts_with("OK") }
+  })
+}
+
+test "a caller can't sign in again as someone else" {
+  with_server(() => {
+    reply = write_bytes("a", "AUTH test-token-for-b\nREPORT v1 kofi b p2 {posted}\n", 1s)
+    expect reply.bytes() == "ERR unknown_command there's no such command\n"
+    expect send("esi", "SHOW v1").ends_with("reports=0")
+  })
+}
+
+test "the broker doesn't start if two teams have the same token" {
+  with_server(() => {
+    send_sigterm()
+    write_file("tokens", "{tokens_file}\nd 1 test-token-for-a\n")
+    expect run_command(arguments).exit_code == 2
+  })
+}
+
 test "the broker doesn't start with a mistake in the tokens file" {
   with_server(() => {
     (owner, complaint) = each(

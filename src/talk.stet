@@ -10,6 +10,7 @@ import ./feeds { Cursor, Feed }
 import ./protocol { Request }
 import ./rejection { Rejection }
 import ./state { database }
+import ./wording
 
 const max_line_size = 4_096
 
@@ -22,6 +23,14 @@ pub const options: listener.Options = listener.Options {
 
 // `cursor` is set once the caller follows a feed.
 data Session { caller: Caller, cursor: Cursor? = none }
+
+spec fn Session.follows_own_feed(self) -> Bool {
+  match @cursor?.feed {
+    none => true
+    some(:checkers) => @caller.role is :checker
+    some(:desk(region)) => @caller.role is :desk and @caller.name == region
+  }
+}
 
 pub fn handle_connection(edit connection: listener.Connection, roster: Roster) {
   converse(edit connection, roster) catch Rejection(reason) {
@@ -36,8 +45,11 @@ fn converse(edit connection: listener.Connection, roster: Roster) {
   caller = roster.identify(connection.socket, token)
   connection.send("OK {caller.role.name}={caller.name}\n")
 
+  spec signed_in = caller
   var session = Session { caller }
   loop {
+    invariant session.caller == signed_in and session.follows_own_feed()
+
     connection.mark_idle()
     line = if edit session.cursor is some(cursor) {
       send_notices_until_line(edit connection, edit cursor)
@@ -51,8 +63,14 @@ fn converse(edit connection: listener.Connection, roster: Roster) {
 }
 
 fn send_notices_until_line(edit connection: listener.Connection, edit cursor: Cursor) -> List<u8> {
+  claim cursor.feed == old cursor.feed
+  claim before wording.report { (old cursor.feed) is :checkers }
+  claim before wording.bulletin(region) { (old cursor.feed) == :desk(region) }
+
   connection.idle_timeout = forever  // A follower may only listen. TCP keepalive drops a dead one.
   loop {
+    invariant cursor.feed == old cursor.feed
+
     notices = cursor.advance(database.state())
     connection.send(notices)
     news = database.watch(state => cursor.is_behind(state)) catch e {
@@ -66,6 +84,9 @@ fn send_notices_until_line(edit connection: listener.Connection, edit cursor: Cu
 }
 
 fn Session.respond(edit self, line: [u8]) -> Text {
+  claim @caller == old @caller
+  claim if (old self).follows_own_feed() { @follows_own_feed() }
+
   @run(protocol.parse(line, database.state().columns)) catch e {
     match e {
       // The client may be speaking another protocol, so its later lines mustn't be run.
