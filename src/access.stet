@@ -37,11 +37,11 @@ pub type Roster { tokens: config.Tokens, callers: Map<Text, Caller> }
 
 pub fn read_roster(file: Path, regions: [Name]) -> Roster {
   tokens = config.tokens_from_file(file)
-  var callers = Map<Text, Caller>()
+  var callers = Map<Text, Caller>(), roles = Map<Name, Role>()
   for role in Role.all {
     for owner in tokens.names_with(role.number) {
       name = names.parse(owner) else fail config.invalid("--tokens", "{owner} isn't a valid name")
-      if callers.get(owner) is some(earlier) and earlier.role != role {
+      if roles.get_or_insert(name, role) != role {
         fail config.invalid("--tokens", "{owner} has more than one role")
       }
 

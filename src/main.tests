@@ -193,6 +193,7 @@ test "the broker doesn't start with a mistake in the tokens file" {
   with_server(() => {
     (owner, complaint) = each(
       ("a 3", "more than one role"),
+      ("A 3", "more than one role"),
       ("bono 2", "isn't named after a region"),
       ("d 4", "has to be 1, 2 or 3"),
       ("d=e 1", "isn't a valid name"),
