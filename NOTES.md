@@ -26,5 +26,5 @@ SPEC.md is silent on these. Each has the answer that the broker gives today.
 - A disagreement compares the new report with one rival: for choice one that adds up, then the best supported, then the one that slips explain best.
 - The election and tokens files are read at startup, so revoking a token takes a restart. After the first start, the election may only gain stations and regions. Any other change to it stops the broker from starting.
 - An election has at most 32 columns and 100,000 stations. A count is at most 999,999,999, and a request 4,096 bytes.
-- A station holds 256 reports. A team may send 32 for a station, and 200,000 in all. Retracted reports count toward those, and exact repeats don't.
+- A station holds 256 reports. A team may send 32 for a station, and 200,000 in all. Retracted reports count toward those, and exact repeats don't. A report that there's no room for is refused as such, even if its figures were retracted.
 - A connection is closed after a bad sign-in, an unknown command or an overlong line. Unless it follows a feed, it's also closed after five silent minutes.

@@ -170,17 +170,24 @@ pub fn Evidence.file(edit self, report: Report) -> Receipt {
     }
   }
 
-  original = @entries.find_where(entry => entry.report == report and not entry.is_retracted)
-  if original is some(index) { return Receipt { number: index + 1, is_new: false } }
+  if @number_of(report) is some(number) { return Receipt { number, is_new: false } }
+
+  // This comes before the next test, or a team with no room could use that to try out any number
+  // of guesses at another's figures, and leave no trace.
+  @check_room_for(report.team)
 
   // A copy that arrives late mustn't bring back what was retracted.
   if @entries.any(entry => entry.is_retracted and report.relays(entry.report)) {
     fail Rejection.retracted
   }
 
-  @check_room_for(report.team)
   @entries = with_report(@entries, report)
   Receipt { number: @entries.size, is_new: true }
+}
+
+// Returns none unless this very report is on file and stands.
+pub fn Evidence.number_of(self, report: Report) -> Int? {
+  1 + try @entries.find_where(entry => entry.report == report and not entry.is_retracted)
 }
 
 // Adds a report, and merges the voices that it's linked to.

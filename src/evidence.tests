@@ -53,6 +53,10 @@ test "a team that has used its quota doesn't shut out another, and may still rep
 test "a station holds 256 reports" {
   var evidence = evidence_of(List.filled_by(256, i => report_by("o{i}", "t{i}", "p{i}")))
   expect evidence.file(report_by("ama", "a", "new")) fails :station_full
+
+  // The refusal doesn't give away that these figures were retracted.
+  evidence.retract(1)
+  expect evidence.file(report_by("ama", "a", "p0")) fails :station_full
 }
 
 test "a retracted report comes back by a fresh look, and not by a repeat or a relay" {

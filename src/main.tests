@@ -296,6 +296,16 @@ test "a dispute ends when the report's team or a checker retracts it" {
   })
 }
 
+test "a team that can't file a report can't test guesses at a retracted one" {
+  with_server(() => {
+    _ = send("a", "REPORT v1 ama a p1 {posted}\nRETRACT v1 1")
+    for number in 0..32 { _ = send("b", "REPORT v1 kofi b b{number} {unbalanced}") }
+    for guess in [swapped, posted] {
+      expect refusal("b", "REPORT v1 kofi b a {guess}") == "over_quota"
+    }
+  })
+}
+
 // ## Desks
 
 const v1_confirmed = "CONFIRMED station=v1 : {posted} | region=volta stations=1 : {posted}"

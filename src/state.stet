@@ -89,23 +89,22 @@ pub fn State.file(edit self, code: Name, report: Report) -> Receipt {
   }
 
   before = @station(code)
+
+  // The quota comes first, so that a team which has used it learns nothing from why it's refused.
+  sent = @reports_by_team.get(report.team) else 0
+  if sent >= team_quota and before.evidence.number_of(report) is none { fail Rejection.over_quota }
+
   var station = copy before
   receipt = station.evidence.file(report)
   if not receipt.is_new { return receipt }
 
-  @spend_quota(report.team)
+  @reports_by_team.put(report.team, sent + 1)
   @revise(code, station)
   for cause in alerts.causes(before.evidence, station.evidence) {
     @tell_checkers(code, receipt.number, cause)
   }
 
   receipt
-}
-
-fn State.spend_quota(edit self, team: Name) {
-  sent = @reports_by_team.get(team) else 0
-  if sent >= team_quota { fail Rejection.over_quota }
-  @reports_by_team.put(team, sent + 1)
 }
 
 pub fn State.retract(edit self, code: Name, number: Int, caller: Name) {

@@ -19,6 +19,13 @@ test "a team's quota covers all stations, and a repeat doesn't use it" {
   expect state.file("v2", report_by("kofi", "b", "p6")).number == 1
 }
 
+test "a team that has used its whole quota can't test guesses at a retracted report" {
+  var state = with_v1_confirmed()
+  state.retract("v1", 1, "a")
+  state.reports_by_team.put("c", 200_000)
+  expect state.file("v1", report_by("yaw", "c", "a", each(posted, swapped))) fails :over_quota
+}
+
 // ## Breaking each rule on purpose, which the commands never do
 
 fn is_allowed(before: State, make_edit: fn(edit State) fails Rejection) -> Bool {
