@@ -3,6 +3,7 @@
 ## Open questions
 SPEC.md is silent on these. Each has the answer that the broker gives today.
 
+- **Should a team be told a station's status?** It is, in each reply, and that lets it test a guess: if another team has reported, the right figures give `confirmed` and others give `disputed`. `ERR retracted` likewise shows a right guess at retracted figures. Each wrong guess is filed under the team's name, so it gets at most 32 for a station, and checkers hear of any that differs from a report that stands. Report numbers also show how many reports a station has. Leaving those out of a team's replies would hide more, but would change the protocol.
 - **How many voices are enough?** The election file says. It's two by default, and never fewer.
 - **Can a majority outvote a dissenter?** No. One report of other figures that add up disputes a station, whether it comes before or after the others agree, until its team or a checker retracts it. So one team can hold a station back, but can't confirm one alone.
 - **Do figures that don't add up dispute a station?** Only once as many voices give them as would confirm a tally, since the posted sheet may really say that. Until then they're taken for a slip, and only the checkers hear of them. If those voices later prove to be one, the dispute ends.
@@ -14,8 +15,9 @@ SPEC.md is silent on these. Each has the answer that the broker gives today.
 3. A tally whose parts don't add up to its total is never confirmed.
 4. Each regional total equals the sum of its currently confirmed stations, including after a dispute.
 5. A desk that was given a tally is told if it's later disputed, even if the desk was offline at the time.
-6. A report that the broker has acknowledged is never lost.
-7. Nobody can speak for another team.
+6. A report that the broker has acknowledged is never lost or altered, and a retraction is final.
+7. Nobody can speak for another team. Only checkers read reports, and a desk reads only its own region's figures.
+8. A reply to a team gives away no figure or name in another team's report, beyond whether it matches one that the team sent.
 
 ## Other rules
 - Names ignore case. They're 1 to 64 ASCII letters, digits, hyphens, underscores or dots.

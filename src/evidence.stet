@@ -2,7 +2,9 @@
 part evidence_lemmas
 
 import server/store
-import ./independence { Picks, agree_separately, are_joined, has_voices, is_chain }
+import ./independence {
+  Picks, agree_separately, are_joined, came_from, has_voices, is_chain, share_something,
+}
 import ./names { Name }
 import ./rejection { Rejection }
 import ./tally { Tally }
@@ -122,25 +124,69 @@ spec fn begins_with(entries: [Entry], earlier: [Entry]) -> Bool {
   }
 }
 
+// `after` is `before` and one more report, which stands. The voices that it shares something with
+// have become one, under the lowest of their numbers, and the others are as they were.
+pub spec fn is_added(before: [Entry], report: Report, after: [Entry]) -> Bool {
+  if after.size != before.size + 1 { return false }
+  newest = after[before.size]
+  begins_with(after, before)
+    and newest.report == report
+    and not newest.is_retracted
+    and is_voice_for(before, report, newest.voice)
+    and every index in 0..before.size {
+      voice = before[index].voice
+      after[index].voice == if reaches(before, report, voice) { newest.voice } else { voice }
+    }
+}
+
+pub spec fn is_voice_for(entries: [Entry], report: Report, voice: Int) -> Bool {
+  if not entries.any(entry => share_something(entry.report, report)) {
+    return voice == entries.size + 1
+  }
+
+  reaches(entries, report, voice) and every entry in entries {
+    if share_something(entry.report, report) { voice <= entry.voice }
+  }
+}
+
+pub spec fn reaches(entries: [Entry], report: Report, voice: Int) -> Bool {
+  entries.any(entry => entry.voice == voice and share_something(entry.report, report))
+}
+
+// The position of this very report, if it's on file and stands.
+pub spec fn Evidence.original(self, report: Report) -> Int? {
+  @entries.find_where(entry => entry.report == report and not entry.is_retracted)
+}
+
+pub spec fn Evidence.refusal(self, report: Report) -> Rejection? {
+  opaque
+  if @original(report) is not none { return none }
+  if @entries.size >= 256 { return :station_full }
+  if @entries.count(entry => entry.report.team == report.team) >= 32 { return :over_quota }
+  is_stale = any entry in @entries {
+    entry.is_retracted and entry.report.tally == report.tally and came_from(report, entry.report)
+  }
+
+  if is_stale { :retracted } else { none }
+}
+
+// The report was filed in `before`, or found there, to give `after`.
+pub spec fn Receipt.records(self, before: Evidence, report: Report, after: Evidence) -> Bool {
+  match before.original(report) {
+    some(index) => not @is_new and @number == index + 1 and after == before
+    none =>
+      @is_new and @number == after.entries.size and is_added(before.entries, report, after.entries)
+  }
+}
+
 // Files a report, unless it's already on file.
 pub fn Evidence.file(edit self, report: Report) -> Receipt {
   // The receipt is for this very report, and nothing else is added, altered or retracted.
   claim if succeeds { @holds(result.number, report) }
-  claim if succeeds and result.is_new {
-    begins_with(@entries, old @entries)
-      and @entries.size == result.number == (old @entries).size + 1
-  } else {
-    self == old self
-  }
+  claim if succeeds { result.records(old self, report, self) } else { self == old self }
 
-  // A report is accepted if there's room for it, unless its figures were retracted.
-  claim if (old @entries).size < 256
-      and (old @entries).count(entry => entry.report.team == report.team) < 32
-      and not (old @entries).any(
-        entry => entry.is_retracted and entry.report.tally == report.tally
-      ) {
-    succeeds
-  }
+  // A report is accepted if there's room for it, unless it relays one that was retracted.
+  claim if (old self).refusal(report) is some(reason) { fails reason } else { succeeds }
 
   // Retracted figures never come back from the same source.
   claim every earlier in old @entries {
@@ -192,8 +238,7 @@ pub fn Evidence.number_of(self, report: Report) -> Int? {
 
 // Adds a report, and merges the voices that it's linked to.
 fn with_report(entries: [Entry], report: Report) -> List<Entry> {
-  claim result.size == entries.size + 1 and begins_with(result, entries)
-  claim result[entries.size].report == report and not result[entries.size].is_retracted
+  claim is_added(entries, report, result)
   claim if links_are_kept(entries) { links_are_kept(result) }
   claim if is_copy(report, entries) {
     every tally: Tally {

@@ -77,3 +77,22 @@ proof fn counted_voices_are_separate(entries: [Entry], tally: Tally) {
 
   prove agree_separately(entries, picked.at, tally)
 }
+
+pub proof fn same_backers_give_same_voices(
+  one: [Entry],
+  other: [Entry],
+  size: Int,
+  ours: Tally,
+  theirs: Tally,
+) {
+  require 0 <= size <= one.size == other.size
+  require every i in 0..size {
+    one[i].voice == other[i].voice and one[i].backs(ours) == other[i].backs(theirs)
+  }
+
+  claim voices_among(one, size, ours) == voices_among(other, size, theirs)
+
+  if size > 0 {
+    same_backers_give_same_voices(one, other, size - 1, ours, theirs)
+  }
+}

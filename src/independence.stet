@@ -3,14 +3,14 @@
 import ./evidence { Entry, Report }
 import ./tally { Tally }
 
+pub spec fn came_from(relay: Report, original: Report) -> Bool {
+  relay.source == original.source
+    or relay.source == original.observer
+    or relay.source == original.team
+}
+
 pub spec fn share_something(a: Report, b: Report) -> Bool {
-  a.team == b.team
-    or a.source == b.source
-    or a.observer == b.observer
-    or a.source == b.team
-    or a.source == b.observer
-    or b.source == a.team
-    or b.source == a.observer
+  a.team == b.team or a.observer == b.observer or came_from(a, b) or came_from(b, a)
 }
 
 // Some positions in a station's reports.

@@ -296,6 +296,53 @@ test "a dispute ends when the report's team or a checker retracts it" {
   })
 }
 
+// ## What a team can learn
+
+// Team c tries every kind of request, at stations where other teams' reports are pending,
+// confirmed, disputed and retracted. Returns all that it's sent.
+fn replies_to_a_spy(observer: Str, figures: Str, rival: Str) -> List<Text> {
+  var replies = List<Text>()
+  with_server(() => {
+    for station in ["v1", "v2", "o1"] {
+      _ = send("a", "REPORT {station} {observer} a {observer}-photo {figures}")
+    }
+
+    expect send("b", "REPORT v2 kofi b p2 {figures}").ends_with("status=confirmed")
+    expect send("b", "REPORT o1 kofi b p2 {rival}").ends_with("status=disputed")
+    _ = send("b", "REPORT v1 kofi b p2 {rival}\nRETRACT v1 2")
+
+    for station in ["v1", "v2", "o1"] {
+      for request in [
+        "REPORT {station} yaw c p3 {unbalanced}",
+        "REPORT {station} yaw c b {posted}",
+        "REPORT {station} yaw c b {posted}",
+        "REPORT {station} yaw a a {posted}",
+        "RETRACT {station} 1",
+        "RETRACT {station} 4",
+        "RETRACT {station} 5",
+        "SHOW {station}",
+        "TOTAL volta",
+        "FOLLOW 0",
+      ] {
+        replies.push(send("c", request))
+      }
+    }
+
+    // This sends notices to a desk and the checkers.
+    expect send("a", "RETRACT v2 1").ends_with("status=pending")
+    replies.push(receive("c"))
+  })
+
+  replies
+}
+
+test "a team is sent the same bytes, whatever figures and names the other teams gave" {
+  replies = replies_to_a_spy("ama", "red=1 blue=2 total=3", "red=2 blue=1 total=3")
+  expect replies
+    == replies_to_a_spy("abena", "red=120 blue=97 total=217", "red=4000 blue=0 total=4000")
+  expect replies.count(reply => reply.starts_with("OK")) == 12
+}
+
 test "a team that can't file a report can't test guesses at a retracted one" {
   with_server(() => {
     _ = send("a", "REPORT v1 ama a p1 {posted}\nRETRACT v1 1")

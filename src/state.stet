@@ -28,7 +28,7 @@ pub type State {
   pub readonly quorum: Quorum = 2,
   pub readonly columns: List<Name> = [],
   pub readonly stations: store.Table<Name, Station> = store.Table(),
-  reports_by_team: store.Table<Name, Int> = store.Table(),
+  pub readonly reports_by_team: store.Table<Name, Int> = store.Table(),
   pub readonly results: Results = Results(),
   // Each region's bulletins are numbered from 1, and so are the checkers' alerts.
   pub readonly bulletins: store.Table<(Name, Int), Bulletin> = store.Table(),
@@ -82,11 +82,28 @@ pub fn State.verdict(self, code: Name) -> Verdict {
   verdict.judge(@station(code).evidence, @quorum)
 }
 
+pub spec fn State.reports_at(self, code: Name) -> Evidence {
+  @stations.row(code)?.evidence else Evidence()
+}
+
+pub spec fn State.refusal(self, code: Name, report: Report) -> Rejection? {
+  station = @stations.row(code) else return :no_such_station
+  has_quota = (@reports_by_team.row(report.team) else 0) < 200_000
+  if has_quota or station.evidence.original(report) is not none {
+    station.evidence.refusal(report)
+  } else {
+    :over_quota
+  }
+}
+
 pub fn State.file(edit self, code: Name, report: Report) -> Receipt {
   // A report that gets a receipt is among its station's, under that number.
+  claim if succeeds { @reports_at(code).holds(result.number, report) }
   claim if succeeds {
-    @stations.row(code) is some(station) and station.evidence.holds(result.number, report)
+    result.records((old self).reports_at(code), report, @reports_at(code))
   }
+
+  claim if (old self).refusal(code, report) is some(reason) { fails reason } else { succeeds }
 
   before = @station(code)
 

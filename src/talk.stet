@@ -101,6 +101,12 @@ fn Session.respond(edit self, line: [u8]) -> Text {
 }
 
 fn Session.run(edit self, request: Request) -> Text {
+  // A team is only given the two kinds of reply that privacy.stet covers.
+  claim if succeeds and @caller.role is :team {
+    any commands.file_report returned reply { reply == result }
+      or any commands.retract returned reply { reply == result }
+  }
+
   if not @caller.may(request) { fail Rejection.forbidden }
   match request {
     :report(code, report) => database.change(rules.no_caller(), (state, _) => {

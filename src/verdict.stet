@@ -25,10 +25,20 @@ pub spec fn is_disputed(reports: Evidence, quorum: Quorum) -> Bool {
   }
 }
 
-spec fn can_dispute(entry: Entry, reports: Evidence, quorum: Quorum) -> Bool {
+pub spec fn can_dispute(entry: Entry, reports: Evidence, quorum: Quorum) -> Bool {
   figures = entry.report.tally
   not entry.is_retracted
     and (figures.parts.sum() == figures.total or reports.voices_for(figures) >= quorum)
+}
+
+pub spec fn status_of(reports: Evidence, quorum: Quorum) -> Status {
+  opaque
+  if is_disputed(reports, quorum) { return :disputed }
+  if reports.entries.any(entry => confirms(reports, entry.report.tally, quorum)) {
+    :confirmed
+  } else {
+    :pending
+  }
 }
 
 pub fn judge(reports: Evidence, quorum: Quorum) -> Verdict {
@@ -37,6 +47,7 @@ pub fn judge(reports: Evidence, quorum: Quorum) -> Verdict {
   }
 
   claim (result is :disputed) == is_disputed(reports, quorum)
+  claim result.status() == status_of(reports, quorum)
 
   // A confirmed tally adds up, and has a quorum of voices.
   claim if result is :confirmed(figures) {
