@@ -8,6 +8,10 @@ import ./state { State }
 import ./wording
 
 pub fn file_report(edit state: State, code: Name, report: Report) -> Text {
+  claim if succeeds {
+    state.reports_at(code).entries.any(entry => entry.report == report and not entry.is_retracted)
+  }
+
   receipt = state.file(code, report)
   outcome = if receipt.is_new { "recorded" } else { "repeat" }
   adds_up = wording.yes_or_no(report.tally.adds_up())
@@ -15,6 +19,10 @@ pub fn file_report(edit state: State, code: Name, report: Report) -> Text {
 }
 
 pub fn retract(edit state: State, caller: Caller, code: Name, number: Int) -> Text {
+  claim if succeeds {
+    state.reports_at(code).entries.get(number - 1)?.is_retracted == true
+  }
+
   station = state.station(code)
   if not caller.may_retract(station.evidence.entry(number).report) { fail Rejection.forbidden }
   state.retract(code, number, caller.name)

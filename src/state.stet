@@ -125,11 +125,6 @@ pub fn State.file(edit self, code: Name, report: Report) -> Receipt {
 }
 
 pub fn State.retract(edit self, code: Name, number: Int, caller: Name) {
-  claim if succeeds {
-    @stations.row(code) is some(station)
-      and station.evidence.entries.get(number - 1)?.is_retracted == true
-  }
-
   var station = @station(code)
   if station.evidence.entry(number).is_retracted { return }
   station.evidence.retract(number)

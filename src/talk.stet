@@ -4,12 +4,13 @@ import error
 import net
 import server/listener
 import server/rules
+import server/saved_state
 import ./access { Caller, Roster }
 import ./commands
 import ./feeds { Cursor, Feed }
 import ./protocol { Request }
 import ./rejection { Rejection }
-import ./state { database }
+import ./state { State, database }
 import ./wording
 
 const max_line_size = 4_096
@@ -100,7 +101,20 @@ fn Session.respond(edit self, line: [u8]) -> Text {
   }
 }
 
+spec fn is_saved(reply: Text) -> Bool {
+  any saved_state.Database<State>.change<Text> returned saved { saved == reply }
+}
+
 fn Session.run(edit self, request: Request) -> Text {
+  // A report or a retraction is only acknowledged once the store has saved a change that made it.
+  claim if succeeds and request is :report(code, report) {
+    is_saved(result) and commands.file_report(_, code, report) returned _
+  }
+
+  claim if succeeds and request is :retract(code, number) {
+    is_saved(result) and commands.retract(_, _, code, number) returned _
+  }
+
   // A team is only given the two kinds of reply that privacy.stet covers.
   claim if succeeds and @caller.role is :team {
     any commands.file_report returned reply { reply == result }
