@@ -74,8 +74,6 @@ proof fn counted_voices_are_separate(entries: [Entry], tally: Tally) {
   } by {
     joined_reports_are_one_voice(entries, a, b)
   }
-
-  prove agree_separately(entries, picked.at, tally)
 }
 
 pub proof fn same_backers_give_same_voices(

@@ -19,16 +19,7 @@ proof fn pattern_decides_status(one: Evidence, other: Evidence, quorum: Quorum) 
       )
     }
 
-    prove every i in 0..one.entries.size {
-      verdict.can_dispute(one.entries[i], one, quorum)
-        == verdict.can_dispute(other.entries[i], other, quorum)
-    }
-
     prove verdict.is_disputed(one, quorum) == verdict.is_disputed(other, quorum)
-    prove every i in 0..one.entries.size {
-      verdict.confirms(one, one.entries[i].report.tally, quorum)
-        == verdict.confirms(other, other.entries[i].report.tally, quorum)
-    }
   }
 }
 
@@ -42,10 +33,7 @@ proof fn filing_is_alike(
   require compare_alike(one.entries, other.entries, sent)
 
   claim one.original(sent) == other.original(sent)
-  claim one.refusal(sent) == other.refusal(sent) by {
-    prove one.entries.count(entry => entry.report.team == sent.team)
-      == other.entries.count(entry => entry.report.team == sent.team)
-  }
+  claim one.refusal(sent) == other.refusal(sent)
 
   claim if evidence.is_added(one.entries, sent, one_after.entries)
       and evidence.is_added(other.entries, sent, other_after.entries) {

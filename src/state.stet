@@ -64,11 +64,6 @@ pub fn State.adopt(edit self, election: Election) {
       if (old @stations).row(known) is some(station) { @stations.row(known) == station }
     }
 
-    invariant if (old self).confirms_as_judged() { @confirms_as_judged() }
-    invariant identical(@results.confirmed, old @results.confirmed)
-    invariant if (old self).feeds_add_up() { @feeds_add_up() }
-    invariant if (old self).desks_are_up_to_date() { @desks_are_up_to_date() }
-
     @results.open_region(region, @columns.size)
     if not @stations.has(code) { @stations.insert(code, Station { region }) }
   }

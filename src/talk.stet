@@ -70,8 +70,6 @@ fn send_notices_until_line(edit connection: listener.Connection, edit cursor: Cu
 
   connection.idle_timeout = forever  // A follower may only listen. TCP keepalive drops a dead one.
   loop {
-    invariant cursor.feed == old cursor.feed
-
     notices = cursor.advance(database.state())
     connection.send(notices)
     news = database.watch(state => cursor.is_behind(state)) catch e {

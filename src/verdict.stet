@@ -25,7 +25,7 @@ pub spec fn is_disputed(reports: Evidence, quorum: Quorum) -> Bool {
   }
 }
 
-pub spec fn can_dispute(entry: Entry, reports: Evidence, quorum: Quorum) -> Bool {
+spec fn can_dispute(entry: Entry, reports: Evidence, quorum: Quorum) -> Bool {
   figures = entry.report.tally
   not entry.is_retracted
     and (figures.parts.sum() == figures.total or reports.voices_for(figures) >= quorum)
