@@ -76,10 +76,33 @@ A **notice** begins with its number, which is what to pass to `FOLLOW` after rec
 [NOTES.md](NOTES.md) says exactly what counts as a dispute, and has the limits.
 
 ## What's proved
-- Repeating a report leaves the station's reports as they were. Relaying one, with the same figures and its true source, never adds to any tally's support. Nor does a teammate's copy of a report that stands ([evidence.stet](src/evidence.stet)).
-- A tally is judged confirmed only if its parts add up to its total, it has a quorum of voices, and no report that stands gives other figures that add up. At least two of its reports differ in observer, team and source. One that adds up and has a quorum is held back only by a rival ([verdict.stet](src/verdict.stet)).
-- After every change, including a dispute, each figure in a region's saved total equals the sum over its confirmed stations ([results.stet](src/results.stet)). This takes the storage library on trust.
+`stet prove` checks these for every input. They take the storage library on trust, and say nothing of a request that panics, which saves nothing.
 
-**Checked on every change,** which isn't saved otherwise ([state_rules.stet](src/state_rules.stet)): the confirmed stations are just those judged so, a notice is saved for the desk whenever a tally joins or leaves them, and a desk's saved notices never change.
+**Voices** ([evidence.stet](src/evidence.stet), [verdict.stet](src/verdict.stet))
+- Repeating a report leaves the station's reports as they were. Relaying one, with the same figures and its true source, never adds to any tally's support. Nor does a teammate's copy of a report that stands.
+- A tally is confirmed only if its parts add up, and no report that stands gives other figures that add up. As many standing reports give it as the quorum, whatever that is, and no chain of shared teams, sources or observers joins any two of them ([independence.stet](src/independence.stet)).
+- A new report merges just the voices that it shares something with. A tally that adds up and has a quorum of voices is held back only by a rival.
+- A report for a station in the election is accepted, unless it's over a limit in NOTES.md or repeats or relays a retracted one.
 
-**Only tested:** that unrelated reports stay separate voices and that a desk's feed matches a slow model; that notices are delivered, and acknowledged reports kept, through races, crashes and disk faults; who may do what; the slips and the checkers' notices; and reading and writing lines. Scripts run the built broker at its limits, over TLS, and on 41,000 stations with 200 teams reporting at once.
+**Saved data,** after every change ([state_facts.stet](src/state_facts.stet), [state_rules.stet](src/state_rules.stet))
+- The confirmed stations are just those that their reports confirm, each with those figures and in its own region. Each figure in a region's total is the sum over them.
+- A notice is saved for the desk whenever a tally joins or leaves its total, and at no other time. It never changes. Its running total is the one before it, plus or less its tally, and the latest is the region's total.
+- No report is dropped, altered or renumbered, and no retraction is undone. The quorum, the columns and a station's region stay fixed.
+- A `REPORT` or a `RETRACT` gets `OK` only once the store says that it has saved that change ([talk.stet](src/talk.stet)).
+
+Those hold of a data folder that began empty. The rules on confirmed stations, on when a notice is saved, and on what never changes are also **checked at run time,** on the rows that each change edits. The sums aren't.
+
+**Who may do what** ([main.stet](src/main.stet))
+- A report is filed only for the team that signed in on that connection, and retracted only by its team or a checker.
+- The code that writes out a report runs only for a checker, and the code that writes out a region's total only for its desk or a checker. A new reply that spelled them out some other way wouldn't be covered.
+
+**What a team can learn** ([privacy.stet](src/privacy.stet))
+- A team can only `REPORT` and `RETRACT`. The reply or refusal depends on other teams' reports only through their pattern at that station: how many there are, and which stand, add up, agree or are one voice, with each other or with the report that's being sent, and which it names as its source. No other difference in their figures or names shows, and nor does anything about another station or a total.
+- That pattern **does let a team test a guess,** up to its quota (see the top of [NOTES.md](NOTES.md)). The proof doesn't cover how long a reply takes, or `ERR try_again`.
+
+**Only tested**
+- That a token signs in its owner, and that the right callers are let in.
+- Reading and writing lines, so that a request means what it says and a notice shows what was saved. Each desk's whole feed is compared with a slow model, which also checks that unrelated reports stay separate voices, and whether a notice says `DISPUTED` or `WITHDRAWN`.
+- That notices are delivered, and acknowledged reports kept, through races, crashes and disk faults.
+- The slips and the checkers' notices.
+- Scripts run the built broker at its limits, over TLS, and on 41,000 stations with 200 teams reporting at once.

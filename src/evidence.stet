@@ -139,6 +139,7 @@ pub spec fn is_added(before: [Entry], report: Report, after: [Entry]) -> Bool {
     }
 }
 
+// A report that shares nothing starts a voice, with its own number.
 pub spec fn is_voice_for(entries: [Entry], report: Report, voice: Int) -> Bool {
   if not entries.any(entry => share_something(entry.report, report)) {
     return voice == entries.size + 1
@@ -149,6 +150,7 @@ pub spec fn is_voice_for(entries: [Entry], report: Report, voice: Int) -> Bool {
   }
 }
 
+// The report shares something with one of this voice's.
 pub spec fn reaches(entries: [Entry], report: Report, voice: Int) -> Bool {
   entries.any(entry => entry.voice == voice and share_something(entry.report, report))
 }
@@ -158,6 +160,7 @@ pub spec fn Evidence.original(self, report: Report) -> Int? {
   @entries.find_where(entry => entry.report == report and not entry.is_retracted)
 }
 
+// Why a report is refused, if it is. The limits are NOTES.md's, so a slip in a constant shows.
 pub spec fn Evidence.refusal(self, report: Report) -> Rejection? {
   opaque
   if @original(report) is not none { return none }

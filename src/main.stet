@@ -14,7 +14,7 @@ import ./access { Role, Roster }
 import ./election { Election, InvalidElection }
 import ./evidence { Evidence }
 import ./names { Name }
-import ./privacy
+import ./privacy  // so that its proofs are checked
 import ./state { State, database }
 import ./talk
 import ./wording

@@ -81,6 +81,7 @@ pub spec fn State.reports_at(self, code: Name) -> Evidence {
   @stations.row(code)?.evidence else Evidence()
 }
 
+// Why a report is refused, if it is.
 pub spec fn State.refusal(self, code: Name, report: Report) -> Rejection? {
   station = @stations.row(code) else return :no_such_station
   has_quota = (@reports_by_team.row(report.team) else 0) < 200_000
@@ -180,6 +181,7 @@ fn State.take_back(edit self, code: Name, outcome: Confirmed, status: Status) {
   })
 }
 
+// Adds a bulletin to the end of a region's feed.
 fn append(edit bulletins: Bulletins, region: Name, bulletin: Bulletin) {
   claim if have_no_gaps(old bulletins) { have_no_gaps(bulletins) }
   claim if have_no_gaps(old bulletins)
