@@ -196,6 +196,7 @@ test "the broker doesn't start with a mistake in the tokens file" {
       ("A 3", "more than one role"),
       ("bono 2", "isn't named after a region"),
       ("d 4", "has to be 1, 2 or 3"),
+      ("esi 0", "has to be 1, 2 or 3"),
       ("d=e 1", "isn't a valid name"),
     )
     send_sigterm()
