@@ -207,6 +207,34 @@ test "the broker doesn't start with a mistake in the tokens file" {
   })
 }
 
+test "a token has the role on its own line, or else the broker doesn't start" {
+  owner = each("a", "A", "volta", "esi", "d")
+  number = each("0", "1", "2", "3", "03", "4", "1073741824")
+  role = match (owner, number) {
+    ("a" | "A" | "d", "1") => some("team")
+    ("volta", "2") => some("desk")
+    ("esi" | "d", "3" | "03") => some("checker")
+    else => none
+  }
+
+  // The line may come first or last, among a byte order mark, comments, tabs and CRs.
+  tokens = each(
+    "{tokens_file}\n{owner} {number} one-more-test-token\n",
+    "\u{feff}# a 0 comment\r\n\r\n {owner}\t{number}  one-more-test-token \r\n{tokens_file}\n",
+  )
+  with_server(() => {
+    send_sigterm()
+    write_file("tokens", tokens)
+    since = checkpoint()
+    start([])
+    if role is some(name) {
+      expect send("new", "AUTH one-more-test-token") == "OK {name}={owner.lower_ascii()}"
+    } else {
+      expect since.exit_codes() == [2]
+    }
+  })
+}
+
 // ## Reports
 
 test "a station is confirmed by a second voice, and not by a repeat, a teammate or a relay" {
