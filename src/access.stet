@@ -1,4 +1,5 @@
 // Who a token belongs to, and what they may do.
+import io
 import net
 import server/auth_throttle
 import server/config
@@ -53,11 +54,19 @@ pub fn read_roster(file: Path, regions: [Name]) -> Roster {
     }
   }
 
-  if tokens.names().first_where(owner => not callers.has(owner)) is some(owner) {
-    fail config.invalid("--tokens", "the role of {owner} has to be 1, 2 or 3")
-  }
-
+  check_role_numbers(io.read(file).utf8_lossy())
   Roster { tokens, callers }
+}
+
+// A token signs in by its owner's name, so a line with an unknown role would get the role of that
+// owner's other lines. `config.Tokens` can't list the roles that it holds, so this reads the file.
+fn check_role_numbers(contents: Str) {
+  for line in contents.trim_prefix("\u{feff}").lines() {
+    [owner, number, ..] = line.words().list() else continue
+    if not owner.starts_with("#") and not Role.all.any(role => number.to_int() == role.number) {
+      fail config.invalid("--tokens", "the role of {owner} has to be 1, 2 or 3")
+    }
+  }
 }
 
 pub fn Roster.identify(self, socket: net.Conn, token: Str) -> Caller {
