@@ -104,6 +104,21 @@ test "a restart can't change the quorum or the columns, or move or drop a statio
   })
 }
 
+test "a region's misspelled name can be corrected once the broker has refused it" {
+  with_server(() => {
+    send_sigterm()
+    write_file("tokens", "{tokens_file}\nbono 2 test-token-for-bono\n")
+    write_file("election.json", election_file.replace(`"oti"`, `"bonno": ["b1"], "oti"`))
+    expect run_command(arguments).stderr.contains("desk bono isn't named after a region")
+
+    write_file("election.json", election_file.replace(`"oti"`, `"bono": ["b1"], "oti"`))
+    since = checkpoint()
+    start([])
+    expect since.exit_codes() == []
+    expect send("bono", "AUTH test-token-for-bono") == "OK desk=bono"
+  })
+}
+
 test "a shutdown doesn't wait for an idle client or a follower" {
   with_server(() => {
     expect send("volta", "FOLLOW 0").starts_with("OK")
