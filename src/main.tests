@@ -119,6 +119,33 @@ test "a region's misspelled name can be corrected once the broker has refused it
   })
 }
 
+test "a start that's refused for any of its files leaves the election as it was" {
+  grown = election_file.replace(`"v2"`, `"v2", "v3"`)
+  with_server(() => {
+    send_sigterm()
+    write_file("election.json", grown)
+    var flags = copy arguments
+    match each("no tokens", "bad line", "bad role", "dropped station", "no key", "bad key") {
+      "no tokens" => scenarios.remove_file("tokens")
+      "bad line" => write_file("tokens", "{tokens_file}\nd\n")
+      "bad role" => write_file("tokens", "{tokens_file}\nd 4 one-more-test-token\n")
+      "dropped station" => write_file("election.json", grown.replace(`"v1", `, ""))
+      "no key" => flags.add(" --certificate tokens")
+      else => flags.add(" --certificate tokens --key tokens")
+    }
+
+    expect run_command(flags).exit_code == 2
+
+    write_file("election.json", election_file)
+    write_file("tokens", tokens_file)
+    since = checkpoint()
+    start([])
+    expect since.exit_codes() == []
+    reconnect("esi")
+    expect refusal("esi", "SHOW v3") == "no_such_station"
+  })
+}
+
 test "a shutdown doesn't wait for an idle client or a follower" {
   with_server(() => {
     expect send("volta", "FOLLOW 0").starts_with("OK")
