@@ -70,12 +70,17 @@ claim before wording.tally inside talk.handle_connection { has_role(:checker) or
 
 // ## Starting
 
-fn adopt_election(file: Path) -> Election {
-  {
-    described = election.parse(io.read(file))
-    database.change(rules.no_caller(), (state, _) => state.adopt(described))
-    described
-  } catch InvalidElection(invalid) {
+fn read_election(file: Path) -> Election {
+  election.parse(io.read(file)) catch InvalidElection(invalid) {
+    fail config.invalid("--election", invalid.reason)
+  }
+}
+
+fn adopt_election(described: Election) {
+  database.change(
+    rules.no_caller(),
+    (state, _) => state.adopt(described),
+  ) catch InvalidElection(invalid) {
     fail config.invalid("--election", invalid.reason)
   }
 }
@@ -110,9 +115,10 @@ fn main() {
   system.private_file_modes()  // The saved reports name the volunteers.
   options = cli.read<Options>("tally-wire")
   identity = load_identity(options)
+  described = read_election(options.election.path())
+  roster = access.read_roster(options.tokens.path(), described.regions.values())
   with saved_state.Store = database.open_in(options.data.path()) {
-    regions = adopt_election(options.election.path()).regions.values()
-    roster = access.read_roster(options.tokens.path(), regions)
+    adopt_election(described)  // This can't be undone, so every file is checked before it.
     database.upkeep().run(() => serve(options.listen, roster, identity))
   }
 }

@@ -98,6 +98,7 @@ test "a restart can't change the quorum or the columns, or move or drop a statio
     )
     send_sigterm()
     write_file("election.json", election_file.replace(was, now))
+    write_file("tokens", tokens_file.replace("oti 2", "volta 2"))  // No desk needs Oti to exist.
     outcome = run_command(arguments)
     expect outcome.exit_code == 2
     expect outcome.stderr.contains("--election")
