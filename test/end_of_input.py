@@ -1,7 +1,11 @@
 #!/usr/bin/env python3
 """A client whose input ends, as when it's piped into `nc -N`, still gets all that it asked for."""
+import itertools
 import socket
 from support.broker import Client, configure, running
+
+STATIONS = 1_000
+COLUMNS = [f"party-{n}-".ljust(64, "x") for n in range(32)]  # A feed won't fit in a socket's buffers.
 
 
 def piped(name, requests):
@@ -12,12 +16,28 @@ def piped(name, requests):
     return client.lines.read().splitlines()
 
 
-configure(["red"], {"volta": [f"v{n}" for n in range(40)]}, ["a", "b"])
+def report_all(team, count):
+    tally = " ".join(f"{column}={count}" for column in COLUMNS) + f" total={count * len(COLUMNS)}"
+    reports = "".join(f"REPORT v{n} o{team} {team} p{team} {tally}\n" for n in range(STATIONS))
+
+    # A line that was cut off isn't run, since its last number may be short of a digit.
+    replies = piped(team, f"{reports}RETRACT v0 1")
+    assert len(replies) == STATIONS and all(reply.startswith("OK recorded") for reply in replies)
+
+
+configure(COLUMNS, {"volta": [f"v{n}" for n in range(STATIONS)]}, ["a", "b", "c"])
 
 with running("data"):
-    for team in "ab":
-        piped(team, "".join(f"REPORT v{n} o{team} {team} p{team} red=7 total=7\n" for n in range(40)))
-    Client("a").ask("REPORT v0 yaw a p3 red=8 total=8")
+    for team, count in [("a", 7), ("b", 7), ("c", 8)]:
+        report_all(team, count)
 
-    last = piped("volta", "FOLLOW 0\n")[-1]
-    assert last.startswith("41 DISPUTED station=v0 "), last
+    for name, latest in [("volta", 2 * STATIONS), ("esi", STATIONS)]:
+        listener = Client(name)
+        listener.ask("FOLLOW 0", f"OK following latest={latest}")
+        feed = [listener.read() for _ in range(latest)]
+
+        for behind, rest in itertools.product([0, 1, 32, 33, 65, latest], ["", "TOTAL volta\n", "TOT"]):
+            lines = piped(name, f"FOLLOW {latest - behind}\n{rest}")
+            notices = [line for line in lines if not line.startswith("OK ")]
+            assert notices == feed[latest - behind:], f"{name} got {len(notices)} of {behind} notices"
+            assert len(lines) - len(notices) == 1 + rest.count("\n")
