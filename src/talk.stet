@@ -78,8 +78,26 @@ fn send_notices_until_line(edit connection: listener.Connection, edit cursor: Cu
     }
 
     connection.mark_idle()
-    return connection.read_line_or(max_line_size, news.key, () => news.is_due()) else continue
+    line = connection.read_line_or(max_line_size, news.key, () => news.is_due()) catch :closed {
+      // The client has no more to say, but it may still be reading.
+      send_backlog(edit connection, edit cursor)
+      fail listener.EndReason.closed
+    }
+
+    return line else continue
   }
+}
+
+fn send_backlog(edit connection: listener.Connection, edit cursor: Cursor) {
+  claim cursor.feed == old cursor.feed
+
+  while cursor.is_behind(database.state()) {
+    notices = cursor.advance(database.state())
+    connection.send(notices)
+  }
+
+  connection.flush()
+  connection.mark_idle()
 }
 
 fn Session.respond(edit self, line: [u8]) -> Text {
