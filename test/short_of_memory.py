@@ -1,0 +1,34 @@
+#!/usr/bin/env python3
+"""When memory is short, a team can't test guesses at retracted figures and leave no trace."""
+import os
+from concurrent.futures import ThreadPoolExecutor
+from support.broker import Client, configure, figures, running
+
+STATIONS, CONNECTIONS = 3_000, 50
+COLUMNS = [f"party-{n}" for n in range(32)]
+RIGHT, WRONG = figures(COLUMNS, [30_000_000] * 32), figures(COLUMNS, [1] * 32)
+
+
+def fill(first):
+    """Together, these calls save about 38 MB of reports."""
+    team = Client("a")
+    for station in range(first, STATIONS, CONNECTIONS):
+        for number in range(24):
+            team.ask(f"REPORT s{station} {'o' * 64} a {str(number).ljust(64, 'p')} {RIGHT}")
+        team.ask(f"RETRACT s{station} 1")
+
+
+def outcome(name, request):
+    """Returns the reply's second word, such as `recorded` or `try_again`."""
+    return Client(name).ask(request, expected="").split()[1]
+
+
+configure(COLUMNS, {"volta": [f"s{n}" for n in range(STATIONS)]}, ["a", "b"])
+
+with ThreadPoolExecutor(CONNECTIONS) as pool, running("data"):
+    list(pool.map(fill, range(CONNECTIONS)))
+
+os.environ["STET_MEMORY"] = "48M"
+with running("data"):
+    guesses = [outcome("b", f"REPORT s0 kofi b a {guess}") for guess in [WRONG, RIGHT]]
+    assert guesses == ["try_again", "try_again"], guesses
