@@ -425,6 +425,23 @@ test "a team that can't file a report can't test guesses at a retracted one" {
   })
 }
 
+// test/short_of_memory.py has the other reason that a report can't be saved.
+test "while the disk is failing, a right guess at a retracted report looks like a wrong one" {
+  with_server(() => {
+    _ = send("a", "REPORT v1 ama a p1 {posted}\nRETRACT v1 1")
+    set_disk_fault(each(scenarios.DiskFault.full, :error))
+    pause = each(0s, 20s)
+    for guess in [swapped, posted, swapped, posted] {
+      expect refusal("b", "REPORT v1 kofi b a {guess}") == "try_again"
+      wait(pause)
+    }
+
+    set_disk_fault(:ok)
+    wait(1m)
+    expect refusal("b", "REPORT v1 kofi b a {posted}") == "retracted"
+  })
+}
+
 // ## Desks
 
 const v1_confirmed = "CONFIRMED station=v1 : {posted} | region=volta stations=1 : {posted}"

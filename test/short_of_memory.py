@@ -28,7 +28,16 @@ configure(COLUMNS, {"volta": [f"s{n}" for n in range(STATIONS)]}, ["a", "b"])
 with ThreadPoolExecutor(CONNECTIONS) as pool, running("data"):
     list(pool.map(fill, range(CONNECTIONS)))
 
-os.environ["STET_MEMORY"] = "48M"
-with running("data"):
-    guesses = [outcome("b", f"REPORT s0 kofi b a {guess}") for guess in [WRONG, RIGHT]]
-    assert guesses == ["try_again", "try_again"], guesses
+# The limit comes down until the store takes nothing more.
+for megabytes in range(80, 40, -2):
+    os.environ["STET_MEMORY"] = f"{megabytes}M"
+    with running("data"):
+        guesses = [outcome("b", f"REPORT s{megabytes} kofi b a {guess}") for guess in [WRONG, RIGHT]]
+
+    if megabytes == 80:
+        assert guesses == ["recorded", "retracted"], guesses
+    if guesses[0] != "recorded":
+        assert guesses == ["try_again", "try_again"], (megabytes, guesses)
+        break
+else:
+    raise AssertionError("memory was never short")
