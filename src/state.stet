@@ -120,6 +120,11 @@ pub fn State.file(edit self, code: Name, report: Report) -> Receipt {
   receipt
 }
 
+// Gives the store something to save, and leaves the team's count of reports as it is.
+pub fn State.rewrite_count(edit self, team: Name) {
+  @reports_by_team.put(team, @reports_by_team.get(team) else 0)
+}
+
 pub fn State.retract(edit self, code: Name, number: Int, caller: Name) {
   var station = @station(code)
   if station.evidence.entry(number).is_retracted { return }

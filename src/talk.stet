@@ -2,12 +2,14 @@
 // what's on disk.
 import error
 import net
+import server/config
 import server/listener
 import server/rules
 import server/saved_state
 import ./access { Caller, Roster }
 import ./commands
 import ./feeds { Cursor, Feed }
+import ./names { Name }
 import ./protocol { Request }
 import ./rejection { Rejection }
 import ./state { State, database }
@@ -108,6 +110,9 @@ fn Session.respond(edit self, line: [u8]) -> Text {
     match e {
       // The client may be speaking another protocol, so its later lines mustn't be run.
       Rejection(:unknown_command) => fail Rejection.unknown_command
+      // A wrong guess at retracted figures goes unfiled if the store can't save it, so a right one
+      // then has to get the same reply.
+      Rejection(:retracted) if not can_file_for(@caller.name) => Rejection.try_again.reply()
       Rejection(reason) => reason.reply()
       error.Error(failure) => {
         Log.line("can't save a change: {failure}")
@@ -115,6 +120,16 @@ fn Session.respond(edit self, line: [u8]) -> Text {
       }
     }
   }
+}
+
+// Only a write shows whether the disk works, so this makes one that alters nothing.
+fn can_file_for(team: Name) -> Bool {
+  if not config.has_memory_for_growth() { return false }
+  database.change(rules.no_caller(), (state, _) => state.rewrite_count(team)) catch _ {
+    return false
+  }
+
+  true
 }
 
 spec fn is_saved(reply: Text) -> Bool {
