@@ -626,6 +626,16 @@ test "a line that isn't a command closes the connection, and the lines after it 
   })
 }
 
+test "a name that isn't ASCII is refused as such in any encoding, and the next report is filed" {
+  letter: List<u8> = each([0xc3, 0xad], [0xed])  // í in UTF-8 and in Latin-1
+  with_server(() => {
+    requests = concat(["REPORT v1 kof", letter, " a p1 {posted}\nREPORT v2 ama a p2 {posted}\n"])
+    replies = write_bytes("a", requests, 1s).bytes().utf8_lossy()
+    expect replies.starts_with("ERR bad_name ")
+    expect replies.ends_with("\nOK recorded report=1 adds_up=yes status=pending\n")
+  })
+}
+
 test "a line that's too long closes the connection" {
   with_server(() => {
     reply = write_bytes("esi", "SHOW {"v".repeat(5_000)}\n", 1s)
