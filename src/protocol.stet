@@ -20,7 +20,7 @@ pub fn parse_sign_in(line: [u8]) -> Text {
 }
 
 pub fn parse(line: [u8], columns: [Name]) -> Request {
-  words = (line.utf8() else fail Rejection.unknown_command).words().list()
+  words = line.utf8_lossy().words().list()
   verb = words.first() else fail Rejection.unknown_command
   match (verb.upper_ascii(), words[1..]) {
     ("REPORT", [station, observer, team, source, ..]) => {
