@@ -42,6 +42,9 @@ pub fn show(state: State, code: Name) -> Text {
 }
 
 pub fn total(state: State, region: Name) -> Text {
+  // The figures that go out under a region's name are that region's.
+  claim before wording.total(named, figures) { state.results.totals.row(named) == figures }
+
   sum = state.results.totals.get(region) else fail Rejection.no_such_region
   "OK {wording.total(region, sum, state.columns)}"
 }

@@ -17,6 +17,9 @@ pub fn Feed.latest(self, state: State) -> Int {
 }
 
 fn Feed.notice(self, state: State, number: Int) -> Text {
+  // What goes out under a region's name is that region's bulletin with this number.
+  claim before wording.bulletin(named, news) { state.bulletins.row((named, number)) == news }
+
   match self {
     :desk(region) => {
       bulletin = state.bulletins.get((region, number)) else panic("a feed has no gaps")

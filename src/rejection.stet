@@ -20,4 +20,8 @@ pub table Rejection | advice: Str {
   no_such_station   | "that station isn't in this election"
 }
 
-pub fn Rejection.reply(self) -> Text { "ERR {@name} {@advice}" }
+pub fn Rejection.reply(self) -> Text {
+  claim result.starts_with("ERR ")
+
+  "ERR {@name} {@advice}"
+}

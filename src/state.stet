@@ -81,10 +81,12 @@ pub spec fn State.reports_at(self, code: Name) -> Evidence {
   @stations.row(code)?.evidence else Evidence()
 }
 
+spec fn State.sent_by(self, team: Name) -> Int { @reports_by_team.row(team) else 0 }
+
 // Why a report is refused, if it is.
 pub spec fn State.refusal(self, code: Name, report: Report) -> Rejection? {
   station = @stations.row(code) else return :no_such_station
-  has_quota = (@reports_by_team.row(report.team) else 0) < 200_000
+  has_quota = @sent_by(report.team) < 200_000
   if has_quota or station.evidence.original(report) is not none {
     station.evidence.refusal(report)
   } else {
@@ -100,6 +102,13 @@ pub fn State.file(edit self, code: Name, report: Report) -> Receipt {
   }
 
   claim if (old self).refusal(code, report) is some(reason) { fails reason } else { succeeds }
+
+  // A new report uses one of its own team's quota, and a repeat uses none.
+  claim if succeeds {
+    every team: Name {
+      @sent_by(team) == (old self).sent_by(team) + Int(result.is_new and team == report.team)
+    }
+  }
 
   before = @station(code)
 
@@ -122,6 +131,8 @@ pub fn State.file(edit self, code: Name, report: Report) -> Receipt {
 
 // Gives the store something to save, and leaves the team's count of reports as it is.
 pub fn State.rewrite_count(edit self, team: Name) {
+  claim every name: Name { @sent_by(name) == (old self).sent_by(name) }
+
   @reports_by_team.put(team, @reports_by_team.get(team) else 0)
 }
 

@@ -106,6 +106,12 @@ fn Session.respond(edit self, line: [u8]) -> Text {
   claim @caller == old @caller
   claim if (old self).follows_own_feed() { @follows_own_feed() }
 
+  // A request that fails is only ever answered with ERR.
+  claim if succeeds {
+    any Session.run returned reply { reply == result }
+      or any Rejection.reply returned reply { reply == result }
+  }
+
   @run(protocol.parse(line, database.state().columns)) catch e {
     match e {
       // The client may be speaking another protocol, so its later lines mustn't be run.
