@@ -20,9 +20,13 @@ fn is_from(copied: Heard, original: Heard) -> Bool {
 }
 
 fn voices_for(heard: [Heard], figures: [Int; 3]) -> Int {
+  voices_with(heard, report => report.stands and report.figures == figures)
+}
+
+fn voices_with(heard: [Heard], is_wanted: fn(Heard) -> Bool) -> Int {
   var reached = Set<Int>(), voices = 0
   for start, report in heard {
-    if not report.stands or report.figures != figures or not reached.add(start) { continue }
+    if not is_wanted(report) or not reached.add(start) { continue }
     voices += 1
     var to_visit: List<Heard> = [report]
     while to_visit.pop() is some(a) {
@@ -103,6 +107,53 @@ fn Model.announce(edit self, station: Int, headline: Str, figures: [Int; 3]) {
   feed.push("{feed.size + 1} {notice}")
 }
 
+fn status_word(heard: [Heard], quorum: Int) -> Str {
+  if credible_figures(heard, quorum).size > 1 { return "disputed" }
+  if confirmed_figures(heard, quorum) is none { "pending" } else { "confirmed" }
+}
+
+fn quoted(heard: [Heard], index: Int) -> Text {
+  Heard { observer, team, source, figures, .. } = heard[index]
+  "report={index + 1} observer={observer} team={team} source={source} : {written(figures)}"
+}
+
+// Each of the other tallies that stand, by its first report, if none is likelier to be right.
+fn likeliest_rivals(heard: [Heard], figures: [Int; 3]) -> List<Int> {
+  var ranked = List<((Bool, Int), Int)>(), seen = Set.of([figures])
+  for index, rival in heard {
+    if rival.stands and seen.add(rival.figures) {
+      [red, blue, sum] = rival.figures
+      ranked.push(((red + blue == sum, voices_for(heard, rival.figures)), index))
+    }
+  }
+
+  ranked.filter(one => ranked.all(other => other.0 <= one.0)).map(one => one.1)
+}
+
+// The notices that the checkers are owed for the newest report, less their numbers and slips. Each
+// is a list of choices, since the slips decide between rivals that tie.
+fn owed_to_checkers(heard: [Heard], quorum: Int) -> List<List<Text>> {
+  newest = heard.size - 1
+  [red, blue, sum] = heard[newest].figures
+  station = "station=v0 status={status_word(heard, quorum)}"
+  subject = quoted(heard, newest)
+  var owed = List<List<Text>>()
+  if red + blue != sum {
+    owed.push(["UNBALANCED {station} sum={red + blue} | {subject}"])
+  }
+
+  rivals = likeliest_rivals(heard, heard[newest].figures)
+  if not rivals.is_empty() {
+    owed.push(rivals.map(rival => "DISAGREEMENT {station} | {subject} | {quoted(heard, rival)}"))
+  }
+
+  if voices_with(heard, _ => true) < voices_with(heard[..newest], _ => true) {
+    owed.push(["MERGED {station} | {subject}"])
+  }
+
+  owed
+}
+
 // ## The comparison
 
 // Most reports agree, and names overlap now and then, so that stations go in and out of the total.
@@ -127,8 +178,8 @@ fn Heard.as_report(self) -> Report {
   report
 }
 
-fn notices_for(state: State, region: Name) -> List<Text> {
-  var cursor = Feed.desk(region).follow_after(state, 0), lines = ""
+fn notices_for(state: State, feed: Feed, after: Int = 0) -> List<Text> {
+  var cursor = feed.follow_after(state, after), lines = ""
   while cursor.is_behind(state) { lines.add(cursor.advance(state)) }
   lines.lines().map(line => copy line)
 }
@@ -153,8 +204,44 @@ test "each desk's notices and total always match the model" (seed: u64, needs_th
     }
 
     for region in Set.of(region_of) {
-      expect notices_for(state, region) == (model.feeds.get(region) else [])
+      expect notices_for(state, :desk(region)) == (model.feeds.get(region) else [])
       expect total(state, region) == "OK {model.total(region)}"
+    }
+  }
+}
+
+test "the checkers' notices always match the model" (seed: u64, needs_three: Bool) {
+  quorum = if needs_three { 3 } else { 2 }
+  rest = `"columns": ["red", "blue"], "regions": {"oti": ["v0"]}}`
+  var state = State()
+  state.adopt(election.parse("\{\"quorum\": {quorum}, {rest}"))
+
+  var rng = random.new(seed), heard = List<Heard>()
+  for _ in 0..20 {
+    latest = Feed.checkers.latest(state)
+    var owed = List<List<Text>>()
+    if rng.below(4) == 0 and not heard.is_empty() {
+      index = rng.below(heard.size)
+      if replace(edit heard[index].stands, false) {
+        station = "station=v0 status={status_word(heard, quorum)}"
+        owed.push(["RETRACTED {station} by=esi | {quoted(heard, index)}"])
+      }
+
+      _ = retract(edit state, Caller { role: :checker, name: "esi" }, "v0", index + 1)
+    } else {
+      report = draw_report(edit rng, 0)
+      had = heard.size
+      hear(edit heard, report)
+      if heard.size > had { owed = owed_to_checkers(heard, quorum) }
+      _ = file_report(edit state, "v0", report.as_report()) catch :retracted {}
+    }
+
+    notices = notices_for(state, :checkers, after: latest)
+    expect notices.size == owed.size
+    for index, notice in notices {
+      words = notice.words().filter(word => not word.starts_with("slips="))
+      expect words[0] == "{latest + index + 1}"
+      expect owed[index].has(words[1..].join(" "))
     }
   }
 }
