@@ -597,6 +597,26 @@ test "a desk that starts to follow just as a dispute arrives doesn't miss it" {
   })
 }
 
+test "while a report is being saved, its repeat isn't acknowledged and its desk isn't told" {
+  with_server(() => {
+    expect send("yaw", "AUTH another-token-for-a") == "OK team=a"
+    _ = send("volta", "FOLLOW 0")
+    _ = send("b", "REPORT v1 kofi b p2 {posted}")
+
+    set_disk_fault(:slow(5s))
+    for connection in ["a", "yaw"] {
+      expect write_bytes(connection, "REPORT v1 ama a p1 {posted}\n", 500ms).bytes().is_empty()
+    }
+
+    expect receive("volta") == ""
+
+    wait(20s)
+    expect receive("a") == "OK recorded report=2 adds_up=yes status=confirmed"
+    expect receive("yaw") == "OK repeat report=2 adds_up=yes status=confirmed"
+    expect receive("volta") == "1 {v1_confirmed}"
+  })
+}
+
 test "whatever fails, a dispute is saved whole or not at all, and it's safe to send again" {
   with_server(() => {
     confirm("v1", posted)
