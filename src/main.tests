@@ -624,6 +624,10 @@ test "whatever fails, a dispute is saved whole or not at all, and it's safe to s
     reply = simulate(() => send("c", dissent))
 
     for name in ["c", "volta", "esi"] { reconnect(name) }
+    expect send("esi", "SHOW v1").contains("status=disputed reports=3")
+      or not reply.starts_with("OK")
+
+    wait(10s)  // A request whose connection broke may still be on its way to a slow disk.
     was_saved = send("esi", "SHOW v1").contains("status=disputed reports=3")
     expect was_saved or not reply.starts_with("OK")
     expect (send("volta", "TOTAL volta") == "OK {empty_volta}") == was_saved
