@@ -3,6 +3,10 @@
 ## Open questions
 SPEC.md is silent on these. Each has the answer that the broker gives today.
 
+- **Should a checker be able to undo a false link?** Nobody can, even by retracting the report or revoking its token. So a team that names each of the others as its source, in a report apiece, makes them one voice at that station for good. With eight teams, one token's quota can stop 25,000 stations from ever being confirmed. The same trick ends a dispute by figures that don't add up, and so gets the rival confirmed. If a checker's retraction dropped a report's links, that could be repaired, but a relay that a checker retracted could then come back as a new voice.
+- **Should one caller's connections be limited?** They aren't. One token, or a crowd of idle volunteers, can take every connection that the machine allows, or half of them from each Internet address. A desk that then connects gets `ERR busy`, or over TLS a failed handshake. A limit would need to know how many volunteers a team may have online.
+- **Should a full station still take a dissent?** It doesn't. Eight teams that each use their quota fill it, and then its confirmed tally can't be disputed, though a checker can still retract reports.
+- **Should a desk be warned if the data folder is replaced?** It's only refused if its number is past the end of the feed. After a restore from a backup, numbers are used again, so every desk and checker has to start over with `FOLLOW 0`.
 - **Should a team be told a station's status?** It is, in each reply, and that lets it test a guess: if another team has reported, the right figures give `confirmed` and others give `disputed`. `ERR retracted` likewise shows a right guess at retracted figures. Each wrong guess is filed under the team's name, so it gets at most 32 for a station, and checkers hear of any that differs from a report that stands. Report numbers also show how many reports a station has. Leaving those out of a team's replies would hide more, but would change the protocol.
 - **How many voices are enough?** The election file says. It's two by default, and never fewer.
 - **Can a majority outvote a dissenter?** No. One report of other figures that add up disputes a station, whether it comes before or after the others agree, until its team or a checker retracts it. So one team can hold a station back, but can't confirm one alone.
@@ -26,7 +30,10 @@ SPEC.md is silent on these. Each has the answer that the broker gives today.
 - A retraction is final, and covers one report. Relays of it that are already on file stand until they're retracted too. A later report of the same figures from the same source is refused, so standing by them again takes a new source.
 - A desk hears nothing of a station that isn't in its total, until it's confirmed.
 - A disagreement compares the new report with one rival: for choice one that adds up, then the best supported, then the one that slips explain best.
-- The election and tokens files are read at startup, so revoking a token takes a restart. After the first start, the election may only gain stations and regions. Any other change to it stops the broker from starting.
+- The election and tokens files are read at startup, so revoking a token means deleting its line and restarting. A line with a role other than 1, 2 or 3 stops the broker from starting, and so does a name with two roles.
+- The election is saved once all the files are accepted, even if the broker then can't listen. After that it may only gain stations and regions. Any other change to it stops the broker from starting.
 - An election has at most 32 columns and 100,000 stations. A count is at most 999,999,999, and a request 4,096 bytes.
 - A station holds 256 reports. A team may send 32 for a station, and 200,000 in all. Retracted reports count toward those, and exact repeats don't. A report that there's no room for is refused as such, even if its figures were retracted.
+- While the disk is failing or memory is short, a report of retracted figures gets `ERR try_again`, as a wrong guess at them would.
+- A line that's cut off by the end of input isn't run. A follower whose input ends is sent the notices so far, and then disconnected.
 - A connection is closed after a bad sign-in, an unknown command or an overlong line. Unless it follows a feed, it's also closed after five silent minutes.
