@@ -30,7 +30,7 @@ SPEC.md is silent on these. Each has the answer that the broker gives today.
 - A retraction is final, and covers one report. Relays of it that are already on file stand until they're retracted too. A later report of the same figures from the same source is refused, so standing by them again takes a new source.
 - A desk hears nothing of a station that isn't in its total, until it's confirmed.
 - A disagreement compares the new report with one rival: for choice one that adds up, then the best supported, then the one that slips explain best.
-- The election and tokens files are read at startup, so revoking a token means deleting its line and restarting. A line with a role other than 1, 2 or 3 stops the broker from starting, and so does a name with two roles.
+- The election and tokens files are read at startup, so revoking a token means deleting its line and restarting. A line with a role other than 1, 2 or 3 stops the broker from starting, and so does a name with two roles. The tokens file can't be a pipe.
 - The election is saved once all the files are accepted, even if the broker then can't listen. After that it may only gain stations and regions. Any other change to it stops the broker from starting.
 - An election has at most 32 columns and 100,000 stations. A count is at most 999,999,999, and a request 4,096 bytes.
 - A station holds 256 reports. A team may send 32 for a station, and 200,000 in all. Retracted reports count toward those, and exact repeats don't. A report that there's no room for is refused as such, even if its figures were retracted.

@@ -54,18 +54,27 @@ pub fn read_roster(file: Path, regions: [Name]) -> Roster {
     }
   }
 
-  check_role_numbers(io.read(file).utf8_lossy())
+  check_role_numbers(file, tokens)
   Roster { tokens, callers }
 }
 
 // A token signs in by its owner's name, so a line with an unknown role would get the role of that
 // owner's other lines. `config.Tokens` can't list the roles that it holds, so this reads the file.
-fn check_role_numbers(contents: Str) {
+fn check_role_numbers(file: Path, tokens: config.Tokens) {
+  contents = io.read(file).utf8_lossy()
+  var checked = Set<Text>()
   for line in contents.trim_prefix("\u{feff}").lines() {
     [owner, number, ..] = line.words().list() else continue
-    if not owner.starts_with("#") and not Role.all.any(role => number.to_int() == role.number) {
+    if owner.starts_with("#") { continue }
+    if not Role.all.any(role => number.to_int() == role.number) {
       fail config.invalid("--tokens", "the role of {owner} has to be 1, 2 or 3")
     }
+
+    checked.add(owner)
+  }
+
+  if checked != Set.of(tokens.names()) {
+    fail config.invalid("--tokens", "it's read twice, so it can't be a pipe or change meanwhile")
   }
 }
 
