@@ -41,8 +41,10 @@ fn with_server(scenario: fn()) {
 }
 
 // Opens a connection that has the caller's name.
-fn sign_in(name: Str) {
-  expect send(name, "AUTH test-token-for-{name}").starts_with("OK")
+fn sign_in(name: Str) { sign_in_as(name, name) }
+
+fn sign_in_as(connection: Str, name: Str) {
+  expect send(connection, "AUTH test-token-for-{name}").starts_with("OK")
 }
 
 fn reconnect(name: Str) {
@@ -365,6 +367,77 @@ test "a dispute ends when the report's team or a checker retracts it" {
     expect refusal("c", "REPORT v1 abena c p3 {swapped}") == "retracted"
     expect send("volta", "TOTAL volta") == "OK region=volta stations=1 : {posted}"
     expect send("esi", "SHOW v1").contains("report=3 stands=no")
+  })
+}
+
+// ## Strikes
+
+const teams: List<Text> = ["eagles", "lions", "hawks", "owls", "snakes"]
+
+const sheet = "mensah=120 owusu=98 rejected=2 total=220"
+const bad_sheet = "mensah=120 owusu=98 rejected=2 total=230"
+
+// A broker with five teams, the desk for Volta's four stations, and a checker.
+fn with_five_teams(scenario: fn()) {
+  stations =
+    `{"columns": ["mensah", "owusu", "rejected"], "regions": {"volta": ["d1", "d2", "d3", "d4"]}}`
+  tokens = teams.map(team => "{team} 1 test-token-for-{team}\n").join("")
+    + "volta 2 test-token-for-volta\nesi 3 test-token-for-esi\n"
+  scenarios.run(
+    main,
+    settings: arguments.words().list(),
+    files: [("election.json", stations), ("tokens", tokens)],
+    () => {
+      for name in teams + ["volta", "esi"] { sign_in(name) }
+      scenario()
+    },
+  )
+}
+
+// Has the team that a report names send it, and returns the reply.
+fn report(words: Str) -> Text { send(words.words().list()[2], "REPORT {words}") }
+
+// All of the caller's notices so far.
+fn feed_of(name: Str) -> List<Text> {
+  sign_in_as("reader", name)
+  lines = send("reader", "FOLLOW 0").lines()[1..].map(line => copy line)
+  scenarios.close("reader")
+  lines
+}
+
+fn headlines(name: Str) -> List<Text> { feed_of(name).map(line => copy line.words().list()[1]) }
+
+fn spoil_d1() {
+  _ = report("d1 ama eagles ama-photo {sheet}")
+  expect report("d1 kofi lions kofi-photo {sheet}").ends_with("status=confirmed")
+  _ = report("d1 yaw snakes eagles {sheet}")
+  expect report("d1 yaw snakes lions {sheet}").ends_with("status=pending")
+}
+
+fn end_the_dispute_at_d2() {
+  _ = report("d2 ama eagles ama-photo {sheet}")
+  _ = report("d2 kofi lions kofi-photo {sheet}")
+  _ = report("d2 efua hawks efua-photo {bad_sheet}")
+  expect report("d2 kojo owls kojo-photo {bad_sheet}").ends_with("status=disputed")
+  expect report("d2 efua snakes owls {bad_sheet}").ends_with("status=confirmed")
+  expect send("snakes", "RETRACT d2 5") == "OK retracted report=5 status=confirmed"
+}
+
+test "a checker can bring back a station that a false link withdrew" {
+  with_five_teams(() => {
+    spoil_d1()
+    expect send("esi", "RETRACT d1 3") == "OK retracted report=3 status=pending"
+    expect send("esi", "RETRACT d1 4") == "OK retracted report=4 status=pending"
+    expect send("esi", "STRIKE d1 4") == "OK struck report=4 status=confirmed"
+    expect headlines("volta") == ["CONFIRMED", "WITHDRAWN", "CONFIRMED"]
+  })
+}
+
+test "a checker can bring back a dispute that a false link ended" {
+  with_five_teams(() => {
+    end_the_dispute_at_d2()
+    expect send("esi", "STRIKE d2 5") == "OK struck report=5 status=disputed"
+    expect headlines("volta") == ["CONFIRMED", "DISPUTED", "CONFIRMED", "DISPUTED"]
   })
 }
 
