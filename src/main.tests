@@ -1,4 +1,5 @@
 // These tests run the real main on a simulated network, disk and clock.
+import random
 import tasks
 import server/scenarios {
   checkpoint, power_loss, set_disk_fault, run_command, send_sigterm, start, wait, write_bytes,
@@ -397,6 +398,14 @@ fn with_five_teams(scenario: fn()) {
 // Has the team that a report names send it, and returns the reply.
 fn report(words: Str) -> Text { send(words.words().list()[2], "REPORT {words}") }
 
+// The values that follow a label in a checker's view of a station.
+fn shown(station: Str, label: Str) -> List<Text> {
+  send("esi", "SHOW {station}").words().filter_map(word => {
+    value: Text = try word.strip_prefix("{label}=")
+    value
+  })
+}
+
 // All of the caller's notices so far.
 fn feed_of(name: Str) -> List<Text> {
   sign_in_as("reader", name)
@@ -438,6 +447,69 @@ test "a checker can bring back a dispute that a false link ended" {
     end_the_dispute_at_d2()
     expect send("esi", "STRIKE d2 5") == "OK struck report=5 status=disputed"
     expect headlines("volta") == ["CONFIRMED", "DISPUTED", "CONFIRMED", "DISPUTED"]
+  })
+}
+
+// Snakes may give any other team, observer or source as its own source, and any observer's name.
+// The others overlap now and then. Each report is drawn anew until it differs from those before.
+fn draw_reports(edit rng: random.Rng, count: Int) -> List<Text> {
+  var drawn = List<Text>()
+  while drawn.size < count {
+    team = if rng.below(2) == 0 { "snakes" } else { teams[rng.below(4)] }
+    kind = rng.below(if team == "snakes" { 3 } else { 8 })
+    source = match kind {
+      0 => copy teams[rng.below(5)]
+      1 => "o{rng.below(12)}"
+      else => "p{rng.below(12)}"
+    }
+
+    figures = if rng.below(3) == 0 { bad_sheet } else { sheet }
+    drawn.push_unique("o{rng.below(12)} {team} {source} {figures}")
+  }
+
+  drawn
+}
+
+// D1 gets every report, and d2 all but those from snakes.
+test "whatever one team sent, striking its reports leaves a station as if it had sent none" (
+  seed: u64,
+) {
+  with_five_teams(() => {
+    var rng = random.new(seed), false_numbers = List<Int>(), true_numbers = List<Int>()
+    for index, words in draw_reports(edit rng, 10) {
+      expect report("d1 {words}").starts_with("OK recorded report={index + 1} ")
+      if words.words().get(1) == "snakes" {
+        false_numbers.push(index + 1)
+      } else {
+        true_numbers.push(index + 1)
+        _ = report("d2 {words}")
+      }
+    }
+
+    rng.shuffle(edit false_numbers)
+    for number in false_numbers {
+      if rng.below(3) == 0 { _ = send("snakes", "RETRACT d1 {number}") }
+      expect send("esi", "STRIKE d1 {number}").starts_with("OK struck report={number} ")
+    }
+
+    // A later report isn't joined to anything by a struck one, either.
+    later = "o{rng.below(12)} {teams[rng.below(5)]} fresh-notes {sheet}"
+    for station in ["d1", "d2"] {
+      expect report("{station} {later}").starts_with("OK recorded")
+    }
+
+    true_numbers.push(11)
+
+    var voices = List.filled_by(11, index => "{index + 1}")
+    for index, voice in shown("d2", "voice") {
+      first = voice.to_int() else panic("a voice is a number")
+      voices[true_numbers[index] - 1] = "{true_numbers[first - 1]}"
+    }
+
+    expect shown("d1", "voice") == voices
+    expect shown("d1", "status") == shown("d2", "status")
+    confirmed = if shown("d2", "status") == ["confirmed"] { 2 } else { 0 }
+    expect send("volta", "TOTAL volta").contains(" stations={confirmed} ")
   })
 }
 
