@@ -3,7 +3,6 @@
 ## Open questions
 SPEC.md is silent on these. Each has the answer that the broker gives today.
 
-- **Should a checker be able to undo a false link?** Nobody can, even by retracting the report or revoking its token. So a team that names each of the others as its source, in a report apiece, makes them one voice at that station for good. With eight teams, one token's quota can stop 25,000 stations from ever being confirmed. The same trick ends a dispute by figures that don't add up, and so gets the rival confirmed. If a checker's retraction dropped a report's links, that could be repaired, but a relay that a checker retracted could then come back as a new voice.
 - **Should one caller's connections be limited?** They aren't. One token, or a crowd of idle volunteers, can take every connection that the machine allows, or half of them from each Internet address. A desk that then connects gets `ERR busy`, or over TLS a failed handshake. A limit would need to know how many volunteers a team may have online.
 - **Should a full station still take a dissent?** It doesn't. Eight teams that each use their quota fill it, and then its confirmed tally can't be disputed, though a checker can still retract reports.
 - **Should a desk be warned if the data folder is replaced?** It's only refused if its number is past the end of the feed. After a restore from a backup, numbers are used again, so every desk and checker has to start over with `FOLLOW 0`.
@@ -11,10 +10,10 @@ SPEC.md is silent on these. Each has the answer that the broker gives today.
 - **How many voices are enough?** The election file says. It's two by default, and never fewer.
 - **Can a majority outvote a dissenter?** No. One report of other figures that add up disputes a station, whether it comes before or after the others agree, until its team or a checker retracts it. So one team can hold a station back, but can't confirm one alone.
 - **Do figures that don't add up dispute a station?** Only once as many voices give them as would confirm a tally, since the posted sheet may really say that. Until then they're taken for a slip, and only the checkers hear of them. If those voices later prove to be one, the dispute ends.
-- **Is sharing passed along a chain?** Yes. If A shares a team with B, and B a source with C, all three are one voice, whatever figures they give. So a relay can join two voices, and that can withdraw a confirmation. Retracting the relay doesn't part them again: it takes another team with another source.
+- **Is sharing passed along a chain?** Yes. If A shares a team with B, and B a source with C, all three are one voice, whatever figures they give. So a relay can join two voices, and that can withdraw a confirmation. Retracting the relay doesn't part them again, but striking it does.
 
 ## Rules that must always hold
-1. No desk is given a tally until enough separate voices agree on it. Reports that share a team or a source are one voice.
+1. No desk is given a tally until enough separate voices agree on it. Reports that share a team, source or observer, directly or by a chain of reports that aren't struck, are one voice. A struck report supports and joins nothing.
 2. Repeating or relaying a report never adds to its support.
 3. A tally whose parts don't add up to its total is never confirmed.
 4. Each regional total equals the sum of its currently confirmed stations, including after a dispute.
@@ -22,12 +21,14 @@ SPEC.md is silent on these. Each has the answer that the broker gives today.
 6. A report that the broker has acknowledged is never lost or altered, and a retraction is final.
 7. Nobody can speak for another team. Only checkers read reports, and a desk reads only its own region's figures.
 8. A reply to a team gives away no figure or name in another team's report, beyond whether it matches one that the team sent.
+9. Only a checker can strike a report, and a strike is never undone or lost.
 
 ## Other rules
 - Names ignore case. They're 1 to 64 ASCII letters, digits, hyphens, underscores or dots.
 - Voices are worked out for each station apart. Two reports are also linked if one's source is the other's observer or team. So volunteers need names that differ across teams.
 - An observer's second report doesn't replace the first. If they differ and both add up, they dispute the station.
 - A retraction is final, and covers one report. Relays of it that are already on file stand until they're retracted too. A later report of the same figures from the same source is refused, so standing by them again takes a new source.
+- A struck report is a retracted one in all but its links. Striking or retracting it again gets that request's usual `OK`, changes nothing and sends no notice.
 - A desk hears nothing of a station that isn't in its total, until it's confirmed.
 - A disagreement compares the new report with one rival: for choice one that adds up, then the best supported, then the one that slips explain best.
 - The election and tokens files are read at startup, so revoking a token means deleting its line and restarting. A line with a role other than 1, 2 or 3 stops the broker from starting, and so does a name with two roles. The tokens file can't be a pipe.

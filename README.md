@@ -56,7 +56,8 @@ A request is a line of words. Its reply begins with `OK`, or with `ERR` and one 
 | `AUTH token` | anyone | Signs in. It has to be the first line. |
 | `REPORT station observer team source column=n … total=n` | that team | Files a report. Figures may come in any order. |
 | `RETRACT station report` | its team, or a checker | Sets a report aside. To correct one, retract it and report again. |
-| `SHOW station` | a checker | Replies with `reports=n`, and then a line for each report and its voice. |
+| `STRIKE station report` | a checker | Says that a report's names are false. It's retracted, and links nothing from then on. |
+| `SHOW station` | a checker | Replies with `reports=n`, and then a line for each report, with its voice and `stands=yes`, `no` or `struck`. |
 | `TOTAL region` | its desk, or a checker | Gives the sum of the confirmed stations. |
 | `FOLLOW n` | a desk or a checker | Sends the caller's notices after number `n`, and then each new one. Requests still work meanwhile. |
 
@@ -73,8 +74,17 @@ A **notice** begins with its number, which is what to pass to `FOLLOW` after rec
 | `UNBALANCED` | checkers | A report's parts don't add up to its total. |
 | `MERGED` | checkers | A report showed that separate voices are one. |
 | `RETRACTED` | checkers | A report was set aside, and by whom. |
+| `STRUCK` | checkers | A report was struck, and by whom. It's the only notice that they get of a strike. |
 
 [NOTES.md](NOTES.md) says exactly what counts as a dispute, and has the limits.
+
+## When to strike, and when to retract
+The broker can't tell a false link from a true one, so a checker has to find out. Neither request can be undone.
+
+- **Retract** a report whose figures are wrong or in doubt, if it really came from the observer and source that it names. It stops counting and keeps its links, so those who shared a sighting stay one voice.
+- **Strike** a report whose names are false, such as one that gives as its source a team that it never heard from. That can join separate voices, and so withdraw a station or end a dispute. A `MERGED` notice often points to it. The station's voices and status are then worked out again without the report, and `SHOW` gives it its own number as its voice. A report that's already retracted can still be struck.
+
+**A struck report's relays may then count as separate voices,** and could confirm a tally that only one person saw. So look for them with `SHOW`, and retract them first.
 
 ## What's proved
 `stet prove` checks these for every input. They take the storage library on trust, and say nothing of a request that panics, which saves nothing.

@@ -13,6 +13,7 @@ pub type Cause =
   | disagreement(rival: Int)  // The report with this number has other figures.
   | merged                    // It showed that what had been separate voices are one.
   | retracted(caller: Name)
+  | struck(checker: Name)
 
 // Why the newest report needs a checker's attention. `before` is the evidence without it.
 pub fn causes(before: Evidence, after: Evidence) -> List<Cause> {

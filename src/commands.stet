@@ -29,6 +29,11 @@ pub fn retract(edit state: State, caller: Caller, code: Name, number: Int) -> Te
   "OK retracted report={number} {status(state, code)}"
 }
 
+pub fn strike(edit state: State, checker: Name, code: Name, number: Int) -> Text {
+  state.strike(code, number, checker)
+  "OK struck report={number} {status(state, code)}"
+}
+
 pub fn show(state: State, code: Name) -> Text {
   station = state.station(code)
   entries = station.evidence.entries

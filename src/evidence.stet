@@ -29,7 +29,11 @@ fn Report.passes_on(self, other: Report) -> Bool {
 fn Report.relays(self, other: Report) -> Bool { @tally == other.tally and @passes_on(other) }
 
 // A voice is all the reports that a chain of links joins. It has the number of its first report.
-pub data Entry { report: Report, voice: Int, is_retracted: Bool = false }
+// A struck report is one whose names a checker has found to be false.
+pub data Entry { report: Report, voice: Int, is_retracted: Bool = false, is_struck: Bool = false }
+  where is_retracted or not is_struck
+
+fn Entry.links(self, other: Report) -> Bool { not @is_struck and @report.is_linked_to(other) }
 
 pub fn Entry.backs(self, tally: Tally) -> Bool { not @is_retracted and @report.tally == tally }
 
@@ -37,9 +41,9 @@ pub fn Entry.backs(self, tally: Tally) -> Bool { not @is_retracted and @report.t
 pub type Evidence { pub readonly entries: List<Entry> = [] }
   claim links_are_kept(@entries)
 
-// Linked reports are always one voice.
+// Linked reports are always one voice, unless either is struck.
 fn links_are_kept(entries: [Entry]) -> Bool {
-  entries.all(a => entries.all(b => a.voice == b.voice or not a.report.is_linked_to(b.report)))
+  entries.all(a => entries.all(b => a.voice == b.voice or b.is_struck or not a.links(b.report)))
 }
 
 pub Evidence is store.Row
@@ -249,7 +253,7 @@ fn with_report(entries: [Entry], report: Report) -> List<Entry> {
     }
   }
 
-  linked = entries.filter(entry => entry.report.is_linked_to(report)).map(entry => entry.voice)
+  linked = entries.filter(entry => entry.links(report)).map(entry => entry.voice)
   voice = linked.min() else (entries.size + 1)
   var merged = entries.map(entry => {
     if linked.has(entry.voice) { Entry { ..entry, voice } } else { entry }
@@ -290,4 +294,29 @@ pub fn Evidence.retract(edit self, number: Int) {
   })
 
   @entries[number - 1].is_retracted = true
+}
+
+// Retracts a report and drops its links, which may split its voice into several.
+pub fn Evidence.strike(edit self, number: Int) {
+  require 1 <= number <= @entries.size
+
+  var marked = copy @entries
+  marked[number - 1].is_retracted = true
+  marked[number - 1].is_struck = true
+  @entries = regroup(marked)
+}
+
+// Works out the voices afresh, as if the struck reports had shared nothing when they came.
+fn regroup(entries: [Entry]) -> List<Entry> {
+  var grouped = List<Entry>()
+  for index, entry in entries {
+    if entry.is_struck {
+      grouped.push(Entry { ..entry, voice: index + 1 })
+    } else {
+      grouped = with_report(grouped, entry.report)
+      grouped[index].is_retracted = entry.is_retracted
+    }
+  }
+
+  grouped
 }

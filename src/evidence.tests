@@ -70,6 +70,31 @@ test "a retracted report comes back by a fresh look, and not by a repeat or a re
   expect evidence.support(posted) == 1
 }
 
+test "a struck report counts toward its team's quota and its station's room" {
+  var ours = evidence_of(List.filled_by(32, i => report_by("ama", "a", "p{i}")))
+  ours.strike(1)
+  expect ours.file(report_by("ama", "a", "new")) fails :over_quota
+
+  var full = evidence_of(List.filled_by(256, i => report_by("o{i}", "t{i}", "p{i}")))
+  full.strike(1)
+  expect full.file(report_by("ama", "a", "new")) fails :station_full
+}
+
+test "a struck report's relays may become separate voices, unless they're retracted first" {
+  var evidence = evidence_of([
+    report_by("ama", "a", "p1"),
+    report_by("kofi", "b", "ama"),
+    report_by("yaw", "c", "p1"),
+  ])
+  are_retracted = each(false, true)
+  if are_retracted {
+    for number in [2, 3] { evidence.retract(number) }
+  }
+
+  evidence.strike(1)
+  expect evidence.support(posted) == if are_retracted { 0 } else { 2 }
+}
+
 test "a relay can't become a voice by being retracted and sent under another source" {
   var evidence = evidence_of([report_by("ama", "a", "p1"), report_by("kofi", "b", "p1")])
   evidence.retract(2)

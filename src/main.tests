@@ -199,6 +199,7 @@ test "each request is granted to those whom README.md names, and forbidden to ev
     ("REPORT v1 yaw esi p3 {posted}", ""),
     ("RETRACT v1 1", "a esi"),
     ("RETRACT v1 2", "b esi"),
+    ("STRIKE v1 1", "esi"),
     ("SHOW v1", "esi"),
     ("TOTAL volta", "volta esi"),
     ("TOTAL oti", "oti esi"),
@@ -416,6 +417,10 @@ fn feed_of(name: Str) -> List<Text> {
 
 fn headlines(name: Str) -> List<Text> { feed_of(name).map(line => copy line.words().list()[1]) }
 
+fn all_that_shows() -> List<Text> {
+  List.filled_by(4, index => send("esi", "SHOW d{index + 1}")) + feed_of("volta") + feed_of("esi")
+}
+
 fn spoil_d1() {
   _ = report("d1 ama eagles ama-photo {sheet}")
   expect report("d1 kofi lions kofi-photo {sheet}").ends_with("status=confirmed")
@@ -447,6 +452,74 @@ test "a checker can bring back a dispute that a false link ended" {
     end_the_dispute_at_d2()
     expect send("esi", "STRIKE d2 5") == "OK struck report=5 status=disputed"
     expect headlines("volta") == ["CONFIRMED", "DISPUTED", "CONFIRMED", "DISPUTED"]
+  })
+}
+
+test "strikes and retractions at four stations, one after another, and then a restart" {
+  with_five_teams(() => {
+    spoil_d1()
+    expect send("esi", "STRIKE d1 4") == "OK struck report=4 status=confirmed"
+    expect headlines("volta") == ["CONFIRMED", "WITHDRAWN", "CONFIRMED"]
+    fourth = "report=4 observer=yaw team=snakes source=lions : {sheet}"
+    expect feed_of("esi")[1..] == ["2 STRUCK station=d1 status=confirmed by=esi | {fourth}"]
+    expect shown("d1", "voice") == ["1", "2", "1", "4"]
+    expect shown("d1", "stands") == ["yes", "yes", "yes", "struck"]
+
+    // A strike is final.
+    after_strike = all_that_shows()
+    expect send("esi", "STRIKE d1 4") == "OK struck report=4 status=confirmed"
+    for caller in ["esi", "snakes"] {
+      expect send(caller, "RETRACT d1 4") == "OK retracted report=4 status=confirmed"
+    }
+
+    expect refusal("snakes", "REPORT d1 yaw snakes lions {sheet}") == "retracted"
+    for caller in ["snakes", "volta"] { expect refusal(caller, "STRIKE d1 3") == "forbidden" }
+    expect refusal("esi", "STRIKE d1 9") == "no_such_report"
+    expect all_that_shows() == after_strike
+
+    // A struck report doesn't link a later one.
+    end_the_dispute_at_d2()
+    expect send("esi", "STRIKE d2 5") == "OK struck report=5 status=disputed"
+    expect feed_of("volta").last()
+      == "7 DISPUTED station=d2 : {sheet} | region=volta stations=1 : {sheet}"
+    expect report("d2 efua snakes efua-notes {bad_sheet}").ends_with("status=disputed")
+    expect shown("d2", "voice") == ["1", "2", "3", "4", "5", "3"]
+
+    // A checker's retraction keeps a report's links.
+    _ = report("d3 ama eagles ama-photo {sheet}")
+    _ = report("d3 kofi lions ama-photo {sheet}")
+    expect report("d3 kofi lions kofi-notes {sheet}").ends_with("status=pending")
+    expect send("esi", "RETRACT d3 2") == "OK retracted report=2 status=pending"
+    expect shown("d3", "voice") == ["1", "1", "1"]
+
+    // A struck report gives no support, and its team can report again.
+    _ = report("d4 ama eagles ama-photo {sheet}")
+    expect report("d4 kofi lions kofi-photo {sheet}").ends_with("status=confirmed")
+    expect send("esi", "STRIKE d4 2") == "OK struck report=2 status=pending"
+    expect headlines("volta").last() == "WITHDRAWN"
+    expect report("d4 adjoa lions adjoa-photo {sheet}")
+      == "OK recorded report=3 adds_up=yes status=confirmed"
+    expect shown("d4", "voice") == ["1", "2", "3"]
+
+    before_restart = all_that_shows()
+    if each(true, false) { scenarios.kill() } else { power_loss() }
+    start([])
+    for name in ["volta", "esi"] { reconnect(name) }
+    expect all_that_shows() == before_restart
+    expect send("volta", "TOTAL volta")
+      == "OK region=volta stations=2 : mensah=240 owusu=196 rejected=4 total=440"
+  })
+}
+
+test "only a checker learns whether there's such a report to strike" {
+  (request, reason) = each(
+    ("STRIKE v1 0", "no_such_report"),
+    ("STRIKE v1 1", "no_such_report"),
+    ("STRIKE v9 1", "no_such_station"),
+  )
+  with_server(() => {
+    for caller in ["a", "volta"] { expect refusal(caller, request) == "forbidden" }
+    expect refusal("esi", request) == reason
   })
 }
 

@@ -7,6 +7,7 @@ import ./tally { Count, Tally }
 pub type Request =
   | report(station: Name, report: Report)
   | retract(station: Name, number: Int)
+  | strike(station: Name, number: Int)
   | show(station: Name)
   | total(region: Name)
   | follow(after: Int)
@@ -32,10 +33,12 @@ pub fn parse(line: [u8], columns: [Name]) -> Request {
       })
     }
     ("RETRACT", [station, number]) => :retract(parse_name(station), parse_number(number))
+    ("STRIKE", [station, number]) => :strike(parse_name(station), parse_number(number))
     ("SHOW", [station]) => :show(parse_name(station))
     ("TOTAL", [region]) => :total(parse_name(region))
     ("FOLLOW", [after]) => :follow(parse_number(after))
-    ("REPORT" | "RETRACT" | "SHOW" | "TOTAL" | "FOLLOW", _) => fail Rejection.bad_arguments
+    ("REPORT" | "RETRACT" | "STRIKE" | "SHOW" | "TOTAL" | "FOLLOW", _) =>
+      fail Rejection.bad_arguments
     else => fail Rejection.unknown_command
   }
 }

@@ -39,4 +39,7 @@ test "figures read back as they're written" (red: Count, blue: Count, total: Cou
 
 expect parse("REPORT v1 ama a", columns) fails :bad_arguments
 expect parse("REPORT v1 ama a red=1 blue=2 total=3", columns) fails :bad_name
+expect parse("strike V1 4", columns) == :strike("v1", 4)
+expect parse(each("STRIKE v1", "STRIKE v1 4 5"), columns) fails :bad_arguments
+expect parse("STRIKE v1 -4", columns) fails :bad_number
 expect parse([0xff], columns) fails :unknown_command

@@ -144,6 +144,14 @@ pub fn State.retract(edit self, code: Name, number: Int, caller: Name) {
   @tell_checkers(code, number, :retracted(caller))
 }
 
+pub fn State.strike(edit self, code: Name, number: Int, checker: Name) {
+  var station = @station(code)
+  if station.evidence.entry(number).is_struck { return }
+  station.evidence.strike(number)
+  @revise(code, station)
+  @tell_checkers(code, number, :struck(checker))
+}
+
 // Saves a station whose reports have changed, brings the results into line with it, and tells its
 // region's desk of any difference.
 fn State.revise(edit self, code: Name, station: Station) {

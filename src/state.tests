@@ -63,6 +63,14 @@ test "a report can't be dropped, altered or renumbered, even if the verdict stay
   expect not is_allowed(before, state => replace_reports(edit state, [ama, kofi, yaw]))
 }
 
+test "a strike can't be turned back into a retraction" {
+  var before = with_v1_confirmed(), retracted = with_v1_confirmed()
+  before.strike("v1", 2, "esi")
+  retracted.retract("v1", 2, "esi")
+  expect is_allowed(retracted, state => state.strike("v1", 2, "esi"))
+  expect not is_allowed(before, state => state.stations.put("v1", retracted.station("v1")))
+}
+
 test "a station can't be dropped or moved, and the quorum and the columns can't change" {
   before = with_v1_confirmed()
   expect not is_allowed(before, state => state.stations.remove("v2"))

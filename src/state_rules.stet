@@ -12,8 +12,10 @@ pub State is saved_state.Stored {
       now is some(later) and later.keeps(earlier)
     })
 
-    kept_reports =
-      tx.keeps_rule("no report is lost or altered, and no retraction undone", reports_are_kept)
+    kept_reports = tx.keeps_rule(
+      "no report is lost or altered, and no retraction or strike undone",
+      reports_are_kept,
+    )
     proved require kept_reports
 
     is_same_election = after.quorum == before.quorum and after.columns == before.columns
@@ -69,13 +71,14 @@ pub State is saved_state.Stored {
   }
 }
 
-// A station may gain reports and retractions, and its voices may merge.
+// A station may gain reports, retractions and strikes, and its voices may change.
 fn Station.keeps(self, earlier: Station) -> Bool {
   entries = @evidence.entries
   @region == earlier.region and every index, was in earlier.evidence.entries {
     entries.get(index) is some(now)
       and now.report == was.report
       and (now.is_retracted or not was.is_retracted)
+      and (now.is_struck or not was.is_struck)
   }
 }
 

@@ -166,6 +166,9 @@ fn Session.run(edit self, request: Request) -> Text {
     :retract(code, number) => database.change(rules.no_caller(), (state, _) => {
       commands.retract(edit state, @caller, code, number)
     })
+    :strike(code, number) => database.change(rules.no_caller(), (state, _) => {
+      commands.strike(edit state, @caller.name, code, number)
+    })
     :show(code) => commands.show(database.state(), code)
     :total(region) => commands.total(database.state(), region)
     :follow(after) => {

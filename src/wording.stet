@@ -24,7 +24,7 @@ fn labeled(columns: [Name], part: fn(Size) -> Int, sum: Int) -> Text {
 }
 
 pub fn entry(number: Int, filed: Entry, columns: [Name]) -> Text {
-  stands = yes_or_no(not filed.is_retracted)
+  stands = if filed.is_struck { "struck" } else { yes_or_no(not filed.is_retracted) }
   "report={number} stands={stands} voice={filed.voice} {report(filed.report, columns)}"
 }
 
@@ -41,6 +41,7 @@ pub fn alert(news: Alert, entries: [Entry], columns: [Name]) -> Text {
     :unbalanced => "UNBALANCED {station} sum={sent.tally.sum_of_parts()} | {subject}"
     :merged => "MERGED {station} | {subject}"
     :retracted(caller) => "RETRACTED {station} by={caller} | {subject}"
+    :struck(checker) => "STRUCK {station} by={checker} | {subject}"
     :disagreement(number) => {
       rival = entries[number - 1].report
       likely = slips.between(sent.tally, rival.tally).map(each => slip(each, columns)).join(",")
