@@ -13,6 +13,7 @@ data Heard {
   source: Text,
   figures: [Int; 3],  // Red, blue and the total.
   stands: Bool = true,
+  is_struck: Bool = false,
 }
 
 fn is_from(copied: Heard, original: Heard) -> Bool {
@@ -26,13 +27,13 @@ fn voices_for(heard: [Heard], figures: [Int; 3]) -> Int {
 fn voices_with(heard: [Heard], is_wanted: fn(Heard) -> Bool) -> Int {
   var reached = Set<Int>(), voices = 0
   for start, report in heard {
-    if not is_wanted(report) or not reached.add(start) { continue }
+    if report.is_struck or not is_wanted(report) or not reached.add(start) { continue }
     voices += 1
     var to_visit: List<Heard> = [report]
     while to_visit.pop() is some(a) {
       for index, b in heard {
         shares = a.team == b.team or a.observer == b.observer or is_from(a, b) or is_from(b, a)
-        if shares and reached.add(index) { to_visit.push(b) }
+        if shares and not b.is_struck and reached.add(index) { to_visit.push(b) }
       }
     }
   }
@@ -63,6 +64,14 @@ fn hear(edit heard: List<Heard>, report: Heard) {
   })
 
   if not is_stale { heard.push_unique(report) }
+}
+
+// Returns whether that changed the report.
+fn Heard.set_aside(edit self, is_strike: Bool) -> Bool {
+  was = copy self
+  @stands = false
+  if is_strike { @is_struck = true }
+  self != was
 }
 
 // Station n is in `region_of[n]`. Oti's name begins Oti-north's, so their notices are stored side
@@ -178,6 +187,14 @@ fn Heard.as_report(self) -> Report {
   report
 }
 
+fn set_aside(edit state: State, code: Name, number: Int, is_strike: Bool) {
+  _ = if is_strike {
+    strike(edit state, "esi", code, number)
+  } else {
+    retract(edit state, Caller { role: :checker, name: "esi" }, code, number)
+  }
+}
+
 fn notices_for(state: State, feed: Feed, after: Int = 0) -> List<Text> {
   var cursor = feed.follow_after(state, after), lines = ""
   while cursor.is_behind(state) { lines.add(cursor.advance(state)) }
@@ -195,8 +212,9 @@ test "each desk's notices and total always match the model" (seed: u64, needs_th
     station = rng.below(3)
     if rng.below(4) == 0 and not model.stations[station].is_empty() {
       index = rng.below(model.stations[station].size)
-      model.change(station, heard => heard[index].stands = false)
-      _ = retract(edit state, Caller { role: :checker, name: "esi" }, "v{station}", index + 1)
+      is_strike = rng.below(2) == 0
+      model.change(station, heard => { _ = heard[index].set_aside(is_strike) })
+      set_aside(edit state, "v{station}", index + 1, is_strike)
     } else {
       report = draw_report(edit rng, station)
       model.change(station, heard => hear(edit heard, report))
@@ -222,12 +240,14 @@ test "the checkers' notices always match the model" (seed: u64, needs_three: Boo
     var owed = List<List<Text>>()
     if rng.below(4) == 0 and not heard.is_empty() {
       index = rng.below(heard.size)
-      if replace(edit heard[index].stands, false) {
+      is_strike = rng.below(2) == 0
+      if heard[index].set_aside(is_strike) {
+        headline = if is_strike { "STRUCK" } else { "RETRACTED" }
         station = "station=v0 status={status_word(heard, quorum)}"
-        owed.push(["RETRACTED {station} by=esi | {quoted(heard, index)}"])
+        owed.push(["{headline} {station} by=esi | {quoted(heard, index)}"])
       }
 
-      _ = retract(edit state, Caller { role: :checker, name: "esi" }, "v0", index + 1)
+      set_aside(edit state, "v0", index + 1, is_strike)
     } else {
       report = draw_report(edit rng, 0)
       had = heard.size

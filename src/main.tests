@@ -610,6 +610,7 @@ fn replies_to_a_spy(observer: Str, figures: Str, rival: Str) -> List<Text> {
         "RETRACT {station} 1",
         "RETRACT {station} 4",
         "RETRACT {station} 5",
+        "STRIKE {station} 1",
         "SHOW {station}",
         "TOTAL volta",
         "FOLLOW 0",
@@ -855,6 +856,45 @@ test "whatever fails, a dispute is saved whole or not at all, and it's safe to s
     expect send("volta", "FOLLOW 1")
       == "OK following latest=2\n2 DISPUTED station=v1 : {posted} | {empty_volta}"
     expect send("esi", "FOLLOW 0").starts_with("OK following latest=1\n1 DISAGREEMENT")
+  })
+}
+
+test "when a report is struck twice and retracted at once, it ends up struck, with one notice" {
+  with_five_teams(() => {
+    spoil_d1()
+    sign_in_as("esi-2", "esi")
+    requests = [("esi", "STRIKE d1 4"), ("esi-2", "STRIKE d1 4"), ("snakes", "RETRACT d1 4")]
+    replies = simulate(only: [], () => {
+      tasks.map(requests, ((connection, request)) => send(connection, request))
+    })
+
+    expect replies[..2].all(reply => reply == "OK struck report=4 status=confirmed")
+    expect replies[2].starts_with("OK retracted report=4 ")
+    expect shown("d1", "stands") == ["yes", "yes", "yes", "struck"]
+    expect headlines("volta") == ["CONFIRMED", "WITHDRAWN", "CONFIRMED"]
+
+    was_retracted_first = replies[2].ends_with("status=pending")
+    expect headlines("esi").join(" ")
+      == if was_retracted_first { "MERGED RETRACTED STRUCK" } else { "MERGED STRUCK" }
+  })
+}
+
+test "whatever fails, a strike is saved whole or not at all, and it's safe to send again" {
+  with_five_teams(() => {
+    spoil_d1()
+    reply = simulate(() => send("esi", "STRIKE d1 4"))
+
+    power_loss()
+    start([])
+    reconnect("esi")
+    was_saved = shown("d1", "stands").has("struck")
+    expect was_saved or not reply.starts_with("OK")
+    expect shown("d1", "status") == [if was_saved { "confirmed" } else { "pending" }]
+    expect feed_of("volta").size == 2 + Int(was_saved)
+
+    expect send("esi", "STRIKE d1 4") == "OK struck report=4 status=confirmed"
+    expect headlines("volta") == ["CONFIRMED", "WITHDRAWN", "CONFIRMED"]
+    expect headlines("esi") == ["MERGED", "STRUCK"]
   })
 }
 

@@ -40,3 +40,7 @@ with running("data"):
     desk = Client(region)
     desk.ask("FOLLOW 0", "OK following latest=2")
     assert [desk.read().split()[1] for _ in range(2)] == ["CONFIRMED", "WITHDRAWN"]
+
+    for number in range(1, 257):
+        checker.ask(f"STRIKE {station} {number}", f"OK struck report={number} status=pending")
+        assert checker.read().startswith(f"{509 + number} STRUCK ")
