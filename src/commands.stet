@@ -30,6 +30,10 @@ pub fn retract(edit state: State, caller: Caller, code: Name, number: Int) -> Te
 }
 
 pub fn strike(edit state: State, checker: Name, code: Name, number: Int) -> Text {
+  claim if succeeds {
+    state.reports_at(code).entries.get(number - 1)?.is_struck == true
+  }
+
   state.strike(code, number, checker)
   "OK struck report={number} {status(state, code)}"
 }

@@ -2,9 +2,7 @@
 part evidence_lemmas
 
 import server/store
-import ./independence {
-  Picks, agree_separately, are_joined, came_from, has_voices, is_chain, share_something,
-}
+import ./independence { Picks, agree_separately, are_joined, came_from, has_voices, is_chain, ties }
 import ./names { Name }
 import ./rejection { Rejection }
 import ./tally { Tally }
@@ -120,11 +118,12 @@ pub spec fn Evidence.holds(self, number: Int, report: Report) -> Bool {
   @entries.get(number - 1) is some(entry) and entry.report == report and not entry.is_retracted
 }
 
-// Each of the earlier reports is in its place, and is retracted only if it was.
+// Each of the earlier reports is in its place, and is retracted or struck only if it was.
 spec fn begins_with(entries: [Entry], earlier: [Entry]) -> Bool {
   entries.size >= earlier.size and every index in 0..earlier.size {
     entries[index].report == earlier[index].report
       and entries[index].is_retracted == earlier[index].is_retracted
+      and entries[index].is_struck == earlier[index].is_struck
   }
 }
 
@@ -145,18 +144,16 @@ pub spec fn is_added(before: [Entry], report: Report, after: [Entry]) -> Bool {
 
 // A report that shares nothing starts a voice, with its own number.
 pub spec fn is_voice_for(entries: [Entry], report: Report, voice: Int) -> Bool {
-  if not entries.any(entry => share_something(entry.report, report)) {
-    return voice == entries.size + 1
-  }
+  if not entries.any(entry => ties(entry, report)) { return voice == entries.size + 1 }
 
   reaches(entries, report, voice) and every entry in entries {
-    if share_something(entry.report, report) { voice <= entry.voice }
+    if ties(entry, report) { voice <= entry.voice }
   }
 }
 
 // The report shares something with one of this voice's.
 pub spec fn reaches(entries: [Entry], report: Report, voice: Int) -> Bool {
-  entries.any(entry => entry.voice == voice and share_something(entry.report, report))
+  entries.any(entry => entry.voice == voice and ties(entry, report))
 }
 
 // The position of this very report, if it's on file and stands.
@@ -300,6 +297,13 @@ pub fn Evidence.retract(edit self, number: Int) {
 pub fn Evidence.strike(edit self, number: Int) {
   require 1 <= number <= @entries.size
 
+  // It retracts and strikes that report, and changes nothing else but voices.
+  claim @entries.size == (old @entries).size and every index, was in old @entries {
+    @entries[index].report == was.report
+      and @entries[index].is_retracted == (was.is_retracted or index == number - 1)
+      and @entries[index].is_struck == (was.is_struck or index == number - 1)
+  }
+
   var marked = copy @entries
   marked[number - 1].is_retracted = true
   marked[number - 1].is_struck = true
@@ -308,8 +312,14 @@ pub fn Evidence.strike(edit self, number: Int) {
 
 // Works out the voices afresh, as if the struck reports had shared nothing when they came.
 fn regroup(entries: [Entry]) -> List<Entry> {
+  claim result.size == entries.size and begins_with(result, entries)
+  claim links_are_kept(result)
+
   var grouped = List<Entry>()
   for index, entry in entries {
+    invariant grouped.size == index and begins_with(entries, grouped)
+    invariant links_are_kept(grouped)
+
     if entry.is_struck {
       grouped.push(Entry { ..entry, voice: index + 1 })
     } else {

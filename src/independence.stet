@@ -13,15 +13,21 @@ pub spec fn share_something(a: Report, b: Report) -> Bool {
   a.team == b.team or a.observer == b.observer or came_from(a, b) or came_from(b, a)
 }
 
+// A struck report shares nothing with any other, whatever names it gives.
+pub spec fn ties(entry: Entry, report: Report) -> Bool {
+  not entry.is_struck and share_something(entry.report, report)
+}
+
+pub spec fn are_tied(a: Entry, b: Entry) -> Bool { ties(a, b.report) and not b.is_struck }
+
 // Some positions in a station's reports.
 pub spec data Picks { at: List<Int> }
 
 // Each report in the chain shares something with the next. It may go through reports that were
-// retracted, or that give other figures.
+// retracted, or that give other figures, but not through one that's struck.
 pub spec fn is_chain(entries: [Entry], chain: [Int]) -> Bool {
-  chain.all(index => 0 <= index < entries.size) and every step in 1..chain.size {
-    share_something(entries[chain[step - 1]].report, entries[chain[step]].report)
-  }
+  chain.all(index => 0 <= index < entries.size)
+    and every step in 1..chain.size { are_tied(entries[chain[step - 1]], entries[chain[step]]) }
 }
 
 // A report is joined to itself, by a chain of one.

@@ -53,10 +53,15 @@ claim before Evidence.retract(reports, number) inside talk.handle_connection {
     or (reports.entries.get(number - 1) is some(entry) and is_caller(:team, entry.report.team))
 }
 
-// The checkers are told truly who retracted it.
+// Only a checker strikes a report.
+claim before Evidence.strike inside talk.handle_connection { has_role(:checker) }
+
+// The checkers are told truly who retracted or struck it.
 claim before State.retract(_, _, _, name) inside talk.handle_connection {
   is_caller(:checker, name) or is_caller(:team, name)
 }
+
+claim before State.strike(_, _, _, name) inside talk.handle_connection { is_caller(:checker, name) }
 
 // A report is only written out for a checker, and a region's figures for its desk or a checker.
 claim before wording.report inside talk.handle_connection { has_role(:checker) }

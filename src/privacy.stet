@@ -10,7 +10,7 @@ import ./access { Caller }
 import ./commands
 import ./election { Quorum }
 import ./evidence { Entry, Evidence, Report }
-import ./independence { came_from, share_something }
+import ./independence { came_from, ties }
 import ./names { Name }
 import ./rejection { Rejection }
 import ./state { State }
@@ -40,20 +40,20 @@ spec data Likeness {
   is_source: Bool,
 }
 
-spec fn likeness(filed: Report, sent: Report) -> Likeness {
+spec fn likeness(entry: Entry, sent: Report) -> Likeness {
+  filed = entry.report
   Likeness {
     is_ours: filed.team == sent.team,
     is_repeated: filed == sent,
     agrees: filed.tally == sent.tally,
-    is_linked: share_something(filed, sent),
+    is_linked: ties(entry, sent),
     is_source: came_from(sent, filed),
   }
 }
 
 spec fn compare_alike(one: [Entry], other: [Entry], sent: Report) -> Bool {
-  have_same_pattern(one, other) and every i in 0..one.size {
-    likeness(one[i].report, sent) == likeness(other[i].report, sent)
-  }
+  have_same_pattern(one, other)
+    and every i in 0..one.size { likeness(one[i], sent) == likeness(other[i], sent) }
 }
 
 spec fn are_owned_alike(one: [Entry], other: [Entry], team: Name) -> Bool {

@@ -143,13 +143,17 @@ spec fn is_saved(reply: Text) -> Bool {
 }
 
 fn Session.run(edit self, request: Request) -> Text {
-  // A report or a retraction is only acknowledged once the store has saved a change that made it.
+  // A report, a retraction or a strike is only acknowledged once the store has saved it.
   claim if succeeds and request is :report(code, report) {
     is_saved(result) and commands.file_report(_, code, report) returned _
   }
 
   claim if succeeds and request is :retract(code, number) {
     is_saved(result) and commands.retract(_, _, code, number) returned _
+  }
+
+  claim if succeeds and request is :strike(code, number) {
+    is_saved(result) and commands.strike(_, _, code, number) returned _
   }
 
   // A team is only given the two kinds of reply that privacy.stet covers.
