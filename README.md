@@ -91,29 +91,30 @@ The broker can't tell a false link from a true one, so a checker has to find out
 
 **Voices** ([evidence.stet](src/evidence.stet), [verdict.stet](src/verdict.stet))
 - Repeating a report leaves the station's reports as they were. Relaying one, with the same figures and its true source, never adds to any tally's support. Nor does a teammate's copy of a report that stands.
-- A tally is confirmed only if its parts add up, and no report that stands gives other figures that add up. As many standing reports give it as the quorum, whatever that is, and no chain of shared teams, sources or observers joins any two of them ([independence.stet](src/independence.stet)).
-- A new report merges just the voices that it shares something with. A tally that adds up and has a quorum of voices is held back only by a rival.
+- A tally is confirmed only if its parts add up, and no report that stands gives other figures that add up. As many standing reports give it as the quorum, whatever that is, and no chain of shared teams, sources or observers joins any two of them, unless it goes through a struck report ([independence.stet](src/independence.stet)).
+- A new report merges just the voices that it shares something with, leaving out struck reports. A strike retracts its report, and changes nothing else about the station's reports but their voices. A tally that adds up and has a quorum of voices is held back only by a rival.
 - A report for a station in the election is accepted, unless it's over a limit in NOTES.md, repeats or relays a retracted one, or can't be saved. It uses up one of its own team's quota, and a repeat uses none.
 
 **Saved data,** after every change ([state_facts.stet](src/state_facts.stet), [state_rules.stet](src/state_rules.stet))
+- Two reports are one voice just when a chain of reports that aren't struck joins them. A struck report is retracted, and is a voice by itself under its own number ([chain_lemmas.stet](src/chain_lemmas.stet)).
 - The confirmed stations are just those that their reports confirm, each with those figures and in its own region. Each figure in a region's total is the sum over them.
 - A notice is saved for the desk whenever a tally joins or leaves its total, and at no other time. It never changes. Its running total is the one before it, plus or less its tally, and the latest is the region's total.
-- No report is dropped, altered or renumbered, and no retraction is undone. The quorum, the columns and a station's region stay fixed.
-- A `REPORT` or a `RETRACT` gets `OK` only once it has been carried out and the store says that the change is saved. If that fails, the reply is `ERR` ([talk.stet](src/talk.stet)).
+- No report is dropped, altered or renumbered, and no retraction or strike is undone. The quorum, the columns and a station's region stay fixed.
+- A `REPORT`, a `RETRACT` or a `STRIKE` gets `OK` only once it has been carried out and the store says that the change is saved. If that fails, the reply is `ERR` ([talk.stet](src/talk.stet)).
 
 Those hold of a data folder that began empty. The rules on confirmed stations, on when a notice is saved, and on what never changes are also **checked at run time,** on the rows that each change edits. The sums aren't.
 
 **Who may do what** ([main.stet](src/main.stet))
-- A report is filed only for the team that signed in on that connection, and retracted only by its team or a checker.
+- A report is filed only for the team that signed in on that connection, retracted only by its team or a checker, and struck only by a checker.
 - The code that writes out a report runs only for a checker, and the code that writes out a region's total only for its desk or a checker, and on that region's saved figures. A new reply that spelled them out some other way wouldn't be covered.
 
 **What a team can learn** ([privacy.stet](src/privacy.stet))
-- A team can only `REPORT` and `RETRACT`. The reply or refusal depends on other teams' reports only through their pattern at that station: how many there are, and which stand, add up, agree or are one voice, with each other or with the report that's being sent, and which it names as its source. No other difference in their figures or names shows, and nor does anything about another station or a total.
+- A team can only `REPORT` and `RETRACT`. The reply or refusal depends on other teams' reports only through their pattern at that station: how many there are, and which stand, add up, agree or are one voice, with each other or with the report that's being sent, and which it names as its source, and which it shares something with that aren't struck. No other difference in their figures or names shows, and nor does anything about another station or a total.
 - That pattern **does let a team test a guess,** up to its quota (see the top of [NOTES.md](NOTES.md)). The proof doesn't cover how long a reply takes, or `ERR try_again`. That a failing disk or short memory gives a team no free guesses is only tested.
 
 **Only tested**
 - That a token signs in its owner with the role on its line, that the right callers are let in, and that a start with a bad file saves nothing.
-- Reading and writing lines, so that a request means what it says and a notice shows what was saved. Each desk's whole feed is compared with a slow model, which also checks that unrelated reports stay separate voices, and whether a notice says `DISPUTED` or `WITHDRAWN`.
-- That replies and notices are delivered, and that an acknowledged report is really on disk, through races, crashes and disk faults.
+- Reading and writing lines, so that a request means what it says and a notice shows what was saved. Each desk's whole feed is compared with a slow model, which also checks whether a notice says `DISPUTED` or `WITHDRAWN`.
+- That replies and notices are delivered, and that an acknowledged report or strike is really on disk, through races, crashes and disk faults.
 - The slips, and the checkers' notices, which are compared with the model too.
 - Scripts run the built broker at its limits, short of memory, over TLS, with piped input, and on 41,000 stations with 200 teams reporting at once.

@@ -1,8 +1,11 @@
 // The reports about one station, grouped into voices.
-part evidence_lemmas
+part evidence_lemmas, chain_lemmas
 
 import server/store
-import ./independence { Picks, agree_separately, are_joined, came_from, has_voices, is_chain, ties }
+import ./independence {
+  Picks, agree_separately, are_joined, came_from, has_voices, is_chain, leads, ties, are_tied,
+  voices_have_chains,
+}
 import ./names { Name }
 import ./rejection { Rejection }
 import ./tally { Tally }
@@ -192,6 +195,8 @@ pub fn Evidence.file(edit self, report: Report) -> Receipt {
   // A report is accepted if there's room for it, unless it relays one that was retracted.
   claim if (old self).refusal(report) is some(reason) { fails reason } else { succeeds }
 
+  claim if voices_have_chains(old @entries) { voices_have_chains(@entries) }
+
   // Retracted figures never come back from the same source.
   claim every earlier in old @entries {
     if earlier.is_retracted
@@ -244,6 +249,10 @@ pub fn Evidence.number_of(self, report: Report) -> Int? {
 fn with_report(entries: [Entry], report: Report) -> List<Entry> {
   claim is_added(entries, report, result)
   claim if links_are_kept(entries) { links_are_kept(result) }
+  claim if voices_have_chains(entries) { voices_have_chains(result) } by {
+    adding_keeps_chains(entries, report, result)
+  }
+
   claim if is_copy(report, entries) {
     every tally: Tally {
       voices_among(result, result.size, tally) <= voices_among(entries, entries.size, tally)
@@ -290,6 +299,10 @@ pub fn Evidence.retract(edit self, number: Int) {
     is_retracted: true,
   })
 
+  claim if voices_have_chains(old @entries) { voices_have_chains(@entries) } by {
+    same_links_keep_chains(old @entries, @entries)
+  }
+
   @entries[number - 1].is_retracted = true
 }
 
@@ -304,6 +317,8 @@ pub fn Evidence.strike(edit self, number: Int) {
       and @entries[index].is_struck == (was.is_struck or index == number - 1)
   }
 
+  claim voices_have_chains(@entries)
+
   var marked = copy @entries
   marked[number - 1].is_retracted = true
   marked[number - 1].is_struck = true
@@ -313,18 +328,22 @@ pub fn Evidence.strike(edit self, number: Int) {
 // Works out the voices afresh, as if the struck reports had shared nothing when they came.
 fn regroup(entries: [Entry]) -> List<Entry> {
   claim result.size == entries.size and begins_with(result, entries)
-  claim links_are_kept(result)
+  claim links_are_kept(result) and voices_have_chains(result)
 
   var grouped = List<Entry>()
   for index, entry in entries {
     invariant grouped.size == index and begins_with(entries, grouped)
-    invariant links_are_kept(grouped)
+    invariant links_are_kept(grouped) and voices_have_chains(grouped)
 
     if entry.is_struck {
+      spec before = grouped
       grouped.push(Entry { ..entry, voice: index + 1 })
+      proof same_links_keep_chains(before, grouped)
     } else {
       grouped = with_report(grouped, entry.report)
+      spec before = grouped
       grouped[index].is_retracted = entry.is_retracted
+      proof same_links_keep_chains(before, grouped)
     }
   }
 

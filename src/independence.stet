@@ -32,8 +32,19 @@ pub spec fn is_chain(entries: [Entry], chain: [Int]) -> Bool {
 
 // A report is joined to itself, by a chain of one.
 pub spec fn are_joined(entries: [Entry], from: Int, to: Int) -> Bool {
-  any chain: Picks {
-    is_chain(entries, chain.at) and chain.at.first() == from and chain.at.last() == to
+  any chain: Picks { leads(entries, chain, from, to) }
+}
+
+pub spec fn leads(entries: [Entry], chain: Picks, from: Int, to: Int) -> Bool {
+  is_chain(entries, chain.at) and chain.at.first() == from and chain.at.last() == to
+}
+
+// A chain leads to each report from the one whose number its voice has, which is no later than it.
+// So no reports are one voice without cause.
+pub spec fn voices_have_chains(entries: [Entry]) -> Bool {
+  opaque
+  every index, entry in entries {
+    1 <= entry.voice <= index + 1 and are_joined(entries, entry.voice - 1, index)
   }
 }
 

@@ -5,6 +5,7 @@ part of state
 pub proof fn new_state_is_valid() {
   claim State {}.results.add_up()
   claim State {}.confirms_as_judged()
+  claim State {}.voices_have_chains()
   claim State {}.feeds_add_up()
   claim State {}.desks_are_up_to_date()
 }
@@ -36,6 +37,16 @@ pub proof fn confirmed_stations_are_corroborated(state: State, code: Name) {
     released.tally.parts.sum() == released.tally.total
       and state.stations.row(code) is some(station)
       and independence.has_voices(station.evidence.entries, released.tally, at_least: state.quorum)
+  }
+}
+
+// With `evidence.voices_are_exact`, this says that reports are one voice only if a chain of links
+// joins them, and that no such chain has a struck report.
+spec fn State.voices_have_chains(self) -> Bool {
+  every code: Name {
+    if @stations.row(code) is some(station) {
+      independence.voices_have_chains(station.evidence.entries)
+    }
   }
 }
 

@@ -61,6 +61,7 @@ pub State is saved_state.Stored {
     if not tx.skips_proof {
       proved require if before.results.add_up() { after.results.add_up() }
       proved require if before.confirms_as_judged() { after.confirms_as_judged() }
+      proved require if before.voices_have_chains() { after.voices_have_chains() }
       proved require if before.confirms_as_judged() and before.feeds_add_up() {
         after.feeds_add_up()
       }
