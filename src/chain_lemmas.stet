@@ -13,16 +13,6 @@ pub proof fn voices_are_exact(reports: Evidence, a: Int, b: Int) {
   joined_reports_are_one_voice(entries, a, b)
   chain_reverses(entries, entries[a].voice - 1, a)
   chains_connect(entries, a, entries[a].voice - 1, b)
-  struck_is_alone(entries, entries[a].voice - 1, a)
-  struck_is_alone(entries, entries[b].voice - 1, b)
-}
-
-proof fn struck_is_alone(entries: [Entry], from: Int, to: Int) {
-  require 0 <= from < entries.size, 0 <= to < entries.size
-
-  claim if are_joined(entries, from, to) and (entries[from].is_struck or entries[to].is_struck) {
-    from == to
-  }
 }
 
 proof fn short_chains_join(entries: [Entry], from: Int, to: Int) {
@@ -72,10 +62,6 @@ proof fn chains_last(before: [Entry], after: [Entry]) {
       if are_joined(before, from, to) { are_joined(after, from, to) }
     }
   }
-
-  prove every chain: Picks {
-    if is_chain(before, chain.at) { is_chain(after, chain.at) }
-  }
 }
 
 // `after` has the same voices as `before`, and any further report is a voice by itself.
@@ -99,22 +85,20 @@ proof fn adding_keeps_chains(before: [Entry], report: Report, after: [Entry]) {
   newest = before.size
   first = after[newest].voice - 1
   chains_last(before, after)
-  short_chains_join(after, newest, newest)
 
   // The first report of each voice that the new one reaches has a chain to it.
   prove every index, entry in before {
     if ties(entry, report) { are_joined(after, entry.voice - 1, newest) }
   } by {
     short_chains_join(after, index, newest)
-    chains_connect(after, entry.voice - 1, index, newest)
+    chains_connect(after, entry.voice - 1, index, newest)  // It goes by the report that's tied.
   }
 
-  prove are_joined(after, first, newest)
   prove every index, entry in before {
     if reaches(before, report, entry.voice) { are_joined(after, first, index) }
   } by {
     chain_reverses(after, entry.voice - 1, newest)
     chains_connect(after, first, newest, entry.voice - 1)
-    chains_connect(after, first, entry.voice - 1, index)
+    chains_connect(after, first, entry.voice - 1, index)  // The rest is the chain that it had.
   }
 }

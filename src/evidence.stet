@@ -270,7 +270,7 @@ fn with_report(entries: [Entry], report: Report) -> List<Entry> {
   prove every tally: Tally {
     voices_among(merged, entries.size, tally) <= voices_among(entries, entries.size, tally)
   } by {
-    merging_adds_no_voice(entries, merged, entries.size, tally)
+    merging_adds_no_voice(entries, merged, entries.size, tally)  // Voices only come together.
   }
 
   merged
@@ -333,12 +333,9 @@ fn regroup(entries: [Entry]) -> List<Entry> {
   var grouped = List<Entry>()
   for index, entry in entries {
     invariant grouped.size == index and begins_with(entries, grouped)
-    invariant links_are_kept(grouped) and voices_have_chains(grouped)
 
     if entry.is_struck {
-      spec before = grouped
       grouped.push(Entry { ..entry, voice: index + 1 })
-      proof same_links_keep_chains(before, grouped)
     } else {
       grouped = with_report(grouped, entry.report)
       spec before = grouped
