@@ -282,6 +282,24 @@ test "a token has the role on its own line, or else the broker doesn't start" {
   })
 }
 
+// ## Connections
+
+// Signs in on a new connection, and returns whether that was allowed. If not, it has to be closed.
+fn gets_in(connection: Str, token: Str) -> Bool {
+  reply = write_bytes(connection, "AUTH {token}\n", 10s)
+  if reply.bytes().starts_with("OK ") { return true }
+  expect reply.bytes() == "ERR busy connect again later\n" and reply.is_closed()
+  false
+}
+
+test "a team's 200th connection signs in, and its 201st doesn't" {
+  with_server(() => {
+    for number in 2..=200 { expect gets_in("a-{number}", "test-token-for-a") }
+    expect not gets_in("a-201", "test-token-for-a")
+    expect gets_in("volta-2", "test-token-for-volta")
+  })
+}
+
 // ## Reports
 
 test "a station is confirmed by a second voice, and not by a repeat, a teammate or a relay" {

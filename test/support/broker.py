@@ -2,6 +2,7 @@
 import contextlib
 import json
 import os
+import resource
 import socket
 import subprocess
 
@@ -19,11 +20,12 @@ def configure(columns, regions, teams):
 
 
 @contextlib.contextmanager
-def running(data, *flags):
+def running(data, *flags, open_files=None):
     """Runs the broker on a data folder, and kills it afterward."""
     command = [os.environ["PROGRAM"], "--listen", "%s:%d" % ADDRESS, "--data", data,
                "--election", "election.json", "--tokens", "tokens", *flags]
-    with subprocess.Popen(command, stdout=subprocess.PIPE) as process:
+    limit = open_files and (lambda: resource.setrlimit(resource.RLIMIT_NOFILE, (open_files,) * 2))
+    with subprocess.Popen(command, stdout=subprocess.PIPE, preexec_fn=limit) as process:
         try:
             assert process.stdout.readline().startswith(b"listening"), "the broker didn't start"
             yield process
@@ -32,12 +34,12 @@ def running(data, *flags):
 
 
 class Client:
-    def __init__(self, name, tls=None):
+    def __init__(self, name, tls=None, expected="OK"):
         self.socket = socket.create_connection(ADDRESS, timeout=120)
         if tls:
             self.socket = tls.wrap_socket(self.socket, server_hostname="localhost")
         self.lines = self.socket.makefile()
-        self.ask(f"AUTH test-token-for-{name}")
+        self.greeting = self.ask(f"AUTH test-token-for-{name}", expected)
 
     def read(self):
         return self.lines.readline().rstrip("\n")
