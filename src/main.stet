@@ -14,18 +14,20 @@ import ./access { Role, Roster }
 import ./election { Election, InvalidElection }
 import ./evidence { Evidence }
 import ./names { Name }
+import ./places
 import ./privacy  // so that its proofs are checked
 import ./state { State, database }
 import ./talk
 import ./wording
 
 data Options is cli.Cli {
-  listen: net.Address,     // where clients connect
-  election: cli.File,      // the quorum, columns, regions and stations, as JSON
-  tokens: cli.File,        // who may connect, and in what role
-  data: cli.File,          // the folder where reports are saved
+  listen: net.Address,  // where clients connect
+  election: cli.File,  // the quorum, columns, regions and stations, as JSON
+  tokens: cli.File,  // who may connect, and in what role
+  data: cli.File,  // the folder where reports are saved
   certificate: cli.File?,  // to require TLS, the certificate and its chain, as PEM
-  key: cli.File?,          // the certificate's private key, as PEM
+  key: cli.File?,  // the certificate's private key, as PEM
+  connections_per_name: places.Limit = 200,  // the most that one name may have signed in at once
 }
 
 // ## Who may do what

@@ -300,6 +300,56 @@ test "a team's 200th connection signs in, and its 201st doesn't" {
   })
 }
 
+fn start_with_limit(limit: Int) {
+  start("{arguments} --connections-per-name {limit}".words().map(word => copy word))
+}
+
+type Ending = hangs_up | hangs_up_mid_line | hangs_up_following | unknown_command | overlong_line
+
+fn end_connection(connection: Str, how: Ending) {
+  last_words = match how {
+    :hangs_up => ""
+    :hangs_up_mid_line => "TOTAL vol"
+    :hangs_up_following => "FOLLOW 0\n"
+    :unknown_command => "HELLO\n"
+    :overlong_line => "{"v".repeat(5_000)}\n"
+  }
+
+  if not write_bytes(connection, last_words, 1s).is_closed() { scenarios.close(connection) }
+  wait(100ms)
+}
+
+// Each token, with its name.
+const owners: List<(Text, Text)> = [
+  ("test-token-for-a", "a"),
+  ("another-token-for-a", "a"),
+  ("token-for-capital-a", "a"),
+  ("test-token-for-volta", "volta"),
+  ("test-token-for-esi", "esi"),
+]
+
+test "a sign-in is refused just when its name has as many connections as the limit" (seed: u64) {
+  var rng = random.new(seed), open = List<(Text, Text)>()  // Each connection, with its name.
+  limit = 1 + rng.below(3)
+  with_server(() => {
+    write_file("tokens", "{tokens_file}\nA 1 token-for-capital-a\n")
+    start_with_limit(limit)
+    for step in 0..30 {
+      if rng.below(3) == 0 and not open.is_empty() {
+        (connection, _) = open.remove(rng.below(open.size))
+        end_connection(connection, Ending.all[rng.below(Ending.all.size)])
+      } else {
+        (token, name) = owners[rng.below(owners.size)]
+        has_room = open.count(((_, holder)) => holder == name) < limit
+        expect gets_in("client-{step}", token) == has_room
+        if has_room { open.push(("client-{step}", name)) }
+      }
+    }
+
+    for (connection, _) in open { expect refusal(connection, "SHOW") == "bad_arguments" }
+  })
+}
+
 // ## Reports
 
 test "a station is confirmed by a second voice, and not by a repeat, a teammate or a relay" {
