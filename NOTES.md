@@ -3,7 +3,6 @@
 ## Open questions
 SPEC.md is silent on these. Each has the answer that the broker gives today.
 
-- **Should one caller's connections be limited?** They aren't. One token, or a crowd of idle volunteers, can take every connection that the machine allows, or half of them from each Internet address. A desk that then connects gets `ERR busy`, or over TLS a failed handshake. A limit would need to know how many volunteers a team may have online.
 - **Should a full station still take a dissent?** It doesn't. Eight teams that each use their quota fill it, and then its confirmed tally can't be disputed, though a checker can still retract reports.
 - **Should a desk be warned if the data folder is replaced?** It's only refused if its number is past the end of the feed. After a restore from a backup, numbers are used again, so every desk and checker has to start over with `FOLLOW 0`.
 - **Should a team be told a station's status?** It is, in each reply, and that lets it test a guess: if another team has reported, the right figures give `confirmed` and others give `disputed`. `ERR retracted` likewise shows a right guess at retracted figures. Each wrong guess is filed under the team's name, so it gets at most 32 for a station, and checkers hear of any that differs from a report that stands. Report numbers also show how many reports a station has. Leaving those out of a team's replies would hide more, but would change the protocol.
@@ -22,6 +21,7 @@ SPEC.md is silent on these. Each has the answer that the broker gives today.
 7. Nobody can speak for another team. Only checkers read reports, and a desk reads only its own region's figures.
 8. A reply to a team gives away no figure or name in another team's report, beyond whether it matches one that the team sent.
 9. Only a checker can strike a report, and a strike is never undone or lost.
+10. No name has more connections signed in than the limit, and one that's under it is never refused because of it.
 
 ## Other rules
 - Names ignore case. They're 1 to 64 ASCII letters, digits, hyphens, underscores or dots.
@@ -38,3 +38,4 @@ SPEC.md is silent on these. Each has the answer that the broker gives today.
 - While the disk is failing or memory is short, a report of retracted figures gets `ERR try_again`, as a wrong guess at them would.
 - A line that's cut off by the end of input isn't run. A follower whose input ends is sent the notices so far, and then disconnected.
 - A connection is closed after a bad sign-in, an unknown command or an overlong line. Unless it follows a feed, it's also closed after five silent minutes.
+- A connection gives its name's place back however it ends. One whose client vanished without a word keeps it until those five minutes are up, or for a follower until TCP gives up on it.

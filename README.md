@@ -9,6 +9,15 @@ A TCP broker that passes on a polling station's tally only after independent obs
 - On a real network, add `--certificate FILE --key FILE` to require TLS.
 - After the first start, set `DATA_THERE=1`, so that a wrong `--data` stops the broker instead of starting an empty election.
 
+## Choosing the connection limit
+A name may have 200 connections signed in at once, across all its tokens, whether it's a team, a desk or a checker. `--connections-per-name N` sets another limit, of 1 or more. A sign-in past it gets `ERR busy` and is closed, and that name's other connections go on.
+
+- The broker has room for three quarters of its hard limit on open files (`ulimit -Hn`), less 64. That's 14,936 connections with 20,000 files, but only 704 with 1,024. There are fewer if half its memory won't give each 20 KB. When it's nearly full, one Internet address may hold only half of them.
+- Choose N so that N times the number of names in the tokens file is well under that room. Then a desk still gets in with every other name at its limit.
+- N also has to cover the most volunteers that one team has online, with some to spare, since a connection that's silently lost keeps its place for some minutes. If no N does both, raise the limit on open files.
+
+**The limit doesn't cover connections that haven't signed in.** Anyone who can reach the port can fill the broker with those, so limit them at a firewall.
+
 ## A short session
 Connect with any line-based client, such as `nc 127.0.0.1 7000`. Three teams report, each on its own connection:
 
@@ -105,6 +114,7 @@ The broker can't tell a false link from a true one, so a checker has to find out
 Those hold of a data folder that began empty. The rules on confirmed stations, on when a notice is saved, and on what never changes are also **checked at run time,** on the rows that each change edits. The sums aren't.
 
 **Who may do what** ([main.stet](src/main.stet))
+- A connection's requests are only read once it has been given one of its name's places. A name is given one just when it holds fewer than the limit, whatever the other names hold ([places.stet](src/places.stet)). That a connection keeps its place until it ends, and then gives it back, is only tested.
 - A report is filed only for the team that signed in on that connection, retracted only by its team or a checker, and struck only by a checker.
 - The code that writes out a report runs only for a checker, and the code that writes out a region's total only for its desk or a checker, and on that region's saved figures. A new reply that spelled them out some other way wouldn't be covered.
 
@@ -113,8 +123,8 @@ Those hold of a data folder that began empty. The rules on confirmed stations, o
 - That pattern **does let a team test a guess,** up to its quota (see the top of [NOTES.md](NOTES.md)). The proof doesn't cover how long a reply takes, or `ERR try_again`. That a failing disk or short memory gives a team no free guesses is only tested.
 
 **Only tested**
-- That a token signs in its owner with the role on its line, that the right callers are let in, and that a start with a bad file saves nothing.
+- That a token signs in its owner with the role on its line, that the right callers are let in, that the connection limit is the one that was set, and that a start with a bad file or limit saves nothing.
 - Reading and writing lines, so that a request means what it says and a notice shows what was saved. Each desk's whole feed is compared with a slow model, which also checks whether a notice says `DISPUTED` or `WITHDRAWN`.
 - That replies and notices are delivered, and that an acknowledged report or strike is really on disk, through races, crashes and disk faults.
 - The slips, and the checkers' notices, which are compared with the model too.
-- Scripts run the built broker at its limits, short of memory, over TLS, with piped input, and on 41,000 stations with 200 teams reporting at once.
+- Scripts run the built broker at its limits, short of memory or of connections, over TLS, with piped input, and on 41,000 stations with 200 teams reporting at once.

@@ -78,6 +78,8 @@ fn check_role_numbers(file: Path, tokens: config.Tokens) {
   }
 }
 
+pub fn Roster.names(self) -> List<Name> { @callers.map((_, caller) => copy caller.name) }
+
 pub fn Roster.identify(self, socket: net.Conn, token: Str) -> Caller {
   match auth_throttle.verify_token_text(socket, token, @tokens) {
     :valid(owner) => @callers.get(owner) else panic("every token's owner has a role")

@@ -14,8 +14,9 @@ import ./access { Role, Roster }
 import ./election { Election, InvalidElection }
 import ./evidence { Evidence }
 import ./names { Name }
-import ./places
+import ./places { Places, Register }
 import ./privacy  // so that its proofs are checked
+import ./protocol
 import ./state { State, database }
 import ./talk
 import ./wording
@@ -44,6 +45,11 @@ spec fn has_role(role: Role) -> Bool {
 
 // A connection has one caller.
 claim before Roster.identify inside talk.handle_connection { Roster.identify never called }
+
+// It's only served once it has one of its caller's places.
+claim before protocol.parse inside talk.handle_connection {
+  any Roster.identify returned caller { Register.take_place(_, caller.name) returned some(_) }
+}
 
 // Only its own team files a report, and only that team or a checker retracts it.
 claim before Evidence.file(_, report) inside talk.handle_connection {
@@ -126,6 +132,8 @@ fn main() {
   roster = access.read_roster(options.tokens.path(), described.regions.values())
   with saved_state.Store = database.open_in(options.data.path()) {
     adopt_election(described)  // This can't be undone, so every file is checked before it.
-    database.upkeep().run(() => serve(options.listen, roster, identity))
+    with Places = Register(options.connections_per_name, roster.names()) {
+      database.upkeep().run(() => serve(options.listen, roster, identity))
+    }
   }
 }

@@ -304,6 +304,68 @@ fn start_with_limit(limit: Int) {
   start("{arguments} --connections-per-name {limit}".words().map(word => copy word))
 }
 
+test "a name's tokens share its limit, and a connection that ends gives its place back" {
+  with_server(() => {
+    start_with_limit(2)
+    expect gets_in("first", "test-token-for-a") and gets_in("second", "another-token-for-a")
+    expect not gets_in("third", each("test-token-for-a", "another-token-for-a"))
+    expect gets_in("lions", "test-token-for-b") and gets_in("desk", "test-token-for-volta")
+    expect send("first", "REPORT v1 ama a p1 {posted}").starts_with("OK recorded")
+
+    expect refusal("first", "HELLO") == "unknown_command"
+    wait(6m)  // The second is closed for its silence.
+    expect gets_in("fourth", "test-token-for-a") and gets_in("fifth", "test-token-for-a")
+    expect not gets_in("sixth", "another-token-for-a")
+  })
+}
+
+test "nothing that follows a refused sign-in is run" {
+  with_server(() => {
+    start_with_limit(1)
+    for name in ["a", "esi"] { reconnect(name) }
+    expect send("yaw", "AUTH another-token-for-a\nREPORT v1 yaw a p1 {posted}")
+      == "ERR busy connect again later"
+    expect send("esi", "SHOW v1").ends_with("reports=0")
+  })
+}
+
+test "when several connections sign in at once, just as many get in as the limit allows" {
+  with_server(() => {
+    start_with_limit(2)
+    admitted = simulate(only: [], () => {
+      tasks.map_index(4, number => gets_in("client-{number}", "test-token-for-a"))
+    })
+
+    expect admitted.count(is_in => is_in) == 2
+  })
+}
+
+test "whatever fails while a connection is open, its place comes back once" {
+  with_server(() => {
+    start_with_limit(1)
+    _ = simulate(() => send("first", "AUTH test-token-for-a\nREPORT v1 ama a p1 {posted}"))
+    scenarios.close("first")
+    wait(1m)  // Its request may still be on its way to a slow disk.
+    expect gets_in("second", "test-token-for-a") and not gets_in("third", "test-token-for-a")
+  })
+}
+
+test "a limit that isn't a whole number of 1 or more stops the start, with nothing saved" {
+  limit = each("0", "-1", "1.5", "2x", "many", "")
+  with_server(() => {
+    send_sigterm()
+    elsewhere = arguments.replace("--data data", "--data fresh")
+    write_file("election.json", election_file.replace(`"quorum": 2`, `"quorum": 3`))
+    outcome = run_command("{elsewhere} --connections-per-name {limit}")
+    expect outcome.exit_code == 2 and outcome.stderr.contains("--connections-per-name")
+
+    // A saved election couldn't change its quorum.
+    write_file("election.json", election_file)
+    start(elsewhere.words().map(word => copy word))
+    reconnect("esi")
+  })
+}
+
 type Ending = hangs_up | hangs_up_mid_line | hangs_up_following | unknown_command | overlong_line
 
 fn end_connection(connection: Str, how: Ending) {

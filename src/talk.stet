@@ -10,6 +10,7 @@ import ./access { Caller, Roster }
 import ./commands
 import ./feeds { Cursor, Feed }
 import ./names { Name }
+import ./places { Places }
 import ./protocol { Request }
 import ./rejection { Rejection }
 import ./state { State, database }
@@ -46,6 +47,7 @@ fn converse(edit connection: listener.Connection, roster: Roster) {
   connection.mark_idle()
   token = protocol.parse_sign_in(connection.read_line(max_line_size))
   caller = roster.identify(connection.socket, token)
+  _place = Places.take_place(caller.name) else fail Rejection.busy
   connection.send("OK {caller.role.name}={caller.name}\n")
 
   spec signed_in = caller
