@@ -1,15 +1,7 @@
 # Notes
 
 ## Open questions
-SPEC.md is silent on these. Each has the answer that the broker gives today.
-
-- **Should a full station still take a dissent?** It doesn't. Eight teams that each use their quota fill it, and then its confirmed tally can't be disputed, though a checker can still retract reports.
-- **Should a desk be warned if the data folder is replaced?** It's only refused if its number is past the end of the feed. After a restore from a backup, numbers are used again, so every desk and checker has to start over with `FOLLOW 0`.
-- **Should a team be told a station's status?** It is, in each reply, and that lets it test a guess: if another team has reported, the right figures give `confirmed` and others give `disputed`. `ERR retracted` likewise shows a right guess at retracted figures. Each wrong guess is filed under the team's name, so it gets at most 32 for a station, and checkers hear of any that differs from a report that stands. Report numbers also show how many reports a station has. Leaving those out of a team's replies would hide more, but would change the protocol.
-- **How many voices are enough?** The election file says. It's two by default, and never fewer.
-- **Can a majority outvote a dissenter?** No. One report of other figures that add up disputes a station, whether it comes before or after the others agree, until its team or a checker retracts it. So one team can hold a station back, but can't confirm one alone.
-- **Do figures that don't add up dispute a station?** Only once as many voices give them as would confirm a tally, since the posted sheet may really say that. Until then they're taken for a slip, and only the checkers hear of them. If those voices later prove to be one, the dispute ends.
-- **Is sharing passed along a chain?** Yes. If A shares a team with B, and B a source with C, all three are one voice, whatever figures they give. So a relay can join two voices, and that can withdraw a confirmation. Retracting the relay doesn't part them again, but striking it does.
+None.
 
 ## Rules that must always hold
 1. No desk is given a tally until enough separate voices agree on it. Reports that share a team, source or observer, directly or by a chain of reports that aren't struck, are one voice. A struck report supports and joins nothing.
@@ -25,16 +17,23 @@ SPEC.md is silent on these. Each has the answer that the broker gives today.
 
 ## Other rules
 - Names ignore case. They're 1 to 64 ASCII letters, digits, hyphens, underscores or dots.
+- The election file sets the quorum. It's two by default, and never fewer.
 - Voices are worked out for each station apart. Two reports are also linked if one's source is the other's observer or team. So volunteers need names that differ across teams.
+- Sharing passes along a chain. If A shares a team with B, and B a source with C, all three are one voice, whatever figures they give. So a relay can join two voices, and that can withdraw a confirmation. Retracting the relay doesn't part them again, but striking it does.
+- One report of other figures that add up disputes a station, whether it comes before or after the others agree, until it's retracted or struck. So one team can hold a station back, but can't confirm one alone.
+- Figures that don't add up dispute a station only once as many voices give them as would confirm a tally, since the posted sheet may really say that. Until then they're taken for a slip, and only the checkers hear of them. If those voices later prove to be one, the dispute ends.
 - An observer's second report doesn't replace the first. If they differ and both add up, they dispute the station.
 - A retraction is final, and covers one report. Relays of it that are already on file stand until they're retracted too. A later report of the same figures from the same source is refused, so standing by them again takes a new source.
 - A struck report is a retracted one in all but its links. Striking or retracting it again gets that request's usual `OK`, changes nothing and sends no notice.
+- A team is told the station's status in each reply, since a volunteer who hears `disputed` can recheck the sheet on the spot. That lets it test a guess: if another team has reported, the right figures give `confirmed` and others give `disputed`. `ERR retracted` likewise shows a right guess at retracted figures. Each wrong guess is filed under the team's name, so it gets at most 32 for a station, and checkers hear of any that differs from a report that stands. Report numbers also show how many reports a station has.
+- Desks aren't warned if the data folder is replaced, and notice numbers are then used again. A `FOLLOW` is only refused if its number is past the end of the feed.
 - A desk hears nothing of a station that isn't in its total, until it's confirmed.
 - A disagreement compares the new report with one rival: for choice one that adds up, then the best supported, then the one that slips explain best.
 - The election and tokens files are read at startup, so revoking a token means deleting its line and restarting. A line with a role other than 1, 2 or 3 stops the broker from starting, and so does a name with two roles. The tokens file can't be a pipe.
 - The election is saved once all the files are accepted, even if the broker then can't listen. After that it may only gain stations and regions. Any other change to it stops the broker from starting.
 - An election has at most 32 columns and 100,000 stations. A count is at most 999,999,999, and a request 4,096 bytes.
-- A station holds 256 reports. A team may send 32 for a station, and 200,000 in all. Retracted reports count toward those, and exact repeats don't. A report that there's no room for is refused as such, even if its figures were retracted.
+- A station holds 256 reports. A team may send 32 for a station, and 200,000 in all. Retracted and struck reports count toward those, and exact repeats don't. A report that there's no room for is refused as such, even if its figures were retracted.
+- A full station takes no dissent. Its confirmed tally then can't be disputed by a new report, though a checker can still retract or strike those that it has.
 - While the disk is failing or memory is short, a report of retracted figures gets `ERR try_again`, as a wrong guess at them would.
 - A line that's cut off by the end of input isn't run. A follower whose input ends is sent the notices so far, and then disconnected.
 - A connection is closed after a bad sign-in, an unknown command or an overlong line. Unless it follows a feed, it's also closed after five silent minutes.

@@ -8,6 +8,7 @@ A TCP broker that passes on a polling station's tally only after independent obs
 - [The tokens file](example/tokens) says who may connect. Make real tokens with `openssl rand -hex 16`. A team can have several, so each volunteer can have their own.
 - On a real network, add `--certificate FILE --key FILE` to require TLS.
 - After the first start, set `DATA_THERE=1`, so that a wrong `--data` stops the broker instead of starting an empty election.
+- **If you replace the data folder,** as by restoring a backup, have every desk and checker discard what they hold and start again with `FOLLOW 0`. Notice numbers are used again, and the broker doesn't warn them.
 
 ## Choosing the connection limit
 A name may have 200 connections signed in at once, across all its tokens, whether it's a team, a desk or a checker. `--connections-per-name N` sets another limit, of 1 or more. A sign-in past it gets `ERR busy` and is closed, and that name's other connections go on.
@@ -120,7 +121,7 @@ Those hold of a data folder that began empty. The rules on confirmed stations, o
 
 **What a team can learn** ([privacy.stet](src/privacy.stet))
 - A team can only `REPORT` and `RETRACT`. The reply or refusal depends on other teams' reports only through their pattern at that station: how many there are, and which stand, add up, agree or are one voice, with each other or with the report that's being sent, and which it names as its source, and which it shares something with that aren't struck. No other difference in their figures or names shows, and nor does anything about another station or a total.
-- That pattern **does let a team test a guess,** up to its quota (see the top of [NOTES.md](NOTES.md)). The proof doesn't cover how long a reply takes, or `ERR try_again`. That a failing disk or short memory gives a team no free guesses is only tested.
+- That pattern **does let a team test a guess,** up to its quota (see [NOTES.md](NOTES.md)). The proof doesn't cover how long a reply takes, or `ERR try_again`. That a failing disk or short memory gives a team no free guesses is only tested.
 
 **Only tested**
 - That a token signs in its owner with the role on its line, that the right callers are let in, that the connection limit is the one that was set, and that a start with a bad file or limit saves nothing.
