@@ -4,8 +4,8 @@
 None.
 
 ## Rules that must always hold
-1. No desk is given a tally until enough separate voices agree on it. Reports that share a team, source or observer, directly or by a chain of reports that aren't struck, are one voice. A struck report supports and joins nothing.
-2. Repeating or relaying a report never adds to its support.
+1. No desk is given a reported tally until enough separate voices agree on it. Reports that share a team, source or observer, directly or by a chain of reports that aren't struck, are one voice. A struck report supports and joins nothing.
+2. Repeating or relaying a report never adds to its support. The one exception is that a strike may part relays that are already on file, which then count as separate voices.
 3. A tally whose parts don't add up to its total is never confirmed.
 4. Each regional total equals the sum of its currently confirmed stations, including after a dispute.
 5. A desk that was given a tally is told if it's later disputed, even if the desk was offline at the time.
@@ -14,6 +14,9 @@ None.
 8. A reply to a team gives away no figure or name in another team's report, beyond whether it matches one that the team sent.
 9. Only a checker can strike a report, and a strike is never undone or lost.
 10. No name has more connections signed in than the limit, and one that's under it is never refused because of it.
+11. In its desk's feed and in the checkers', a station has one `MISMATCH` that hasn't lapsed if it differs now, with its current figures, and otherwise has none.
+12. A declaration is never a voice, and no acknowledged version is lost or altered. It changes no status, no regional total and no reply to a team. Only a checker can make one.
+13. An `AUDIT` counts each station once, and both of its sums cover exactly the stations that match or differ.
 
 ## Other rules
 - Names ignore case. They're 1 to 64 ASCII letters, digits, hyphens, underscores or dots.
@@ -27,7 +30,12 @@ None.
 - A struck report is a retracted one in all but its links. Striking or retracting it again gets that request's usual `OK`, changes nothing and sends no notice.
 - A team is told the station's status in each reply, since a volunteer who hears `disputed` can recheck the sheet on the spot. That lets it test a guess: if another team has reported, the right figures give `confirmed` and others give `disputed`. `ERR retracted` likewise shows a right guess at retracted figures. Each wrong guess is filed under the team's name, so it gets at most 32 for a station, and checkers hear of any that differs from a report that stands. Report numbers also show how many reports a station has.
 - Desks aren't warned if the data folder is replaced, and notice numbers are then used again. A `FOLLOW` is only refused if its number is past the end of the feed.
-- A desk hears nothing of a station that isn't in its total, until it's confirmed.
+- A desk gets no notice of a station until it's confirmed. Before that, `LIST` shows it only the station's name and what was declared, and not whether it's pending or disputed.
+- A new version lapses a mismatch even if its figures are the same, and a `MISMATCH` with the new version follows. `none` is a version like any other, and may be the first.
+- A `DECLARE` is a repeat whichever checker sends it again. Its reply has the version that was sent, and the station's check as it is now.
+- A station holds 32 versions. Only version 33, sent in its turn, gets `ERR station_full`, and any other that's out of turn gets `ERR wrong_version`. So a full station's declared figures can't be corrected.
+- Each `AUDIT` or `LIST` shows one moment. A station whose check changes between two pages of a `LIST` may be on neither.
+- `none` and the name of a check ignore case. A request that's malformed gets that error, such as `bad_check`, even from a caller who may not make it.
 - A disagreement compares the new report with one rival: for choice one that adds up, then the best supported, then the one that slips explain best.
 - The election and tokens files are read at startup, so revoking a token means deleting its line and restarting. A line with a role other than 1, 2 or 3 stops the broker from starting, and so does a name with two roles. The tokens file can't be a pipe.
 - The election is saved once all the files are accepted, even if the broker then can't listen. After that it may only gain stations and regions. Any other change to it stops the broker from starting.
