@@ -1,6 +1,7 @@
 // Carries out requests, and returns their replies. Nothing here waits. A command that writes edits
 // a draft of the State, which is discarded if it fails.
 import ./access { Caller }
+import ./declarations { Declaration }
 import ./evidence { Report }
 import ./names { Name }
 import ./rejection { Rejection }
@@ -56,6 +57,21 @@ pub fn total(state: State, region: Name) -> Text {
 
   sum = state.results.totals.get(region) else fail Rejection.no_such_region
   "OK {wording.total(region, sum, state.columns)}"
+}
+
+pub fn declare(edit state: State, code: Name, version: Int, declaration: Declaration) -> Text {
+  outcome = if state.declare(code, version, declaration) { "declared" } else { "repeat" }
+  "OK {outcome} version={version} check={state.comparison(code).check().name}"
+}
+
+pub fn history(state: State, code: Name) -> Text {
+  versions = state.history(code).versions
+  var reply = "OK station={code} versions={versions.size}"
+  for index, declaration in versions {
+    reply.add("\n{wording.declaration(index + 1, declaration, state.columns)}")
+  }
+
+  reply
 }
 
 fn status(state: State, code: Name) -> Text { "status={state.verdict(code).status().name}" }

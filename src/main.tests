@@ -204,6 +204,8 @@ test "each request is granted to those whom README.md names, and forbidden to ev
     ("TOTAL volta", "volta esi"),
     ("TOTAL oti", "oti esi"),
     ("FOLLOW 0", "volta oti esi"),
+    ("DECLARE v1 1 {swapped}", "esi"),
+    ("HISTORY v1", "esi"),
   )
   with_server(() => {
     confirm("v1", posted)
@@ -713,6 +715,62 @@ test "whatever one team sent, striking its reports leaves a station as if it had
     expect shown("d1", "status") == shown("d2", "status")
     confirmed = if shown("d2", "status") == ["confirmed"] { 2 } else { 0 }
     expect send("volta", "TOTAL volta").contains(" stations={confirmed} ")
+  })
+}
+
+// ## Declared results
+
+test "a declaration is checked against the confirmed figures, and needn't add up" {
+  with_server(() => {
+    confirm("v1", posted)
+    for version, (figures, if_confirmed, if_not) in [
+      ("none", "undeclared", "waiting"),
+      (posted, "matches", "unverified"),
+      (posted, "matches", "unverified"),
+      (unbalanced, "differs", "unverified"),
+      ("red=120 blue=98 total=219", "differs", "unverified"),
+      ("none", "undeclared", "waiting"),
+    ] {
+      for (station, check) in [("v1", if_confirmed), ("v2", if_not)] {
+        expect send("esi", "DECLARE {station} {version + 1} {figures}")
+          == "OK declared version={version + 1} check={check}"
+      }
+    }
+  })
+}
+
+test "a version is only taken in its turn, and a repeat is known for one after a power failure" {
+  with_server(() => {
+    _ = send("esi", "DECLARE v1 1 {posted}")
+    _ = send("esi", "DECLARE v1 2 none")
+    power_loss()
+    restart()
+    expect send("esi", "DECLARE v1 1 {posted}") == "OK repeat version=1 check=waiting"
+    expect send("esi", "DECLARE v1 2 none") == "OK repeat version=2 check=waiting"
+    for words in ["0 none", "1 none", "1 {swapped}", "2 {posted}", "4 none", "33 none"] {
+      expect refusal("esi", "DECLARE v1 {words}") == "wrong_version"
+    }
+
+    expect send("esi", "HISTORY v1") == """
+      OK station=v1 versions=2
+      version=1 by=esi : {posted}
+      version=2 by=esi : none
+      """
+  })
+}
+
+test "a station holds 32 versions" {
+  with_server(() => {
+    for version in 1..=32 {
+      expect send("esi", "DECLARE v1 {version} {posted}").starts_with("OK declared")
+    }
+
+    expect send("esi", "DECLARE v1 33 none")
+      == "ERR station_full that station has as many versions as it can hold"
+    expect refusal("esi", "DECLARE v1 34 none") == "wrong_version"
+    expect send("esi", "DECLARE v1 32 {posted}") == "OK repeat version=32 check=unverified"
+    expect send("a", "REPORT v1 ama a p1 {posted}")
+      == "OK recorded report=1 adds_up=yes status=pending"
   })
 }
 

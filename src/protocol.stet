@@ -11,6 +11,8 @@ pub type Request =
   | show(station: Name)
   | total(region: Name)
   | follow(after: Int)
+  | declare(station: Name, version: Int, tally: Tally?)
+  | history(station: Name)
 
 // Returns the token in a connection's first line.
 pub fn parse_sign_in(line: [u8]) -> Text {
@@ -37,7 +39,10 @@ pub fn parse(line: [u8], columns: [Name]) -> Request {
     ("SHOW", [station]) => :show(parse_name(station))
     ("TOTAL", [region]) => :total(parse_name(region))
     ("FOLLOW", [after]) => :follow(parse_number(after))
-    ("REPORT" | "RETRACT" | "STRIKE" | "SHOW" | "TOTAL" | "FOLLOW", _) =>
+    ("DECLARE", [station, version, ..]) =>
+      :declare(parse_name(station), parse_number(version), parse_declared(words[3..], columns))
+    ("HISTORY", [station]) => :history(parse_name(station))
+    ("REPORT" | "RETRACT" | "STRIKE" | "SHOW" | "TOTAL" | "FOLLOW" | "DECLARE" | "HISTORY", _) =>
       fail Rejection.bad_arguments
     else => fail Rejection.unknown_command
   }
@@ -48,6 +53,11 @@ fn parse_name(word: Str) -> Name { names.parse(word) else fail Rejection.bad_nam
 fn parse_number(word: Str) -> Count {
   number = word.parse_digits(10) else fail Rejection.bad_number
   Count.of(number) else fail Rejection.bad_number
+}
+
+fn parse_declared(words: [Str], columns: [Name]) -> Tally? {
+  if words is [word] and word.equals_no_case_ascii("none") { return none }
+  parse_tally(words, columns)
 }
 
 // Figures are labeled, as in `total=218`, and may come in any order. There are only as many words

@@ -43,3 +43,16 @@ expect parse("strike V1 4", columns) == :strike("v1", 4)
 expect parse(each("STRIKE v1", "STRIKE v1 4 5"), columns) fails :bad_arguments
 expect parse("STRIKE v1 -4", columns) fails :bad_number
 expect parse([0xff], columns) fails :unknown_command
+
+expect parse("declare V1 2 None", columns) == :declare("v1", 2, none)
+
+expect parse("DECLARE v1 1 total=9 red=1 blue=2", columns)
+  == :declare("v1", 1, Tally { parts: [1, 2], total: 9 })
+
+expect parse(
+  "DECLARE v1 1 {each("", "red=1", "none none", "none red=1 blue=2 total=3")}",
+  columns,
+) fails :bad_figures
+
+expect parse(each("DECLARE v1 none", "DECLARE v1 -1 none"), columns) fails :bad_number
+expect parse(each("DECLARE v1", "HISTORY", "HISTORY v1 1"), columns) fails :bad_arguments

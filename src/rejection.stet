@@ -14,6 +14,8 @@ pub table Rejection | advice: Str {
   over_quota        | "your team has sent as many reports as it may"
   station_full      | "that station has as many reports as it can hold"
   retracted         | "those figures from that source were retracted, so they need a new source"
+  wrong_version     | "that isn't the next version, or one on file with those figures"
+  too_many_versions | "that station has as many versions as it can hold"
   no_such_notice    | "your feed hasn't reached that number, so start again with FOLLOW 0"
   no_such_report    | "that station has no report with that number"
   no_such_region    | "that region isn't in this election"
@@ -23,5 +25,7 @@ pub table Rejection | advice: Str {
 pub fn Rejection.reply(self) -> Text {
   claim result.starts_with("ERR ")
 
-  "ERR {@name} {@advice}"
+  // A station is full in two ways, which differ only in their advice.
+  reason = if self is :too_many_versions { Rejection.station_full } else { self }
+  "ERR {reason.name} {@advice}"
 }

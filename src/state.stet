@@ -4,6 +4,8 @@ part state_facts, state_rules
 import server/saved_state
 import server/store
 import ./alerts { Alert, Cause }
+import ./comparison { Comparison }
+import ./declarations { Declaration, History }
 import ./election { Election, InvalidElection, Quorum }
 import ./evidence { Evidence, Receipt, Report }
 import ./independence
@@ -30,6 +32,7 @@ pub type State {
   pub readonly stations: store.Table<Name, Station> = store.Table(),
   pub readonly reports_by_team: store.Table<Name, Int> = store.Table(),
   pub readonly results: Results = Results(),
+  pub readonly declarations: store.Table<Name, History> = store.Table(),
   // Each region's bulletins are numbered from 1, and so are the checkers' alerts.
   pub readonly bulletins: store.Table<(Name, Int), Bulletin> = store.Table(),
   pub readonly alerts: store.Table<Int, Alert> = store.Table(),
@@ -75,6 +78,21 @@ pub fn State.station(self, code: Name) -> Station {
 
 pub fn State.verdict(self, code: Name) -> Verdict {
   verdict.judge(@station(code).evidence, @quorum)
+}
+
+pub fn State.history(self, code: Name) -> History {
+  if not @stations.has(code) { fail Rejection.no_such_station }
+  @declarations.get(code) else History()
+}
+
+pub fn State.comparison(self, code: Name) -> Comparison {
+  history = @history(code)
+  Comparison {
+    region: @station(code).region,
+    confirmed: @results.confirmed.get(code)?.tally,
+    version: history.versions.size,
+    declared: history.declared(),
+  }
 }
 
 pub spec fn State.reports_at(self, code: Name) -> Evidence {
@@ -150,6 +168,14 @@ pub fn State.strike(edit self, code: Name, number: Int, checker: Name) {
   station.evidence.strike(number)
   @revise(code, station)
   @tell_checkers(code, number, :struck(checker))
+}
+
+// Returns false if this version is already on file with the same figures.
+pub fn State.declare(edit self, code: Name, version: Int, declaration: Declaration) -> Bool {
+  var history = @history(code)
+  if not history.add(version, declaration) { return false }
+  @declarations.put(code, history)
+  true
 }
 
 // Saves a station whose reports have changed, brings the results into line with it, and tells its

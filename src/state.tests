@@ -71,6 +71,20 @@ test "a strike can't be turned back into a retraction" {
   expect not is_allowed(before, state => state.stations.put("v1", retracted.station("v1")))
 }
 
+test "a declared version can't be dropped or altered" {
+  by_esi = Declaration { checker: "esi", tally: posted }
+  var before = with_v1_confirmed(), other = History()
+  _ = before.declare("v2", 1, by_esi)
+  _ = other.add(
+    1,
+    each(Declaration { ..by_esi, checker: "abena" }, Declaration { ..by_esi, tally: swapped }),
+  )
+  expect is_allowed(before, state => { _ = state.declare("v2", 2, by_esi) })
+  expect not is_allowed(before, state => state.declarations.put("v2", other))
+  expect not is_allowed(before, state => state.declarations.put("v2", History()))
+  expect not is_allowed(before, state => state.declarations.remove("v2"))
+}
+
 test "a station can't be dropped or moved, and the quorum and the columns can't change" {
   before = with_v1_confirmed()
   expect not is_allowed(before, state => state.stations.remove("v2"))

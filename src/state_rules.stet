@@ -18,6 +18,15 @@ pub State is saved_state.Stored {
     )
     proved require kept_reports
 
+    versions_are_kept = after.declarations.all_changes(before.declarations, (_, was, now) => {
+      earlier = was else return true
+      now is some(later)
+        and every index, version in earlier.versions { later.versions.get(index) == version }
+    })
+
+    kept_versions = tx.keeps_rule("no declared version is lost or altered", versions_are_kept)
+    proved require kept_versions
+
     is_same_election = after.quorum == before.quorum and after.columns == before.columns
     kept_election = tx.keeps_rule(
       "the quorum and the columns are fixed",

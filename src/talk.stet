@@ -8,6 +8,7 @@ import server/rules
 import server/saved_state
 import ./access { Caller, Roster }
 import ./commands
+import ./declarations { Declaration }
 import ./feeds { Cursor, Feed }
 import ./names { Name }
 import ./places { Places }
@@ -175,6 +176,10 @@ fn Session.run(edit self, request: Request) -> Text {
     :strike(code, number) => database.change(rules.no_caller(), (state, _) => {
       commands.strike(edit state, @caller.name, code, number)
     })
+    :declare(code, version, tally) => database.change(rules.no_caller(), (state, _) => {
+      commands.declare(edit state, code, version, Declaration { checker: @caller.name, tally })
+    })
+    :history(code) => commands.history(database.state(), code)
     :show(code) => commands.show(database.state(), code)
     :total(region) => commands.total(database.state(), region)
     :follow(after) => {

@@ -1,5 +1,6 @@
 // How the broker's data is written in replies. A value is always one word, after its label.
 import ./alerts { Alert }
+import ./declarations { Declaration }
 import ./evidence { Entry, Report }
 import ./names { Name }
 import ./results { Total }
@@ -71,6 +72,11 @@ table headline(status: Status) -> Str {
   :confirmed => "CONFIRMED"
   :disputed  => "DISPUTED"
   :pending   => "WITHDRAWN"
+}
+
+pub fn declaration(version: Int, sent: Declaration, columns: [Name]) -> Text {
+  figures = if sent.tally is some(declared) { tally(declared, columns) } else { "none" }
+  "version={version} by={sent.checker} : {figures}"
 }
 
 pub fn yes_or_no(is_true: Bool) -> Str {
