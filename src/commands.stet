@@ -1,6 +1,7 @@
 // Carries out requests, and returns their replies. Nothing here waits. A command that writes edits
 // a draft of the State, which is discarded if it fails.
 import ./access { Caller }
+import ./audit { Check }
 import ./declarations { Declaration }
 import ./evidence { Report }
 import ./names { Name }
@@ -72,6 +73,12 @@ pub fn history(state: State, code: Name) -> Text {
   }
 
   reply
+}
+
+pub fn audit_region(state: State, region: Name) -> Text {
+  sums = state.audit.sums.get(region) else fail Rejection.no_such_region
+  counts = Check.all.map(check => (check, state.audit.count(region, check)))
+  "OK {wording.summary(region, counts, sums, state.columns)}"
 }
 
 fn status(state: State, code: Name) -> Text { "status={state.verdict(code).status().name}" }

@@ -206,6 +206,8 @@ test "each request is granted to those whom README.md names, and forbidden to ev
     ("FOLLOW 0", "volta oti esi"),
     ("DECLARE v1 1 {swapped}", "esi"),
     ("HISTORY v1", "esi"),
+    ("AUDIT volta", "volta esi"),
+    ("AUDIT oti", "oti esi"),
   )
   with_server(() => {
     confirm("v1", posted)
@@ -771,6 +773,38 @@ test "a station holds 32 versions" {
     expect send("esi", "DECLARE v1 32 {posted}") == "OK repeat version=32 check=unverified"
     expect send("a", "REPORT v1 ama a p1 {posted}")
       == "OK recorded report=1 adds_up=yes status=pending"
+  })
+}
+
+const zero = "red=0 blue=0 total=0"
+
+test "an audit's sums gain a station once it has both tallies, and lose it with either" {
+  with_server(() => {
+    _ = send("esi", "DECLARE v1 1 {swapped}")
+    confirm("v2", "red=5 blue=7 total=12")
+    expect send("volta", "AUDIT volta")
+      == "OK region=volta all=2 matches=0 differs=0 unverified=1 undeclared=1 waiting=0"
+        + " | confirmed : {zero} | declared : {zero}"
+
+    confirm("v1", posted)
+    _ = send("esi", "DECLARE v2 1 red=5 blue=7 total=12")
+    expect send("volta", "AUDIT volta")
+      == "OK region=volta all=2 matches=1 differs=1 unverified=0 undeclared=0 waiting=0"
+        + " | confirmed : red=125 blue=105 total=230 | declared : red=103 blue=127 total=230"
+
+    (caller, request, counts) = each(
+      ("c", "REPORT v1 abena c p3 {swapped}", "unverified=1 undeclared=0"),
+      ("a", "RETRACT v1 1", "unverified=1 undeclared=0"),
+      ("esi", "STRIKE v1 1", "unverified=1 undeclared=0"),
+      ("esi", "DECLARE v1 2 none", "unverified=0 undeclared=1"),
+    )
+    _ = send(caller, request)
+    expect send("volta", "AUDIT volta")
+      == "OK region=volta all=2 matches=1 differs=0 {counts} waiting=0"
+        + " | confirmed : red=5 blue=7 total=12 | declared : red=5 blue=7 total=12"
+    expect send("oti", "AUDIT oti")
+      == "OK region=oti all=1 matches=0 differs=0 unverified=0 undeclared=0 waiting=1"
+        + " | confirmed : {zero} | declared : {zero}"
   })
 }
 

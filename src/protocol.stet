@@ -13,6 +13,7 @@ pub type Request =
   | follow(after: Int)
   | declare(station: Name, version: Int, tally: Tally?)
   | history(station: Name)
+  | audit(region: Name)
 
 // Returns the token in a connection's first line.
 pub fn parse_sign_in(line: [u8]) -> Text {
@@ -42,8 +43,9 @@ pub fn parse(line: [u8], columns: [Name]) -> Request {
     ("DECLARE", [station, version, ..]) =>
       :declare(parse_name(station), parse_number(version), parse_declared(words[3..], columns))
     ("HISTORY", [station]) => :history(parse_name(station))
-    ("REPORT" | "RETRACT" | "STRIKE" | "SHOW" | "TOTAL" | "FOLLOW" | "DECLARE" | "HISTORY", _) =>
-      fail Rejection.bad_arguments
+    ("AUDIT", [region]) => :audit(parse_name(region))
+    ("REPORT" | "RETRACT" | "STRIKE" | "SHOW" | "TOTAL" | "FOLLOW", _)
+      | ("DECLARE" | "HISTORY" | "AUDIT", _) => fail Rejection.bad_arguments
     else => fail Rejection.unknown_command
   }
 }

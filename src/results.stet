@@ -72,7 +72,7 @@ pub fn Results.open_region(edit self, region: Name, column_count: Size) {
   claim if (old self).add_up() { @add_up() }
 
   if @totals.has(region) { return }
-  @totals.insert(region, Total { stations: 0, parts: List.filled(column_count, 0), total: 0 })
+  @totals.insert(region, Total.zero(column_count))
 }
 
 pub fn Results.confirm(edit self, code: Name, station: Confirmed) {
@@ -104,7 +104,11 @@ pub fn Results.total(self, region: Name) -> Total {
   @totals.get(region) else panic("every station's region has been opened")
 }
 
-fn Total.plus(self, times: Int, figures: Tally) -> Total {
+pub fn Total.zero(column_count: Size) -> Total {
+  Total { stations: 0, parts: List.filled(column_count, 0), total: 0 }
+}
+
+pub fn Total.plus(self, times: Int, figures: Tally) -> Total {
   require figures.parts.size == @parts.size
 
   Total {

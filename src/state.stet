@@ -4,7 +4,7 @@ part state_facts, state_rules
 import server/saved_state
 import server/store
 import ./alerts { Alert, Cause }
-import ./comparison { Comparison }
+import ./audit { Audit, Comparison }
 import ./declarations { Declaration, History }
 import ./election { Election, InvalidElection, Quorum }
 import ./evidence { Evidence, Receipt, Report }
@@ -33,6 +33,7 @@ pub type State {
   pub readonly reports_by_team: store.Table<Name, Int> = store.Table(),
   pub readonly results: Results = Results(),
   pub readonly declarations: store.Table<Name, History> = store.Table(),
+  pub readonly audit: Audit = Audit(),
   // Each region's bulletins are numbered from 1, and so are the checkers' alerts.
   pub readonly bulletins: store.Table<(Name, Int), Bulletin> = store.Table(),
   pub readonly alerts: store.Table<Int, Alert> = store.Table(),
@@ -68,7 +69,11 @@ pub fn State.adopt(edit self, election: Election) {
     }
 
     @results.open_region(region, @columns.size)
+    @audit.open_region(region, @columns.size)
     if not @stations.has(code) { @stations.insert(code, Station { region }) }
+
+    // The audit lacks a new station, and all those in a folder from before there was one.
+    if not @audit.stations.has(code) { @audit.put(code, @compare(code, region)) }
   }
 }
 
@@ -86,9 +91,14 @@ pub fn State.history(self, code: Name) -> History {
 }
 
 pub fn State.comparison(self, code: Name) -> Comparison {
-  history = @history(code)
+  @audit.stations.get(code) else panic("every station is in the audit")
+}
+
+// Works out what the audit should have for a station.
+fn State.compare(self, code: Name, region: Name) -> Comparison {
+  history = @declarations.get(code) else History()
   Comparison {
-    region: @station(code).region,
+    region,
     confirmed: @results.confirmed.get(code)?.tally,
     version: history.versions.size,
     declared: history.declared(),
@@ -144,6 +154,7 @@ pub fn State.file(edit self, code: Name, report: Report) -> Receipt {
     @tell_checkers(code, receipt.number, cause)
   }
 
+  @recheck(code)
   receipt
 }
 
@@ -160,6 +171,7 @@ pub fn State.retract(edit self, code: Name, number: Int, caller: Name) {
   station.evidence.retract(number)
   @revise(code, station)
   @tell_checkers(code, number, :retracted(caller))
+  @recheck(code)
 }
 
 pub fn State.strike(edit self, code: Name, number: Int, checker: Name) {
@@ -168,6 +180,7 @@ pub fn State.strike(edit self, code: Name, number: Int, checker: Name) {
   station.evidence.strike(number)
   @revise(code, station)
   @tell_checkers(code, number, :struck(checker))
+  @recheck(code)
 }
 
 // Returns false if this version is already on file with the same figures.
@@ -175,7 +188,15 @@ pub fn State.declare(edit self, code: Name, version: Int, declaration: Declarati
   var history = @history(code)
   if not history.add(version, declaration) { return false }
   @declarations.put(code, history)
+  @recheck(code)
   true
+}
+
+// Brings the audit into line with a station's confirmed and declared figures.
+fn State.recheck(edit self, code: Name) {
+  was = @comparison(code)
+  now = @compare(code, was.region)
+  if now != was { @audit.put(code, now) }
 }
 
 // Saves a station whose reports have changed, brings the results into line with it, and tells its

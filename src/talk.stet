@@ -179,9 +179,10 @@ fn Session.run(edit self, request: Request) -> Text {
     :declare(code, version, tally) => database.change(rules.no_caller(), (state, _) => {
       commands.declare(edit state, code, version, Declaration { checker: @caller.name, tally })
     })
-    :history(code) => commands.history(database.state(), code)
     :show(code) => commands.show(database.state(), code)
     :total(region) => commands.total(database.state(), region)
+    :history(code) => commands.history(database.state(), code)
+    :audit(region) => commands.audit_region(database.state(), region)
     :follow(after) => {
       feed: Feed = if @caller.role is :checker { :checkers } else { :desk(@caller.name) }
       state = database.state()

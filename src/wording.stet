@@ -1,5 +1,6 @@
 // How the broker's data is written in replies. A value is always one word, after its label.
 import ./alerts { Alert }
+import ./audit { Check, Sums }
 import ./declarations { Declaration }
 import ./evidence { Entry, Report }
 import ./names { Name }
@@ -14,8 +15,11 @@ pub fn tally(figures: Tally, columns: [Name]) -> Text {
 }
 
 pub fn total(region: Name, sum: Total, columns: [Name]) -> Text {
-  figures = labeled(columns, column => sum.parts[column], sum.total)
-  "region={region} stations={sum.stations} : {figures}"
+  "region={region} stations={sum.stations} : {summed(sum, columns)}"
+}
+
+fn summed(sum: Total, columns: [Name]) -> Text {
+  labeled(columns, column => sum.parts[column], sum.total)
 }
 
 fn labeled(columns: [Name], part: fn(Size) -> Int, sum: Int) -> Text {
@@ -77,6 +81,15 @@ table headline(status: Status) -> Str {
 pub fn declaration(version: Int, sent: Declaration, columns: [Name]) -> Text {
   figures = if sent.tally is some(declared) { tally(declared, columns) } else { "none" }
   "version={version} by={sent.checker} : {figures}"
+}
+
+// `counts` has the number of the region's stations with each check.
+pub fn summary(region: Name, counts: [(Check, Int)], sums: Sums, columns: [Name]) -> Text {
+  all = counts.sum(((_, count)) => count)
+  by_check = counts.map(((check, count)) => "{check.name}={count}").join(" ")
+  confirmed = summed(sums.confirmed, columns)
+  declared = summed(sums.declared, columns)
+  "region={region} all={all} {by_check} | confirmed : {confirmed} | declared : {declared}"
 }
 
 pub fn yes_or_no(is_true: Bool) -> Str {

@@ -1,0 +1,66 @@
+// How each station's declared figures compare with its confirmed ones, and each region's sums of
+// both. They're kept ready, so that a desk's request needn't go through its region's stations. Only
+// this module can edit them, and it always edits them together.
+import server/store
+import ./names { Name }
+import ./results { Total }
+import ./tally { Tally }
+
+pub type Check = matches | differs | unverified | undeclared | waiting
+
+// `version` is the number of the latest declaration, or 0 if there's none.
+pub data Comparison { region: Name, confirmed: Tally?, version: Int, declared: Tally? }
+
+pub fn Comparison.check(self) -> Check {
+  match (@confirmed, @declared) {
+    (some(confirmed), some(declared)) => if confirmed == declared { :matches } else { :differs }
+    (none, some(_)) => :unverified
+    (some(_), none) => :undeclared
+    (none, none) => :waiting
+  }
+}
+
+pub data ByCheck { check: store.Index<(Name, Text)> }
+
+pub ByCheck is store.Indexes<Name, Comparison> {
+  fn add_keys(edit self, _code: Name, station: Comparison) {
+    @check.add((station.region, station.check().name))
+  }
+}
+
+// Both cover just the stations that are confirmed and declared.
+pub data Sums { confirmed: Total, declared: Total }
+
+pub type Audit {
+  pub readonly stations: store.Table<Name, Comparison, store.InMemory, ByCheck> = store.Table(),
+  pub readonly sums: store.Table<Name, Sums> = store.Table(),
+}
+
+pub Audit is store.Tables
+
+pub fn Audit.new() -> Audit { Audit {} }
+
+pub fn Audit.count(self, region: Name, check: Check) -> Int {
+  @stations.count_by(it => it.check, (region, check.name))
+}
+
+pub fn Audit.open_region(edit self, region: Name, column_count: Size) {
+  if @sums.has(region) { return }
+  zero = Total.zero(column_count)
+  @sums.insert(region, Sums { confirmed: zero, declared: zero })
+}
+
+pub fn Audit.put(edit self, code: Name, station: Comparison) {
+  if @stations.get(code) is some(was) { @add_to_sums(-1, was) }
+  @add_to_sums(1, station)
+  @stations.put(code, station)
+}
+
+fn Audit.add_to_sums(edit self, times: Int, station: Comparison) {
+  (some(confirmed), some(declared)) = (station.confirmed, station.declared) else return
+  sums = @sums.get(station.region) else panic("every station's region has been opened")
+  @sums.put(station.region, Sums {
+    confirmed: sums.confirmed.plus(times, confirmed),
+    declared: sums.declared.plus(times, declared),
+  })
+}
