@@ -25,7 +25,8 @@ pub fn Caller.may(self, request: Request) -> Bool {
     :report(_, report) => @role is :team and @name == report.team
     :retract(_, _) => @role is :team | :checker  // `may_retract` says which reports.
     :strike(_, _) | :show(_) | :declare(_, _, _) | :history(_) => @role is :checker
-    :total(region) | :audit(region) => @role is :checker or (@role is :desk and @name == region)
+    :total(region) | :audit(region) | :list(region, _, _) =>
+      @role is :checker or (@role is :desk and @name == region)
     :follow(_) => @role is :desk | :checker
   }
 }

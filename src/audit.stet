@@ -6,6 +6,8 @@ import ./names { Name }
 import ./results { Total }
 import ./tally { Tally }
 
+const max_lines = 500
+
 pub type Check = matches | differs | unverified | undeclared | waiting
 
 // `version` is the number of the latest declaration, or 0 if there's none.
@@ -42,6 +44,17 @@ pub fn Audit.new() -> Audit { Audit {} }
 
 pub fn Audit.count(self, region: Name, check: Check) -> Int {
   @stations.count_by(it => it.check, (region, check.name))
+}
+
+pub data Page { stations: List<(Name, Comparison)>, has_more: Bool }
+
+// The first of a region's stations with this check, in the order of their names.
+pub fn Audit.page(self, region: Name, check: Check, after: Name?) -> Page {
+  rows = @stations.all_with_key(it => it.check, (region, check.name))
+  var stations = rows.after(after).limit(max_lines + 1).to_list()
+  has_more = stations.size > max_lines
+  stations.truncate(max_lines)
+  Page { stations, has_more }
 }
 
 pub fn Audit.open_region(edit self, region: Name, column_count: Size) {

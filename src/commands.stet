@@ -43,8 +43,7 @@ pub fn strike(edit state: State, checker: Name, code: Name, number: Int) -> Text
 pub fn show(state: State, code: Name) -> Text {
   station = state.station(code)
   entries = station.evidence.entries
-  var reply =
-    "OK station={code} region={station.region} {status(state, code)} reports={entries.size}"
+  var reply = "OK station={code} region={station.region} {progress(state, code)}"
   for index, entry in entries {
     reply.add("\n{wording.entry(index + 1, entry, state.columns)}")
   }
@@ -79,6 +78,25 @@ pub fn audit_region(state: State, region: Name) -> Text {
   sums = state.audit.sums.get(region) else fail Rejection.no_such_region
   counts = Check.all.map(check => (check, state.audit.count(region, check)))
   "OK {wording.summary(region, counts, sums, state.columns)}"
+}
+
+pub fn list(state: State, caller: Caller, region: Name, check: Check, after: Name?) -> Text {
+  if not state.audit.sums.has(region) { fail Rejection.no_such_region }
+  page = state.audit.page(region, check, after)
+  more = wording.yes_or_no(page.has_more)
+  var reply = "OK region={region} check={check.name} lines={page.stations.size} more={more}"
+  for (code, station) in page.stations {
+    reply.add("\nstation={code} version={station.version}")
+    if caller.role is :checker { reply.add(" {progress(state, code)}") }
+    reply.add(wording.tallies(station, state.columns))
+  }
+
+  reply
+}
+
+// Only a checker may know this of a station.
+fn progress(state: State, code: Name) -> Text {
+  "{status(state, code)} reports={state.station(code).evidence.entries.size}"
 }
 
 fn status(state: State, code: Name) -> Text { "status={state.verdict(code).status().name}" }

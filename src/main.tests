@@ -208,6 +208,8 @@ test "each request is granted to those whom README.md names, and forbidden to ev
     ("HISTORY v1", "esi"),
     ("AUDIT volta", "volta esi"),
     ("AUDIT oti", "oti esi"),
+    ("LIST volta undeclared", "volta esi"),
+    ("LIST oti waiting o", "oti esi"),
   )
   with_server(() => {
     confirm("v1", posted)
@@ -808,6 +810,33 @@ test "an audit's sums gain a station once it has both tallies, and lose it with 
   })
 }
 
+test "a desk's list shows nothing of reports that aren't confirmed, and a checker's counts them" {
+  with_server(() => {
+    _ = send("esi", "DECLARE v1 1 {unbalanced}")
+    _ = send("a", "REPORT v1 ama a p1 {posted}")
+    heading = "OK region=volta check=unverified lines=1 more=no\nstation=v1 version=1"
+    for (rival, progress) in [(unbalanced, "pending reports=2"), (swapped, "disputed reports=3")] {
+      _ = send("c", "REPORT v1 abena c p3 {rival}")
+      expect send("volta", "LIST volta unverified") == "{heading} | declared : {unbalanced}"
+      expect send("esi", "LIST volta unverified")
+        == "{heading} status={progress} | declared : {unbalanced}"
+    }
+  })
+}
+
+test "a list is in ASCII order of the lowercase names, and can start after any name" {
+  in_order: List<Text> = ["-", "0", "_", "a", "v1", "v1-", "v1.", "v10", "v1_", "v1a", "v2", "z"]
+  with_server(() => {
+    added = `"Z", "v1A", "v1_", "v10", "v1.", "v1-", "a", "_", "0", "-"`
+    write_file("election.json", election_file.replace(`"v2"`, `"v2", ` + added))
+    restart()
+    for (after, skipped) in [("", 0), ("-", 1), ("V1", 5), ("v100", 8), ("z", 12)] {
+      expect send("volta", "LIST volta waiting {after}").lines()[1..].join("\n")
+        == in_order[skipped..].map(code => "station={code} version=0").join("\n")
+    }
+  })
+}
+
 // ## What a team can learn
 
 // Team c tries every kind of request, at stations where other teams' reports are pending,
@@ -836,6 +865,10 @@ fn replies_to_a_spy(observer: Str, figures: Str, rival: Str) -> List<Text> {
         "SHOW {station}",
         "TOTAL volta",
         "FOLLOW 0",
+        "DECLARE {station} 1 {posted}",
+        "HISTORY {station}",
+        "AUDIT volta",
+        "LIST volta undeclared",
       ] {
         replies.push(send("c", request))
       }

@@ -1,4 +1,5 @@
 // Parses a line into a request. README.md describes the protocol.
+import ./audit { Check }
 import ./evidence { Report }
 import ./names { Name }
 import ./rejection { Rejection }
@@ -14,6 +15,7 @@ pub type Request =
   | declare(station: Name, version: Int, tally: Tally?)
   | history(station: Name)
   | audit(region: Name)
+  | list(region: Name, check: Check, after: Name?)
 
 // Returns the token in a connection's first line.
 pub fn parse_sign_in(line: [u8]) -> Text {
@@ -44,13 +46,20 @@ pub fn parse(line: [u8], columns: [Name]) -> Request {
       :declare(parse_name(station), parse_number(version), parse_declared(words[3..], columns))
     ("HISTORY", [station]) => :history(parse_name(station))
     ("AUDIT", [region]) => :audit(parse_name(region))
+    ("LIST", [region, check]) => :list(parse_name(region), parse_check(check), none)
+    ("LIST", [region, check, after]) =>
+      :list(parse_name(region), parse_check(check), parse_name(after))
     ("REPORT" | "RETRACT" | "STRIKE" | "SHOW" | "TOTAL" | "FOLLOW", _)
-      | ("DECLARE" | "HISTORY" | "AUDIT", _) => fail Rejection.bad_arguments
+      | ("DECLARE" | "HISTORY" | "AUDIT" | "LIST", _) => fail Rejection.bad_arguments
     else => fail Rejection.unknown_command
   }
 }
 
 fn parse_name(word: Str) -> Name { names.parse(word) else fail Rejection.bad_name }
+
+fn parse_check(word: Str) -> Check {
+  Check.from_name(word.lower_ascii()) else fail Rejection.bad_check
+}
 
 fn parse_number(word: Str) -> Count {
   number = word.parse_digits(10) else fail Rejection.bad_number

@@ -56,3 +56,12 @@ expect parse(
 
 expect parse(each("DECLARE v1 none", "DECLARE v1 -1 none"), columns) fails :bad_number
 expect parse(each("DECLARE v1", "HISTORY", "HISTORY v1 1"), columns) fails :bad_arguments
+
+expect parse("list Volta Differs D1", columns) == :list("volta", :differs, "d1")
+expect parse("LIST volta late", columns) fails :bad_check
+expect parse("LIST volta differs a=b", columns) fails :bad_name
+
+expect parse(
+  each("AUDIT", "AUDIT volta oti", "LIST volta", "LIST volta differs a b"),
+  columns,
+) fails :bad_arguments

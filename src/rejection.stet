@@ -11,6 +11,7 @@ pub table Rejection | advice: Str {
   bad_name          | "a name is 1 to 64 letters, digits, hyphens, underscores or dots"
   bad_figures       | "give each column and the total once, as in total=218"
   bad_number        | "a number has only digits, and is at most 999999999"
+  bad_check         | "a check is matches, differs, unverified, undeclared or waiting"
   over_quota        | "your team has sent as many reports as it may"
   station_full      | "that station has as many reports as it can hold"
   retracted         | "those figures from that source were retracted, so they need a new source"

@@ -183,6 +183,7 @@ fn Session.run(edit self, request: Request) -> Text {
     :total(region) => commands.total(database.state(), region)
     :history(code) => commands.history(database.state(), code)
     :audit(region) => commands.audit_region(database.state(), region)
+    :list(region, check, after) => commands.list(database.state(), @caller, region, check, after)
     :follow(after) => {
       feed: Feed = if @caller.role is :checker { :checkers } else { :desk(@caller.name) }
       state = database.state()

@@ -1,6 +1,6 @@
 // How the broker's data is written in replies. A value is always one word, after its label.
 import ./alerts { Alert }
-import ./audit { Check, Sums }
+import ./audit { Check, Comparison, Sums }
 import ./declarations { Declaration }
 import ./evidence { Entry, Report }
 import ./names { Name }
@@ -90,6 +90,14 @@ pub fn summary(region: Name, counts: [(Check, Int)], sums: Sums, columns: [Name]
   confirmed = summed(sums.confirmed, columns)
   declared = summed(sums.declared, columns)
   "region={region} all={all} {by_check} | confirmed : {confirmed} | declared : {declared}"
+}
+
+// Whichever of its two tallies a station has, each after a bar.
+pub fn tallies(station: Comparison, columns: [Name]) -> Text {
+  var text = ""
+  if station.confirmed is some(figures) { text.add(" | confirmed : {tally(figures, columns)}") }
+  if station.declared is some(figures) { text.add(" | declared : {tally(figures, columns)}") }
+  text
 }
 
 pub fn yes_or_no(is_true: Bool) -> Str {
