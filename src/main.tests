@@ -837,6 +837,51 @@ test "a list is in ASCII order of the lowercase names, and can start after any n
   })
 }
 
+// The broker from before there were declarations ran the test of strikes at four stations. These
+// are the files that it saved, and the notices that it then gave.
+const older_state_0: [u8] = embed "../test/older_broker/state.0"
+const older_state_1: [u8] = embed "../test/older_broker/state.1"
+const older_volta_feed: Str = embed "../test/older_broker/volta.txt"
+const older_checkers_feed: Str = embed "../test/older_broker/esi.txt"
+
+const others: List<Text> = ["volta", "oti", "esi", "abena"]
+
+// Starts on that data, with a second checker, another station in Volta, and 501 in Oti.
+fn with_older_data(scenario: fn()) {
+  oti = List.filled_by(501, index => "\"e{(index + 1).zero_pad(3)}\"").join(", ")
+  regions = `{"volta": ["d1", "d2", "d3", "d4", "d10"], "oti": [` + oti + "]}"
+  stations = `{"columns": ["mensah", "owusu", "rejected"], "regions": ` + regions + "}"
+  tokens = teams.map(team => "{team} 1 test-token-for-{team}\n").join("")
+    + ["volta", "oti"].map(desk => "{desk} 2 test-token-for-{desk}\n").join("")
+    + ["esi", "abena"].map(checker => "{checker} 3 test-token-for-{checker}\n").join("")
+  scenarios.run(
+    main,
+    settings: arguments.words().list(),
+    files: [
+      ("election.json", stations),
+      ("tokens", tokens),
+      ("data/state.0", older_state_0),
+      ("data/state.1", older_state_1),
+    ],
+    () => {
+      for name in teams + others { sign_in(name) }
+      scenario()
+    },
+  )
+}
+
+const no_sums = "mensah=0 owusu=0 rejected=0 total=0"
+
+test "an older broker's data opens with its notices as they were, and every station in the audit" {
+  with_older_data(() => {
+    expect feed_of("volta").join("\n") == older_volta_feed.trim_end()
+    expect feed_of("esi").join("\n") == older_checkers_feed.trim_end()
+    expect send("volta", "AUDIT volta")
+      == "OK region=volta all=5 matches=0 differs=0 unverified=0 undeclared=2 waiting=3"
+        + " | confirmed : {no_sums} | declared : {no_sums}"
+  })
+}
+
 // ## What a team can learn
 
 // Team c tries every kind of request, at stations where other teams' reports are pending,
