@@ -88,7 +88,7 @@ pub fn list(state: State, caller: Caller, region: Name, check: Check, after: Nam
   for (code, station) in page.stations {
     reply.add("\nstation={code} version={station.version}")
     if caller.role is :checker { reply.add(" {progress(state, code)}") }
-    reply.add(wording.tallies(station, state.columns))
+    reply.add(wording.tallies(station.confirmed, station.declared, state.columns))
   }
 
   reply

@@ -11,24 +11,34 @@ pub type Feed = desk(region: Name) | checkers
 
 pub fn Feed.latest(self, state: State) -> Int {
   match self {
-    :desk(region) => state.bulletins.count_under(region)
-    :checkers => state.alerts.size()
+    :desk(region) => state.desk_feeds.count_under(region)
+    :checkers => state.checker_feed.size()
   }
 }
 
 fn Feed.notice(self, state: State, number: Int) -> Text {
   // What goes out under a region's name is that region's bulletin with this number.
-  claim before wording.bulletin(named, news) { state.bulletins.row((named, number)) == news }
+  claim before wording.bulletin(named, news) {
+    state.desk_feeds.row((named, number))?.news == some(:bulletin(news))
+  }
 
   match self {
     :desk(region) => {
-      bulletin = state.bulletins.get((region, number)) else panic("a feed has no gaps")
-      wording.bulletin(region, bulletin, state.columns)
+      notice = state.desk_feeds.get((region, number)) else panic("a feed has no gaps")
+      match notice.news {
+        :bulletin(bulletin) => wording.bulletin(region, bulletin, state.columns)
+        :finding(finding) => wording.finding(finding, state.columns)
+      }
     }
     :checkers => {
-      alert = state.alerts.get(number) else panic("a feed has no gaps")
-      station = state.stations.get(alert.station) else panic("a station is never removed")
-      wording.alert(alert, station.evidence.entries, state.columns)
+      notice = state.checker_feed.get(number) else panic("a feed has no gaps")
+      match notice.news {
+        :alert(alert) => {
+          station = state.stations.get(alert.station) else panic("a station is never removed")
+          wording.alert(alert, station.evidence.entries, state.columns)
+        }
+        :finding(finding) => wording.finding(finding, state.columns)
+      }
     }
   }
 }

@@ -837,6 +837,29 @@ test "a list is in ASCII order of the lowercase names, and can start after any n
   })
 }
 
+test "a follower hears of a mismatch as it's saved, and again for a new version of the same figures" {
+  with_server(() => {
+    confirm("v1", posted)
+    for (name, latest) in [("volta", 1), ("oti", 0), ("esi", 0)] {
+      _ = send(name, "FOLLOW {latest}")
+    }
+
+    sign_in_as("esi-2", "esi")
+    for version in [1, 1, 2] { _ = send("esi-2", "DECLARE v1 {version} {swapped}") }
+
+    found = "slips=swapped_columns:red/blue | confirmed : {posted} | declared : {swapped}"
+    for (name, latest) in [("volta", 1), ("esi", 0)] {
+      expect receive(name) == """
+        {latest + 1} MISMATCH station=v1 version=1 {found}
+        {latest + 2} LAPSED station=v1 version=1 reason=replaced
+        {latest + 3} MISMATCH station=v1 version=2 {found}
+        """
+    }
+
+    expect receive("oti") == ""
+  })
+}
+
 // The broker from before there were declarations ran the test of strikes at four stations. These
 // are the files that it saved, and the notices that it then gave.
 const older_state_0: [u8] = embed "../test/older_broker/state.0"

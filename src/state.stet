@@ -8,6 +8,7 @@ import ./audit { Audit, Comparison }
 import ./declarations { Declaration, History }
 import ./election { Election, InvalidElection, Quorum }
 import ./evidence { Evidence, Receipt, Report }
+import ./findings { Finding }
 import ./independence
 import ./names { Name }
 import ./rejection { Rejection }
@@ -24,7 +25,24 @@ pub data Station { region: Name, evidence: Evidence = Evidence() }
 // left it. `total` is the new total.
 pub data Bulletin { station: Name, status: Status, tally: Tally, total: Total }
 
-pub type Bulletins = store.Table<(Name, Int), Bulletin>
+pub type DeskNews = bulletin(Bulletin) | finding(Finding)
+pub type CheckerNews = alert(Alert) | finding(Finding)
+
+// A feed's rows used to be bare bulletins or alerts, and only a record can be upgraded from those.
+pub data DeskNotice { news: DeskNews }
+pub data CheckerNotice { news: CheckerNews }
+
+pub DeskNotice is store.Row {
+  version = 2
+  fn upgrade(take old: Bulletin) -> DeskNotice { DeskNotice { news: :bulletin(old) } }
+}
+
+pub CheckerNotice is store.Row {
+  version = 2
+  fn upgrade(take old: Alert) -> CheckerNotice { CheckerNotice { news: :alert(old) } }
+}
+
+pub type DeskFeeds = store.Table<(Name, Int), DeskNotice>
 
 pub type State {
   pub readonly quorum: Quorum = 2,
@@ -34,12 +52,15 @@ pub type State {
   pub readonly results: Results = Results(),
   pub readonly declarations: store.Table<Name, History> = store.Table(),
   pub readonly audit: Audit = Audit(),
-  // Each region's bulletins are numbered from 1, and so are the checkers' alerts.
-  pub readonly bulletins: store.Table<(Name, Int), Bulletin> = store.Table(),
-  pub readonly alerts: store.Table<Int, Alert> = store.Table(),
+  // Each region's notices are numbered from 1, and so are the checkers'.
+  pub readonly desk_feeds: DeskFeeds = store.Table(),
+  pub readonly checker_feed: store.Table<Int, CheckerNotice> = store.Table(),
 }
 
-pub State is store.Tables
+pub State is store.Tables {
+  desk_feeds as "bulletins"
+  checker_feed as "alerts"
+}
 
 pub const database = saved_state.Database<State>.new()
 
@@ -192,11 +213,19 @@ pub fn State.declare(edit self, code: Name, version: Int, declaration: Declarati
   true
 }
 
-// Brings the audit into line with a station's confirmed and declared figures.
+// Brings the audit into line with a station's confirmed and declared figures, and tells its desk
+// and the checkers of any mismatch that begins or ends. A change calls this last, since its other
+// notices have to come first.
 fn State.recheck(edit self, code: Name) {
   was = @comparison(code)
   now = @compare(code, was.region)
-  if now != was { @audit.put(code, now) }
+  if now == was { return }
+
+  @audit.put(code, now)
+  for finding in findings.between(code, was, now, @verdict(code).status()) {
+    append(edit @desk_feeds, now.region, :finding(finding))
+    @add_for_checkers(:finding(finding))
+  }
 }
 
 // Saves a station whose reports have changed, brings the results into line with it, and tells its
@@ -228,12 +257,12 @@ fn State.release(edit self, code: Name, outcome: Confirmed) {
 
   @results.confirm(code, outcome)
   total = @results.total(outcome.region)
-  append(edit @bulletins, outcome.region, Bulletin {
+  append(edit @desk_feeds, outcome.region, :bulletin(Bulletin {
     station: code,
     status: :confirmed,
     tally: outcome.tally,
     total,
-  })
+  }))
 }
 
 fn State.take_back(edit self, code: Name, outcome: Confirmed, status: Status) {
@@ -244,39 +273,43 @@ fn State.take_back(edit self, code: Name, outcome: Confirmed, status: Status) {
 
   @results.withdraw(code)
   total = @results.total(outcome.region)
-  append(edit @bulletins, outcome.region, Bulletin {
+  append(edit @desk_feeds, outcome.region, :bulletin(Bulletin {
     station: code,
     status,
     tally: outcome.tally,
     total,
-  })
+  }))
 }
 
-// Adds a bulletin to the end of a region's feed.
-fn append(edit bulletins: Bulletins, region: Name, bulletin: Bulletin) {
-  claim if have_no_gaps(old bulletins) { have_no_gaps(bulletins) }
-  claim if have_no_gaps(old bulletins)
-      and totals_follow_on(old bulletins)
-      and bulletin.follows(latest(old bulletins, region)) {
-    totals_follow_on(bulletins)
+// Adds a notice to the end of a region's feed.
+fn append(edit feeds: DeskFeeds, region: Name, news: DeskNews) {
+  claim if have_no_gaps(old feeds) { have_no_gaps(feeds) }
+  claim if have_no_gaps(old feeds)
+      and totals_follow_on(old feeds)
+      and news.follows(latest(old feeds, region)) {
+    totals_follow_on(feeds)
   }
 
   claim every code: Name {
     every tally: Tally {
-      net_confirmations(bulletins, code, tally)
-        == net_confirmations(old bulletins, code, tally) + bulletin.effect_on(code, tally)
+      net_confirmations(feeds, code, tally)
+        == net_confirmations(old feeds, code, tally) + news.effect_on(code, tally)
     }
   }
 
-  claim latest(bulletins, region) == bulletin
+  claim latest(feeds, region) == (news.as_bulletin() else latest(old feeds, region))
   claim every other: Name {
-    if other != region { latest(bulletins, other) == latest(old bulletins, other) }
+    if other != region { latest(feeds, other) == latest(old feeds, other) }
   }
 
-  bulletins.insert((region, bulletins.count_under(region) + 1), bulletin)
+  feeds.insert((region, feeds.count_under(region) + 1), DeskNotice { news })
 }
 
 fn State.tell_checkers(edit self, station: Name, report: Int, cause: Cause) {
   alert = Alert { station, report, cause, status: @verdict(station).status() }
-  @alerts.insert(@alerts.size() + 1, alert)
+  @add_for_checkers(:alert(alert))
+}
+
+fn State.add_for_checkers(edit self, news: CheckerNews) {
+  @checker_feed.insert(@checker_feed.size() + 1, CheckerNotice { news })
 }

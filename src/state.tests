@@ -119,18 +119,29 @@ test "a desk can't be told that a tally has joined or left its total when it has
     each(("v2", Status.confirmed), ("v1", :confirmed), ("v1", :disputed), ("v2", :pending))
   expect not is_allowed(with_v1_confirmed(), state => {
     total = state.results.total("volta")
-    append(edit state.bulletins, "volta", Bulletin { station, status, tally: posted, total })
+    append(edit state.desk_feeds, "volta", :bulletin(Bulletin {
+      station,
+      status,
+      tally: posted,
+      total,
+    }))
   })
 }
 
 test "a dispute can't be sent to another region's desk too" {
   expect not is_allowed(with_v1_confirmed(), state => {
     _ = state.file("v1", dissent)
-    dispute = state.bulletins.get(("volta", 2)) else panic("the desk was told")
-    append(edit state.bulletins, "oti", dispute)
+    dispute = state.desk_feeds.get(("volta", 2)) else panic("the desk was told")
+    append(edit state.desk_feeds, "oti", dispute.news)
   })
 }
 
 test "a bulletin can't be taken back" {
-  expect not is_allowed(with_v1_confirmed(), state => state.bulletins.remove(("volta", 1)))
+  expect not is_allowed(with_v1_confirmed(), state => state.desk_feeds.remove(("volta", 1)))
+}
+
+test "a checker's notice can't be taken back" {
+  var before = with_v1_confirmed()
+  _ = before.file("v1", dissent)
+  expect not is_allowed(before, state => state.checker_feed.remove(1))
 }

@@ -55,47 +55,52 @@ spec fn State.voices_have_chains(self) -> Bool {
 spec fn State.desks_are_up_to_date(self) -> Bool {
   every code: Name {
     every tally: Tally {
-      net_confirmations(@bulletins, code, tally)
+      net_confirmations(@desk_feeds, code, tally)
         == Int(@results.confirmed.row(code)?.tally == tally)
     }
   }
 }
 
-spec fn net_confirmations(bulletins: Bulletins, code: Name, tally: Tally) -> Int {
+spec fn net_confirmations(feeds: DeskFeeds, code: Name, tally: Tally) -> Int {
   opaque
-  bulletins.sum(bulletin => bulletin.effect_on(code, tally))
+  feeds.sum(notice => notice.news.effect_on(code, tally))
 }
 
-spec fn Bulletin.effect_on(self, code: Name, tally: Tally) -> Int {
-  if @station != code or @tally != tally { 0 } else if @status is :confirmed { 1 } else { -1 }
+spec fn DeskNews.effect_on(self, code: Name, tally: Tally) -> Int {
+  :bulletin(news) = self else return 0
+  if news.station != code or news.tally != tally { return 0 }
+  if news.status is :confirmed { 1 } else { -1 }
+}
+
+spec fn DeskNews.as_bulletin(self) -> Bulletin? {
+  if self is :bulletin(news) { news } else { none }
 }
 
 // The running total in each desk's latest bulletin is its region's saved total, and each earlier
 // one leads to the next.
 spec fn State.feeds_add_up(self) -> Bool {
-  have_no_gaps(@bulletins) and totals_follow_on(@bulletins) and every region: Name {
+  have_no_gaps(@desk_feeds) and totals_follow_on(@desk_feeds) and every region: Name {
     every measure: Measure {
-      latest_total(@bulletins, region, measure) == @results.measure(region, measure)
+      latest_total(@desk_feeds, region, measure) == @results.measure(region, measure)
     }
   }
 }
 
-spec fn have_no_gaps(bulletins: Bulletins) -> Bool {
+spec fn have_no_gaps(feeds: DeskFeeds) -> Bool {
   opaque
   every region: Name {
     every number: Int {
-      (bulletins.row((region, number)) is not none)
-        == (1 <= number <= bulletins.count_in(:under(region)))
+      (feeds.row((region, number)) is not none) == (1 <= number <= feeds.count_in(:under(region)))
     }
   }
 }
 
-spec fn totals_follow_on(bulletins: Bulletins) -> Bool {
+spec fn totals_follow_on(feeds: DeskFeeds) -> Bool {
   opaque
   every region: Name {
     every number: Size {
-      if bulletins.row((region, number + 1)) is some(next) {
-        next.follows(bulletins.row((region, number)))
+      if feeds.row((region, number + 1)) is some(next) {
+        next.news.follows(last_bulletin(feeds, region, number))
       }
     }
   }
@@ -103,18 +108,29 @@ spec fn totals_follow_on(bulletins: Bulletins) -> Bool {
 
 // A bulletin has the total of the one before, plus the tally that it confirms or less the one that
 // it takes back. A feed starts from 0.
-spec fn Bulletin.follows(self, previous: Bulletin?) -> Bool {
+spec fn DeskNews.follows(self, previous: Bulletin?) -> Bool {
+  :bulletin(news) = self else return true
   every measure: Measure {
-    share = results.share_of(@tally, measure)
-    change = if @status is :confirmed { share } else { -share }
-    @total.measure(measure) == (previous?.total.measure(measure) else 0) + change
+    share = results.share_of(news.tally, measure)
+    change = if news.status is :confirmed { share } else { -share }
+    news.total.measure(measure) == (previous?.total.measure(measure) else 0) + change
   }
 }
 
-spec fn latest(bulletins: Bulletins, region: Name) -> Bulletin? {
-  bulletins.row((region, try Int.of(bulletins.count_in(:under(region)))))
+spec fn latest(feeds: DeskFeeds, region: Name) -> Bulletin? {
+  last_bulletin(feeds, region, feeds.count_in(:under(region)))
 }
 
-spec fn latest_total(bulletins: Bulletins, region: Name, measure: Measure) -> Int {
-  latest(bulletins, region)?.total.measure(measure) else 0
+// The last bulletin among the first `count` notices of a region's feed.
+spec fn last_bulletin(feeds: DeskFeeds, region: Name, count: Int) -> Bulletin? {
+  if count <= 0 { return none }
+  if Int.of(count) is some(number) and feeds.row((region, number))?.news is some(:bulletin(news)) {
+    return news
+  }
+
+  last_bulletin(feeds, region, count - 1)
+}
+
+spec fn latest_total(feeds: DeskFeeds, region: Name, measure: Measure) -> Int {
+  latest(feeds, region)?.total.measure(measure) else 0
 }

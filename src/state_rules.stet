@@ -50,8 +50,8 @@ pub State is saved_state.Stored {
 
     tx.guard_rule("a desk is told of each tally that joins or leaves its total", desks_are_told)
 
-    bulletins_are_true = after.bulletins.all_changes(before.bulletins, ((region, _), _, now) => {
-      bulletin = now else return true
+    bulletins_are_true = after.desk_feeds.all_changes(before.desk_feeds, ((region, _), _, now) => {
+      some(:bulletin(bulletin)) = now?.news else return true
       was_in = before.results.counts(bulletin.station, region, bulletin.tally)
       is_in = after.results.counts(bulletin.station, region, bulletin.tally)
       was_in != is_in and is_in == (bulletin.status is :confirmed)
@@ -62,9 +62,10 @@ pub State is saved_state.Stored {
       bulletins_are_true,
     )
 
-    bulletins_are_fixed = after.bulletins.all_old_rows(before.bulletins, _ => false)
-    kept_bulletins = tx.keeps_rule("a bulletin is never changed or removed", bulletins_are_fixed)
-    proved require kept_bulletins
+    notices_are_fixed = after.desk_feeds.all_old_rows(before.desk_feeds, _ => false)
+      and after.checker_feed.all_old_rows(before.checker_feed, _ => false)
+    kept_notices = tx.keeps_rule("a notice is never changed or removed", notices_are_fixed)
+    proved require kept_notices
 
     // With `new_state_is_valid`, this shows that the facts in state_facts.stet always hold.
     if not tx.skips_proof {
@@ -103,9 +104,10 @@ fn State.follows_verdict(self, code: Name) -> Bool {
 // Returns whether there's a bulletin since `before` about this result, if there is a result.
 fn State.announces(self, before: State, code: Name, outcome: Confirmed?, has_joined: Bool) -> Bool {
   Confirmed { region, tally } = outcome else return true
-  added = @bulletins.all().under(region).after((region, before.bulletins.count_under(region)))
-  added.values().any(bulletin => {
-    bulletin.station == code
+  added = @desk_feeds.all().under(region).after((region, before.desk_feeds.count_under(region)))
+  added.values().any(notice => {
+    notice.news is :bulletin(bulletin)
+      and bulletin.station == code
       and bulletin.tally == tally
       and (bulletin.status is :confirmed) == has_joined
   })

@@ -1,8 +1,9 @@
 // How the broker's data is written in replies. A value is always one word, after its label.
 import ./alerts { Alert }
-import ./audit { Check, Comparison, Sums }
+import ./audit { Check, Sums }
 import ./declarations { Declaration }
 import ./evidence { Entry, Report }
+import ./findings { Finding }
 import ./names { Name }
 import ./results { Total }
 import ./slips { Slip }
@@ -49,10 +50,26 @@ pub fn alert(news: Alert, entries: [Entry], columns: [Name]) -> Text {
     :struck(checker) => "STRUCK {station} by={checker} | {subject}"
     :disagreement(number) => {
       rival = entries[number - 1].report
-      likely = slips.between(sent.tally, rival.tally).map(each => slip(each, columns)).join(",")
+      likely = likely_slips(sent.tally, rival.tally, columns)
       "DISAGREEMENT {station} slips={likely} | {subject} | report={number} {report(rival, columns)}"
     }
   }
+}
+
+pub fn finding(news: Finding, columns: [Name]) -> Text {
+  match news {
+    :raised(found) => {
+      likely = likely_slips(found.confirmed, found.declared, columns)
+      figures = tallies(found.confirmed, found.declared, columns)
+      "MISMATCH station={found.station} version={found.version} slips={likely}{figures}"
+    }
+    :lapsed(found, reason) =>
+      "LAPSED station={found.station} version={found.version} reason={reason.name}"
+  }
+}
+
+fn likely_slips(one: Tally, other: Tally, columns: [Name]) -> Text {
+  slips.between(one, other).map(each => slip(each, columns)).join(",")
 }
 
 fn slip(found: Slip, columns: [Name]) -> Text {
@@ -93,10 +110,10 @@ pub fn summary(region: Name, counts: [(Check, Int)], sums: Sums, columns: [Name]
 }
 
 // Whichever of its two tallies a station has, each after a bar.
-pub fn tallies(station: Comparison, columns: [Name]) -> Text {
+pub fn tallies(confirmed: Tally?, declared: Tally?, columns: [Name]) -> Text {
   var text = ""
-  if station.confirmed is some(figures) { text.add(" | confirmed : {tally(figures, columns)}") }
-  if station.declared is some(figures) { text.add(" | declared : {tally(figures, columns)}") }
+  if confirmed is some(figures) { text.add(" | confirmed : {tally(figures, columns)}") }
+  if declared is some(figures) { text.add(" | declared : {tally(figures, columns)}") }
   text
 }
 
