@@ -905,6 +905,175 @@ test "an older broker's data opens with its notices as they were, and every stat
   })
 }
 
+// ## A night's declarations, which go on from that data
+
+const crossed = "mensah=98 owusu=120 rejected=2 total=220"
+const miscopied = "mensah=102 owusu=98 rejected=2 total=220"
+const padded = "mensah=220 owusu=98 rejected=2 total=320"
+
+const d1_mismatch = "MISMATCH station=d1 version=1 slips=swapped_columns:mensah/owusu"
+  + " | confirmed : {sheet} | declared : {crossed}"
+
+fn declare(words: Str) -> Text { send("esi", "DECLARE {words}") }
+
+fn declare_three_stations() {
+  before = [send("volta", "TOTAL volta"), send("esi", "SHOW d1")]
+  expect declare("d1 1 {crossed}") == "OK declared version=1 check=differs"
+  expect declare("d4 1 {sheet}") == "OK declared version=1 check=matches"
+  expect declare("d3 1 {miscopied}") == "OK declared version=1 check=unverified"
+  expect feed_of("volta")[10..] == ["11 {d1_mismatch}"]
+  expect feed_of("esi")[15..] == ["16 {d1_mismatch}"]
+  expect send("volta", "AUDIT volta")
+    == "OK region=volta all=5 matches=1 differs=1 unverified=1 undeclared=0 waiting=2"
+      + " | confirmed : mensah=240 owusu=196 rejected=4 total=440"
+      + " | declared : mensah=218 owusu=218 rejected=4 total=440"
+  expect [send("volta", "TOTAL volta"), send("esi", "SHOW d1")] == before
+}
+
+fn list_stations() {
+  expect send("volta", "LIST volta differs") == """
+    OK region=volta check=differs lines=1 more=no
+    station=d1 version=1 | confirmed : {sheet} | declared : {crossed}
+    """
+  expect send("volta", "LIST volta unverified").lines()[1..]
+    == ["station=d3 version=1 | declared : {miscopied}"]
+  expect send("esi", "LIST volta unverified").lines()[1..]
+    == ["station=d3 version=1 status=pending reports=3 | declared : {miscopied}"]
+  expect send("esi", "LIST volta waiting") == """
+    OK region=volta check=waiting lines=2 more=no
+    station=d10 version=0 status=pending reports=0
+    station=d2 version=0 status=disputed reports=6
+    """
+  expect send("volta", "LIST volta waiting D10").lines()[1..] == ["station=d2 version=0"]
+
+  for (after, first, more) in [("", 1, "yes"), ("e001", 2, "no")] {
+    lines = List.filled_by(500, index => "station=e{(first + index).zero_pad(3)} version=0")
+    expect send("oti", "LIST oti waiting {after}")
+      == "OK region=oti check=waiting lines=500 more={more}\n{lines.join("\n")}"
+  }
+
+  expect send("oti", "LIST oti waiting z") == "OK region=oti check=waiting lines=0 more=no"
+}
+
+fn dispute_d1_and_settle_it() {
+  expect report("d1 efua hawks efua-photo {crossed}")
+    == "OK recorded report=5 adds_up=yes status=disputed"
+  expect send("volta", "AUDIT volta")
+    == "OK region=volta all=5 matches=1 differs=0 unverified=2 undeclared=0 waiting=2"
+      + " | confirmed : {sheet} | declared : {sheet}"
+  _ = send("hawks", "RETRACT d1 5")
+
+  lapsed = "LAPSED station=d1 version=1 reason=disputed"
+  expect headlines("volta")[11..] == ["DISPUTED", "LAPSED", "CONFIRMED", "MISMATCH"]
+  expect headlines("esi")[16..] == ["DISAGREEMENT", "LAPSED", "RETRACTED", "MISMATCH"]
+  expect feed_of("volta")[12] == "13 {lapsed}" and feed_of("volta")[14] == "15 {d1_mismatch}"
+  expect feed_of("esi")[17] == "18 {lapsed}" and feed_of("esi")[19] == "20 {d1_mismatch}"
+}
+
+fn confirm_d3_and_withdraw_it() {
+  expect report("d3 kojo owls kojo-photo {sheet}").ends_with("status=confirmed")
+  _ = send("esi", "STRIKE d3 4")
+  expect headlines("volta")[15..] == ["CONFIRMED", "MISMATCH", "WITHDRAWN", "LAPSED"]
+  expect headlines("esi")[20..] == ["MISMATCH", "STRUCK", "LAPSED"]
+  expect feed_of("volta")[16]
+    == "17 MISMATCH station=d3 version=1 slips=swapped_digits:mensah"
+      + " | confirmed : {sheet} | declared : {miscopied}"
+  expect feed_of("volta")[18] == "19 LAPSED station=d3 version=1 reason=withdrawn"
+}
+
+fn replace_the_figures_for_d1() {
+  expect send("abena", "DECLARE d1 2 {padded}") == "OK declared version=2 check=differs"
+  expect declare("d1 1 {crossed}") == "OK repeat version=1 check=differs"
+  expect declare("d1 2 {padded}") == "OK repeat version=2 check=differs"
+  for version in [2, 4, 0] {
+    expect refusal("esi", "DECLARE d1 {version} {sheet}") == "wrong_version"
+  }
+
+  expect declare("d1 3 none") == "OK declared version=3 check=undeclared"
+  expect feed_of("volta")[19..] == [
+    "20 LAPSED station=d1 version=1 reason=replaced",
+    "21 MISMATCH station=d1 version=2 slips=wrong_digit:mensah,wrong_digit:total"
+      + " | confirmed : {sheet} | declared : {padded}",
+    "22 LAPSED station=d1 version=2 reason=replaced",
+  ]
+  expect send("esi", "HISTORY d1") == """
+    OK station=d1 versions=3
+    version=1 by=esi : {crossed}
+    version=2 by=abena : {padded}
+    version=3 by=esi : none
+    """
+}
+
+fn declare_before_any_reports() {
+  expect declare("d10 1 {sheet}") == "OK declared version=1 check=unverified"
+  expect report("d10 ama eagles ama-photo {sheet}")
+    == "OK recorded report=1 adds_up=yes status=pending"
+  for version in 1..=32 {
+    expect declare("e001 {version} {sheet}").starts_with("OK declared")
+  }
+
+  expect refusal("esi", "DECLARE e001 33 {sheet}") == "station_full"
+  expect declare("e001 32 {sheet}") == "OK repeat version=32 check=unverified"
+  expect ["volta", "oti", "esi"].map(name => feed_of(name).size) == [22, 0, 26]
+}
+
+fn send_what_is_refused() {
+  for (caller, request, reason) in [
+    ("eagles", "DECLARE d2 1 {sheet}", "forbidden"),
+    ("eagles", "DECLARE d9 1 {sheet}", "forbidden"),
+    ("eagles", "AUDIT volta", "forbidden"),
+    ("eagles", "AUDIT eagles", "forbidden"),
+    ("eagles", "LIST volta differs", "forbidden"),
+    ("eagles", "HISTORY d1", "forbidden"),
+    ("volta", "DECLARE d2 1 {sheet}", "forbidden"),
+    ("volta", "HISTORY d1", "forbidden"),
+    ("volta", "HISTORY d9", "forbidden"),
+    ("volta", "AUDIT oti", "forbidden"),
+    ("volta", "LIST nowhere differs", "forbidden"),
+    ("esi", "DECLARE d9 1 {sheet}", "no_such_station"),
+    ("esi", "HISTORY d9", "no_such_station"),
+    ("esi", "AUDIT nowhere", "no_such_region"),
+    ("esi", "LIST nowhere differs", "no_such_region"),
+    ("esi", "LIST volta late", "bad_check"),
+    ("esi", "DECLARE d2 1 mensah=120 total=220", "bad_figures"),
+  ] {
+    expect refusal(caller, request) == reason
+  }
+
+  expect send("esi", "HISTORY d2") == "OK station=d2 versions=0"
+}
+
+fn declare_d4_and_crash() {
+  (volta_had, checkers_had) = (feed_of("volta"), feed_of("esi"))
+  expect declare("d4 2 {padded}") == "OK declared version=2 check=differs"
+  if each(true, false) { scenarios.kill() } else { power_loss() }
+  start([])
+  reconnect("volta")
+
+  mismatch = "MISMATCH station=d4 version=2 slips=wrong_digit:mensah,wrong_digit:total"
+    + " | confirmed : {sheet} | declared : {padded}"
+  expect feed_of("volta") == volta_had + ["23 {mismatch}"]
+  expect feed_of("esi") == checkers_had + ["27 {mismatch}"]
+  expect send("volta", "AUDIT volta")
+    == "OK region=volta all=5 matches=0 differs=1 unverified=2 undeclared=1 waiting=1"
+      + " | confirmed : {sheet} | declared : {padded}"
+}
+
+test "declarations, disputes and corrections at several stations, and then a restart" {
+  with_older_data(() => {
+    declare_three_stations()
+    list_stations()
+    dispute_d1_and_settle_it()
+    confirm_d3_and_withdraw_it()
+    replace_the_figures_for_d1()
+    declare_before_any_reports()
+    send_what_is_refused()
+    declare_d4_and_crash()
+    expect feed_of("volta")[..10].join("\n") == older_volta_feed.trim_end()
+    expect feed_of("esi")[..15].join("\n") == older_checkers_feed.trim_end()
+  })
+}
+
 // ## What a team can learn
 
 // Team c tries every kind of request, at stations where other teams' reports are pending,
