@@ -4,6 +4,7 @@ import random
 import ./election
 import ./feeds { Feed }
 import ./protocol
+import ./tally { Tally }
 
 // ## The model
 
@@ -78,7 +79,14 @@ fn Heard.set_aside(edit self, is_strike: Bool) -> Bool {
 // by side.
 const region_of: List<Name> = ["oti", "oti", "oti-north"]
 
-type Model { quorum: Int, stations: [List<Heard>; 3] = [[], [], []], feeds: Map<Name, List<Text>> }
+type Model {
+  quorum: Int,
+  stations: [List<Heard>; 3] = [[], [], []],
+  versions: [List<[Int; 3]?>; 3] = [[], [], []],
+  feeds: Map<Name, List<Text>> = Map(),
+  // What the latest request gave rise to, which the checkers are owed as well as the desk.
+  findings: List<Text> = [],
+}
 
 fn written(figures: [Int; 3]) -> Text { "red={figures[0]} blue={figures[1]} total={figures[2]}" }
 
@@ -97,6 +105,8 @@ fn Model.total(self, region: Name) -> Text {
 // Edits a station's reports, and adds any notice that its desk is then owed.
 fn Model.change(edit self, station: Int, make_edit: fn(edit List<Heard>)) {
   was = confirmed_figures(@stations[station], @quorum)
+  did_differ = @check(station) == "differs"
+  @findings.clear()
   make_edit(edit @stations[station])
   now = confirmed_figures(@stations[station], @quorum)
   if was == now { return }
@@ -107,13 +117,116 @@ fn Model.change(edit self, station: Int, make_edit: fn(edit List<Heard>)) {
   }
 
   if now is some(figures) { @announce(station, "CONFIRMED", figures) }
+  if did_differ {
+    @lapse(station, if is_disputed { "disputed" } else { "withdrawn" })
+  }
+
+  @raise_any_mismatch(station)
 }
 
 fn Model.announce(edit self, station: Int, headline: Str, figures: [Int; 3]) {
-  region = copy region_of[station]
-  notice = "{headline} station=v{station} : {written(figures)} | {@total(region)}"
-  edit feed = @feeds.get_or_insert(region, [])
+  total = @total(region_of[station])
+  @tell_desk(station, "{headline} station=v{station} : {written(figures)} | {total}")
+}
+
+fn Model.tell_desk(edit self, station: Int, notice: Str) {
+  edit feed = @feeds.get_or_insert(region_of[station], [])
   feed.push("{feed.size + 1} {notice}")
+}
+
+// A station's confirmed figures, and its declared ones.
+fn Model.figures(self, station: Int) -> ([Int; 3]?, [Int; 3]?) {
+  versions = @versions[station]
+  declared = if versions.is_empty() { none } else { versions[versions.size - 1] }
+  (confirmed_figures(@stations[station], @quorum), declared)
+}
+
+fn Model.check(self, station: Int) -> Text {
+  (confirmed, declared) = @figures(station)
+  if declared is none {
+    return if confirmed is none { "waiting" } else { "undeclared" }
+  }
+
+  if confirmed is none { return "unverified" }
+  if confirmed == declared { "matches" } else { "differs" }
+}
+
+fn Model.subject(self, station: Int) -> Text {
+  "station=v{station} version={@versions[station].size}"
+}
+
+fn Model.tallies(self, station: Int) -> Text {
+  (confirmed, declared) = @figures(station)
+  [("confirmed", confirmed), ("declared", declared)]
+    .filter_map(((side, figures)) => " | {side} : {written(try figures)}")
+    .join("")
+}
+
+fn Model.find(edit self, station: Int, notice: Str) {
+  @tell_desk(station, notice)
+  @findings.push(notice)
+}
+
+fn Model.lapse(edit self, station: Int, reason: Str) {
+  @find(station, "LAPSED {@subject(station)} reason={reason}")
+}
+
+fn Model.raise_any_mismatch(edit self, station: Int) {
+  if @check(station) != "differs" { return }
+  @find(station, "MISMATCH {@subject(station)}{@tallies(station)}")
+}
+
+// Returns the reply, or the reason for refusing it.
+fn Model.declare(edit self, station: Int, version: Int, figures: [Int; 3]?) -> Text {
+  @findings.clear()
+  for index, on_file in @versions[station] {
+    if index + 1 == version and on_file == figures {
+      return "OK repeat version={version} check={@check(station)}"
+    }
+  }
+
+  if version != @versions[station].size + 1 { return "wrong_version" }
+  if @check(station) == "differs" { @lapse(station, "replaced") }
+  @versions[station].push(figures)
+  @raise_any_mismatch(station)
+  "OK declared version={version} check={@check(station)}"
+}
+
+const checks: List<Text> = ["matches", "differs", "unverified", "undeclared", "waiting"]
+
+fn stations_in(region: Name) -> List<Int> { [0, 1, 2].filter(n => region_of[n] == region) }
+
+fn Model.audit(self, region: Name) -> Text {
+  stations = stations_in(region)
+  var reply = "OK region={region} all={stations.size}"
+  for check in checks {
+    reply.add(" {check}={stations.count(n => @check(n) == check)}")
+  }
+
+  var ours = [0, 0, 0], theirs = [0, 0, 0]
+  for station in stations {
+    (some(confirmed), some(declared)) = @figures(station) else continue
+    for column in 0..3 {
+      ours[column] += confirmed[column]
+      theirs[column] += declared[column]
+    }
+  }
+
+  "{reply} | confirmed : {written(ours)} | declared : {written(theirs)}"
+}
+
+fn Model.list(self, region: Name, check: Str, is_for_checker: Bool) -> Text {
+  stations = stations_in(region).filter(n => @check(n) == check)
+  var reply = "OK region={region} check={check} lines={stations.size} more=no"
+  for station in stations {
+    heard = @stations[station]
+    progress = " status={status_word(heard, @quorum)} reports={heard.size}"
+    reply.add(
+      "\n{@subject(station)}{if is_for_checker { progress } else { "" }}{@tallies(station)}"
+    )
+  }
+
+  reply
 }
 
 fn status_word(heard: [Heard], quorum: Int) -> Str {
@@ -195,22 +308,47 @@ fn set_aside(edit state: State, code: Name, number: Int, is_strike: Bool) {
   }
 }
 
+// Most declarations come in their turn. They give the figures that a report might, or none.
+fn declare_at_random(edit rng: random.Rng, edit model: Model, edit state: State, station: Int) {
+  next = model.versions[station].size + 1
+  version = if rng.below(3) == 0 { rng.below(next + 2) } else { next }
+  heard = draw_report(edit rng, station)
+  (figures, tally): ([Int; 3]?, Tally?) = match rng.below(6) {
+    0 => (none, none)
+    1 | 2 => ([1, 2, 4], Tally { parts: [1, 2], total: 4 })
+    else => (heard.figures, heard.as_report().tally)
+  }
+
+  declaration = Declaration { checker: "esi", tally }
+  reply = declare(edit state, "v{station}", version, declaration) catch reason { copy reason.name }
+  expect reply == model.declare(station, version, figures)
+}
+
+fn without_slips(notice: Str) -> Text {
+  notice.words().filter(word => not word.starts_with("slips=")).join(" ")
+}
+
 fn notices_for(state: State, feed: Feed, after: Int = 0) -> List<Text> {
   var cursor = feed.follow_after(state, after), lines = ""
   while cursor.is_behind(state) { lines.add(cursor.advance(state)) }
   lines.lines().map(line => copy line)
 }
 
-test "each desk's notices and total always match the model" (seed: u64, needs_three: Bool) {
+test "each desk's notices, total, audit and lists always match the model" (
+  seed: u64,
+  needs_three: Bool,
+) {
   quorum = if needs_three { 3 } else { 2 }
   rest = `"columns": ["red", "blue"], "regions": {"oti": ["v0", "v1"], "oti-north": ["v2"]}}`
   var state = State()
   state.adopt(election.parse("\{\"quorum\": {quorum}, {rest}"))
 
-  var rng = random.new(seed), model = Model { quorum, feeds: Map() }
-  for _ in 0..45 {
+  var rng = random.new(seed), model = Model { quorum }
+  for _ in 0..60 {
     station = rng.below(3)
-    if rng.below(4) == 0 and not model.stations[station].is_empty() {
+    if rng.below(4) == 0 {
+      declare_at_random(edit rng, edit model, edit state, station)
+    } else if rng.below(4) == 0 and not model.stations[station].is_empty() {
       index = rng.below(model.stations[station].size)
       is_strike = rng.below(2) == 0
       model.change(station, heard => { _ = heard[index].set_aside(is_strike) })
@@ -222,8 +360,19 @@ test "each desk's notices and total always match the model" (seed: u64, needs_th
     }
 
     for region in Set.of(region_of) {
-      expect notices_for(state, :desk(region)) == (model.feeds.get(region) else [])
+      notices = notices_for(state, :desk(region)).map(notice => without_slips(notice))
+      expect notices == (model.feeds.get(region) else [])
       expect total(state, region) == "OK {model.total(region)}"
+      expect audit_region(state, region) == model.audit(region)
+      for check in Check.all {
+        for caller in [
+          Caller { role: :desk, name: region },
+          Caller { role: :checker, name: "esi" },
+        ] {
+          expect list(state, caller, region, check, none)
+            == model.list(region, check.name, caller.role is :checker)
+        }
+      }
     }
   }
 }
@@ -234,11 +383,14 @@ test "the checkers' notices always match the model" (seed: u64, needs_three: Boo
   var state = State()
   state.adopt(election.parse("\{\"quorum\": {quorum}, {rest}"))
 
-  var rng = random.new(seed), heard = List<Heard>()
-  for _ in 0..20 {
+  var rng = random.new(seed), model = Model { quorum }
+  for _ in 0..27 {
     latest = Feed.checkers.latest(state)
     var owed = List<List<Text>>()
-    if rng.below(4) == 0 and not heard.is_empty() {
+    var heard = copy model.stations[0]
+    if rng.below(4) == 0 {
+      declare_at_random(edit rng, edit model, edit state, 0)
+    } else if rng.below(4) == 0 and not heard.is_empty() {
       index = rng.below(heard.size)
       is_strike = rng.below(2) == 0
       if heard[index].set_aside(is_strike) {
@@ -247,21 +399,22 @@ test "the checkers' notices always match the model" (seed: u64, needs_three: Boo
         owed.push(["{headline} {station} by=esi | {quoted(heard, index)}"])
       }
 
+      model.change(0, reports => reports = copy heard)
       set_aside(edit state, "v0", index + 1, is_strike)
     } else {
       report = draw_report(edit rng, 0)
       had = heard.size
       hear(edit heard, report)
       if heard.size > had { owed = owed_to_checkers(heard, quorum) }
+      model.change(0, reports => reports = copy heard)
       _ = file_report(edit state, "v0", report.as_report()) catch :retracted {}
     }
 
+    for finding in model.findings { owed.push([finding]) }
     notices = notices_for(state, :checkers, after: latest)
     expect notices.size == owed.size
     for index, notice in notices {
-      words = notice.words().filter(word => not word.starts_with("slips="))
-      expect words[0] == "{latest + index + 1}"
-      expect owed[index].has(words[1..].join(" "))
+      expect owed[index].any(choice => without_slips(notice) == "{latest + index + 1} {choice}")
     }
   }
 }
