@@ -1078,11 +1078,12 @@ test "declarations, disputes and corrections at several stations, and then a res
 
 // Team c tries every kind of request, at stations where other teams' reports are pending,
 // confirmed, disputed and retracted. Returns all that it's sent.
-fn replies_to_a_spy(observer: Str, figures: Str, rival: Str) -> List<Text> {
+fn replies_to_a_spy(observer: Str, figures: Str, rival: Str, declared: Str? = none) -> List<Text> {
   var replies = List<Text>()
   with_server(() => {
     for station in ["v1", "v2", "o1"] {
       _ = send("a", "REPORT {station} {observer} a {observer}-photo {figures}")
+      if declared is some(official) { expect declare("{station} 1 {official}").starts_with("OK") }
     }
 
     expect send("b", "REPORT v2 kofi b p2 {figures}").ends_with("status=confirmed")
@@ -1124,6 +1125,13 @@ test "a team is sent the same bytes, whatever figures and names the other teams 
   expect replies
     == replies_to_a_spy("abena", "red=120 blue=97 total=217", "red=4000 blue=0 total=4000")
   expect replies.count(reply => reply.starts_with("OK")) == 12
+}
+
+test "a team is sent the same bytes, whatever has been declared" {
+  theirs = "red=1 blue=2 total=3"
+  declared = each(theirs, posted, swapped, "none")
+  expect replies_to_a_spy("ama", theirs, swapped, declared)
+    == replies_to_a_spy("ama", theirs, swapped)
 }
 
 test "a team that can't file a report can't test guesses at a retracted one" {
@@ -1387,6 +1395,82 @@ test "whatever fails, a strike is saved whole or not at all, and it's safe to se
     expect send("esi", "STRIKE d1 4") == "OK struck report=4 status=confirmed"
     expect headlines("volta") == ["CONFIRMED", "WITHDRAWN", "CONFIRMED"]
     expect headlines("esi") == ["MERGED", "STRUCK"]
+  })
+}
+
+test "when two checkers send the same version at once, neither overwrites the other" {
+  with_older_data(() => {
+    sent = [("esi", crossed), ("abena", each(crossed, padded))]
+    replies = simulate(only: [], () => {
+      tasks.map(sent, ((checker, figures)) => send(checker, "DECLARE d1 1 {figures}"))
+    })
+
+    first = replies.find("OK declared version=1 check=differs") else panic("one is taken")
+    expect replies[1 - first].starts_with(
+      if sent[0].1 == sent[1].1 {
+        "OK repeat version=1 check=differs"
+      } else {
+        "ERR wrong_version "
+      }
+    )
+    expect send("esi", "HISTORY d1")
+      == "OK station=d1 versions=1\nversion=1 by={sent[first].0} : {sent[first].1}"
+    expect headlines("volta")[10..] == ["MISMATCH"]
+  })
+}
+
+test "when a declaration, a dispute and an audit come at once, no mismatch is left standing" {
+  with_server(() => {
+    confirm("v1", posted)
+    requests = [
+      ("esi", "DECLARE v1 1 {swapped}"),
+      ("c", "REPORT v1 abena c p3 {swapped}"),
+      ("volta", "AUDIT volta"),
+    ]
+    replies = simulate(only: [], () => {
+      tasks.map(requests, ((connection, request)) => send(connection, request))
+    })
+
+    nothing = "waiting=1 | confirmed : {zero} | declared : {zero}"
+    if replies[0].ends_with("check=differs") {
+      expect headlines("volta") == ["CONFIRMED", "MISMATCH", "DISPUTED", "LAPSED"]
+      expect headlines("esi") == ["MISMATCH", "DISAGREEMENT", "LAPSED"]
+    } else {
+      expect replies[0] == "OK declared version=1 check=unverified"
+      expect headlines("volta") == ["CONFIRMED", "DISPUTED"]
+      expect headlines("esi") == ["DISAGREEMENT"]
+    }
+
+    // The audit shows one moment: before both, between them or after both.
+    expect [
+      "differs=0 unverified=0 undeclared=1 {nothing}",
+      if replies[0].ends_with("check=differs") {
+        "differs=1 unverified=0 undeclared=0 waiting=1 | confirmed : {posted} | declared : {swapped}"
+      } else {
+        "differs=0 unverified=0 undeclared=0 waiting=2 | confirmed : {zero} | declared : {zero}"
+      },
+      "differs=0 unverified=1 undeclared=0 {nothing}",
+    ].any(moment => replies[2] == "OK region=volta all=2 matches=0 {moment}")
+  })
+}
+
+test "whatever fails, a version is saved with its notices or not at all, and it's safe to send again" {
+  with_server(() => {
+    confirm("v1", posted)
+    _ = declare("v1 1 {swapped}")
+    reply = simulate(() => declare("v1 2 {unbalanced}"))
+
+    power_loss()
+    restart()
+    was_saved = send("esi", "HISTORY v1").starts_with("OK station=v1 versions=2\n")
+    expect was_saved or not reply.starts_with("OK")
+    expect send("volta", "AUDIT volta").ends_with(if was_saved { unbalanced } else { swapped })
+    expect feed_of("esi").size == 1 + 2 * Int(was_saved)
+
+    outcome = if was_saved { "repeat" } else { "declared" }
+    expect declare("v1 2 {unbalanced}") == "OK {outcome} version=2 check=differs"
+    expect headlines("volta") == ["CONFIRMED", "MISMATCH", "LAPSED", "MISMATCH"]
+    expect headlines("esi") == ["MISMATCH", "LAPSED", "MISMATCH"]
   })
 }
 
