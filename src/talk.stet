@@ -1,5 +1,6 @@
 // Handles one connection. A write gets its reply only once it's on disk, and a read sees only
 // what's on disk.
+import cores
 import error
 import net
 import server/config
@@ -183,7 +184,12 @@ fn Session.run(edit self, request: Request) -> Text {
     :total(region) => commands.total(database.state(), region)
     :history(code) => commands.history(database.state(), code)
     :audit(region) => commands.audit_region(database.state(), region)
-    :list(region, check, after) => commands.list(database.state(), @caller, region, check, after)
+    :list(region, check, after) => {
+      // A list can be long, so other connections are served while it's written.
+      state = database.state()
+      cores.compute(() => commands.list(state, @caller, region, check, after))
+        else fail Rejection.try_again
+    }
     :follow(after) => {
       feed: Feed = if @caller.role is :checker { :checkers } else { :desk(@caller.name) }
       state = database.state()

@@ -31,6 +31,9 @@ with running("data"):
     for team, count in [("a", 7), ("b", 7), ("c", 8)]:
         report_all(team, count)
 
+    lines = piped("volta", "LIST volta waiting\n" * 20)
+    assert len(lines) == 20 * 501 and lines.count("OK region=volta check=waiting lines=500 more=yes") == 20
+
     for name, latest in [("volta", 2 * STATIONS), ("esi", STATIONS)]:
         listener = Client(name)
         listener.ask("FOLLOW 0", f"OK following latest={latest}")
