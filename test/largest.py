@@ -1,6 +1,6 @@
 #!/usr/bin/env python3
 """Every command at the limits: the most stations, columns and reports, with the longest names."""
-from support.broker import Client, configure, running
+from support.broker import Client, configure, figures, running
 
 
 def name(prefix, number):
@@ -44,3 +44,35 @@ with running("data"):
     for number in range(1, 257):
         checker.ask(f"STRIKE {station} {number}", f"OK struck report={number} status=pending")
         assert checker.read().startswith(f"{509 + number} STRUCK ")
+
+confirmed = figures(columns, [31_000_000] * 32)
+declared = " ".join(f"{column}=999999999" for column in columns + ["total"])
+differing = sorted(name("s", n) for n in range(1, 502))
+
+with running("data"):
+    checker, desk, teams = Client("esi"), Client(region), [name("t", 0), name("t", 1)]
+    for team in teams:
+        client = Client(team)
+        for code in differing:
+            client.ask(f"REPORT {code} {team} {team} {team} {confirmed}", "OK recorded")
+
+    for code in differing:
+        checker.ask(f"DECLARE {code} 1 {declared}", "OK declared version=1 check=differs")
+    for version in range(1, 33):
+        checker.ask(f"DECLARE {station} {version} {declared}", f"OK declared version={version} check=unverified")
+    checker.ask(f"DECLARE {station} 33 {declared}", "ERR station_full")
+    checker.ask(f"HISTORY {station}", f"OK station={station} versions=32")
+    assert [checker.read() for _ in range(32)] == [f"version={n} by=esi : {declared}" for n in range(1, 33)]
+
+    assert desk.ask(f"AUDIT {region}") == (
+        f"OK region={region} all=100000 matches=0 differs=501 unverified=1 undeclared=0 waiting=99498"
+        f" | confirmed : {figures(columns, [501 * 31_000_000] * 32)}"
+        f" | declared : {declared.replace('999999999', str(501 * 999_999_999))}"
+    )
+    for client, progress in [(desk, ""), (checker, " status=confirmed reports=2")]:
+        client.ask(f"LIST {region} differs", f"OK region={region} check=differs lines=500 more=yes")
+        for code in differing[:500]:
+            assert client.read() == f"station={code} version=1{progress} | confirmed : {confirmed} | declared : {declared}"
+
+    desk.ask("FOLLOW 1003", "OK following latest=1004")
+    assert desk.read().startswith(f"1004 MISMATCH station={differing[-1]} version=1 slips=")
