@@ -21,24 +21,19 @@ fn mismatch(code: Name, station: Comparison) -> Mismatch? {
   }
 }
 
-// The findings that one change to a station calls for, in order. `status` is its status afterward.
-pub fn between(code: Name, was: Comparison, now: Comparison, status: Status) -> List<Finding> {
+// The findings that one change to a station calls for, in order.
+pub fn between(code: Name, was: Comparison, now: Comparison, reason: Lapse) -> List<Finding> {
   ended = mismatch(code, was)
   begun = mismatch(code, now)
   var found = List<Finding>()
   if ended == begun { return found }
 
-  if ended is some(stale) {
-    found.push(:lapsed(stale, lapse(now.version != was.version, status)))
-  }
-
+  if ended is some(stale) { found.push(:lapsed(stale, reason)) }
   if begun is some(fresh) { found.push(:raised(fresh)) }
   found
 }
 
-// Unless a new version has arrived, the tally has left the total, and this matches its bulletin.
-table lapse(has_new_version: Bool, status: Status) -> Lapse {
-  true  | _                       => :replaced
-  false | :pending                => :withdrawn
-  false | :disputed or :confirmed => :disputed
+// Why a mismatch lapses if its tally leaves the total, given the station's status afterward.
+pub fn lapse_for(status: Status) -> Lapse {
+  if status is :pending { :withdrawn } else { :disputed }
 }

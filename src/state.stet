@@ -8,7 +8,7 @@ import ./audit { Audit, Comparison }
 import ./declarations { Declaration, History }
 import ./election { Election, InvalidElection, Quorum }
 import ./evidence { Evidence, Receipt, Report }
-import ./findings { Finding }
+import ./findings { Finding, Lapse }
 import ./independence
 import ./names { Name }
 import ./rejection { Rejection }
@@ -170,12 +170,12 @@ pub fn State.file(edit self, code: Name, report: Report) -> Receipt {
   if not receipt.is_new { return receipt }
 
   @reports_by_team.put(report.team, sent + 1)
-  @revise(code, station)
+  status = @revise(code, station)
   for cause in alerts.causes(before.evidence, station.evidence) {
     @tell_checkers(code, receipt.number, cause)
   }
 
-  @recheck(code)
+  @recheck(code, findings.lapse_for(status))
   receipt
 }
 
@@ -190,18 +190,18 @@ pub fn State.retract(edit self, code: Name, number: Int, caller: Name) {
   var station = @station(code)
   if station.evidence.entry(number).is_retracted { return }
   station.evidence.retract(number)
-  @revise(code, station)
+  status = @revise(code, station)
   @tell_checkers(code, number, :retracted(caller))
-  @recheck(code)
+  @recheck(code, findings.lapse_for(status))
 }
 
 pub fn State.strike(edit self, code: Name, number: Int, checker: Name) {
   var station = @station(code)
   if station.evidence.entry(number).is_struck { return }
   station.evidence.strike(number)
-  @revise(code, station)
+  status = @revise(code, station)
   @tell_checkers(code, number, :struck(checker))
-  @recheck(code)
+  @recheck(code, findings.lapse_for(status))
 }
 
 // Returns false if this version is already on file with the same figures.
@@ -209,28 +209,28 @@ pub fn State.declare(edit self, code: Name, version: Int, declaration: Declarati
   var history = @history(code)
   if not history.add(version, declaration) { return false }
   @declarations.put(code, history)
-  @recheck(code)
+  @recheck(code, :replaced)
   true
 }
 
 // Brings the audit into line with a station's confirmed and declared figures, and tells its desk
 // and the checkers of any mismatch that begins or ends. A change calls this last, since its other
-// notices have to come first.
-fn State.recheck(edit self, code: Name) {
+// notices have to come first. `reason` is given for a mismatch that ends.
+fn State.recheck(edit self, code: Name, reason: Lapse) {
   was = @comparison(code)
   now = @compare(code, was.region)
   if now == was { return }
 
   @audit.put(code, now)
-  for finding in findings.between(code, was, now, @verdict(code).status()) {
+  for finding in findings.between(code, was, now, reason) {
     append(edit @desk_feeds, now.region, :finding(finding))
     @add_for_checkers(:finding(finding))
   }
 }
 
 // Saves a station whose reports have changed, brings the results into line with it, and tells its
-// region's desk of any difference.
-fn State.revise(edit self, code: Name, station: Station) {
+// region's desk of any difference. Returns the station's new status.
+fn State.revise(edit self, code: Name, station: Station) -> Status {
   claim if (old self).confirms_as_judged() and (old @stations).row(code)?.region == station.region {
     @confirms_as_judged()
   }
@@ -241,7 +241,7 @@ fn State.revise(edit self, code: Name, station: Station) {
   @stations.put(code, station)
   judged = verdict.judge(station.evidence, @quorum)
   if @results.confirmed.get(code) is some(released) {
-    if judged == :confirmed(released.tally) { return }
+    if judged == :confirmed(released.tally) { return :confirmed }
     @take_back(code, released, if judged is :pending { :pending } else { :disputed })
   }
 
@@ -249,6 +249,8 @@ fn State.revise(edit self, code: Name, station: Station) {
     // allow(slow-guard): it adds up at most 32 numbers.
     @release(code, Confirmed { region: station.region, tally })
   }
+
+  judged.status()
 }
 
 fn State.release(edit self, code: Name, outcome: Confirmed) {
