@@ -50,6 +50,10 @@ pub data Page { stations: List<(Name, Comparison)>, has_more: Bool }
 
 // The first of a region's stations with this check, in the order of their names.
 pub fn Audit.page(self, region: Name, check: Check, after: Name?) -> Page {
+  claim result.stations.size <= 500 and every (code, station) in result.stations {
+    @stations.row(code) == station and station.region == region and station.check() == check
+  }
+
   rows = @stations.all_with_key(it => it.check, (region, check.name))
   var stations = rows.after(after).limit(max_lines + 1).to_list()
   has_more = stations.size > max_lines

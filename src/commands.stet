@@ -60,6 +60,12 @@ pub fn total(state: State, region: Name) -> Text {
 }
 
 pub fn declare(edit state: State, code: Name, version: Int, declaration: Declaration) -> Text {
+  claim if succeeds {
+    state.declarations.row(code) is some(on_file)
+      and on_file.versions.get(version - 1) is some(filed)
+      and filed.tally == declaration.tally
+  }
+
   outcome = if state.declare(code, version, declaration) { "declared" } else { "repeat" }
   "OK {outcome} version={version} check={state.comparison(code).check().name}"
 }
@@ -75,6 +81,9 @@ pub fn history(state: State, code: Name) -> Text {
 }
 
 pub fn audit_region(state: State, region: Name) -> Text {
+  // The figures that go out under a region's name are that region's.
+  claim before wording.summary(named, _, figures) { state.audit.sums.row(named) == figures }
+
   sums = state.audit.sums.get(region) else fail Rejection.no_such_region
   counts = Check.all.map(check => (check, state.audit.count(region, check)))
   "OK {wording.summary(region, counts, sums, state.columns)}"

@@ -22,6 +22,27 @@ pub fn History.declared(self) -> Tally? { (try @versions.last()).tally }
 
 // Adds the next version. Returns false if this one is already on file with the same figures.
 pub fn History.add(edit self, version: Int, declaration: Declaration) -> Bool {
+  spec earlier = old @versions
+  spec is_repeat = earlier.get(version - 1) is some(filed) and filed.tally == declaration.tally
+  spec is_next = version == earlier.size + 1
+
+  // The limit is NOTES.md's, so a slip in the constant shows.
+  claim if is_repeat {
+    succeeds and not result
+  } else if not is_next {
+    fails :wrong_version
+  } else if version > 32 {
+    fails :too_many_versions
+  } else {
+    succeeds and result
+  }
+
+  claim if succeeds and result {
+    @versions == earlier + [declaration]
+  } else {
+    @versions == earlier
+  }
+
   if 1 <= version <= @versions.size and @versions[version - 1].tally == declaration.tally {
     return false
   }

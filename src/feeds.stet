@@ -22,6 +22,13 @@ fn Feed.notice(self, state: State, number: Int) -> Text {
     state.desk_feeds.row((named, number))?.news == some(:bulletin(news))
   }
 
+  // A desk is only sent a finding from its own feed.
+  claim before wording.finding(news) {
+    if self is :desk(region) {
+      state.desk_feeds.row((region, number))?.news == some(:finding(news))
+    }
+  }
+
   match self {
     :desk(region) => {
       notice = state.desk_feeds.get((region, number)) else panic("a feed has no gaps")

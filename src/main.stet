@@ -11,6 +11,9 @@ import server/listener
 import server/rules
 import server/saved_state
 import ./access { Role, Roster }
+import ./audit { Audit }
+import ./commands
+import ./declarations { History }
 import ./election { Election, InvalidElection }
 import ./evidence { Evidence }
 import ./names { Name }
@@ -71,6 +74,11 @@ claim before State.retract(_, _, _, name) inside talk.handle_connection {
 
 claim before State.strike(_, _, _, name) inside talk.handle_connection { is_caller(:checker, name) }
 
+// Only a checker declares a result, and it's filed under that checker's own name.
+claim before History.add(_, _, declaration) inside talk.handle_connection {
+  is_caller(:checker, declaration.checker)
+}
+
 // A report is only written out for a checker, and a region's figures for its desk or a checker.
 claim before wording.report inside talk.handle_connection { has_role(:checker) }
 claim before wording.bulletin(region) inside talk.handle_connection { is_caller(:desk, region) }
@@ -80,6 +88,19 @@ claim before wording.total(region) inside talk.handle_connection {
 }
 
 claim before wording.tally inside talk.handle_connection { has_role(:checker) or has_role(:desk) }
+
+// A station's versions, and how its reports stand, are only written out for a checker. A region's
+// audit and lists are for its desk or a checker.
+claim before wording.declaration inside talk.handle_connection { has_role(:checker) }
+claim before commands.progress inside talk.handle_connection { has_role(:checker) }
+
+claim before wording.summary(region) inside talk.handle_connection {
+  has_role(:checker) or is_caller(:desk, region)
+}
+
+claim before Audit.page(_, region) inside talk.handle_connection {
+  has_role(:checker) or is_caller(:desk, region)
+}
 
 // ## Starting
 

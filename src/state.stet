@@ -206,6 +206,15 @@ pub fn State.strike(edit self, code: Name, number: Int, checker: Name) {
 
 // Returns false if this version is already on file with the same figures.
 pub fn State.declare(edit self, code: Name, version: Int, declaration: Declaration) -> Bool {
+  // It's no voice: the reports, the results and the teams' quotas are just as they were.
+  claim identical(self, State {
+    ..old self,
+    declarations: @declarations,
+    audit: @audit,
+    desk_feeds: @desk_feeds,
+    checker_feed: @checker_feed,
+  })
+
   var history = @history(code)
   if not history.add(version, declaration) { return false }
   @declarations.put(code, history)

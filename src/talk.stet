@@ -147,7 +147,7 @@ spec fn is_saved(reply: Text) -> Bool {
 }
 
 fn Session.run(edit self, request: Request) -> Text {
-  // A report, a retraction or a strike is only acknowledged once the store has saved it.
+  // A report, a retraction, a strike or a version is only acknowledged once the store has saved it.
   claim if succeeds and request is :report(code, report) {
     is_saved(result) and commands.file_report(_, code, report) returned _
   }
@@ -158,6 +158,14 @@ fn Session.run(edit self, request: Request) -> Text {
 
   claim if succeeds and request is :strike(code, number) {
     is_saved(result) and commands.strike(_, _, code, number) returned _
+  }
+
+  claim if succeeds and request is :declare(code, version, tally) {
+    is_saved(result)
+      and commands.declare(_, code, version, Declaration {
+        checker: @caller.name,
+        tally,
+      }) returned _
   }
 
   // A team is only given the two kinds of reply that privacy.stet covers.
