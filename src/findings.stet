@@ -1,4 +1,4 @@
-// Decides what a desk and the checkers should hear about a station's declared figures.
+// What a desk and the checkers hear about a station's declared figures.
 import ./audit { Comparison }
 import ./names { Name }
 import ./tally { Tally }
@@ -11,7 +11,32 @@ pub type Lapse = disputed | withdrawn | replaced
 
 pub type Finding = raised(Mismatch) | lapsed(Mismatch, Lapse)
 
-fn mismatch(code: Name, station: Comparison) -> Mismatch? {
+// The station differs now, with just this version and these figures.
+pub spec fn Mismatch.describes(self, station: Comparison) -> Bool {
+  @version == station.version
+    and station.confirmed == @confirmed
+    and station.declared == @declared
+    and @confirmed != @declared
+}
+
+pub spec fn Finding.opens(self, found: Mismatch) -> Int {
+  match self {
+    :raised(subject) => Int(subject == found)
+    :lapsed(subject, _) => -Int(subject == found)
+  }
+}
+
+pub fn Finding.station(self) -> Name {
+  match self {
+    :raised(subject) | :lapsed(subject, _) => subject.station
+  }
+}
+
+pub fn mismatch(code: Name, station: Comparison) -> Mismatch? {
+  claim every found: Mismatch {
+    (result == found) == (found.station == code and found.describes(station))
+  }
+
   if station.check() is not :differs { return none }
   Mismatch {
     station: code,
@@ -19,18 +44,6 @@ fn mismatch(code: Name, station: Comparison) -> Mismatch? {
     confirmed: try station.confirmed,
     declared: try station.declared,
   }
-}
-
-// The findings that one change to a station calls for, in order.
-pub fn between(code: Name, was: Comparison, now: Comparison, reason: Lapse) -> List<Finding> {
-  ended = mismatch(code, was)
-  begun = mismatch(code, now)
-  var found = List<Finding>()
-  if ended == begun { return found }
-
-  if ended is some(stale) { found.push(:lapsed(stale, reason)) }
-  if begun is some(fresh) { found.push(:raised(fresh)) }
-  found
 }
 
 // Why a mismatch lapses if its tally leaves the total, given the station's status afterward.

@@ -1,5 +1,5 @@
 // The stored data, and the changes that can be made to it.
-part state_facts, state_rules
+part state_facts, audit_facts, state_rules
 
 import server/saved_state
 import server/store
@@ -8,7 +8,7 @@ import ./audit { Audit, Comparison }
 import ./declarations { Declaration, History }
 import ./election { Election, InvalidElection, Quorum }
 import ./evidence { Evidence, Receipt, Report }
-import ./findings { Finding, Lapse }
+import ./findings { Finding, Lapse, Mismatch }
 import ./independence
 import ./names { Name }
 import ./rejection { Rejection }
@@ -69,6 +69,9 @@ pub fn State.new() -> State { State {} }
 // Takes up the election file at startup. A later start may add stations, but any other change
 // would alter the meaning of what's been saved.
 pub fn State.adopt(edit self, election: Election) {
+  claim if succeeds { @audit_is_complete() }
+  claim if (old self).audit_is_current() { @audit_is_current() }
+
   is_first_start = @stations.size() == 0
   if is_first_start {
     @quorum = election.quorum
@@ -87,6 +90,11 @@ pub fn State.adopt(edit self, election: Election) {
   for code, region in election.regions {
     invariant every known: Name {
       if (old @stations).row(known) is some(station) { @stations.row(known) == station }
+    }
+
+    invariant if (old self).audit_is_current() { @audit_is_current() }
+    invariant every known: Name {
+      if @stations.row(known) is some(station) { election.regions.get(known) == station.region }
     }
 
     @results.open_region(region, @columns.size)
@@ -172,6 +180,8 @@ pub fn State.file(edit self, code: Name, report: Report) -> Receipt {
   @reports_by_team.put(report.team, sent + 1)
   status = @revise(code, station)
   for cause in alerts.causes(before.evidence, station.evidence) {
+    invariant if (old self).mismatches_are_up_to_date() { @mismatches_are_up_to_date() }
+
     @tell_checkers(code, receipt.number, cause)
   }
 
@@ -226,15 +236,22 @@ pub fn State.declare(edit self, code: Name, version: Int, declaration: Declarati
 // and the checkers of any mismatch that begins or ends. A change calls this last, since its other
 // notices have to come first. `reason` is given for a mismatch that ends.
 fn State.recheck(edit self, code: Name, reason: Lapse) {
+  claim if (old self).feeds_add_up() { @feeds_add_up() }
+  claim if (old self).desks_are_up_to_date() { @desks_are_up_to_date() }
+  claim if (old self).mismatches_are_up_to_date() { @mismatches_are_up_to_date() }
+
   was = @comparison(code)
   now = @compare(code, was.region)
   if now == was { return }
 
   @audit.put(code, now)
-  for finding in findings.between(code, was, now, reason) {
-    append(edit @desk_feeds, now.region, :finding(finding))
-    @add_for_checkers(:finding(finding))
-  }
+  if findings.mismatch(code, was) is some(stale) { @publish(now.region, :lapsed(stale, reason)) }
+  if findings.mismatch(code, now) is some(fresh) { @publish(now.region, :raised(fresh)) }
+}
+
+fn State.publish(edit self, region: Name, finding: Finding) {
+  append(edit @desk_feeds, region, :finding(finding))
+  @add_for_checkers(:finding(finding))
 }
 
 // Saves a station whose reports have changed, brings the results into line with it, and tells its
@@ -246,6 +263,7 @@ fn State.revise(edit self, code: Name, station: Station) -> Status {
 
   claim if (old self).feeds_add_up() { @feeds_add_up() }
   claim if (old self).desks_are_up_to_date() { @desks_are_up_to_date() }
+  claim if (old self).mismatches_are_up_to_date() { @mismatches_are_up_to_date() }
 
   @stations.put(code, station)
   judged = verdict.judge(station.evidence, @quorum)
@@ -308,6 +326,10 @@ fn append(edit feeds: DeskFeeds, region: Name, news: DeskNews) {
     }
   }
 
+  claim every found: Mismatch {
+    open_for_desks(feeds, found) == open_for_desks(old feeds, found) + news.opens(found)
+  }
+
   claim latest(feeds, region) == (news.as_bulletin() else latest(old feeds, region))
   claim every other: Name {
     if other != region { latest(feeds, other) == latest(old feeds, other) }
@@ -322,5 +344,10 @@ fn State.tell_checkers(edit self, station: Name, report: Int, cause: Cause) {
 }
 
 fn State.add_for_checkers(edit self, news: CheckerNews) {
+  claim every found: Mismatch {
+    open_for_checkers(@checker_feed, found)
+      == open_for_checkers(old @checker_feed, found) + news.opens(found)
+  }
+
   @checker_feed.insert(@checker_feed.size() + 1, CheckerNotice { news })
 }

@@ -145,3 +145,11 @@ test "a checker's notice can't be taken back" {
   _ = before.file("v1", dissent)
   expect not is_allowed(before, state => state.checker_feed.remove(1))
 }
+
+test "a mismatch can't be sent to another region's desk too" {
+  expect not is_allowed(with_v1_confirmed(), state => {
+    _ = state.declare("v1", 1, Declaration { checker: "esi", tally: swapped })
+    mismatch = state.desk_feeds.get(("volta", 2)) else panic("the desk was told")
+    append(edit state.desk_feeds, "oti", mismatch.news)
+  })
+}

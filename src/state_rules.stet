@@ -62,6 +62,18 @@ pub State is saved_state.Stored {
       bulletins_are_true,
     )
 
+    findings_are_for_own_desk = after.desk_feeds.all_changes(
+      before.desk_feeds,
+      ((region, _), _, now) => {
+        some(:finding(finding)) = now?.news else return true
+        after.audit.stations.get(finding.station())?.region == region
+      },
+    )
+
+    kept_findings =
+      tx.keeps_rule("a finding goes only to its station's desk", findings_are_for_own_desk)
+    proved require kept_findings
+
     notices_are_fixed = after.desk_feeds.all_old_rows(before.desk_feeds, _ => false)
       and after.checker_feed.all_old_rows(before.checker_feed, _ => false)
     kept_notices = tx.keeps_rule("a notice is never changed or removed", notices_are_fixed)
@@ -78,6 +90,14 @@ pub State is saved_state.Stored {
 
       proved require if before.desks_are_up_to_date() { after.desks_are_up_to_date() }
       proved require if before.confirms_as_judged() and before.feeds_add_up() { bulletins_are_true }
+
+      // The same goes for those in audit_facts.stet.
+      proved require if before.audit.adds_up() { after.audit.adds_up() }
+      proved require if before.audit_is_current() { after.audit_is_current() }
+      proved require if before.audit_is_complete() { after.audit_is_complete() }
+      proved require if before.audit_is_current() and before.mismatches_are_up_to_date() {
+        after.mismatches_are_up_to_date()
+      }
     }
   }
 }
