@@ -1,5 +1,5 @@
 # Corroborated Tally Wire
-A TCP broker that passes on a polling station's tally only after independent observers agree, and tells the same audience if it's later disputed. **Teams** of volunteers send reports. Each region's **desk** gets confirmed figures and a running total. **Checkers** get disagreements, with likely slips pointed out.
+A TCP broker that passes on a polling station's tally only after independent observers agree, and tells the same audience if it's later disputed. **Teams** of volunteers send reports. Each region's **desk** gets confirmed figures and a running total. **Checkers** get disagreements, with likely slips pointed out. They also enter the officially declared results, which the broker checks against the confirmed ones.
 
     stet build
     tmp/main --listen 127.0.0.1:7000 --election example/election.json --tokens example/tokens --data data
@@ -9,6 +9,7 @@ A TCP broker that passes on a polling station's tally only after independent obs
 - On a real network, add `--certificate FILE --key FILE` to require TLS.
 - After the first start, set `DATA_THERE=1`, so that a wrong `--data` stops the broker instead of starting an empty election.
 - **If you replace the data folder,** as by restoring a backup, have every desk and checker discard what they hold and start again with `FOLLOW 0`. Notice numbers are used again, and the broker doesn't warn them.
+- **A data folder from before there was `DECLARE`** opens as it is, but take a backup first, since the older broker refuses it from then on. That first start adds every station to the audit, so allow about twice the memory that the data took. With too little, it stops and leaves the data as it was.
 
 ## Choosing the connection limit
 A name may have 200 connections signed in at once, across all its tokens, whether it's a team, a desk or a checker. `--connections-per-name N` sets another limit, of 1 or more. A sign-in past it gets `ERR busy` and is closed, and that name's other connections go on.
@@ -58,6 +59,54 @@ The desk hears of each turn, with the region's new total:
     2 DISPUTED station=d010101 : mensah=120 owusu=98 rejected=2 total=220 | region=volta stations=0 : mensah=0 owusu=0 rejected=0 total=0
     3 CONFIRMED station=d010101 : mensah=120 owusu=98 rejected=2 total=220 | region=volta stations=1 : mensah=120 owusu=98 rejected=2 total=220
 
+## Checking a declared result
+That station is now confirmed. A checker enters what was officially declared for it, as its first **version**:
+
+    > AUTH example-token-esi
+    OK checker=esi
+    > DECLARE D010101 1 mensah=102 owusu=98 rejected=2 total=220
+    OK declared version=1 check=differs
+
+The desk is told, and can ask how its whole region stands:
+
+    > AUTH example-token-volta
+    OK desk=volta
+    > FOLLOW 3
+    OK following latest=4
+    4 MISMATCH station=d010101 version=1 slips=swapped_digits:mensah | confirmed : mensah=120 owusu=98 rejected=2 total=220 | declared : mensah=102 owusu=98 rejected=2 total=220
+    > AUDIT volta
+    OK region=volta all=1 matches=0 differs=1 unverified=0 undeclared=0 waiting=0 | confirmed : mensah=120 owusu=98 rejected=2 total=220 | declared : mensah=102 owusu=98 rejected=2 total=220
+    > LIST volta differs
+    OK region=volta check=differs lines=1 more=no
+    station=d010101 version=1 | confirmed : mensah=120 owusu=98 rejected=2 total=220 | declared : mensah=102 owusu=98 rejected=2 total=220
+
+The officials correct their figures, so the checker sends the next version. The mismatch lapses, and the desk gets that notice too, as its number 5:
+
+    > AUTH example-token-esi
+    OK checker=esi
+    > FOLLOW 3
+    OK following latest=3
+    > DECLARE D010101 2 mensah=120 owusu=98 rejected=2 total=220
+    OK declared version=2 check=matches
+    4 LAPSED station=d010101 version=1 reason=replaced
+    > HISTORY D010101
+    OK station=d010101 versions=2
+    version=1 by=esi : mensah=102 owusu=98 rejected=2 total=220
+    version=2 by=esi : mensah=120 owusu=98 rejected=2 total=220
+    > LIST ashanti waiting
+    OK region=ashanti check=waiting lines=2 more=no
+    station=f010101 version=0 status=pending reports=0
+    station=f010102 version=0 status=pending reports=0
+
+It would also have lapsed if the station had been disputed or withdrawn. **So before challenging a result, read the feed to its end, or ask for `LIST region differs` again.**
+
+Each station has one **check**, which goes by its latest version:
+
+| | Declared | Not declared |
+|-|-|-|
+| **Confirmed** | `matches` if every figure is equal, or else `differs` | `undeclared` |
+| **Not confirmed** | `unverified` | `waiting` |
+
 ## The protocol
 A request is a line of words. Its reply begins with `OK`, or with `ERR` and one of the reasons in [rejection.stet](src/rejection.stet). An `OK` comes only once the change is on disk. After `ERR try_again` or no reply, it's safe to send the request again.
 
@@ -69,6 +118,10 @@ A request is a line of words. Its reply begins with `OK`, or with `ERR` and one 
 | `STRIKE station report` | a checker | Says that a report's names are false. It's retracted, and links nothing from then on. |
 | `SHOW station` | a checker | Replies with `reports=n`, and then a line for each report, with its voice and `stands=yes`, `no` or `struck`. |
 | `TOTAL region` | its desk, or a checker | Gives the sum of the confirmed stations. |
+| `DECLARE station version column=n … total=n` | a checker | Records what was officially declared, which needn't add up. `none` in place of the figures says that nothing is. Versions run from 1. One that's on file gets `OK repeat` with the same figures, and `ERR wrong_version` with others, as does one out of turn. |
+| `HISTORY station` | a checker | Replies with `versions=n`, and then a line for each version, with who first sent it. |
+| `AUDIT region` | its desk, or a checker | Counts the stations with each check. Sums the confirmed figures and the declared ones, over just the stations that have both. |
+| `LIST region check` | its desk, or a checker | Replies with `lines=n`, and then a line for each station with that check, in ASCII order. It stops at 500, with `more=yes` if others follow, and `LIST region check name` starts after that name. Only a checker's lines have the status and the number of reports. |
 | `FOLLOW n` | a desk or a checker | Sends the caller's notices after number `n`, and then each new one. Requests still work meanwhile. |
 
 The **source** is the particular sighting that the figures first came from, such as one photo or one volunteer's notes. Whoever relays a report keeps its source. Reports that share a team, a source or an observer are one voice. The broker checks the team against the token, but has to take the source on trust, so it can't spot a relay to another team that names a false one.
@@ -84,7 +137,11 @@ A **notice** begins with its number, which is what to pass to `FOLLOW` after rec
 | `UNBALANCED` | checkers | A report's parts don't add up to its total. |
 | `MERGED` | checkers | A report showed that separate voices are one. |
 | `RETRACTED` | checkers | A report was set aside, and by whom. |
-| `STRUCK` | checkers | A report was struck, and by whom. It's the only notice that they get of a strike. |
+| `STRUCK` | checkers | A report was struck, and by whom. It's the only notice that they get of a strike, apart from a `MISMATCH` or a `LAPSED`. |
+| `MISMATCH` | both | A station has come to differ from what was declared. It has both tallies, and the slips as in `DISAGREEMENT`. |
+| `LAPSED` | both | That mismatch is taken back, because the tally was `disputed` or `withdrawn`, or the version was `replaced`. If a new version differs too, its own `MISMATCH` follows. |
+
+Those last two come after any other notices of the same change.
 
 [NOTES.md](NOTES.md) says exactly what counts as a dispute, and has the limits.
 
@@ -100,7 +157,7 @@ The broker can't tell a false link from a true one, so a checker has to find out
 `stet prove` checks these for every input. They take the storage library on trust, and say nothing of a request that panics, which saves nothing.
 
 **Voices** ([evidence.stet](src/evidence.stet), [verdict.stet](src/verdict.stet))
-- Repeating a report leaves the station's reports as they were. Relaying one, with the same figures and its true source, never adds to any tally's support. Nor does a teammate's copy of a report that stands.
+- Repeating a report leaves the station's reports as they were. Relaying one, with the same figures and its true source, never adds to any tally's support. Nor does a teammate's copy of a report that stands. The one exception is that a strike may part those already on file.
 - A tally is confirmed only if its parts add up, and no report that stands gives other figures that add up. As many standing reports give it as the quorum, whatever that is, and no chain of shared teams, sources or observers joins any two of them, unless it goes through a struck report ([independence.stet](src/independence.stet)).
 - A new report merges just the voices that it shares something with, leaving out struck reports. A strike retracts its report, and changes nothing else about the station's reports but their voices. A tally that adds up and has a quorum of voices is held back only by a rival.
 - A report for a station in the election is accepted, unless it's over a limit in NOTES.md, repeats or relays a retracted one, or can't be saved. It uses up one of its own team's quota, and a repeat uses none.
@@ -108,24 +165,34 @@ The broker can't tell a false link from a true one, so a checker has to find out
 **Saved data,** after every change ([state_facts.stet](src/state_facts.stet), [state_rules.stet](src/state_rules.stet))
 - Two reports are one voice just when a chain of reports that aren't struck joins them. A struck report is retracted, and is a voice by itself under its own number ([chain_lemmas.stet](src/chain_lemmas.stet)).
 - The confirmed stations are just those that their reports confirm, each with those figures and in its own region. Each figure in a region's total is the sum over them.
-- A notice is saved for the desk whenever a tally joins or leaves its total, and at no other time. It never changes. Its running total is the one before it, plus or less its tally, and the latest is the region's total.
+- A notice of a tally joining or leaving its total is saved for the desk whenever that happens, and at no other time. Its running total is that of the last such notice, plus or less its tally, and the latest is the region's total. No saved notice ever changes.
 - No report is dropped, altered or renumbered, and no retraction or strike is undone. The quorum, the columns and a station's region stay fixed.
-- A `REPORT`, a `RETRACT` or a `STRIKE` gets `OK` only once it has been carried out and the store says that the change is saved. If that fails, the reply is `ERR` ([talk.stet](src/talk.stet)).
+- A `REPORT`, a `RETRACT`, a `STRIKE` or a `DECLARE` gets `OK` only once it has been carried out and the store says that the change is saved. If that fails, the reply is `ERR` ([talk.stet](src/talk.stet)).
 
 Those hold of a data folder that began empty. The rules on confirmed stations, on when a notice is saved, and on what never changes are also **checked at run time,** on the rows that each change edits. The sums aren't.
+
+**Declared results,** after every change ([declarations.stet](src/declarations.stet), [audit.stet](src/audit.stet), [audit_facts.stet](src/audit_facts.stet))
+- The next version is accepted, up to the 32nd. One that's on file is a repeat if it has the same figures, and anything else is refused. No version is dropped or altered.
+- A declaration changes no report, no confirmed station, no total and no quota.
+- In its own desk's feed and in the checkers', a station has one `MISMATCH` that hasn't lapsed if its reports confirm other figures than its latest version gives, with those figures and that version. Otherwise it has none. A lapse's reason, and the order of one change's notices, are only tested.
+- The audit has every station, in its own region, with the figures that it has now. Both of a region's sums cover exactly its stations that match or differ. A station is counted or listed only under its own region and check. That none is missed from a count or a list, and a list's order, are only tested.
+
+Those also hold of a folder from before there was `DECLARE`. That no version changes, and that a desk gets only its own stations' notices of a mismatch, are also checked at run time.
 
 **Who may do what** ([main.stet](src/main.stet))
 - A connection's requests are only read once it has been given one of its name's places. A name is given one just when it holds fewer than the limit, whatever the other names hold ([places.stet](src/places.stet)). That a connection keeps its place until it ends, and then gives it back, is only tested.
 - A report is filed only for the team that signed in on that connection, retracted only by its team or a checker, and struck only by a checker.
-- The code that writes out a report runs only for a checker, and the code that writes out a region's total only for its desk or a checker, and on that region's saved figures. A new reply that spelled them out some other way wouldn't be covered.
+- A version is filed only by a checker, under that checker's name.
+- The code that writes out a report, a station's versions, or its status and number of reports in a list, runs only for a checker. The code that writes out a region's total or audit, or fetches its lists, runs only for its desk or a checker, and on that region's saved figures. A new reply that spelled them out some other way wouldn't be covered.
 
 **What a team can learn** ([privacy.stet](src/privacy.stet))
-- A team can only `REPORT` and `RETRACT`. The reply or refusal depends on other teams' reports only through their pattern at that station: how many there are, and which stand, add up, agree or are one voice, with each other or with the report that's being sent, and which it names as its source, and which it shares something with that aren't struck. No other difference in their figures or names shows, and nor does anything about another station or a total.
+- A team can only `REPORT` and `RETRACT`. The reply or refusal depends on other teams' reports only through their pattern at that station: how many there are, and which stand, add up, agree or are one voice, with each other or with the report that's being sent, and which it names as its source, and which it shares something with that aren't struck. No other difference in their figures or names shows, and nor does anything about another station, a total or a declaration.
 - That pattern **does let a team test a guess,** up to its quota (see [NOTES.md](NOTES.md)). The proof doesn't cover how long a reply takes, or `ERR try_again`. That a failing disk or short memory gives a team no free guesses is only tested.
 
 **Only tested**
 - That a token signs in its owner with the role on its line, that the right callers are let in, that the connection limit is the one that was set, and that a start with a bad file or limit saves nothing.
-- Reading and writing lines, so that a request means what it says and a notice shows what was saved. Each desk's whole feed is compared with a slow model, which also checks whether a notice says `DISPUTED` or `WITHDRAWN`.
-- That replies and notices are delivered, and that an acknowledged report or strike is really on disk, through races, crashes and disk faults.
+- Reading and writing lines, so that a request means what it says and a notice shows what was saved. Each desk's whole feed, audit and lists are compared with a slow model, which also checks whether a notice says `DISPUTED` or `WITHDRAWN`.
+- That replies and notices are delivered, and that an acknowledged report, strike or version is really on disk, through races, crashes and disk faults.
 - The slips, and the checkers' notices, which are compared with the model too.
-- Scripts run the built broker at its limits, short of memory or of connections, over TLS, with piped input, and on 41,000 stations with 200 teams reporting at once.
+- That an older broker's data opens with its notices as they were.
+- Scripts run the built broker at its limits, short of memory or of connections, over TLS, with piped input, and on 41,000 stations with 200 teams reporting at once. Another declares 41,000 stations while teams report and desks keep asking, and times the reports.
