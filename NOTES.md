@@ -1,7 +1,7 @@
 # Notes
 
 ## Open questions
-None.
+- Should the desks be able to tell that a confirmed station has moved? The ticket on moves doesn't say what they hear, and rules 4, 5, 7 and 11 mean that the old desk has to give up the tally and any mismatch. For now it gets `WITHDRAWN` and `LAPSED … reason=withdrawn`, which its software already acts on, but which read as if the tally had lost a voice.
 
 ## Rules that must always hold
 1. No desk is given a reported tally until enough separate voices agree on it. Reports that share a team, source or observer, directly or by a chain of reports that aren't struck, are one voice. A struck report supports and joins nothing.
@@ -17,6 +17,9 @@ None.
 11. In its desk's feed and in the checkers', a station has one `MISMATCH` that hasn't lapsed if it differs now, with its current figures, and otherwise has none.
 12. A declaration is never a voice, and no acknowledged version is lost or altered. It changes no status, no regional total and no reply to a team. Only a checker can make one.
 13. An `AUDIT` counts each station once, and both of its sums cover exactly the stations that match or differ.
+14. A station is in exactly one region: the one that the latest accepted election file gives it.
+15. A move never loses or alters a report or a declared version, and never changes a station's status.
+16. A start makes all of its moves or none, even if it's refused or killed.
 
 ## Other rules
 - Names ignore case. They're 1 to 64 ASCII letters, digits, hyphens, underscores or dots.
@@ -38,7 +41,10 @@ None.
 - `none` and the name of a check ignore case. A request that's malformed gets that error, such as `bad_check`, even from a caller who may not make it.
 - A disagreement compares the new report with one rival: for choice one that adds up, then the best supported, then the one that slips explain best.
 - The election and tokens files are read at startup, so revoking a token means deleting its line and restarting. A line with a role other than 1, 2 or 3 stops the broker from starting, and so does a name with two roles. The tokens file can't be a pipe.
-- The election is saved once all the files are accepted, even if the broker then can't listen. After that it may only gain stations and regions. Any other change to it stops the broker from starting.
+- The election is saved once all the files are accepted, even if the broker then can't listen. After that it may only gain stations and regions, and move stations between regions. Any other change to it stops the broker from starting. If several stations or regions are left out, the error names just the first.
+- A confirmed station takes its tally with it when it moves. Its old desk gets `WITHDRAWN` and its new one `CONFIRMED`, and only the new one hears of it from then on. If it differs, the old desk then gets `LAPSED` and the new one `MISMATCH`. The checkers get no notice of a move, so their `MISMATCH` stands.
+- A region whose stations have all moved away stays in the election file, with an empty list, and keeps its desk and its feed. A new region needs a station.
+- A start's moves are logged once they're saved, so one that's killed just then may have made moves that it didn't log.
 - An election has at most 32 columns and 100,000 stations. A count is at most 999,999,999, and a request 4,096 bytes.
 - A station holds 256 reports. A team may send 32 for a station, and 200,000 in all. Retracted and struck reports count toward those, and exact repeats don't. A report that there's no room for is refused as such, even if its figures were retracted.
 - A full station takes no dissent. Its confirmed tally then can't be disputed by a new report, though a checker can still retract or strike those that it has.
