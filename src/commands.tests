@@ -341,7 +341,7 @@ test "each desk's notices, total, audit and lists always match the model" (
   quorum = if needs_three { 3 } else { 2 }
   rest = `"columns": ["red", "blue"], "regions": {"oti": ["v0", "v1"], "oti-north": ["v2"]}}`
   var state = State()
-  state.adopt(election.parse("\{\"quorum\": {quorum}, {rest}"))
+  _ = state.adopt(election.parse("\{\"quorum\": {quorum}, {rest}"))
 
   var rng = random.new(seed), model = Model { quorum }
   for _ in 0..60 {
@@ -381,7 +381,7 @@ test "the checkers' notices always match the model" (seed: u64, needs_three: Boo
   quorum = if needs_three { 3 } else { 2 }
   rest = `"columns": ["red", "blue"], "regions": {"oti": ["v0"]}}`
   var state = State()
-  state.adopt(election.parse("\{\"quorum\": {quorum}, {rest}"))
+  _ = state.adopt(election.parse("\{\"quorum\": {quorum}, {rest}"))
 
   var rng = random.new(seed), model = Model { quorum }
   for _ in 0..27 {

@@ -26,12 +26,6 @@ pub spec fn Finding.opens(self, found: Mismatch) -> Int {
   }
 }
 
-pub fn Finding.station(self) -> Name {
-  match self {
-    :raised(subject) | :lapsed(subject, _) => subject.station
-  }
-}
-
 pub fn mismatch(code: Name, station: Comparison) -> Mismatch? {
   claim every found: Mismatch {
     (result == found) == (found.station == code and found.describes(station))

@@ -111,11 +111,15 @@ fn read_election(file: Path) -> Election {
 }
 
 fn adopt_election(described: Election) {
-  database.change(
+  moves = database.change(
     rules.no_caller(),
     (state, _) => state.adopt(described),
   ) catch InvalidElection(invalid) {
     fail config.invalid("--election", invalid.reason)
+  }
+
+  for move in moves {
+    Log.line("moved station {move.station} from {move.from} to {move.to}")
   }
 }
 

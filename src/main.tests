@@ -91,7 +91,7 @@ test "a restart may add a station" {
   })
 }
 
-test "a restart can't change the quorum or the columns, or move or drop a station" {
+test "a restart can't change the quorum or the columns, or drop a region or a station" {
   with_server(() => {
     (was, now) = each(
       (`"quorum": 2`, `"quorum": 3`),
@@ -1071,6 +1071,70 @@ test "declarations, disputes and corrections at several stations, and then a res
     declare_d4_and_crash()
     expect feed_of("volta")[..10].join("\n") == older_volta_feed.trim_end()
     expect feed_of("esi")[..15].join("\n") == older_checkers_feed.trim_end()
+  })
+}
+
+// ## Moving a station
+
+// Starts the broker again with these regions, and returns what it logs about stations.
+fn restart_with(regions: Str) -> List<Text> {
+  write_file("election.json", `{"columns": ["red", "blue"], "regions": {` + regions + "}}")
+  since = checkpoint()
+  restart()
+  since.log_lines().filter(line => line.contains("station"))
+}
+
+const v1_in_oti = `"volta": ["v2"], "oti": ["o1", "v1"]`
+
+test "a station that isn't confirmed moves with its reports and versions, and nobody gets a notice" {
+  with_server(() => {
+    _ = send("a", "REPORT v1 ama a p1 {posted}\nREPORT v1 yaw a p4 {swapped}\nRETRACT v1 2")
+    _ = send("b", "REPORT v1 kofi b a {posted}\nREPORT v1 kofi b p2 {unbalanced}")
+    _ = send("esi", "STRIKE v1 3\nDECLARE v1 1 none\nDECLARE v1 2 {posted}")
+    if each(true, false) { _ = send("c", "REPORT v1 abena c p3 {swapped}") }
+    (had, notices) = (send("esi", "SHOW v1\nHISTORY v1"), feed_of("esi"))
+    expect shown("v1", "stands")[..4] == ["yes", "no", "struck", "yes"]
+
+    expect restart_with(v1_in_oti) == ["moved station v1 from volta to oti"]
+    expect send("esi", "SHOW v1\nHISTORY v1") == had.replace("region=volta", "region=oti")
+    expect feed_of("volta") == [] and feed_of("oti") == [] and feed_of("esi") == notices
+  })
+}
+
+test "a confirmed station's tally and mismatch pass to its new desk, which hears of any dispute" {
+  mismatch = "MISMATCH station=v1 version=1 slips=swapped_columns:red/blue"
+    + " | confirmed : {posted} | declared : {swapped}"
+  with_server(() => {
+    confirm("v1", posted)
+    _ = declare("v1 1 {swapped}")
+    _ = restart_with(v1_in_oti)
+    expect shown("v1", "status") == ["confirmed"]
+    expect send("volta", "TOTAL volta") == "OK {empty_volta}"
+    expect send("oti", "TOTAL oti") == "OK region=oti stations=1 : {posted}"
+    expect feed_of("esi") == ["1 {mismatch}"]
+
+    _ = send("c", "REPORT v1 abena c p3 {swapped}")
+    expect feed_of("volta") == [
+      "1 {v1_confirmed}",
+      "2 {mismatch}",
+      "3 WITHDRAWN station=v1 : {posted} | {empty_volta}",
+      "4 LAPSED station=v1 version=1 reason=withdrawn",
+    ]
+    expect feed_of("oti") == [
+      "1 CONFIRMED station=v1 : {posted} | region=oti stations=1 : {posted}",
+      "2 {mismatch}",
+      "3 DISPUTED station=v1 : {posted} | region=oti stations=0 : {zero}",
+      "4 LAPSED station=v1 version=1 reason=disputed",
+    ]
+    expect headlines("esi") == ["MISMATCH", "DISAGREEMENT", "LAPSED"]
+  })
+}
+
+test "a change of case or of order in the election file is no move" {
+  with_server(() => {
+    confirm("v1", posted)
+    expect restart_with(`"OTI": ["o1"], "Volta": ["v2", "V1"]`) == []
+    expect feed_of("volta") == ["1 {v1_confirmed}"]
   })
 }
 

@@ -22,7 +22,8 @@ const team_quota = 200_000
 pub data Station { region: Name, evidence: Evidence = Evidence() }
 
 // Tells a desk that a tally has joined its region's total, if `status` is confirmed, or else has
-// left it. `total` is the new total.
+// left it. `total` is the new total. A tally that leaves undisputed is given as pending, even if
+// it's because its station has moved.
 pub data Bulletin { station: Name, status: Status, tally: Tally, total: Total }
 
 pub type DeskNews = bulletin(Bulletin) | finding(Finding)
@@ -66,9 +67,11 @@ pub const database = saved_state.Database<State>.new()
 
 pub fn State.new() -> State { State {} }
 
-// Takes up the election file at startup. A later start may add stations, but any other change
-// would alter the meaning of what's been saved.
-pub fn State.adopt(edit self, election: Election) {
+pub data Move { station: Name, from: Name, to: Name }
+
+// Takes up the election file at startup, and returns the moves that it made. A later start may add
+// or move stations, but any other change would alter the meaning of what's been saved.
+pub fn State.adopt(edit self, election: Election) -> List<Move> {
   claim if succeeds { @audit_is_complete() }
   claim if (old self).audit_is_current() { @audit_is_current() }
 
@@ -80,29 +83,68 @@ pub fn State.adopt(edit self, election: Election) {
     fail InvalidElection { reason: "the quorum and the columns can't change after the first start" }
   }
 
+  moves = @moves_for(election)
+  @check_regions(election)
+  @add_stations(election)
+  for move in moves { @move(move.station, move.to) }
+  moves
+}
+
+// Fails if the election leaves out a station.
+fn State.moves_for(self, election: Election) -> List<Move> {
+  var moves = List<Move>()
   for row in @stations.all() {
-    region = row.value().region
-    if election.regions.get(row.key()) != region {
-      fail InvalidElection { reason: "station {row.key()} has to stay in {region}" }
-    }
+    station = row.key()
+    from = row.value().region
+    to = election.regions.get(station)
+      else fail InvalidElection { reason: "station {station} of region {from} can't be left out" }
+    if to != from { moves.push(Move { station, from, to }) }
   }
 
+  moves
+}
+
+fn State.check_regions(self, election: Election) {
+  listed = Set.of(election.regions.values())
+  for region in @results.totals.all().keys() {
+    if not listed.has(region) {
+      fail InvalidElection { reason: "region {region} can't be left out" }
+    }
+  }
+}
+
+// Adds the election's new regions and stations, and leaves the others where they are.
+fn State.add_stations(edit self, election: Election) {
   for code, region in election.regions {
     invariant every known: Name {
       if (old @stations).row(known) is some(station) { @stations.row(known) == station }
     }
 
     invariant if (old self).audit_is_current() { @audit_is_current() }
-    invariant every known: Name {
-      if @stations.row(known) is some(station) { election.regions.get(known) == station.region }
-    }
 
     @results.open_region(region, @columns.size)
     @audit.open_region(region, @columns.size)
     if not @stations.has(code) { @stations.insert(code, Station { region }) }
 
     // The audit lacks a new station, and all those in a folder from before there was one.
-    if not @audit.stations.has(code) { @audit.put(code, @compare(code, region)) }
+    if not @audit.stations.has(code) { @audit.put(code, @compare(code, @station(code).region)) }
+  }
+}
+
+// Puts a station in another region, along with any tally and mismatch that it has. Its old desk
+// hears no more of it, so both are taken back there. The checkers' mismatch is still true.
+fn State.move(edit self, code: Name, region: Name) {
+  @stations.put(code, Station { ..@station(code), region })
+  if @results.confirmed.get(code) is some(released) {
+    @take_back(code, released, :pending)
+    @release(code, Confirmed { ..released, region })
+  }
+
+  was = @comparison(code)
+  @audit.put(code, Comparison { ..was, region })
+  if findings.mismatch(code, was) is some(found) {
+    append(edit @desk_feeds, was.region, :finding(:lapsed(found, :withdrawn)))
+    append(edit @desk_feeds, region, :finding(:raised(found)))
   }
 }
 

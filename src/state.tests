@@ -4,7 +4,9 @@ const dissent = report_by("yaw", "c", "p3", swapped)
 
 fn with_v1_confirmed() -> State {
   var state = State()
-  state.adopt(election.parse(`{"columns": ["red", "blue"], "regions": {"volta": ["v1", "v2"]}}`))
+  _ = state.adopt(
+    election.parse(`{"columns": ["red", "blue"], "regions": {"volta": ["v1", "v2"]}}`)
+  )
   _ = state.file("v1", report_by("ama", "a", "p1"))
   _ = state.file("v1", report_by("kofi", "b", "p2"))
   state
@@ -85,12 +87,40 @@ test "a declared version can't be dropped or altered" {
   expect not is_allowed(before, state => state.declarations.remove("v2"))
 }
 
-test "a station can't be dropped or moved, and the quorum and the columns can't change" {
+test "a station can't be dropped or only half moved, and the quorum and the columns can't change" {
   before = with_v1_confirmed()
   expect not is_allowed(before, state => state.stations.remove("v2"))
   expect not is_allowed(before, state => state.stations.put("v2", Station { region: "oti" }))
   expect not is_allowed(before, state => state.quorum = 3)
   expect not is_allowed(before, state => state.columns.reverse())
+}
+
+fn move_to_oti(edit state: State, code: Name) {
+  state.results.open_region("oti", 2)
+  state.audit.open_region("oti", 2)
+  state.move(code, "oti")
+}
+
+test "a station's reports can't change as it moves" {
+  code: Name = each("v1", "v2")
+  expect is_allowed(with_v1_confirmed(), state => move_to_oti(edit state, code))
+  expect not is_allowed(with_v1_confirmed(), state => {
+    move_to_oti(edit state, code)
+    _ = state.file(code, report_by("yaw", "c", "p3"))
+  })
+}
+
+test "as a station moves, its mismatch can't be raised at the old desk or lapse at the new one" {
+  var before = with_v1_confirmed()
+  _ = before.declare("v1", 1, Declaration { checker: "esi", tally: swapped })
+  found = Mismatch { station: "v1", version: 1, confirmed: posted, declared: swapped }
+  (region, finding): (Name, Finding) =
+    each(("volta", Finding.raised(found)), ("oti", Finding.lapsed(found, :withdrawn)))
+  expect is_allowed(before, state => move_to_oti(edit state, "v1"))
+  expect not is_allowed(before, state => {
+    move_to_oti(edit state, "v1")
+    append(edit state.desk_feeds, region, :finding(finding))
+  })
 }
 
 test "a disputed station can't stay in the results" {

@@ -18,6 +18,19 @@ pub State is saved_state.Stored {
     )
     proved require kept_reports
 
+    moves_are_whole = after.stations.all_changes(before.stations, (code, was, now) => {
+      (some(earlier), some(later)) = (was, now) else return true
+      later.region == earlier.region
+        or (later.evidence == earlier.evidence
+          and after.audit.stations.get(code)?.region == later.region)
+    })
+
+    kept_moves = tx.keeps_rule(
+      "a station moves with its reports as they were, and moves in the audit too",
+      moves_are_whole,
+    )
+    proved require kept_moves
+
     versions_are_kept = after.declarations.all_changes(before.declarations, (_, was, now) => {
       earlier = was else return true
       now is some(later)
@@ -65,8 +78,14 @@ pub State is saved_state.Stored {
     findings_are_for_own_desk = after.desk_feeds.all_changes(
       before.desk_feeds,
       ((region, _), _, now) => {
-        some(:finding(finding)) = now?.news else return true
-        after.audit.stations.get(finding.station())?.region == region
+        // If the station has just moved, its mismatch lapses at the desk that had it.
+        match now?.news {
+          some(:finding(:raised(found))) =>
+            after.audit.stations.get(found.station)?.region == region
+          some(:finding(:lapsed(found, _))) =>
+            before.audit.stations.get(found.station)?.region == region
+          else => true
+        }
       },
     )
 
@@ -102,10 +121,10 @@ pub State is saved_state.Stored {
   }
 }
 
-// A station may gain reports, retractions and strikes, and its voices may change.
+// A station may gain reports, retractions and strikes, and its voices and its region may change.
 fn Station.keeps(self, earlier: Station) -> Bool {
   entries = @evidence.entries
-  @region == earlier.region and every index, was in earlier.evidence.entries {
+  every index, was in earlier.evidence.entries {
     entries.get(index) is some(now)
       and now.report == was.report
       and (now.is_retracted or not was.is_retracted)
