@@ -8,8 +8,12 @@ const max_stations = 100_000  // Ghana has about 41,000.
 // How many separate voices confirm a tally.
 pub type Quorum = Int where it >= 2
 
-// `regions` gives the region of each station.
-pub data Election { quorum: Quorum, columns: List<Name>, regions: Map<Name, Name> }
+pub data Election {
+  quorum: Quorum,
+  columns: List<Name>,
+  regions: Map<Name, Name>,  // The region of each station.
+  region_names: Set<Name>,   // This also has the regions that are listed with no stations.
+}
 
 pub data InvalidElection { reason: LogLine }
 
@@ -28,6 +32,7 @@ pub fn parse(contents: [u8]) -> Election {
     quorum: file.quorum,
     columns: parse_columns(file.columns),
     regions: parse_regions(file.regions),
+    region_names: Set.of(file.regions.map((region, _) => parse_name(region))),
   }
 }
 
@@ -52,10 +57,6 @@ fn parse_columns(texts: [Text]) -> List<Name> {
 fn parse_regions(stations_by_region: Map<Text, List<Text>>) -> Map<Name, Name> {
   var regions = Map<Name, Name>()
   for region, stations in stations_by_region {
-    if stations.is_empty() {
-      fail InvalidElection { reason: "region {region} has no stations" }
-    }
-
     for text in stations {
       station = parse_name(text)
       if regions.has(station) {

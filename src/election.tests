@@ -30,7 +30,8 @@ test "each column needs a name of its own" {
 test "an election needs columns and stations" {
   expect problem(`"columns": [], "regions": {"r": ["s"]}`) == "there have to be 1 to 32 columns"
   expect problem(`"columns": ["a"], "regions": {}`) == "there have to be 1 to 100000 stations"
-  expect problem(`"columns": ["a"], "regions": {"r": []}`) == "region r has no stations"
+  expect problem(`"columns": ["a"], "regions": {"r": []}`)
+    == "there have to be 1 to 100000 stations"
 }
 
 test "a region that's listed twice doesn't silently lose stations" {

@@ -1130,6 +1130,25 @@ test "a confirmed station's tally and mismatch pass to its new desk, which hears
   })
 }
 
+test "a region's last station can move away and come back, and its desk is told meanwhile" {
+  with_server(() => {
+    confirm("o1", posted)
+    emptied = `"volta": ["v1", "v2", "o1"], "oti": []`
+    expect restart_with(emptied) == ["moved station o1 from oti to volta"]
+    expect restart_with(emptied) == []
+    expect headlines("oti") == ["CONFIRMED", "WITHDRAWN"]
+    expect send("oti", "TOTAL oti") == "OK region=oti stations=0 : {zero}"
+    expect send("oti", "AUDIT oti")
+      == "OK region=oti all=0 matches=0 differs=0 unverified=0 undeclared=0 waiting=0"
+        + " | confirmed : {zero} | declared : {zero}"
+
+    expect restart_with(`"volta": ["v1", "v2"], "oti": ["o1"]`)
+      == ["moved station o1 from volta to oti"]
+    expect headlines("oti") == ["CONFIRMED", "WITHDRAWN", "CONFIRMED"]
+    expect headlines("volta") == ["CONFIRMED", "WITHDRAWN"]
+  })
+}
+
 test "a change of case or of order in the election file is no move" {
   with_server(() => {
     confirm("v1", posted)

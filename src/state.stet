@@ -104,11 +104,20 @@ fn State.moves_for(self, election: Election) -> List<Move> {
   moves
 }
 
+// A region stays even if all its stations move away, but a new one has to have some.
 fn State.check_regions(self, election: Election) {
-  listed = Set.of(election.regions.values())
   for region in @results.totals.all().keys() {
-    if not listed.has(region) {
-      fail InvalidElection { reason: "region {region} can't be left out" }
+    if not election.region_names.has(region) {
+      fail InvalidElection {
+        reason: "region {region} can't be left out, but its list may be empty",
+      }
+    }
+  }
+
+  with_stations = Set.of(election.regions.values())
+  for region in election.region_names {
+    if not with_stations.has(region) and not @results.totals.has(region) {
+      fail InvalidElection { reason: "region {region} has no stations" }
     }
   }
 }
@@ -127,14 +136,18 @@ fn State.add_stations(edit self, election: Election) {
     if not @stations.has(code) { @stations.insert(code, Station { region }) }
 
     // The audit lacks a new station, and all those in a folder from before there was one.
-    if not @audit.stations.has(code) { @audit.put(code, @compare(code, @station(code).region)) }
+    if not @audit.stations.has(code) {
+      station = @stations.get(code) else panic("it was added above")
+      @audit.put(code, @compare(code, station.region))
+    }
   }
 }
 
 // Puts a station in another region, along with any tally and mismatch that it has. Its old desk
 // hears no more of it, so both are taken back there. The checkers' mismatch is still true.
 fn State.move(edit self, code: Name, region: Name) {
-  @stations.put(code, Station { ..@station(code), region })
+  station = @stations.get(code) else panic("only a saved station is moved")
+  @stations.put(code, Station { ..station, region })
   if @results.confirmed.get(code) is some(released) {
     @take_back(code, released, :pending)
     @release(code, Confirmed { ..released, region })

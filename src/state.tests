@@ -28,6 +28,12 @@ test "a team that has used its whole quota can't test guesses at a retracted rep
   expect state.file("v1", report_by("yaw", "c", "a", each(posted, swapped))) fails :over_quota
 }
 
+test "a new region needs a station, at the first start or a later one" {
+  var state = each(State(), with_v1_confirmed())
+  file = `{"columns": ["red", "blue"], "regions": {"volta": ["v1", "v2"], "r": []}}`
+  expect state.adopt(election.parse(file)) fails e and "{e.reason}" == "region r has no stations"
+}
+
 // ## Breaking each rule on purpose, which the commands never do
 
 fn is_allowed(before: State, make_edit: fn(edit State) fails Rejection) -> Bool {
