@@ -1,4 +1,5 @@
 // These tests run the real main on a simulated network, disk and clock.
+import json
 import random
 import tasks
 import server/scenarios {
@@ -869,20 +870,36 @@ const older_checkers_feed: Str = embed "../test/older_broker/esi.txt"
 
 const others: List<Text> = ["volta", "oti", "esi", "abena"]
 
-// Starts on that data, with a second checker, another station in Volta, and 501 in Oti.
-fn with_older_data(scenario: fn()) {
-  oti = List.filled_by(501, index => "\"e{(index + 1).zero_pad(3)}\"").join(", ")
-  regions = `{"volta": ["d1", "d2", "d3", "d4", "d10"], "oti": [` + oti + "]}"
-  stations = `{"columns": ["mensah", "owusu", "rejected"], "regions": ` + regions + "}"
-  tokens = teams.map(team => "{team} 1 test-token-for-{team}\n").join("")
-    + ["volta", "oti"].map(desk => "{desk} 2 test-token-for-{desk}\n").join("")
+// The region of each station: that data's four and another in Volta, and 501 in Oti.
+fn first_regions() -> Map<Text, Text> {
+  var regions = Map<Text, Text>()
+  for number in [1, 2, 3, 4, 10] { regions["d{number}"] = "volta" }
+  for number in 1..=501 { regions["e{number.zero_pad(3)}"] = "oti" }
+  regions
+}
+
+fn election_with(regions: Map<Text, Text>) -> Text {
+  var stations = Map<Text, List<Text>>()
+  for station, region in regions { stations.get_or_insert(region, []).push(station) }
+  `{"columns": ["mensah", "owusu", "rejected"], "regions": ` + json.encode(stations) + "}"
+}
+
+fn tokens_with(desks: [Text]) -> Text {
+  teams.map(team => "{team} 1 test-token-for-{team}\n").join("")
+    + desks.map(desk => "{desk} 2 test-token-for-{desk}\n").join("")
     + ["esi", "abena"].map(checker => "{checker} 3 test-token-for-{checker}\n").join("")
+}
+
+// Starts on that data, with those stations and a second checker.
+fn with_older_data(scenario: fn()) { with_older_data_in(first_regions(), scenario) }
+
+fn with_older_data_in(regions: Map<Text, Text>, scenario: fn()) {
   scenarios.run(
     main,
     settings: arguments.words().list(),
     files: [
-      ("election.json", stations),
-      ("tokens", tokens),
+      ("election.json", election_with(regions)),
+      ("tokens", tokens_with(["volta", "oti"])),
       ("data/state.0", older_state_0),
       ("data/state.1", older_state_1),
     ],
@@ -1059,16 +1076,20 @@ fn declare_d4_and_crash() {
       + " | confirmed : {sheet} | declared : {padded}"
 }
 
+fn declare_all_night() {
+  declare_three_stations()
+  list_stations()
+  dispute_d1_and_settle_it()
+  confirm_d3_and_withdraw_it()
+  replace_the_figures_for_d1()
+  declare_before_any_reports()
+  send_what_is_refused()
+  declare_d4_and_crash()
+}
+
 test "declarations, disputes and corrections at several stations, and then a restart" {
   with_older_data(() => {
-    declare_three_stations()
-    list_stations()
-    dispute_d1_and_settle_it()
-    confirm_d3_and_withdraw_it()
-    replace_the_figures_for_d1()
-    declare_before_any_reports()
-    send_what_is_refused()
-    declare_d4_and_crash()
+    declare_all_night()
     expect feed_of("volta")[..10].join("\n") == older_volta_feed.trim_end()
     expect feed_of("esi")[..15].join("\n") == older_checkers_feed.trim_end()
   })
@@ -1154,6 +1175,135 @@ test "a change of case or of order in the election file is no move" {
     confirm("v1", posted)
     expect restart_with(`"OTI": ["o1"], "Volta": ["v2", "V1"]`) == []
     expect feed_of("volta") == ["1 {v1_confirmed}"]
+  })
+}
+
+// ## A night's moves, which go on from its declarations
+
+fn write_files(regions: Map<Text, Text>) {
+  write_file("election.json", election_with(regions))
+  write_file("tokens", tokens_with(Set.of(regions.values()).keys()))
+}
+
+// Returns what the broker logs about stations.
+fn start_with(regions: Map<Text, Text>) -> List<Text> {
+  write_files(regions)
+  since = checkpoint()
+  start([])
+  for name in teams + others { reconnect(name) }
+  since.log_lines().filter(line => line.contains("station"))
+}
+
+const volta_without_d10 = "OK region=volta all=4 matches=0 differs=1 unverified=1 undeclared=1"
+  + " waiting=1 | confirmed : {sheet} | declared : {padded}"
+
+fn move_d10_to_oti(edit regions: Map<Text, Text>) {
+  regions["d10"] = "oti"
+  expect start_with(regions) == ["moved station d10 from volta to oti"]
+  expect send("esi", "SHOW d10") == """
+    OK station=d10 region=oti status=pending reports=1
+    report=1 stands=yes voice=1 observer=ama team=eagles source=ama-photo : {sheet}
+    """
+  expect send("esi", "HISTORY d10") == "OK station=d10 versions=1\nversion=1 by=esi : {sheet}"
+
+  expect send("volta", "AUDIT volta") == volta_without_d10
+  expect send("oti", "AUDIT oti")
+    == "OK region=oti all=502 matches=0 differs=0 unverified=2 undeclared=0 waiting=500"
+      + " | confirmed : {no_sums} | declared : {no_sums}"
+  expect send("oti", "LIST oti unverified").lines()[1..] == [
+    "station=d10 version=1 | declared : {sheet}",
+    "station=e001 version=32 | declared : {sheet}",
+  ]
+  expect send("volta", "LIST volta unverified").lines()[1..]
+    == ["station=d3 version=1 | declared : {miscopied}"]
+}
+
+fn confirm_d10_in_oti() {
+  expect report("d10 ama eagles ama-photo {sheet}")
+    == "OK repeat report=1 adds_up=yes status=pending"
+  expect report("d10 kofi lions kofi-photo {sheet}")
+    == "OK recorded report=2 adds_up=yes status=confirmed"
+  expect feed_of("oti") == ["1 CONFIRMED station=d10 : {sheet} | region=oti stations=1 : {sheet}"]
+}
+
+fn expect_e001_in_volta_and_e002_in_bono() {
+  sign_in("bono")
+  expect send("bono", "AUDIT bono")
+    == "OK region=bono all=1 matches=0 differs=0 unverified=0 undeclared=0 waiting=1"
+      + " | confirmed : {no_sums} | declared : {no_sums}"
+  scenarios.close("bono")
+
+  expect send("volta", "LIST volta unverified").lines()[1..] == [
+    "station=d3 version=1 | declared : {miscopied}",
+    "station=e001 version=32 | declared : {sheet}",
+  ]
+  expect refusal("esi", "DECLARE e001 33 {sheet}") == "station_full"
+}
+
+fn move_two_stations_and_crash(edit regions: Map<Text, Text>) {
+  regions["e001"] = "volta"
+  regions["e002"] = "bono"
+  expect start_with(regions)
+    == ["moved station e001 from oti to volta", "moved station e002 from oti to bono"]
+  expect_e001_in_volta_and_e002_in_bono()
+
+  scenarios.kill()
+  expect start_with(regions) == []
+  expect_e001_in_volta_and_e002_in_bono()
+}
+
+fn leave_out_a_station_and_a_region(regions: Map<Text, Text>) {
+  var without_e501 = copy regions, without_bono = copy regions
+  without_e501["e003"] = "volta"
+  without_e501.swap_remove("e501")
+  without_bono["e002"] = "oti"
+
+  send_sigterm()
+  for (refused, named) in [(without_e501, "station e501"), (without_bono, "region bono")] {
+    write_files(refused)
+    outcome = run_command(arguments)
+    expect outcome.exit_code == 2 and outcome.stderr.contains(named)
+    expect not outcome.stderr.contains("moved")
+  }
+
+  expect start_with(regions) == []
+  expect_e001_in_volta_and_e002_in_bono()
+}
+
+fn move_e001_back(edit regions: Map<Text, Text>) {
+  regions["e001"] = "oti"
+  expect start_with(regions) == ["moved station e001 from volta to oti"]
+  expect send("oti", "AUDIT oti")
+    == "OK region=oti all=501 matches=1 differs=0 unverified=1 undeclared=0 waiting=499"
+      + " | confirmed : {sheet} | declared : {sheet}"
+  expect send("volta", "AUDIT volta") == volta_without_d10
+  expect send("esi", "HISTORY e001").starts_with("OK station=e001 versions=32\n")
+}
+
+test "stations move to another region, to a new one and back, and two starts are refused" {
+  with_older_data(() => {
+    declare_all_night()
+    volta_had = feed_of("volta")
+    var regions = first_regions()
+    move_d10_to_oti(edit regions)
+    confirm_d10_in_oti()
+    move_two_stations_and_crash(edit regions)
+    leave_out_a_station_and_a_region(regions)
+    move_e001_back(edit regions)
+    expect volta_had.size == 23 and feed_of("volta") == volta_had
+  })
+}
+
+test "a station can move in the very start that gives an older broker's data its audit" {
+  var regions = first_regions()
+  regions["d1"] = "oti"
+  with_older_data_in(regions, () => {
+    expect send("esi", "LIST oti undeclared").lines()[1..]
+      == ["station=d1 version=0 status=confirmed reports=4 | confirmed : {sheet}"]
+    expect send("volta", "AUDIT volta").contains(" all=4 ")
+    expect feed_of("oti") == ["1 CONFIRMED station=d1 : {sheet} | region=oti stations=1 : {sheet}"]
+    expect feed_of("volta")[10..]
+      == ["11 WITHDRAWN station=d1 : {sheet} | region=volta stations=1 : {sheet}"]
   })
 }
 
