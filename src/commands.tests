@@ -1,9 +1,11 @@
 // Compares the broker with a slow model, which is written from NOTES.md and shares none of its
 // logic.
+import json
 import random
-import ./election
+import ./election { Election }
 import ./feeds { Feed }
 import ./protocol
+import ./state { Move }
 import ./tally { Tally }
 
 // ## The model
@@ -75,12 +77,12 @@ fn Heard.set_aside(edit self, is_strike: Bool) -> Bool {
   self != was
 }
 
-// Station n is in `region_of[n]`. Oti's name begins Oti-north's, so their notices are stored side
-// by side.
-const region_of: List<Name> = ["oti", "oti", "oti-north"]
+// Oti's name begins Oti-north's, so their notices are stored side by side.
+const regions: List<Name> = ["oti", "oti-north"]
 
 type Model {
   quorum: Int,
+  region_of: List<Name> = ["oti", "oti", "oti-north"],
   stations: [List<Heard>; 3] = [[], [], []],
   versions: [List<[Int; 3]?>; 3] = [[], [], []],
   feeds: Map<Name, List<Text>> = Map(),
@@ -93,7 +95,7 @@ fn written(figures: [Int; 3]) -> Text { "red={figures[0]} blue={figures[1]} tota
 fn Model.total(self, region: Name) -> Text {
   var sum = [0, 0, 0], count = 0
   for station, heard in @stations {
-    if region_of[station] == region and confirmed_figures(heard, @quorum) is some(figures) {
+    if @region_of[station] == region and confirmed_figures(heard, @quorum) is some(figures) {
       count += 1
       for column, figure in figures { sum[column] += figure }
     }
@@ -125,12 +127,12 @@ fn Model.change(edit self, station: Int, make_edit: fn(edit List<Heard>)) {
 }
 
 fn Model.announce(edit self, station: Int, headline: Str, figures: [Int; 3]) {
-  total = @total(region_of[station])
-  @tell_desk(station, "{headline} station=v{station} : {written(figures)} | {total}")
+  total = @total(@region_of[station])
+  @tell(@region_of[station], "{headline} station=v{station} : {written(figures)} | {total}")
 }
 
-fn Model.tell_desk(edit self, station: Int, notice: Str) {
-  edit feed = @feeds.get_or_insert(region_of[station], [])
+fn Model.tell(edit self, region: Name, notice: Str) {
+  edit feed = @feeds.get_or_insert(region, [])
   feed.push("{feed.size + 1} {notice}")
 }
 
@@ -163,7 +165,7 @@ fn Model.tallies(self, station: Int) -> Text {
 }
 
 fn Model.find(edit self, station: Int, notice: Str) {
-  @tell_desk(station, notice)
+  @tell(@region_of[station], notice)
   @findings.push(notice)
 }
 
@@ -192,12 +194,26 @@ fn Model.declare(edit self, station: Int, version: Int, figures: [Int; 3]?) -> T
   "OK declared version={version} check={@check(station)}"
 }
 
+// Only the two desks hear of a move, and only if the station is confirmed.
+fn Model.move(edit self, station: Int, to: Name) {
+  from = replace(edit @region_of[station], to)
+  figures = confirmed_figures(@stations[station], @quorum) else return
+  tally = "station=v{station} : {written(figures)}"
+  @tell(from, "WITHDRAWN {tally} | {@total(from)}")
+  @tell(to, "CONFIRMED {tally} | {@total(to)}")
+  if @check(station) != "differs" { return }
+  @tell(from, "LAPSED {@subject(station)} reason=withdrawn")
+  @tell(to, "MISMATCH {@subject(station)}{@tallies(station)}")
+}
+
 const checks: List<Text> = ["matches", "differs", "unverified", "undeclared", "waiting"]
 
-fn stations_in(region: Name) -> List<Int> { [0, 1, 2].filter(n => region_of[n] == region) }
+fn Model.stations_in(self, region: Name) -> List<Int> {
+  [0, 1, 2].filter(n => @region_of[n] == region)
+}
 
 fn Model.audit(self, region: Name) -> Text {
-  stations = stations_in(region)
+  stations = @stations_in(region)
   var reply = "OK region={region} all={stations.size}"
   for check in checks {
     reply.add(" {check}={stations.count(n => @check(n) == check)}")
@@ -216,7 +232,7 @@ fn Model.audit(self, region: Name) -> Text {
 }
 
 fn Model.list(self, region: Name, check: Str, is_for_checker: Bool) -> Text {
-  stations = stations_in(region).filter(n => @check(n) == check)
+  stations = @stations_in(region).filter(n => @check(n) == check)
   var reply = "OK region={region} check={check} lines={stations.size} more=no"
   for station in stations {
     heard = @stations[station]
@@ -324,6 +340,38 @@ fn declare_at_random(edit rng: random.Rng, edit model: Model, edit state: State,
   expect reply == model.declare(station, version, figures)
 }
 
+// Starts again with each station in either region, which may leave one of them empty.
+fn move_at_random(edit rng: random.Rng, edit model: Model, edit state: State) {
+  model.findings.clear()
+  var moves = List<Move>()
+  for station in 0..3 {
+    (from, to) = (copy model.region_of[station], regions[rng.below(2)])
+    if to == from { continue }
+    model.move(station, to)
+    moves.push(Move { station: "v{station}", from, to })
+  }
+
+  had = reports_and_versions(state)
+  expect state.adopt(election_for(model)) == moves
+  expect reports_and_versions(state) == had
+  for station, region in model.region_of {
+    expect show(state, "v{station}").starts_with("OK station=v{station} region={region} ")
+  }
+}
+
+fn reports_and_versions(state: State) -> List<Text> {
+  [0, 1, 2].map(n => {
+    words = show(state, "v{n}").words().filter(word => not word.starts_with("region="))
+    "{words.join(" ")}\n{history(state, "v{n}")}"
+  })
+}
+
+fn election_for(model: Model) -> Election {
+  stations = Map.of(regions, region => ("{region}", model.stations_in(region).map(n => "v{n}")))
+  rest = `"columns": ["red", "blue"], "regions": ` + json.encode(stations)
+  election.parse("\{\"quorum\": {model.quorum}, {rest}}")
+}
+
 fn without_slips(notice: Str) -> Text {
   notice.words().filter(word => not word.starts_with("slips=")).join(" ")
 }
@@ -339,14 +387,14 @@ test "each desk's notices, total, audit and lists always match the model" (
   needs_three: Bool,
 ) {
   quorum = if needs_three { 3 } else { 2 }
-  rest = `"columns": ["red", "blue"], "regions": {"oti": ["v0", "v1"], "oti-north": ["v2"]}}`
-  var state = State()
-  _ = state.adopt(election.parse("\{\"quorum\": {quorum}, {rest}"))
+  var rng = random.new(seed), model = Model { quorum }, state = State()
+  _ = state.adopt(election_for(model))
 
-  var rng = random.new(seed), model = Model { quorum }
-  for _ in 0..60 {
+  for _ in 0..69 {
     station = rng.below(3)
-    if rng.below(4) == 0 {
+    if rng.below(8) == 0 {
+      move_at_random(edit rng, edit model, edit state)
+    } else if rng.below(4) == 0 {
       declare_at_random(edit rng, edit model, edit state, station)
     } else if rng.below(4) == 0 and not model.stations[station].is_empty() {
       index = rng.below(model.stations[station].size)
@@ -359,7 +407,7 @@ test "each desk's notices, total, audit and lists always match the model" (
       _ = file_report(edit state, "v{station}", report.as_report()) catch :retracted {}
     }
 
-    for region in Set.of(region_of) {
+    for region in regions {
       notices = notices_for(state, :desk(region)).map(notice => without_slips(notice))
       expect notices == (model.feeds.get(region) else [])
       expect total(state, region) == "OK {model.total(region)}"
@@ -379,16 +427,16 @@ test "each desk's notices, total, audit and lists always match the model" (
 
 test "the checkers' notices always match the model" (seed: u64, needs_three: Bool) {
   quorum = if needs_three { 3 } else { 2 }
-  rest = `"columns": ["red", "blue"], "regions": {"oti": ["v0"]}}`
-  var state = State()
-  _ = state.adopt(election.parse("\{\"quorum\": {quorum}, {rest}"))
+  var rng = random.new(seed), model = Model { quorum }, state = State()
+  _ = state.adopt(election_for(model))
 
-  var rng = random.new(seed), model = Model { quorum }
-  for _ in 0..27 {
+  for _ in 0..31 {
     latest = Feed.checkers.latest(state)
     var owed = List<List<Text>>()
     var heard = copy model.stations[0]
-    if rng.below(4) == 0 {
+    if rng.below(8) == 0 {
+      move_at_random(edit rng, edit model, edit state)
+    } else if rng.below(4) == 0 {
       declare_at_random(edit rng, edit model, edit state, 0)
     } else if rng.below(4) == 0 and not heard.is_empty() {
       index = rng.below(heard.size)
