@@ -1097,9 +1097,13 @@ test "declarations, disputes and corrections at several stations, and then a res
 
 // ## Moving a station
 
+fn write_regions(regions: Str) {
+  write_file("election.json", `{"columns": ["red", "blue"], "regions": {` + regions + "}}")
+}
+
 // Starts the broker again with these regions, and returns what it logs about stations.
 fn restart_with(regions: Str) -> List<Text> {
-  write_file("election.json", `{"columns": ["red", "blue"], "regions": {` + regions + "}}")
+  write_regions(regions)
   since = checkpoint()
   restart()
   since.log_lines().filter(line => line.contains("station"))
@@ -1704,6 +1708,38 @@ test "whatever fails, a version is saved with its notices or not at all, and it'
     expect declare("v1 2 {unbalanced}") == "OK {outcome} version=2 check=differs"
     expect headlines("volta") == ["CONFIRMED", "MISMATCH", "LAPSED", "MISMATCH"]
     expect headlines("esi") == ["MISMATCH", "LAPSED", "MISMATCH"]
+  })
+}
+
+// A command isn't started again after a fault, as the scene's own broker would be.
+test "whatever fails, a start makes all of its moves or none, and logs none that it didn't make" {
+  with_server(() => {
+    confirm("v1", posted)
+    _ = declare("v1 1 {swapped}")
+    _ = send("a", "REPORT o1 ama a p1 {posted}")
+    had = send("esi", "SHOW v1\nHISTORY v1\nSHOW o1")
+    send_sigterm()
+
+    write_regions(`"volta": ["o1", "v2"], "oti": ["v1"]`)
+    broker = simulate(() => {
+      process = scenarios.start_command(arguments)
+      wait(1s)
+      process
+    })
+
+    // The first file then undoes whichever moves were saved.
+    power_loss()
+    undone = restart_with(`"volta": ["v1", "v2"], "oti": ["o1"]`)
+    expect send("esi", "SHOW v1\nHISTORY v1\nSHOW o1") == had
+    if undone.is_empty() {
+      expect not broker.stderr().contains("moved") and not broker.stdout().contains("listening")
+      expect headlines("volta") == ["CONFIRMED", "MISMATCH"] and headlines("oti") == []
+    } else {
+      there_and_back: List<Text> = ["CONFIRMED", "MISMATCH", "WITHDRAWN", "LAPSED"]
+      expect undone == ["moved station o1 from volta to oti", "moved station v1 from oti to volta"]
+      expect headlines("volta") == there_and_back + ["CONFIRMED", "MISMATCH"]
+      expect headlines("oti") == there_and_back
+    }
   })
 }
 
