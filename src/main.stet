@@ -104,6 +104,10 @@ claim before Audit.page(_, region) inside talk.handle_connection {
 
 // ## Starting
 
+// A start's moves are one change, so that it makes them all or none, however many there are. Any
+// other change is to one station, whose size has its own limits.
+const store_options = saved_state.Options { max_change_bytes: system.no_limit }
+
 fn read_election(file: Path) -> Election {
   election.parse(io.read(file)) catch InvalidElection(invalid) {
     fail config.invalid("--election", invalid.reason)
@@ -155,7 +159,7 @@ fn main() {
   identity = load_identity(options)
   described = read_election(options.election.path())
   roster = access.read_roster(options.tokens.path(), described.region_names.keys())
-  with saved_state.Store = database.open_in(options.data.path()) {
+  with saved_state.Store = database.open_in(options.data.path(), store_options) {
     adopt_election(described)  // This can't be undone, so every file is checked before it.
     with Places = Register(options.connections_per_name, roster.names()) {
       database.upkeep().run(() => serve(options.listen, roster, identity))

@@ -150,6 +150,15 @@ test "a tally can't leave the results without a word to the desk" {
   })
 }
 
+test "a tally can't move to another region without a word to both desks" {
+  before = with_v1_confirmed()
+  (region, number): (Name, Int) = each(("volta", 2), ("oti", 1))
+  expect not is_allowed(before, state => {
+    move_to_oti(edit state, "v1")
+    state.desk_feeds.remove((region, number))
+  })
+}
+
 test "a desk can't be told that a tally has joined or left its total when it hasn't" {
   (station, status) =
     each(("v2", Status.confirmed), ("v1", :confirmed), ("v1", :disputed), ("v2", :pending))

@@ -55,9 +55,10 @@ pub State is saved_state.Stored {
       confirmed.all_changes(had_confirmed, (code, _, _) => after.follows_verdict(code))
     tx.guard_rule("the results change only as the reports do", have_verdicts)
 
+    announced = after.announced_since(before)
     desks_are_told = confirmed.all_changes(had_confirmed, (code, was, now) => {
-      is_told = after.announces(before, code, was, has_joined: false)
-        and after.announces(before, code, now, has_joined: true)
+      is_told = announced.get((code, false)) == was.map(left => (left.region, left.tally))
+        and announced.get((code, true)) == now.map(joined => (joined.region, joined.tally))
       is_told or was == now
     })
 
@@ -140,14 +141,17 @@ fn State.follows_verdict(self, code: Name) -> Bool {
   }
 }
 
-// Returns whether there's a bulletin since `before` about this result, if there is a result.
-fn State.announces(self, before: State, code: Name, outcome: Confirmed?, has_joined: Bool) -> Bool {
-  Confirmed { region, tally } = outcome else return true
-  added = @desk_feeds.all().under(region).after((region, before.desk_feeds.count_under(region)))
-  added.values().any(notice => {
-    notice.news is :bulletin(bulletin)
-      and bulletin.station == code
-      and bulletin.tally == tally
-      and (bulletin.status is :confirmed) == has_joined
+// The results that there are bulletins about since `before`, by station and whether they joined a
+// total. They're gathered once, since a start may move every station in one change.
+fn State.announced_since(self, before: State) -> Map<(Name, Bool), (Name, Tally)> {
+  var announced = Map<(Name, Bool), (Name, Tally)>()
+  _ = @desk_feeds.all_changes(before.desk_feeds, ((region, _), _, now) => {
+    if now?.news is some(:bulletin(bulletin)) {
+      announced[(bulletin.station, bulletin.status is :confirmed)] = (region, bulletin.tally)
+    }
+
+    true
   })
+
+  announced
 }

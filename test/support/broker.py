@@ -20,12 +20,12 @@ def configure(columns, regions, teams):
 
 
 @contextlib.contextmanager
-def running(data, *flags, open_files=None):
+def running(data, *flags, open_files=None, stderr=None):
     """Runs the broker on a data folder, and kills it afterward."""
     command = [os.environ["PROGRAM"], "--listen", "%s:%d" % ADDRESS, "--data", data,
                "--election", "election.json", "--tokens", "tokens", *flags]
     limit = open_files and (lambda: resource.setrlimit(resource.RLIMIT_NOFILE, (open_files,) * 2))
-    with subprocess.Popen(command, stdout=subprocess.PIPE, preexec_fn=limit) as process:
+    with subprocess.Popen(command, stdout=subprocess.PIPE, stderr=stderr, preexec_fn=limit) as process:
         try:
             assert process.stdout.readline().startswith(b"listening"), "the broker didn't start"
             yield process
