@@ -44,7 +44,7 @@
 - The election is saved once all the files are accepted, even if the broker then can't listen. After that it may only gain stations and regions, and move stations between regions. Any other change to it stops the broker from starting. If several stations or regions are left out, the error names just the first.
 - A confirmed station takes its tally with it when it moves. Its old desk gets `WITHDRAWN` and its new one `CONFIRMED`, and only the new one hears of it from then on. If it differs, the old desk then gets `LAPSED` and the new one `MISMATCH`. The checkers get no notice of a move, so their `MISMATCH` stands.
 - A region whose stations have all moved away stays in the election file, with an empty list, and keeps its desk and its feed. A new region needs a station.
-- A start's moves are logged once they're saved, so one that's killed just then may have made moves that it didn't log.
+- A start makes its moves in the file's order, and logs them once they're all saved. So one that's killed just then may have made moves that it didn't log.
 - An election has at most 32 columns and 100,000 stations. A count is at most 999,999,999, and a request 4,096 bytes.
 - A station holds 256 reports. A team may send 32 for a station, and 200,000 in all. Retracted and struck reports count toward those, and exact repeats don't. A report that there's no room for is refused as such, even if its figures were retracted.
 - A full station takes no dissent. Its confirmed tally then can't be disputed by a new report, though a checker can still retract or strike those that it has.

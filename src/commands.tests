@@ -343,12 +343,15 @@ fn declare_at_random(edit rng: random.Rng, edit model: Model, edit state: State,
 // Starts again with each station in either region, which may leave one of them empty.
 fn move_at_random(edit rng: random.Rng, edit model: Model, edit state: State) {
   model.findings.clear()
+  drawn = List.filled_by(3, _ => copy regions[rng.below(2)])
   var moves = List<Move>()
-  for station in 0..3 {
-    (from, to) = (copy model.region_of[station], regions[rng.below(2)])
-    if to == from { continue }
-    model.move(station, to)
-    moves.push(Move { station: "v{station}", from, to })
+  for to in regions {
+    for station in 0..3 {
+      from = copy model.region_of[station]
+      if drawn[station] != to or from == to { continue }
+      model.move(station, to)
+      moves.push(Move { station: "v{station}", from, to })
+    }
   }
 
   had = reports_and_versions(state)

@@ -1736,7 +1736,7 @@ test "whatever fails, a start makes all of its moves or none, and logs none that
       expect headlines("volta") == ["CONFIRMED", "MISMATCH"] and headlines("oti") == []
     } else {
       there_and_back: List<Text> = ["CONFIRMED", "MISMATCH", "WITHDRAWN", "LAPSED"]
-      expect undone == ["moved station o1 from volta to oti", "moved station v1 from oti to volta"]
+      expect undone == ["moved station v1 from oti to volta", "moved station o1 from volta to oti"]
       expect headlines("volta") == there_and_back + ["CONFIRMED", "MISMATCH"]
       expect headlines("oti") == there_and_back
     }

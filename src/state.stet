@@ -83,25 +83,30 @@ pub fn State.adopt(edit self, election: Election) -> List<Move> {
     fail InvalidElection { reason: "the quorum and the columns can't change after the first start" }
   }
 
-  moves = @moves_for(election)
+  @check_stations(election)
   @check_regions(election)
-  @add_stations(election)
-  for move in moves { @move(move.station, move.to) }
-  moves
-}
 
-// Fails if the election leaves out a station.
-fn State.moves_for(self, election: Election) -> List<Move> {
   var moves = List<Move>()
-  for row in @stations.all() {
-    station = row.key()
-    from = row.value().region
-    to = election.regions.get(station)
-      else fail InvalidElection { reason: "station {station} of region {from} can't be left out" }
-    if to != from { moves.push(Move { station, from, to }) }
+  for code, to in election.regions {
+    @results.open_region(to, @columns.size)
+    @audit.open_region(to, @columns.size)
+    from = @enroll(code, to)
+    if from != to {
+      @move(code, to)
+      moves.push(Move { station: code, from, to })
+    }
   }
 
   moves
+}
+
+fn State.check_stations(self, election: Election) {
+  for row in @stations.all() {
+    if not election.regions.has(row.key()) {
+      region = row.value().region
+      fail InvalidElection { reason: "station {row.key()} of region {region} can't be left out" }
+    }
+  }
 }
 
 // A region stays even if all its stations move away, but a new one has to have some.
@@ -122,25 +127,15 @@ fn State.check_regions(self, election: Election) {
   }
 }
 
-// Adds the election's new regions and stations, and leaves the others where they are.
-fn State.add_stations(edit self, election: Election) {
-  for code, region in election.regions {
-    invariant every known: Name {
-      if (old @stations).row(known) is some(station) { @stations.row(known) == station }
-    }
+// Adds a station to this region if it's new. Returns the region that it's in.
+fn State.enroll(edit self, code: Name, region_if_new: Name) -> Name {
+  saved = @stations.get(code)?.region
+  region = saved else region_if_new
+  if saved is none { @stations.insert(code, Station { region }) }
 
-    invariant if (old self).audit_is_current() { @audit_is_current() }
-
-    @results.open_region(region, @columns.size)
-    @audit.open_region(region, @columns.size)
-    if not @stations.has(code) { @stations.insert(code, Station { region }) }
-
-    // The audit lacks a new station, and all those in a folder from before there was one.
-    if not @audit.stations.has(code) {
-      station = @stations.get(code) else panic("it was added above")
-      @audit.put(code, @compare(code, station.region))
-    }
-  }
+  // The audit lacks a new station, and all those in a folder from before there was one.
+  if not @audit.stations.has(code) { @audit.put(code, @compare(code, region)) }
+  region
 }
 
 // Puts a station in another region, along with any tally and mismatch that it has. Its old desk
