@@ -7,8 +7,8 @@ pub proof fn state_without_an_audit_is_valid(state: State) {
   require state.audit.stations.size() == 0 and state.audit.sums.size() == 0
   require state.declarations.size() == 0
   require every found: Mismatch {
-    open_for_desks(state.desk_feeds, found) == 0
-      and open_for_checkers(state.checker_feed, found) == 0
+    open_for_checkers(state.checker_feed, found) == 0
+      and every region: Name { held_by(state.desk_feeds, region, :mismatch(found)) == 0 }
   }
 
   claim state.audit.adds_up()
@@ -42,26 +42,21 @@ spec fn State.audit_is_complete(self) -> Bool {
   }
 }
 
-// Each mismatch that was raised has lapsed, except for one if the audit has it now.
+// Each mismatch that was raised has lapsed, except for one if the audit has it now. The checkers
+// have that one, and so does just the desk of its station's region.
 spec fn State.mismatches_are_up_to_date(self) -> Bool {
   every found: Mismatch {
-    open = Int(@audit.stations.row(found.station) is some(row) and found.describes(row))
-    open_for_desks(@desk_feeds, found) == open and open_for_checkers(@checker_feed, found) == open
+    row = @audit.stations.row(found.station)
+    is_open = row is some(station) and found.describes(station)
+    open_for_checkers(@checker_feed, found) == Int(is_open) and every region: Name {
+      held_by(@desk_feeds, region, :mismatch(found)) == Int(is_open and row?.region == region)
+    }
   }
-}
-
-spec fn open_for_desks(feeds: DeskFeeds, found: Mismatch) -> Int {
-  opaque
-  feeds.sum(notice => notice.news.opens(found))
 }
 
 spec fn open_for_checkers(feed: store.Table<Int, CheckerNotice>, found: Mismatch) -> Int {
   opaque
   feed.sum(notice => notice.news.opens(found))
-}
-
-spec fn DeskNews.opens(self, found: Mismatch) -> Int {
-  if self is :finding(finding) { finding.opens(found) } else { 0 }
 }
 
 spec fn CheckerNews.opens(self, found: Mismatch) -> Int {
@@ -82,6 +77,10 @@ pub proof fn mismatch_is_open_just_while_it_is_true(state: State, found: Mismatc
     and latest_version.tally == found.declared
     and found.declared != found.confirmed
 
-  claim open_for_desks(state.desk_feeds, found) == Int(is_true)
+  claim every region: Name {
+    held_by(state.desk_feeds, region, :mismatch(found))
+      == Int(is_true and state.stations.row(found.station)?.region == region)
+  }
+
   claim open_for_checkers(state.checker_feed, found) == Int(is_true)
 }

@@ -1,5 +1,5 @@
 // The stored data, and the changes that can be made to it.
-part state_facts, audit_facts, state_rules
+part state_facts, audit_facts, move_facts, state_rules
 
 import server/saved_state
 import server/store
@@ -72,6 +72,28 @@ pub data Move { station: Name, from: Name, to: Name }
 // Takes up the election file at startup, and returns the moves that it made. A later start may add
 // or move stations, but any other change would alter the meaning of what's been saved.
 pub fn State.adopt(edit self, election: Election) -> List<Move> {
+  // Each station is then where the file puts it, and there are no others.
+  claim if succeeds {
+    every code: Name { @stations.row(code)?.region == election.regions.get(code) }
+  }
+
+  // Nothing is reported, declared or confirmed by a start, and nothing is lost.
+  claim if succeeds {
+    every code: Name {
+      identical(@reports_at(code), (old self).reports_at(code))
+        and @results.confirmed.row(code)?.tally == (old self).results.confirmed.row(code)?.tally
+    }
+  }
+
+  claim identical(@declarations, old @declarations)
+    and identical(@reports_by_team, old @reports_by_team)
+    and identical(@checker_feed, old @checker_feed)
+
+  // The moves that it returns are just those that it made.
+  claim if succeeds {
+    every move: Move { result.has(move) == (old self).calls_for(move, election) }
+  }
+
   claim if succeeds { @audit_is_complete() }
   claim if (old self).audit_is_current() { @audit_is_current() }
 
@@ -87,21 +109,46 @@ pub fn State.adopt(edit self, election: Election) -> List<Move> {
   @check_regions(election)
 
   var moves = List<Move>()
+  spec before = self
   for code, to in election.regions {
-    @results.open_region(to, @columns.size)
-    @audit.open_region(to, @columns.size)
-    from = @enroll(code, to)
-    if from != to {
-      @move(code, to)
-      moves.push(Move { station: code, from, to })
+    invariant @has_told_of_moves(before, election)
+    invariant every other: Name {
+      if election.regions.get(other) is some(region) and not _rest.has(other) {
+        @has_placed(before, other, region)
+      } else {
+        @is_unchanged_at(before, other)
+      }
     }
+
+    invariant every move: Move {
+      moves.has(move) == (before.calls_for(move, election) and not _rest.has(move.station))
+    }
+
+    invariant if before.results.add_up() { @results.add_up() }
+    invariant if before.confirms_as_judged() { @confirms_as_judged() }
+    invariant if before.feeds_add_up() { @feeds_add_up() }
+    invariant if before.desks_are_up_to_date() { @desks_are_up_to_date() }
+    invariant if before.audit.adds_up() { @audit.adds_up() }
+    invariant if before.audit_is_current() { @audit_is_current() }
+    invariant if before.audit_is_current() and before.mismatches_are_up_to_date() {
+      @mismatches_are_up_to_date()
+    }
+
+    from = @place(code, to)
+    if from != to { moves.push(Move { station: code, from, to }) }
   }
 
   moves
 }
 
 fn State.check_stations(self, election: Election) {
+  claim succeeds == every code: Name { @stations.row(code) is none or election.regions.has(code) }
+
   for row in @stations.all() {
+    invariant every code: Name {
+      @stations.row(code) is none or election.regions.has(code) or _rest.rows_left().has(code)
+    }
+
     if not election.regions.has(row.key()) {
       region = row.value().region
       fail InvalidElection { reason: "station {row.key()} of region {region} can't be left out" }
@@ -127,8 +174,40 @@ fn State.check_regions(self, election: Election) {
   }
 }
 
+// Adds a station to a region, or moves it there. Returns the region that it was in, which for a new
+// station is that one.
+fn State.place(edit self, code: Name, region: Name) -> Name {
+  claim result == ((old @stations).row(code)?.region else region)
+  claim @has_placed(old self, code, region)
+  claim @has_told_of(old self, code, region)
+  claim every other: Name {
+    if other != code { @is_unchanged_at(old self, other) }
+  }
+
+  claim if (old self).results.add_up() { @results.add_up() }
+  claim if (old self).confirms_as_judged() { @confirms_as_judged() }
+  claim if (old self).feeds_add_up() { @feeds_add_up() }
+  claim if (old self).desks_are_up_to_date() { @desks_are_up_to_date() }
+  claim if (old self).audit.adds_up() { @audit.adds_up() }
+  claim if (old self).audit_is_current() { @audit_is_current() }
+  claim if (old self).audit_is_current() and (old self).mismatches_are_up_to_date() {
+    @mismatches_are_up_to_date()
+  }
+
+  @results.open_region(region, @columns.size)
+  @audit.open_region(region, @columns.size)
+  from = @enroll(code, region)
+  if from != region { @move(code, region) }
+  from
+}
+
 // Adds a station to this region if it's new. Returns the region that it's in.
 fn State.enroll(edit self, code: Name, region_if_new: Name) -> Name {
+  claim if (old self).audit_is_current() { @audit_is_current() }
+  claim if (old self).audit_is_current() and (old self).mismatches_are_up_to_date() {
+    @mismatches_are_up_to_date()
+  }
+
   saved = @stations.get(code)?.region
   region = saved else region_if_new
   if saved is none { @stations.insert(code, Station { region }) }
@@ -141,12 +220,33 @@ fn State.enroll(edit self, code: Name, region_if_new: Name) -> Name {
 // Puts a station in another region, along with any tally and mismatch that it has. Its old desk
 // hears no more of it, so both are taken back there. The checkers' mismatch is still true.
 fn State.move(edit self, code: Name, region: Name) {
+  proved require @would_move(code, region)
+
+  claim @has_placed(old self, code, region)
+  claim @has_told_of(old self, code, region)
+  claim every other: Name {
+    if other != code { @is_unchanged_at(old self, other) }
+  }
+
+  claim if (old self).feeds_add_up() { @feeds_add_up() }
+  claim if (old self).desks_are_up_to_date() { @desks_are_up_to_date() }
+  claim if (old self).mismatches_are_up_to_date() { @mismatches_are_up_to_date() }
+  claim if (old self).audit_is_current() { @audit_is_current() }
+
   station = @stations.get(code) else panic("only a saved station is moved")
   @stations.put(code, Station { ..station, region })
   if @results.confirmed.get(code) is some(released) {
     @take_back(code, released, :pending)
     @release(code, Confirmed { ..released, region })
   }
+
+  @move_in_audit(code, region)
+}
+
+fn State.move_in_audit(edit self, code: Name, region: Name) {
+  claim if (old self).feeds_add_up() { @feeds_add_up() }
+  claim if (old self).desks_are_up_to_date() { @desks_are_up_to_date() }
+  claim if (old self).mismatches_are_up_to_date() { @mismatches_are_up_to_date() }
 
   was = @comparison(code)
   @audit.put(code, Comparison { ..was, region })
@@ -307,10 +407,9 @@ fn State.publish(edit self, region: Name, finding: Finding) {
 // Saves a station whose reports have changed, brings the results into line with it, and tells its
 // region's desk of any difference. Returns the station's new status.
 fn State.revise(edit self, code: Name, station: Station) -> Status {
-  claim if (old self).confirms_as_judged() and (old @stations).row(code)?.region == station.region {
-    @confirms_as_judged()
-  }
+  proved require @stations.row(code)?.region == station.region
 
+  claim if (old self).confirms_as_judged() { @confirms_as_judged() }
   claim if (old self).feeds_add_up() { @feeds_add_up() }
   claim if (old self).desks_are_up_to_date() { @desks_are_up_to_date() }
   claim if (old self).mismatches_are_up_to_date() { @mismatches_are_up_to_date() }
@@ -333,6 +432,7 @@ fn State.revise(edit self, code: Name, station: Station) -> Status {
 fn State.release(edit self, code: Name, outcome: Confirmed) {
   claim if (old self).feeds_add_up() { @feeds_add_up() }
   claim if (old self).desks_are_up_to_date() { @desks_are_up_to_date() }
+  claim if (old self).mismatches_are_up_to_date() { @mismatches_are_up_to_date() }
 
   @results.confirm(code, outcome)
   total = @results.total(outcome.region)
@@ -349,6 +449,7 @@ fn State.take_back(edit self, code: Name, outcome: Confirmed, status: Status) {
 
   claim if (old self).feeds_add_up() { @feeds_add_up() }
   claim if (old self).desks_are_up_to_date() { @desks_are_up_to_date() }
+  claim if (old self).mismatches_are_up_to_date() { @mismatches_are_up_to_date() }
 
   @results.withdraw(code)
   total = @results.total(outcome.region)
@@ -369,15 +470,11 @@ fn append(edit feeds: DeskFeeds, region: Name, news: DeskNews) {
     totals_follow_on(feeds)
   }
 
-  claim every code: Name {
-    every tally: Tally {
-      net_confirmations(feeds, code, tally)
-        == net_confirmations(old feeds, code, tally) + news.effect_on(code, tally)
+  claim every desk: Name {
+    every holding: Holding {
+      change = if desk == region { news.effect_on(holding) } else { 0 }
+      held_by(feeds, desk, holding) == held_by(old feeds, desk, holding) + change
     }
-  }
-
-  claim every found: Mismatch {
-    open_for_desks(feeds, found) == open_for_desks(old feeds, found) + news.opens(found)
   }
 
   claim latest(feeds, region) == (news.as_bulletin() else latest(old feeds, region))

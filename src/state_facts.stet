@@ -50,26 +50,52 @@ spec fn State.voices_have_chains(self) -> Bool {
   }
 }
 
-// Each bulletin that confirmed a tally has been matched by one that took it back, except for one
-// if the station has that tally now.
+// In each desk's feed, each bulletin that confirmed a tally has been matched by one that took it
+// back, except for one if the station has that tally now, and is in that desk's region.
 spec fn State.desks_are_up_to_date(self) -> Bool {
-  every code: Name {
-    every tally: Tally {
-      net_confirmations(@desk_feeds, code, tally)
-        == Int(@results.confirmed.row(code)?.tally == tally)
+  every region: Name {
+    every code: Name {
+      every tally: Tally {
+        held_by(@desk_feeds, region, :tally(code, tally)) == Int(
+          @results.confirmed.row(code) is some(released)
+            and released.region == region
+            and released.tally == tally
+        )
+      }
     }
   }
 }
 
-spec fn net_confirmations(feeds: DeskFeeds, code: Name, tally: Tally) -> Int {
+// Something that a notice can give a desk, and a later one can take back.
+type Holding = tally(station: Name, figures: Tally) | mismatch(Mismatch)
+
+// How many times a region's desk has been given this, less the times that it was taken back.
+spec fn held_by(feeds: DeskFeeds, region: Name, holding: Holding) -> Int {
   opaque
-  feeds.sum(notice => notice.news.effect_on(code, tally))
+  held_after(feeds, region, holding, feeds.count_in(:under(region)))
 }
 
-spec fn DeskNews.effect_on(self, code: Name, tally: Tally) -> Int {
-  :bulletin(news) = self else return 0
-  if news.station != code or news.tally != tally { return 0 }
-  if news.status is :confirmed { 1 } else { -1 }
+spec fn held_after(feeds: DeskFeeds, region: Name, holding: Holding, count: Int) -> Int {
+  if count <= 0 { return 0 }
+  earlier = held_after(feeds, region, holding, count - 1)
+  if Int.of(count) is some(number) and feeds.row((region, number)) is some(notice) {
+    return earlier + notice.news.effect_on(holding)
+  }
+
+  earlier
+}
+
+spec fn DeskNews.effect_on(self, holding: Holding) -> Int {
+  match (self, holding) {
+    (:bulletin(news), :tally(code, tally))
+      if news.station == code and news.tally == tally => if news.status is :confirmed {
+        1
+      } else {
+        -1
+      }
+    (:finding(finding), :mismatch(found)) => finding.opens(found)
+    else => 0
+  }
 }
 
 spec fn DeskNews.as_bulletin(self) -> Bulletin? {

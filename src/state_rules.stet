@@ -90,9 +90,7 @@ pub State is saved_state.Stored {
       },
     )
 
-    kept_findings =
-      tx.keeps_rule("a finding goes only to its station's desk", findings_are_for_own_desk)
-    proved require kept_findings
+    tx.guard_rule("a finding goes only to its station's desk", findings_are_for_own_desk)
 
     notices_are_fixed = after.desk_feeds.all_old_rows(before.desk_feeds, _ => false)
       and after.checker_feed.all_old_rows(before.checker_feed, _ => false)
@@ -114,6 +112,7 @@ pub State is saved_state.Stored {
       // The same goes for those in audit_facts.stet.
       proved require if before.audit.adds_up() { after.audit.adds_up() }
       proved require if before.audit_is_current() { after.audit_is_current() }
+      proved require if before.audit_is_current() { findings_are_for_own_desk }
       proved require if before.audit_is_complete() { after.audit_is_complete() }
       proved require if before.audit_is_current() and before.mismatches_are_up_to_date() {
         after.mismatches_are_up_to_date()

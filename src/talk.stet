@@ -39,6 +39,8 @@ spec fn Session.follows_own_feed(self) -> Bool {
 }
 
 pub fn handle_connection(edit connection: listener.Connection, roster: Roster) {
+  claim State.move never called  // Only a start moves a station.
+
   converse(edit connection, roster) catch Rejection(reason) {
     connection.send("{reason.reply()}\n")
   }
