@@ -145,10 +145,6 @@ fn State.check_stations(self, election: Election) {
   claim succeeds == every code: Name { @stations.row(code) is none or election.regions.has(code) }
 
   for row in @stations.all() {
-    invariant every code: Name {
-      @stations.row(code) is none or election.regions.has(code) or _rest.rows_left().has(code)
-    }
-
     if not election.regions.has(row.key()) {
       region = row.value().region
       fail InvalidElection { reason: "station {row.key()} of region {region} can't be left out" }
