@@ -53,7 +53,7 @@ def move_all(old, new):
     began = time.monotonic()
     with open("log", "w") as log, running("data", stderr=log):
         took = time.monotonic() - began
-    assert took < 60, f"the start took {took:.0f} s"
+    assert took < 60 * DIFFERING / 25_000, f"the start took {took:.0f} s"
     with open("log") as log:
         moves = [line for line in log if "moved" in line]
     # The log puts a long name in quotes.
