@@ -11,6 +11,17 @@ A TCP broker that passes on a polling station's tally only after independent obs
 - **If you replace the data folder,** as by restoring a backup, have every desk and checker discard what they hold and start again with `FOLLOW 0`. Notice numbers are used again, and the broker doesn't warn them.
 - **A data folder from before there was `DECLARE`** opens as it is, but take a backup first, since the older broker refuses it from then on. That first start adds every station to the audit, so allow about twice the memory that the data took. With too little, it stops and leaves the data as it was.
 
+## Moving a station
+Stop the broker, list the station under its right region in the election file, and start it again. It writes a line to standard error for each station that it moved, so **read those for slips.** To undo one, put the station back and start again.
+
+    moved station d010101 from volta to ashanti
+
+- The station keeps its reports, its status and its declared versions, so nobody sends anything again.
+- The region may be a new one. Give it a desk in the tokens file.
+- The file still has to list every station and region that the broker has, with the same quorum and columns, or the start is refused. If a region's last station moves away, keep the region with an empty list, as in `"volta": []`.
+- A confirmed station's tally goes with it. The old desk gets `WITHDRAWN`, and `LAPSED` for any mismatch, and the new one gets `CONFIRMED` and that `MISMATCH`. **Tell the old desk why,** since the notices don't. Any other station moves without a notice.
+- One start makes all of its moves or none. Moving 41,000 confirmed stations takes a few seconds. Moving the whole of the largest election takes about a minute, and four times the memory that its data took. With too little, the start stops, and the last accepted file still works.
+
 ## Choosing the connection limit
 A name may have 200 connections signed in at once, across all its tokens, whether it's a team, a desk or a checker. `--connections-per-name N` sets another limit, of 1 or more. A sign-in past it gets `ERR busy` and is closed, and that name's other connections go on.
 
@@ -132,14 +143,14 @@ A **notice** begins with its number, which is what to pass to `FOLLOW` after rec
 |-|-|-|
 | `CONFIRMED` | desks | The tally has joined the region's total. |
 | `DISPUTED` | desks | It has left the total, because a report contradicts it. |
-| `WITHDRAWN` | desks | It has left the total, because it no longer has enough voices. |
+| `WITHDRAWN` | desks | It has left the total, because it no longer has enough voices, or its station has moved to another region. |
 | `DISAGREEMENT` | checkers | A new report differs from another. Each difference is marked `swapped_columns`, `swapped_digits`, `wrong_digit`, `missing_digit` or `unexplained`. |
 | `UNBALANCED` | checkers | A report's parts don't add up to its total. |
 | `MERGED` | checkers | A report showed that separate voices are one. |
 | `RETRACTED` | checkers | A report was set aside, and by whom. |
 | `STRUCK` | checkers | A report was struck, and by whom. It's the only notice that they get of a strike, apart from a `MISMATCH` or a `LAPSED`. |
 | `MISMATCH` | both | A station has come to differ from what was declared. It has both tallies, and the slips as in `DISAGREEMENT`. |
-| `LAPSED` | both | That mismatch is taken back, because the tally was `disputed` or `withdrawn`, or the version was `replaced`. If a new version differs too, its own `MISMATCH` follows. |
+| `LAPSED` | both | That mismatch is taken back, because the tally was `disputed` or `withdrawn`, or the version was `replaced`. If a new version differs too, its own `MISMATCH` follows. When a station moves, only its old desk gets this, as `withdrawn`. |
 
 Those last two come after any other notices of the same change.
 
@@ -165,8 +176,8 @@ The broker can't tell a false link from a true one, so a checker has to find out
 **Saved data,** after every change ([state_facts.stet](src/state_facts.stet), [state_rules.stet](src/state_rules.stet))
 - Two reports are one voice just when a chain of reports that aren't struck joins them. A struck report is retracted, and is a voice by itself under its own number ([chain_lemmas.stet](src/chain_lemmas.stet)).
 - The confirmed stations are just those that their reports confirm, each with those figures and in its own region. Each figure in a region's total is the sum over them.
-- A notice of a tally joining or leaving its total is saved for the desk whenever that happens, and at no other time. Its running total is that of the last such notice, plus or less its tally, and the latest is the region's total. No saved notice ever changes.
-- No report is dropped, altered or renumbered, and no retraction or strike is undone. The quorum, the columns and a station's region stay fixed.
+- A notice of a tally joining or leaving a region's total is saved for that region's desk whenever that happens, and at no other time. So each desk is left holding just the tallies of the stations that are confirmed and in its region now. Its running total is that of the last such notice, plus or less its tally, and the latest is the region's total. No saved notice ever changes.
+- No report is dropped, altered or renumbered, and no retraction or strike is undone. The quorum and the columns stay fixed.
 - A `REPORT`, a `RETRACT`, a `STRIKE` or a `DECLARE` gets `OK` only once it has been carried out and the store says that the change is saved. If that fails, the reply is `ERR` ([talk.stet](src/talk.stet)).
 
 Those hold of a data folder that began empty. The rules on confirmed stations, on when a notice is saved, and on what never changes are also **checked at run time,** on the rows that each change edits. The sums aren't.
@@ -174,10 +185,15 @@ Those hold of a data folder that began empty. The rules on confirmed stations, o
 **Declared results,** after every change ([declarations.stet](src/declarations.stet), [audit.stet](src/audit.stet), [audit_facts.stet](src/audit_facts.stet))
 - The next version is accepted, up to the 32nd. One that's on file is a repeat if it has the same figures, and anything else is refused. No version is dropped or altered.
 - A declaration changes no report, no confirmed station, no total and no quota.
-- In its own desk's feed and in the checkers', a station has one `MISMATCH` that hasn't lapsed if its reports confirm other figures than its latest version gives, with those figures and that version. Otherwise it has none. A lapse's reason, and the order of one change's notices, are only tested.
+- In its own desk's feed and in the checkers', a station has one `MISMATCH` that hasn't lapsed if its reports confirm other figures than its latest version gives, with those figures and that version. Otherwise it has none, and it never has one in another desk's feed. A lapse's reason, and the order of one change's notices, are only tested.
 - The audit has every station, in its own region, with the figures that it has now. Both of a region's sums cover exactly its stations that match or differ. A station is counted or listed only under its own region and check. That none is missed from a count or a list, and a list's order, are only tested.
 
 Those also hold of a folder from before there was `DECLARE`. That no version changes, and that a desk gets only its own stations' notices of a mismatch, are also checked at run time.
+
+**Moves** ([state.stet](src/state.stet), [move_facts.stet](src/move_facts.stet))
+- Once an election file is accepted, the broker has just its stations, each in the region that it gives. A start keeps all the rules above, and no request moves a station.
+- A start changes no report, voice, version, quota or confirmed tally, and sends the checkers nothing.
+- The moves that it's given to log are just those that it made. Writing those lines, which files are accepted, and that a start which is killed makes all of its moves or none, are only tested.
 
 **Who may do what** ([main.stet](src/main.stet))
 - A connection's requests are only read once it has been given one of its name's places. A name is given one just when it holds fewer than the limit, whatever the other names hold ([places.stet](src/places.stet)). That a connection keeps its place until it ends, and then gives it back, is only tested.
@@ -195,4 +211,4 @@ Those also hold of a folder from before there was `DECLARE`. That no version cha
 - That replies and notices are delivered, and that an acknowledged report, strike or version is really on disk, through races, crashes and disk faults.
 - The slips, and the checkers' notices, which are compared with the model too.
 - That an older broker's data opens with its notices as they were.
-- Scripts run the built broker at its limits, short of memory or of connections, over TLS, with piped input, and on 41,000 stations with 200 teams reporting at once. Another declares 41,000 stations while teams report and desks keep asking, and times the reports.
+- Scripts run the built broker at its limits, short of memory or of connections, over TLS, with piped input, and on 41,000 stations with 200 teams reporting at once. Another declares 41,000 stations while teams report and desks keep asking, and times the reports. Another moves 100,000 stations in one start, a quarter of them confirmed, and [a slow one](slow/largest_move.sh) does so with all of them confirmed.
