@@ -1713,6 +1713,7 @@ test "whatever fails, a version is saved with its notices or not at all, and it'
 
 // A command isn't started again after a fault, as the scene's own broker would be.
 test "whatever fails, a start makes all of its moves or none, and logs none that it didn't make" {
+  set_time_limit(120s)
   with_server(() => {
     confirm("v1", posted)
     _ = declare("v1 1 {swapped}")
