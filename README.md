@@ -165,48 +165,56 @@ The broker can't tell a false link from a true one, so a checker has to find out
 **A struck report's relays may then count as separate voices,** and could confirm a tally that only one person saw. So look for them with `SHOW`, and retract them first.
 
 ## What's proved
-`stet prove` checks these for every input. They take the storage library on trust, and say nothing of a request that panics, which saves nothing.
+`stet prove` checks these for every input. They take the storage library on trust, and say nothing of a request that panics, which saves nothing. They begin once a file or a line has been read, so **that the broker uses the quorum, columns and regions written in the election file is only tested.**
 
 **Voices** ([evidence.stet](src/evidence.stet), [verdict.stet](src/verdict.stet))
-- Repeating a report leaves the station's reports as they were. Relaying one, with the same figures and its true source, never adds to any tally's support. Nor does a teammate's copy of a report that stands. The one exception is that a strike may part those already on file.
-- A tally is confirmed only if its parts add up, and no report that stands gives other figures that add up. As many standing reports give it as the quorum, whatever that is, and no chain of shared teams, sources or observers joins any two of them, unless it goes through a struck report ([independence.stet](src/independence.stet)).
-- A new report merges just the voices that it shares something with, leaving out struck reports. A strike retracts its report, and changes nothing else about the station's reports but their voices. A tally that adds up and has a quorum of voices is held back only by a rival.
-- A report for a station in the election is accepted, unless it's over a limit in NOTES.md, repeats or relays a retracted one, or can't be saved. It uses up one of its own team's quota, and a repeat uses none.
+- Repeating a report leaves the station's reports as they were. Relaying one that's on file, with the same figures and its true source, never adds to any tally's support. Nor does a teammate's copy of a report that stands, meaning one that isn't retracted or struck. But a strike may part relays that are already on file, which then count as separate voices.
+- A tally is confirmed only if its parts add up, and no report that stands gives other figures that add up.
+- It also needs a quorum of reports that stand and are separate: no chain of shared teams, sources or observers joins any two of them. Struck reports are left out of such chains ([independence.stet](src/independence.stet)).
+- A tally that adds up and has that quorum is confirmed, unless other figures dispute it.
+- A new report merges just the voices that it shares a team, source or observer with, leaving out struck reports. A strike retracts its report, and changes nothing else about the station's reports but their voices.
+- A report for a station in the election is accepted, unless it's over a limit in NOTES.md, can't be saved, or repeats or relays a retracted or struck one, even another team's. It uses up one of its own team's quota, and a repeat uses none.
+
+These go by the names in the reports on file. **They don't show that two people really saw the sheet,** since two reports that name one sighting differently can count as two voices.
 
 **Saved data,** after every change ([state_facts.stet](src/state_facts.stet), [state_rules.stet](src/state_rules.stet))
 - Two reports are one voice just when a chain of reports that aren't struck joins them. A struck report is retracted, and is a voice by itself under its own number ([chain_lemmas.stet](src/chain_lemmas.stet)).
 - The confirmed stations are just those that their reports confirm, each with those figures and in its own region. Each figure in a region's total is the sum over them.
-- A notice of a tally joining or leaving a region's total is saved for that region's desk whenever that happens, and at no other time. So each desk is left holding just the tallies of the stations that are confirmed and in its region now. Its running total is that of the last such notice, plus or less its tally, and the latest is the region's total. No saved notice ever changes.
+- A notice of a tally joining or leaving a region's total is saved for that region's desk whenever that happens, and at no other time. So each desk is left holding just the tallies of the stations that are confirmed and in its region now. Once a tally has left its total, a desk isn't told of a later dispute over it.
+- The running total in each of those notices is the one before, plus or minus that tally, and the latest is the region's total. No saved notice ever changes.
 - No report is dropped, altered or renumbered, and no retraction or strike is undone. The quorum and the columns stay fixed.
 - A `REPORT`, a `RETRACT`, a `STRIKE` or a `DECLARE` gets `OK` only once it has been carried out and the store says that the change is saved. If that fails, the reply is `ERR` ([talk.stet](src/talk.stet)).
 
 Those hold of a data folder that began empty. The rules on confirmed stations, on when a notice is saved, and on what never changes are also **checked at run time,** on the rows that each change edits. The sums aren't.
 
 **Declared results,** after every change ([declarations.stet](src/declarations.stet), [audit.stet](src/audit.stet), [audit_facts.stet](src/audit_facts.stet))
-- The next version is accepted, up to the 32nd. One that's on file is a repeat if it has the same figures, and anything else is refused. No version is dropped or altered.
+- A station takes only its next version, up to the 32nd. One that's on file is a repeat if it has the same figures, and anything else is refused. No version is dropped or altered.
 - A declaration changes no report, no confirmed station, no total and no quota.
-- In its own desk's feed and in the checkers', a station has one `MISMATCH` that hasn't lapsed if its reports confirm other figures than its latest version gives, with those figures and that version. Otherwise it has none, and it never has one in another desk's feed. A lapse's reason, and the order of one change's notices, are only tested.
+- While a station's confirmed figures differ from its latest version's, its desk and the checkers each have one `MISMATCH` for it that hasn't lapsed, with those figures and that version. Otherwise they have none, and no other desk ever has one that hasn't lapsed. A lapse's reason, and the order of one change's notices, are only tested.
 - The audit has every station, in its own region, with the figures that it has now. Both of a region's sums cover exactly its stations that match or differ. A station is counted or listed only under its own region and check. That none is missed from a count or a list, and a list's order, are only tested.
 
-Those also hold of a folder from before there was `DECLARE`. That no version changes, and that a desk gets only its own stations' notices of a mismatch, are also checked at run time.
+Those are about what's saved, and also hold of a folder from before there was `DECLARE`. **That `AUDIT` and `LIST` answer for every region isn't proved,** and they don't for one that's emptied by the first start on such a folder ([REVIEWS.md](REVIEWS.md)). That no version changes, and that a desk gets only its own stations' notices of a mismatch, are also checked at run time.
 
 **Moves** ([state.stet](src/state.stet), [move_facts.stet](src/move_facts.stet))
 - Once an election file is accepted, the broker has just its stations, each in the region that it gives. A start keeps all the rules above, and no request moves a station.
 - A start changes no report, voice, version, quota or confirmed tally, and sends the checkers nothing.
-- The moves that it's given to log are just those that it made. Writing those lines, which files are accepted, and that a start which is killed makes all of its moves or none, are only tested.
+- A start's list of moves for the log has just those that it made.
+
+It's only tested that those lines get written, that the right files are refused, and that a start which is killed makes all of its moves or none.
 
 **Who may do what** ([main.stet](src/main.stet))
-- A connection's requests are only read once it has been given one of its name's places. A name is given one just when it holds fewer than the limit, whatever the other names hold ([places.stet](src/places.stet)). That a connection keeps its place until it ends, and then gives it back, is only tested.
+- A connection is served only once it's counted toward its name's limit. It's let in just when that name's count is under the limit, whatever other names have ([places.stet](src/places.stet)). That it stays counted until it ends, and no longer, is only tested.
 - A report is filed only for the team that signed in on that connection, retracted only by its team or a checker, and struck only by a checker.
 - A version is filed only by a checker, under that checker's name.
-- The code that writes out a report, a station's versions, or its status and number of reports in a list, runs only for a checker. The code that writes out a region's total or audit, or fetches its lists, runs only for its desk or a checker, and on that region's saved figures. A new reply that spelled them out some other way wouldn't be covered.
+- The code that writes out a report, a station's versions, or its status and number of reports in a list, runs only for a checker. The code that writes out a region's total or audit, or fetches its lists, runs only for its desk or a checker, and the sums are that region's saved ones. That an `AUDIT`'s counts are that region's is only tested. A new reply that spelled any of these out some other way wouldn't be covered.
 
 **What a team can learn** ([privacy.stet](src/privacy.stet))
-- A team can only `REPORT` and `RETRACT`. The reply or refusal depends on other teams' reports only through their pattern at that station: how many there are, and which stand, add up, agree or are one voice, with each other or with the report that's being sent, and which it names as its source, and which it shares something with that aren't struck. No other difference in their figures or names shows, and nor does anything about another station, a total or a declaration.
+- A team can only `REPORT` and `RETRACT`. Its replies show nothing of another station, a total or a declaration.
+- Of other teams' reports at that station, a reply can show only their pattern, and nothing more of their figures or names. The pattern is how many there are, and which of them stand, add up, agree or are one voice. It also has how the team's own report compares with each: whether it agrees, is linked to it, or names it as its source.
 - That pattern **does let a team test a guess,** up to its quota (see [NOTES.md](NOTES.md)). The proof doesn't cover how long a reply takes, or `ERR try_again`. That a failing disk or short memory gives a team no free guesses is only tested.
 
 **Only tested**
-- That a token signs in its owner with the role on its line, that the right callers are let in, that the connection limit is the one that was set, and that a start with a bad file or limit saves nothing.
+- That a token signs in its owner with the role on its line, that the right callers are let in and their valid requests accepted, that the connection limit is the one that was set, and that a start with a bad file or limit saves nothing.
 - Reading and writing lines, so that a request means what it says and a notice shows what was saved. Each desk's whole feed, audit and lists are compared with a slow model, which also checks whether a notice says `DISPUTED` or `WITHDRAWN`.
 - That replies and notices are delivered, and that an acknowledged report, strike or version is really on disk, through races, crashes and disk faults.
 - The slips, and the checkers' notices, which are compared with the model too.
