@@ -36,3 +36,34 @@ Each of these was seen, and follows a rule or a gap that README.md or NOTES.md n
 - Data files cut short, altered or removed, the folder replaced while in use, and a second broker on it, directly and through a link.
 
 TLS and failing disks weren't tried.
+
+## 2027-01-08, a second review, of a4d32af
+The code is the same as above, so that bug and those nine points stand. This review looked where the first didn't, and above all at TLS and failing disks. It found one small bug, which loses no data. F and W are as above.
+
+### Bug: when the disk takes only small writes, a team can test guesses at retracted figures for free
+**Input.** Start on an empty folder, with F's three columns and just d1 in volta. Eagles send `REPORT d1 ama eagles ama-photo F` and `RETRACT d1 1`. Then leave `state.1` room for 100 more bytes. Its contents end at about byte 3,732, before its padding, so run:
+
+    prlimit --pid PID --fsize=3832:
+
+Hawks then send `REPORT d1 yaw hawks ama mensah=M owusu=98 rejected=2 total=T`, for each M from 70 to 124, with T as M + 100.
+
+**The right answer** is `ERR try_again` to all 55. NOTES.md says that while the disk is failing, a report of retracted figures gets that, "as a wrong guess at them would", and that a team gets at most 32 wrong guesses, each filed under its name. README.md says that a failing disk gives a team no free guesses.
+
+**The program** answers the 54 wrong guesses with `ERR try_again`, and M = 120 with `ERR retracted`. So in 5 seconds hawks learn eagles' figures. `SHOW d1` still has `reports=1`, and the checkers' feed has nothing from hawks.
+
+It also happened with 30, 60 and 250 bytes of room, and when ordinary reports filled the file up to a limit. It was only seen with a limit on the file's size. When the same writes were made to fail as "no space left", every guess got `ERR try_again`. A disk that's really full wasn't tried.
+
+### For the owner to decide
+Each of these was seen. The worst come first.
+
+1. **One volunteer's token can silence the whole team at a station, and nothing says whose it was.** A second eagles token retracted ama's report, which withdrew the confirmed tally, and the checkers heard only `by=eagles`. It then sent 31 reports under her name. Even after a checker had struck them all, her fresh report got `ERR over_quota`.
+2. **A mistyped quorum is accepted without a word, and can't be put right.** A first start took a quorum of 300, which no station can reach, since it holds 256 reports. A start with 3 was then refused. The only way out is an empty data folder, which loses the reports so far.
+3. **Over TLS, a follower whose input ends may not get the notices so far.** One that sent `FOLLOW 0` and then shut down its side of the TCP connection, without TLS's own closing message, got 32 of 20,000 notices and then a reset. With that message, or without TLS, it gets them all.
+4. **A slip that leaves a zero in front gets another label.** A swap of 500 to 050 is called `missing_digit`, and 505 without its first digit is `unexplained`. The checkers still get both tallies.
+
+### What else was tried, with no bug found
+- **TLS.** 40,000 reports while a desk followed, piped input over 1.2 and 1.3, 5,000 connections, 1,500 stalled handshakes, garbage, and the TLS helper process killed. Wrong, cut-off and encrypted keys or certificates stop the start, with nothing saved.
+- **Failing disks.** Five runs of 6,750 changes by 30 workers, with writes or syncs that failed over 1,000 times in all, or a sync that took 35 s. Each change was filed once, and what a desk and a checker heard live was just what they read after a restart. 256 starts with moves, with errors injected into their reads, writes or syncs, each made all of their moves or none. A broker that can't write still starts and gives totals.
+- **Restarts while busy.** Sixteen SIGKILLs and SIGTERMs while the journal was being rewritten lost none of 100,000 acknowledged reports. A broker that had filled its memory started again under the same limit, and short memory gave no free guesses.
+- **Load and time.** 600 followers during 15,000 reports. A feed of 328,000 notices took under 2 s, and held up no other caller. Followers outlast five silent minutes, and other connections don't, with or without TLS. A desk got in past 1,500 strangers that had each sent a byte or finished a handshake, with room for 704.
+- **Odd input.** Regions whose names begin alike, such as bono and bono-east, names that are words of the protocol, hashed and clashing tokens, `DATA_THERE`, and 4,000 made-up slips.
