@@ -894,14 +894,18 @@ fn tokens_with(desks: [Text]) -> Text {
 fn with_older_data(scenario: fn()) { with_older_data_in(first_regions(), scenario) }
 
 fn with_older_data_in(regions: Map<Text, Text>, scenario: fn()) {
+  with_data(older_state_0, older_state_1, election_with(regions), scenario)
+}
+
+fn with_data(state_0: [u8], state_1: [u8], stations: Str, scenario: fn()) {
   scenarios.run(
     main,
     settings: arguments.words().list(),
     files: [
-      ("election.json", election_with(regions)),
+      ("election.json", stations),
       ("tokens", tokens_with(["volta", "oti"])),
-      ("data/state.0", older_state_0),
-      ("data/state.1", older_state_1),
+      ("data/state.0", state_0),
+      ("data/state.1", state_1),
     ],
     () => {
       for name in teams + others { sign_in(name) }
@@ -1308,6 +1312,35 @@ test "a station can move in the very start that gives an older broker's data its
     expect feed_of("oti") == ["1 CONFIRMED station=d1 : {sheet} | region=oti stations=1 : {sheet}"]
     expect feed_of("volta")[10..]
       == ["11 WITHDRAWN station=d1 : {sheet} | region=volta stations=1 : {sheet}"]
+  })
+}
+
+// ## A region that was emptied by the first start on older data
+
+// The broker from before there was CONTESTED made that start, with all four stations in Oti. Hawks
+// then disputed d1, and owls confirmed d3 and retracted their report. It saved these files.
+const emptied_state_0: [u8] = embed "../test/emptied_region/state.0"
+const emptied_state_1: [u8] = embed "../test/emptied_region/state.1"
+
+fn with_volta_emptied(state_0: [u8], state_1: [u8], scenario: fn()) {
+  stations = `{"columns": ["mensah", "owusu", "rejected"],`
+    + ` "regions": {"volta": [], "oti": ["d1", "d2", "d3", "d4"]}}`
+  with_data(state_0, state_1, stations, scenario)
+}
+
+test "an emptied region has an audit and lists, whichever broker made that start" {
+  (state_0, state_1) = each((older_state_0, older_state_1), (emptied_state_0, emptied_state_1))
+  with_volta_emptied(state_0, state_1, () => {
+    if each(false, true) { start([]) }
+    for caller in ["volta", "esi"] {
+      reconnect(caller)
+      expect send(caller, "AUDIT volta")
+        == "OK region=volta all=0 matches=0 differs=0 unverified=0 undeclared=0 waiting=0"
+          + " | confirmed : {no_sums} | declared : {no_sums}"
+      expect send(caller, "LIST volta differs") == "OK region=volta check=differs lines=0 more=no"
+    }
+
+    expect refusal("esi", "AUDIT nowhere") == "no_such_region"
   })
 }
 
