@@ -42,6 +42,11 @@ spec fn State.audit_is_complete(self) -> Bool {
   }
 }
 
+// `TOTAL`, `AUDIT` and `LIST` have something to give for this region.
+pub spec fn State.answers_for(self, region: Name) -> Bool {
+  @results.totals.row(region) is not none and @audit.sums.row(region) is not none
+}
+
 // Each mismatch that was raised has lapsed, except for one if the audit has it now. The checkers
 // have that one, and so does just the desk of its station's region.
 spec fn State.mismatches_are_up_to_date(self) -> Bool {

@@ -54,6 +54,7 @@ pub fn show(state: State, code: Name) -> Text {
 pub fn total(state: State, region: Name) -> Text {
   // The figures that go out under a region's name are that region's.
   claim before wording.total(named, figures) { state.results.totals.row(named) == figures }
+  claim if state.answers_for(region) { succeeds }
 
   sum = state.results.totals.get(region) else fail Rejection.no_such_region
   "OK {wording.total(region, sum, state.columns)}"
@@ -83,6 +84,7 @@ pub fn history(state: State, code: Name) -> Text {
 pub fn audit_region(state: State, region: Name) -> Text {
   // The figures that go out under a region's name are that region's.
   claim before wording.summary(named, _, figures) { state.audit.sums.row(named) == figures }
+  claim if state.answers_for(region) { succeeds }
 
   sums = state.audit.sums.get(region) else fail Rejection.no_such_region
   counts = Check.all.map(check => (check, state.audit.count(region, check)))
@@ -90,6 +92,8 @@ pub fn audit_region(state: State, region: Name) -> Text {
 }
 
 pub fn list(state: State, caller: Caller, region: Name, check: Check, after: Name?) -> Text {
+  claim if state.answers_for(region) { never fails :no_such_region }
+
   if not state.audit.sums.has(region) { fail Rejection.no_such_region }
   page = state.audit.page(region, check, after)
   more = wording.yes_or_no(page.has_more)

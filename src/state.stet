@@ -94,6 +94,13 @@ pub fn State.adopt(edit self, election: Election) -> List<Move> {
     every move: Move { result.has(move) == (old self).calls_for(move, election) }
   }
 
+  // Each of the file's regions is answered for, whether or not it has a station.
+  claim if succeeds {
+    every region: Name {
+      if election.region_names.has(region) { @answers_for(region) }
+    }
+  }
+
   claim if succeeds { @audit_is_complete() }
   claim if (old self).audit_is_current() { @audit_is_current() }
 
