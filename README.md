@@ -192,8 +192,9 @@ Those hold of a data folder that began empty. The rules on confirmed stations, o
 - A declaration changes no report, no confirmed station, no total and no quota.
 - While a station's confirmed figures differ from its latest version's, its desk and the checkers each have one `MISMATCH` for it that hasn't lapsed, with those figures and that version. Otherwise they have none, and no other desk ever has one that hasn't lapsed. A lapse's reason, and the order of one change's notices, are only tested.
 - The audit has every station, in its own region, with the figures that it has now. Both of a region's sums cover exactly its stations that match or differ. A station is counted or listed only under its own region and check. That none is missed from a count or a list, and a list's order, are only tested.
+- `TOTAL`, `AUDIT` and `LIST` know every region in the election file, even one with no stations.
 
-Those are about what's saved, and also hold of a folder from before there was `DECLARE`. **That `AUDIT` and `LIST` answer for every region isn't proved,** and they don't for one that's emptied by the first start on such a folder ([REVIEWS.md](REVIEWS.md)). That no version changes, and that a desk gets only its own stations' notices of a mismatch, are also checked at run time.
+Those are about what's saved, and also hold of a folder from before there was `DECLARE`. That no version changes, and that a desk gets only its own stations' notices of a mismatch, are also checked at run time.
 
 **Moves** ([state.stet](src/state.stet), [move_facts.stet](src/move_facts.stet))
 - Once an election file is accepted, the broker has just its stations, each in the region that it gives. A start keeps all the rules above, and no request moves a station.

@@ -47,6 +47,12 @@ pub spec fn State.answers_for(self, region: Name) -> Bool {
   @results.totals.row(region) is not none and @audit.sums.row(region) is not none
 }
 
+spec fn State.keeps_regions_of(self, before: State) -> Bool {
+  every region: Name {
+    if before.answers_for(region) { @answers_for(region) }
+  }
+}
+
 // Each mismatch that was raised has lapsed, except for one if the audit has it now. The checkers
 // have that one, and so does just the desk of its station's region.
 spec fn State.mismatches_are_up_to_date(self) -> Bool {

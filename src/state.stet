@@ -114,6 +114,7 @@ pub fn State.adopt(edit self, election: Election) -> List<Move> {
 
   @check_stations(election)
   @check_regions(election)
+  @open_regions(election.region_names)
 
   var moves = List<Move>()
   spec before = self
@@ -131,6 +132,7 @@ pub fn State.adopt(edit self, election: Election) -> List<Move> {
       moves.has(move) == (before.calls_for(move, election) and not _rest.has(move.station))
     }
 
+    invariant @keeps_regions_of(before)
     invariant if before.results.add_up() { @results.add_up() }
     invariant if before.confirms_as_judged() { @confirms_as_judged() }
     invariant if before.feeds_add_up() { @feeds_add_up() }
@@ -177,6 +179,19 @@ fn State.check_regions(self, election: Election) {
   }
 }
 
+// A new region lacks a total and an audit, and one from before there was an audit lacks that.
+fn State.open_regions(edit self, regions: Set<Name>) {
+  claim @keeps_regions_of(old self)
+  claim every region: Name {
+    if regions.has(region) { @answers_for(region) }
+  }
+
+  for region in regions {
+    @results.open_region(region, @columns.size)
+    @audit.open_region(region, @columns.size)
+  }
+}
+
 // Adds a station to a region, or moves it there. Returns the region that it was in, which for a new
 // station is that one.
 fn State.place(edit self, code: Name, region: Name) -> Name {
@@ -187,6 +202,7 @@ fn State.place(edit self, code: Name, region: Name) -> Name {
     if other != code { @is_unchanged_at(old self, other) }
   }
 
+  claim @keeps_regions_of(old self)
   claim if (old self).results.add_up() { @results.add_up() }
   claim if (old self).confirms_as_judged() { @confirms_as_judged() }
   claim if (old self).feeds_add_up() { @feeds_add_up() }
@@ -197,8 +213,6 @@ fn State.place(edit self, code: Name, region: Name) -> Name {
     @mismatches_are_up_to_date()
   }
 
-  @results.open_region(region, @columns.size)
-  @audit.open_region(region, @columns.size)
   from = @enroll(code, region)
   if from != region { @move(code, region) }
   from

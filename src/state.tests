@@ -102,8 +102,7 @@ test "a station can't be dropped or only half moved, and the quorum and the colu
 }
 
 fn move_to_oti(edit state: State, code: Name) {
-  state.results.open_region("oti", 2)
-  state.audit.open_region("oti", 2)
+  state.open_regions(Set.of(["oti"]))
   state.move(code, "oti")
 }
 

@@ -114,10 +114,7 @@ pub State is saved_state.Stored {
       proved require if before.audit_is_current() { after.audit_is_current() }
       proved require if before.audit_is_current() { findings_are_for_own_desk }
       proved require if before.audit_is_complete() { after.audit_is_complete() }
-      proved require every region: Name {
-        if before.answers_for(region) { after.answers_for(region) }
-      }
-
+      proved require after.keeps_regions_of(before)
       proved require if before.audit_is_current() and before.mismatches_are_up_to_date() {
         after.mismatches_are_up_to_date()
       }
