@@ -2,19 +2,12 @@
 """With a certificate, the broker works over TLS and answers nothing in plain text."""
 import contextlib
 import socket
-import ssl
-import subprocess
-from support.broker import ADDRESS, Client, configure, running
+from support.broker import ADDRESS, Client, configure, configure_tls, running
 
-subprocess.run(
-    "openssl req -x509 -newkey rsa:2048 -nodes -days 2 -keyout key.pem -out certificate.pem"
-    " -subj /CN=localhost -addext subjectAltName=DNS:localhost".split(),
-    check=True, capture_output=True,
-)
-configure(["red"], {"volta": ["v1"]}, ["a", "b"])
+flags, tls = configure_tls()
+configure(["red"], {"volta": [f"v{n}" for n in range(1, 2_001)]}, ["a", "b"])
 
-with running("data", "--certificate", "certificate.pem", "--key", "key.pem"):
-    tls = ssl.create_default_context(cafile="certificate.pem")
+with running("data", *flags):
     desk = Client("volta", tls)
     desk.ask("FOLLOW 0")
     Client("a", tls).ask("REPORT v1 ama a p1 red=7 total=7")
@@ -25,3 +18,16 @@ with running("data", "--certificate", "certificate.pem", "--key", "key.pem"):
     plain.sendall(b"AUTH test-token-for-a\n")
     with contextlib.suppress(ConnectionResetError):
         assert b"OK" not in plain.recv(100)
+
+    for team in ["a", "b"]:
+        client = Client(team, tls)
+        client.socket.sendall("".join(f"REPORT v{n} {team} {team} {team} red=7 total=7\n" for n in range(2, 2_001)).encode())
+        assert all(client.read().startswith("OK recorded") for _ in range(1_999))
+
+    # This desk shuts down its side of the TCP connection without TLS's closing message.
+    desk = Client("volta", tls)
+    desk.socket.sendall(b"FOLLOW 0\nTOT")
+    socket.socket.shutdown(desk.socket, socket.SHUT_WR)
+    assert desk.read() == "OK following latest=2000"
+    numbers = [line.split()[0] for line in desk.lines]
+    assert numbers == [str(n) for n in range(1, 2_001)], f"the desk got {len(numbers)} notices"

@@ -4,6 +4,7 @@ import json
 import os
 import resource
 import socket
+import ssl
 import subprocess
 
 ADDRESS = ("127.0.0.1", int(os.environ["PORT"]))
@@ -17,6 +18,17 @@ def configure(columns, regions, teams):
         for role, names in enumerate([teams, regions, ["esi"]], 1):
             file.writelines(f"{name} {role} test-token-for-{name}\n" for name in names)
     os.chmod("tokens", 0o600)
+
+
+def configure_tls():
+    """Writes a certificate and its key. Returns the broker's flags, and a client's context."""
+    subprocess.run(
+        "openssl req -x509 -newkey rsa:2048 -nodes -days 2 -keyout key.pem -out certificate.pem"
+        " -subj /CN=localhost -addext subjectAltName=DNS:localhost".split(),
+        check=True, capture_output=True,
+    )
+    flags = ["--certificate", "certificate.pem", "--key", "key.pem"]
+    return flags, ssl.create_default_context(cafile="certificate.pem")
 
 
 @contextlib.contextmanager
