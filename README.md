@@ -220,4 +220,4 @@ It's only tested that those lines get written, that the right files are refused,
 - That replies and notices are delivered, and that an acknowledged report, strike or version is really on disk, through races, crashes and disk faults.
 - The slips, and the checkers' notices, which are compared with the model too.
 - That an older broker's data opens with its notices as they were.
-- Scripts run the built broker at its limits, short of memory or of connections, over TLS, with piped input, and on 41,000 stations with 200 teams reporting at once. Another declares 41,000 stations while teams report and desks keep asking, and times the reports. Another moves 100,000 stations in one start, a quarter of them confirmed, and [a slow one](slow/largest_move.sh) does so with all of them confirmed.
+- Scripts run the built broker at its limits, short of memory or of connections, with piped input over TLS and without it, and on 41,000 stations with 200 teams reporting at once. Another declares 41,000 stations while teams report and desks keep asking, and times the reports. Another moves 100,000 stations in one start, a quarter of them confirmed, and [a slow one](slow/largest_move.sh) does so with all of them confirmed.

@@ -3,6 +3,7 @@
 import cores
 import error
 import net
+import tls
 import server/config
 import server/listener
 import server/rules
@@ -49,7 +50,7 @@ pub fn handle_connection(edit connection: listener.Connection, roster: Roster) {
 // Fails with a Rejection if that should be the connection's last reply.
 fn converse(edit connection: listener.Connection, roster: Roster) {
   connection.mark_idle()
-  token = protocol.parse_sign_in(connection.read_line(max_line_size))
+  token = protocol.parse_sign_in(read_line(edit connection))
   caller = roster.identify(connection.socket, token)
   _place = Places.take_place(caller.name) else fail Rejection.busy
   connection.send("OK {caller.role.name}={caller.name}\n")
@@ -63,12 +64,25 @@ fn converse(edit connection: listener.Connection, roster: Roster) {
     line = if edit session.cursor is some(cursor) {
       send_notices_until_line(edit connection, edit cursor)
     } else {
-      connection.read_line(max_line_size)
+      read_line(edit connection)
     }
 
     reply = session.respond(line)
     connection.send("{reply}\n")
   }
+}
+
+fn read_line(edit connection: listener.Connection) -> List<u8> {
+  connection.read_line(max_line_size) catch reason {
+    fail if is_end_of_input(connection, reason) { listener.EndReason.closed } else { reason }
+  }
+}
+
+// A read is aborted if the client stops sending without TLS's closing message, since its last
+// message may have been cut short. That can do no harm here, as only whole lines are run.
+fn is_end_of_input(connection: listener.Connection, reason: listener.EndReason) -> Bool {
+  reason is :closed
+    or (reason is :aborted and Tls.ending(connection.socket) is some(:closed_without_notify))
 }
 
 fn send_notices_until_line(edit connection: listener.Connection, edit cursor: Cursor) -> List<u8> {
@@ -86,7 +100,9 @@ fn send_notices_until_line(edit connection: listener.Connection, edit cursor: Cu
     }
 
     connection.mark_idle()
-    line = connection.read_line_or(max_line_size, news.key, () => news.is_due()) catch :closed {
+    line = connection.read_line_or(max_line_size, news.key, () => news.is_due()) catch reason {
+      if not is_end_of_input(connection, reason) { fail reason }
+
       // The client has no more to say, but it may still be reading.
       send_backlog(edit connection, edit cursor)
       fail listener.EndReason.closed
