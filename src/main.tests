@@ -1130,7 +1130,7 @@ test "a station that isn't confirmed moves with its reports and versions, and no
   })
 }
 
-test "a confirmed station's tally and mismatch pass to its new desk, which hears of any dispute" {
+test "a confirmed station's tally and mismatch pass to its new desk, and both hear of a dispute" {
   mismatch = "MISMATCH station=v1 version=1 slips=swapped_columns:red/blue"
     + " | confirmed : {posted} | declared : {swapped}"
   with_server(() => {
@@ -1148,6 +1148,7 @@ test "a confirmed station's tally and mismatch pass to its new desk, which hears
       "2 {mismatch}",
       "3 WITHDRAWN station=v1 : {posted} | {empty_volta}",
       "4 LAPSED station=v1 version=1 reason=withdrawn",
+      "5 CONTESTED station=v1 : {posted}",
     ]
     expect feed_of("oti") == [
       "1 CONFIRMED station=v1 : {posted} | region=oti stations=1 : {posted}",
@@ -1288,16 +1289,20 @@ fn move_e001_back(edit regions: Map<Text, Text>) {
   expect send("esi", "HISTORY e001").starts_with("OK station=e001 versions=32\n")
 }
 
+fn move_all_night(edit regions: Map<Text, Text>) {
+  move_d10_to_oti(edit regions)
+  confirm_d10_in_oti()
+  move_two_stations_and_crash(edit regions)
+  leave_out_a_station_and_a_region(regions)
+  move_e001_back(edit regions)
+}
+
 test "stations move to another region, to a new one and back, and two starts are refused" {
   with_older_data(() => {
     declare_all_night()
     volta_had = feed_of("volta")
     var regions = first_regions()
-    move_d10_to_oti(edit regions)
-    confirm_d10_in_oti()
-    move_two_stations_and_crash(edit regions)
-    leave_out_a_station_and_a_region(regions)
-    move_e001_back(edit regions)
+    move_all_night(edit regions)
     expect volta_had.size == 23 and feed_of("volta") == volta_had
   })
 }
@@ -1312,6 +1317,64 @@ test "a station can move in the very start that gives an older broker's data its
     expect feed_of("oti") == ["1 CONFIRMED station=d1 : {sheet} | region=oti stations=1 : {sheet}"]
     expect feed_of("volta")[10..]
       == ["11 WITHDRAWN station=d1 : {sheet} | region=volta stations=1 : {sheet}"]
+  })
+}
+
+// ## A night's disputes, which go on from its moves
+
+fn feed_sizes() -> List<Int> {
+  ["volta", "oti", "bono", "esi"].map(name => feed_of(name).size)
+}
+
+fn dispute_d3_twice(edit regions: Map<Text, Text>) {
+  for station in ["d11", "d12", "d13"] { regions[station] = "volta" }
+  expect start_with(regions) == [] and feed_sizes() == [23, 1, 0, 27]
+
+  expect report("d3 efua hawks efua-photo {crossed}")
+    == "OK recorded report=5 adds_up=yes status=disputed"
+  expect send("volta", "TOTAL volta")
+    == "OK region=volta stations=2 : mensah=240 owusu=196 rejected=4 total=440"
+  expect send("hawks", "RETRACT d3 5").ends_with("status=pending")
+  expect report("d3 efua hawks efua-notes {crossed}").ends_with("status=disputed")
+  expect feed_of("volta")[23..] == ["24 CONTESTED station=d3 : {sheet}"]
+}
+
+fn correct_a_report_at_d11() {
+  _ = report("d11 ama eagles ama-photo {sheet}")
+  _ = report("d11 kofi lions kofi-photo {sheet}")
+  _ = send("lions", "RETRACT d11 2")
+  _ = report("d11 kofi lions kofi-photo {crossed}")
+  expect feed_of("volta")[26..] == ["27 CONTESTED station=d11 : {sheet}"]
+
+  _ = send("lions", "RETRACT d11 3")
+  _ = report("d11 kofi lions kofi-notes {sheet}")
+  _ = report("d11 efua hawks efua-photo {crossed}")
+  expect headlines("volta")[24..]
+    == ["CONFIRMED", "WITHDRAWN", "CONTESTED", "CONFIRMED", "DISPUTED"]
+}
+
+fn move_d12_and_dispute_it(edit regions: Map<Text, Text>) {
+  _ = report("d12 ama eagles ama-photo {sheet}")
+  _ = report("d12 kofi lions kofi-photo {sheet}")
+  regions["d12"] = "oti"
+  _ = start_with(regions)
+  expect headlines("volta")[29..] == ["CONFIRMED", "WITHDRAWN"]
+
+  _ = report("d12 efua hawks efua-photo {crossed}")
+  _ = send("hawks", "RETRACT d12 3")
+  expect feed_of("volta")[31..] == ["32 CONTESTED station=d12 : {sheet}"]
+  expect headlines("oti")[1..] == ["CONFIRMED", "DISPUTED", "CONFIRMED"]
+  expect feed_of("bono") == []
+}
+
+test "a desk hears once of a dispute after a withdrawal, a correction or a move" {
+  with_older_data(() => {
+    var regions = first_regions()
+    declare_all_night()
+    move_all_night(edit regions)
+    dispute_d3_twice(edit regions)
+    correct_a_report_at_d11()
+    move_d12_and_dispute_it(edit regions)
   })
 }
 
@@ -1341,6 +1404,23 @@ test "an emptied region has an audit and lists, whichever broker made that start
     }
 
     expect refusal("esi", "AUDIT nowhere") == "no_such_region"
+  })
+}
+
+test "a withdrawal that an earlier broker saved is contested by the next dispute to begin" {
+  with_volta_emptied(emptied_state_0, emptied_state_1, () => {
+    // D1 was disputed already.
+    expect report("d1 kojo owls kojo-photo {crossed}").ends_with("status=disputed")
+    expect feed_of("volta").size == 12 and feed_of("oti").size == 5
+
+    for station in ["d3", "d4"] { _ = report("{station} efua hawks efua-photo {crossed}") }
+    _ = send("hawks", "RETRACT d1 5")
+    expect send("owls", "RETRACT d1 6").ends_with("status=confirmed")
+    _ = report("d1 efua hawks efua-notes {crossed}")
+    expect feed_of("volta")[12..]
+      == ["13 CONTESTED station=d4 : {sheet}", "14 CONTESTED station=d1 : {sheet}"]
+    expect feed_of("oti")[5] == "6 CONTESTED station=d3 : {sheet}"
+    expect headlines("oti")[6..] == ["DISPUTED", "CONFIRMED", "DISPUTED"]
   })
 }
 
