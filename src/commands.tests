@@ -107,13 +107,15 @@ fn Model.total(self, region: Name) -> Text {
 // Edits a station's reports, and adds any notice that its desk is then owed.
 fn Model.change(edit self, station: Int, make_edit: fn(edit List<Heard>)) {
   was = confirmed_figures(@stations[station], @quorum)
+  was_disputed = credible_figures(@stations[station], @quorum).size > 1
   did_differ = @check(station) == "differs"
   @findings.clear()
   make_edit(edit @stations[station])
   now = confirmed_figures(@stations[station], @quorum)
+  is_disputed = credible_figures(@stations[station], @quorum).size > 1
+  if is_disputed and not was_disputed { @contest(station) }
   if was == now { return }
 
-  is_disputed = credible_figures(@stations[station], @quorum).size > 1
   if was is some(figures) {
     @announce(station, if is_disputed { "DISPUTED" } else { "WITHDRAWN" }, figures)
   }
@@ -124,6 +126,23 @@ fn Model.change(edit self, station: Int, make_edit: fn(edit List<Heard>)) {
   }
 
   @raise_any_mismatch(station)
+}
+
+// The headline and the figures of each notice of a station's tally.
+fn tally_notices(feed: [Text], station: Int) -> List<(Text, Text)> {
+  feed.filter_map(notice => {
+    [_, headline, subject, ":", red, blue, sum, ..] = notice.words().list() else return none
+    if subject != "station=v{station}" { return none }
+    ("{headline}", "{red} {blue} {sum}")
+  })
+}
+
+fn Model.contest(edit self, station: Int) {
+  for region in regions {
+    if tally_notices(@feeds.get(region) else [], station).last() is some(("WITHDRAWN", figures)) {
+      @tell(region, "CONTESTED station=v{station} : {figures}")
+    }
+  }
 }
 
 fn Model.announce(edit self, station: Int, headline: Str, figures: [Int; 3]) {
@@ -385,6 +404,19 @@ fn notices_for(state: State, feed: Feed, after: Int = 0) -> List<Text> {
   lines.lines().map(line => copy line)
 }
 
+// This goes by the desk's own feed, and not by the notices that the model gives.
+fn expect_desk_is_not_misled(feed: [Text], station: Int, is_disputed: Bool) {
+  told = tally_notices(feed, station)
+
+  // If it was ever given a tally, it knows of the dispute.
+  if is_disputed and told.last() is some((headline, _)) {
+    expect headline is "DISPUTED" | "CONTESTED"
+  }
+
+  // No other notice shows it figures that it wasn't given.
+  for index, (_, figures) in told { expect told[..index + 1].has(("CONFIRMED", figures)) }
+}
+
 test "each desk's notices, total, audit and lists always match the model" (
   seed: u64,
   needs_three: Bool,
@@ -412,6 +444,10 @@ test "each desk's notices, total, audit and lists always match the model" (
 
     for region in regions {
       notices = notices_for(state, :desk(region)).map(notice => without_slips(notice))
+      for number, heard in model.stations {
+        expect_desk_is_not_misled(notices, number, status_word(heard, quorum) == "disputed")
+      }
+
       expect notices == (model.feeds.get(region) else [])
       expect total(state, region) == "OK {model.total(region)}"
       expect audit_region(state, region) == model.audit(region)
