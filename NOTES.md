@@ -1,16 +1,16 @@
 # Notes
 
 ## Open questions
-- Should the desks be able to tell that a confirmed station has moved? The ticket on moves doesn't say what they hear, and rules 4, 5, 7 and 11 mean that the old desk has to give up the tally and any mismatch. For now it gets `WITHDRAWN` and `LAPSED … reason=withdrawn`, which its software already acts on, but which read as if the tally had lost a voice.
+- Should a desk hear of a dispute that began before there was `CONTESTED`? That notice goes out when a station becomes disputed, and never at a start. So where older data has a station that was withdrawn and is disputed already, its desk hears nothing unless that dispute ends and another begins, which falls short of rule 5. `LIST region waiting` and `LIST region unverified` show a checker which stations are disputed.
 
 ## Rules that must always hold
 1. No desk is given a reported tally until enough separate voices agree on it. Reports that share a team, source or observer, directly or by a chain of reports that aren't struck, are one voice. A struck report supports and joins nothing.
 2. Repeating or relaying a report never adds to its support. The one exception is that a strike may part relays that are already on file, which then count as separate voices.
 3. A tally whose parts don't add up to its total is never confirmed.
 4. Each regional total equals the sum of its currently confirmed stations, including after a dispute.
-5. A desk that was given a tally is told if it's later disputed, even if the desk was offline at the time.
+5. A desk that was given a tally is told if it's later disputed, even after a withdrawal or a move, and even if the desk was offline at the time.
 6. A report that the broker has acknowledged is never lost or altered, and a retraction is final.
-7. Nobody can speak for another team. Only checkers read reports, and a desk reads only its own region's figures.
+7. Nobody can speak for another team. Only checkers read reports, and a desk is told no figures of another region's station but those it was already given.
 8. A reply to a team gives away no figure or name in another team's report, beyond whether it matches one that the team sent.
 9. Only a checker can strike a report, and a strike is never undone or lost.
 10. No name has more connections signed in than the limit, and one that's under it is never refused because of it.
@@ -42,7 +42,7 @@
 - A disagreement compares the new report with one rival: for choice one that adds up, then the best supported, then the one that slips explain best.
 - The election and tokens files are read at startup, so revoking a token means deleting its line and restarting. A line with a role other than 1, 2 or 3 stops the broker from starting, and so does a name with two roles. The tokens file can't be a pipe.
 - The election is saved once all the files are accepted, even if the broker then can't listen. After that it may only gain stations and regions, and move stations between regions. Any other change to it stops the broker from starting. If several stations or regions are left out, the error names just the first.
-- A confirmed station takes its tally with it when it moves. Its old desk gets `WITHDRAWN` and its new one `CONFIRMED`, and only the new one hears of it from then on. If it differs, the old desk then gets `LAPSED` and the new one `MISMATCH`. The checkers get no notice of a move, so their `MISMATCH` stands.
+- A confirmed station takes its tally with it when it moves. Its old desk gets `WITHDRAWN` and its new one `CONFIRMED`, and from then on the old one hears of it only by one `CONTESTED`, if it's disputed. If it differs, the old desk then gets `LAPSED` and the new one `MISMATCH`. The checkers get no notice of a move, so their `MISMATCH` stands.
 - A region whose stations have all moved away stays in the election file, with an empty list, and keeps its desk and its feed. A new region needs a station.
 - A start makes its moves in the file's order, and logs them once they're all saved. So one that's killed just then may have made moves that it didn't log.
 - An election has at most 32 columns and 100,000 stations. A count is at most 999,999,999, and a request 4,096 bytes.

@@ -19,7 +19,7 @@ Stop the broker, list the station under its right region in the election file, a
 - The station keeps its reports, its status and its declared versions, so nobody sends anything again.
 - The region may be a new one. Give it a desk in the tokens file.
 - The file still has to list every station and region that the broker has, with the same quorum and columns, or the start is refused. If a region's last station moves away, keep the region with an empty list, as in `"volta": []`.
-- A confirmed station's tally goes with it. The old desk gets `WITHDRAWN`, and `LAPSED` for any mismatch, and the new one gets `CONFIRMED` and that `MISMATCH`. **Tell the old desk why,** since the notices don't. Any other station moves without a notice.
+- A confirmed station's tally goes with it. The old desk gets `WITHDRAWN`, and `LAPSED` for any mismatch, and the new one gets `CONFIRMED` and that `MISMATCH`. **Tell the old desk why,** since the notices don't. It gets `CONTESTED` if the station is later disputed. Any other station moves without a notice.
 - One start makes all of its moves or none. Moving 41,000 confirmed stations takes a few seconds. Moving the whole of the largest election takes about a minute, and four times the memory that its data took. With too little, the start stops, and the last accepted file still works.
 
 ## Choosing the connection limit
@@ -144,6 +144,7 @@ A **notice** begins with its number, which is what to pass to `FOLLOW` after rec
 | `CONFIRMED` | desks | The tally has joined the region's total. |
 | `DISPUTED` | desks | It has left the total, because a report contradicts it. |
 | `WITHDRAWN` | desks | It has left the total, because it no longer has enough voices, or its station has moved to another region. |
+| `CONTESTED` | desks | A station has become disputed, and this desk's latest notice of its tally was `WITHDRAWN`, even if the station has since moved away. It has just the tally that was withdrawn, as in `CONTESTED station=d11 : mensah=120 …`, and changes no total. It comes at most once for each withdrawal, and never from a start. |
 | `DISAGREEMENT` | checkers | A new report differs from another. Each difference is marked `swapped_columns`, `swapped_digits`, `wrong_digit`, `missing_digit` or `unexplained`. |
 | `UNBALANCED` | checkers | A report's parts don't add up to its total. |
 | `MERGED` | checkers | A report showed that separate voices are one. |
@@ -180,7 +181,7 @@ These go by the names in the reports on file. **They don't show that two people 
 **Saved data,** after every change ([state_facts.stet](src/state_facts.stet), [state_rules.stet](src/state_rules.stet))
 - Two reports are one voice just when a chain of reports that aren't struck joins them. A struck report is retracted, and is a voice by itself under its own number ([chain_lemmas.stet](src/chain_lemmas.stet)).
 - The confirmed stations are just those that their reports confirm, each with those figures and in its own region. Each figure in a region's total is the sum over them.
-- A notice of a tally joining or leaving a region's total is saved for that region's desk whenever that happens, and at no other time. So each desk is left holding just the tallies of the stations that are confirmed and in its region now. Once a tally has left its total, a desk isn't told of a later dispute over it.
+- A notice of a tally joining or leaving a region's total is saved for that region's desk whenever that happens, and at no other time. So each desk is left holding just the tallies of the stations that are confirmed and in its region now.
 - The running total in each of those notices is the one before, plus or minus that tally, and the latest is the region's total. No saved notice ever changes.
 - No report is dropped, altered or renumbered, and no retraction or strike is undone. The quorum and the columns stay fixed.
 - A `REPORT`, a `RETRACT`, a `STRIKE` or a `DECLARE` gets `OK` only once it has been carried out and the store says that the change is saved. If that fails, the reply is `ERR` ([talk.stet](src/talk.stet)).
@@ -216,7 +217,7 @@ It's only tested that those lines get written, that the right files are refused,
 
 **Only tested**
 - That a token signs in its owner with the role on its line, that the right callers are let in and their valid requests accepted, that the connection limit is the one that was set, and that a start with a bad file or limit saves nothing.
-- Reading and writing lines, so that a request means what it says and a notice shows what was saved. Each desk's whole feed, audit and lists are compared with a slow model, which also checks whether a notice says `DISPUTED` or `WITHDRAWN`.
+- Reading and writing lines, so that a request means what it says and a notice shows what was saved. Each desk's whole feed, audit and lists are compared with a slow model, which also checks whether a notice says `DISPUTED` or `WITHDRAWN`, and when `CONTESTED` is sent.
 - That replies and notices are delivered, and that an acknowledged report, strike or version is really on disk, through races, crashes and disk faults.
 - The slips, and the checkers' notices, which are compared with the model too.
 - That an older broker's data opens with its notices as they were.

@@ -22,11 +22,15 @@ fn Feed.notice(self, state: State, number: Int) -> Text {
     state.desk_feeds.row((named, number))?.news == some(:bulletin(news))
   }
 
-  // A desk is only sent a finding from its own feed.
+  // A desk is only sent a finding or a contest from its own feed.
   claim before wording.finding(news) {
     if self is :desk(region) {
       state.desk_feeds.row((region, number))?.news == some(:finding(news))
     }
+  }
+
+  claim before wording.contest(news) {
+    self is :desk(region) and state.desk_feeds.row((region, number))?.news == some(:contest(news))
   }
 
   match self {
@@ -35,6 +39,7 @@ fn Feed.notice(self, state: State, number: Int) -> Text {
       match notice.news {
         :bulletin(bulletin) => wording.bulletin(region, bulletin, state.columns)
         :finding(finding) => wording.finding(finding, state.columns)
+        :contest(contest) => wording.contest(contest, state.columns)
       }
     }
     :checkers => {

@@ -36,6 +36,7 @@ spec fn DeskNews.station(self) -> Name {
   match self {
     :bulletin(news) => news.station
     :finding(:raised(found) | :lapsed(found, _)) => found.station
+    :contest(news) => news.station
   }
 }
 
@@ -50,6 +51,7 @@ spec fn State.may_tell(self, desk: Name, news: DeskNews, to: Name) -> Bool {
       some(compared) => desk == compared.region and compared.declared is not none
       none => @declarations.row(found.station) is not none
     }
+    :contest(_) => false
   }
 }
 

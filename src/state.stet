@@ -26,7 +26,10 @@ pub data Station { region: Name, evidence: Evidence = Evidence() }
 // it's because its station has moved.
 pub data Bulletin { station: Name, status: Status, tally: Tally, total: Total }
 
-pub type DeskNews = bulletin(Bulletin) | finding(Finding)
+// Tells a desk that a station is disputed, when this tally had been withdrawn from it already.
+pub data Contest { station: Name, tally: Tally }
+
+pub type DeskNews = bulletin(Bulletin) | finding(Finding) | contest(Contest)
 pub type CheckerNews = alert(Alert) | finding(Finding)
 
 // A feed's rows used to be bare bulletins or alerts, and only a record can be upgraded from those.
@@ -43,7 +46,20 @@ pub CheckerNotice is store.Row {
   fn upgrade(take old: Alert) -> CheckerNotice { CheckerNotice { news: :alert(old) } }
 }
 
-pub type DeskFeeds = store.Table<(Name, Int), DeskNotice>
+// Finds the notices of a station's tally, in every desk's feed.
+pub data ByStation { station: store.Index<Name> }
+
+pub ByStation is store.Indexes<(Name, Int), DeskNotice> {
+  fn add_keys(edit self, _id: (Name, Int), notice: DeskNotice) {
+    match notice.news {
+      :bulletin(news) => @station.add(news.station)
+      :contest(news) => @station.add(news.station)
+      :finding(_) => {}
+    }
+  }
+}
+
+pub type DeskFeeds = store.Table<(Name, Int), DeskNotice, store.InMemory, ByStation>
 
 pub type State {
   pub readonly quorum: Quorum = 2,
@@ -234,8 +250,8 @@ fn State.enroll(edit self, code: Name, region_if_new: Name) -> Name {
   region
 }
 
-// Puts a station in another region, along with any tally and mismatch that it has. Its old desk
-// hears no more of it, so both are taken back there. The checkers' mismatch is still true.
+// Puts a station in another region, along with any tally and mismatch that it has. Both are taken
+// back from its old desk. The checkers' mismatch is still true.
 fn State.move(edit self, code: Name, region: Name) {
   proved require @would_move(code, region)
 
@@ -422,7 +438,7 @@ fn State.publish(edit self, region: Name, finding: Finding) {
 }
 
 // Saves a station whose reports have changed, brings the results into line with it, and tells its
-// region's desk of any difference. Returns the station's new status.
+// desks of any difference. Returns the station's new status.
 fn State.revise(edit self, code: Name, station: Station) -> Status {
   proved require @stations.row(code)?.region == station.region
 
@@ -431,8 +447,10 @@ fn State.revise(edit self, code: Name, station: Station) -> Status {
   claim if (old self).desks_are_up_to_date() { @desks_are_up_to_date() }
   claim if (old self).mismatches_are_up_to_date() { @mismatches_are_up_to_date() }
 
-  @stations.put(code, station)
   judged = verdict.judge(station.evidence, @quorum)
+  if judged is :disputed and @verdict(code) is not :disputed { @contest(code) }
+
+  @stations.put(code, station)
   if @results.confirmed.get(code) is some(released) {
     if judged == :confirmed(released.tally) { return :confirmed }
     @take_back(code, released, if judged is :pending { :pending } else { :disputed })
@@ -444,6 +462,30 @@ fn State.revise(edit self, code: Name, station: Station) -> Status {
   }
 
   judged.status()
+}
+
+// Tells of a new dispute each desk whose latest notice of the station's tally withdrew it.
+fn State.contest(edit self, code: Name) {
+  claim if (old self).feeds_add_up() { @feeds_add_up() }
+  claim if (old self).desks_are_up_to_date() { @desks_are_up_to_date() }
+  claim if (old self).mismatches_are_up_to_date() { @mismatches_are_up_to_date() }
+
+  for region, number in latest_notices(@desk_feeds, code) {
+    notice = @desk_feeds.get((region, number)) else panic("the index has only saved rows")
+    if notice.news is :bulletin(news) and news.status is :pending {
+      append(edit @desk_feeds, region, :contest(Contest { station: code, tally: news.tally }))
+    }
+  }
+}
+
+// The number of each desk's latest notice of a station's tally, if it has had one.
+fn latest_notices(feeds: DeskFeeds, code: Name) -> Map<Name, Int> {
+  var numbers = Map<Name, Int>()
+  for (region, number) in feeds.all_with_key(it => it.station, code).keys() {
+    numbers[region] = max(number, numbers.get(region) else number)
+  }
+
+  numbers
 }
 
 fn State.release(edit self, code: Name, outcome: Confirmed) {

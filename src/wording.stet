@@ -7,7 +7,7 @@ import ./findings { Finding }
 import ./names { Name }
 import ./results { Total }
 import ./slips { Slip }
-import ./state { Bulletin }
+import ./state { Bulletin, Contest }
 import ./tally { Tally }
 import ./verdict { Status }
 
@@ -87,6 +87,10 @@ fn label(figure: Size, columns: [Name]) -> Str {
 pub fn bulletin(region: Name, news: Bulletin, columns: [Name]) -> Text {
   station = "station={news.station} : {tally(news.tally, columns)}"
   "{headline(news.status)} {station} | {total(region, news.total, columns)}"
+}
+
+pub fn contest(news: Contest, columns: [Name]) -> Text {
+  "CONTESTED station={news.station} : {tally(news.tally, columns)}"
 }
 
 table headline(status: Status) -> Str {
