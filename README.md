@@ -153,7 +153,7 @@ A **notice** begins with its number, which is what to pass to `FOLLOW` after rec
 | `MISMATCH` | both | A station has come to differ from what was declared. It has both tallies, and the slips as in `DISAGREEMENT`. |
 | `LAPSED` | both | That mismatch is taken back, because the tally was `disputed` or `withdrawn`, or the version was `replaced`. If a new version differs too, its own `MISMATCH` follows. When a station moves, only its old desk gets this, as `withdrawn`. |
 
-Those last two come after any other notices of the same change.
+Those last two come after any other notices of the same change. When a start moves several stations, that's true only of each station's own, so one station's `LAPSED` may come before another's `WITHDRAWN`.
 
 [NOTES.md](NOTES.md) says exactly what counts as a dispute, and has the limits.
 
