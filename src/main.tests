@@ -1367,7 +1367,41 @@ fn move_d12_and_dispute_it(edit regions: Map<Text, Text>) {
   expect feed_of("bono") == []
 }
 
-test "a desk hears once of a dispute after a withdrawal, a correction or a move" {
+fn refuse_kofi_at_d13_and_crash() {
+  _ = report("d13 yaw hawks kofi-photo {crossed}")
+  _ = send("hawks", "RETRACT d13 1")
+  _ = report("d13 ama eagles ama-photo {sheet}")
+  _ = report("d13 kojo owls kojo-photo {sheet}")
+  expect report("d13 kofi lions kofi-photo {crossed}").starts_with("ERR retracted ")
+  if each(true, false) { scenarios.kill() } else { power_loss() }
+  start([])
+  for name in teams + others { reconnect(name) }
+
+  for names in ["kofi lions kofi-photo", "adjoa lions yaw", "yaw hawks kofi-photo"] {
+    expect feed_of("esi")[37..] == [
+      "38 REFUSED station=d13 status=confirmed blocked_by=1"
+        + " | observer=kofi team=lions source=kofi-photo : {crossed}",
+    ]
+    expect report("d13 {names} {crossed}").starts_with("ERR retracted ")
+  }
+
+  expect feed_sizes() == [33, 4, 0, 38]
+  expect send("esi", "SHOW d13").contains(" status=confirmed reports=3\n")
+}
+
+fn refuse_abla_and_hear_kofi() {
+  _ = send("esi", "STRIKE d13 1")
+  expect report("d13 abla snakes yaw {crossed}").starts_with("ERR retracted ")
+  expect feed_of("esi")[39..] == [
+    "40 REFUSED station=d13 status=confirmed blocked_by=1"
+      + " | observer=abla team=snakes source=yaw : {crossed}",
+  ]
+  expect report("d13 kofi lions kofi-notes {crossed}")
+    == "OK recorded report=4 adds_up=yes status=disputed"
+  expect feed_of("volta")[33].starts_with("34 DISPUTED station=d13 ")
+}
+
+test "desks hear once of disputes after withdrawals, and checkers once of refused dissent" {
   with_older_data(() => {
     var regions = first_regions()
     declare_all_night()
@@ -1375,6 +1409,8 @@ test "a desk hears once of a dispute after a withdrawal, a correction or a move"
     dispute_d3_twice(edit regions)
     correct_a_report_at_d11()
     move_d12_and_dispute_it(edit regions)
+    refuse_kofi_at_d13_and_crash()
+    refuse_abla_and_hear_kofi()
   })
 }
 
