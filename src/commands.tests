@@ -61,12 +61,16 @@ fn confirmed_figures(heard: [Heard], quorum: Int) -> [Int; 3]? {
   if only[0] + only[1] == only[2] and voices_for(heard, only) >= quorum { only } else { none }
 }
 
-fn hear(edit heard: List<Heard>, report: Heard) {
-  is_stale = heard.any(earlier => {
-    not earlier.stands and earlier.figures == report.figures and is_from(report, earlier)
-  })
+fn blocks(earlier: Heard, report: Heard) -> Bool {
+  not earlier.stands and earlier.figures == report.figures and is_from(report, earlier)
+}
 
-  if not is_stale { heard.push_unique(report) }
+fn is_refused(heard: [Heard], report: Heard) -> Bool {
+  not heard.has(report) and heard.any(earlier => blocks(earlier, report))
+}
+
+fn hear(edit heard: List<Heard>, report: Heard) {
+  if not is_refused(heard, report) { heard.push_unique(report) }
 }
 
 // Returns whether that changed the report.
@@ -88,6 +92,8 @@ type Model {
   feeds: Map<Name, List<Text>> = Map(),
   // What the latest request gave rise to, which the checkers are owed as well as the desk.
   findings: List<Text> = [],
+  // The station, team and blocking report of each refusal that the checkers have heard of.
+  refusals: Set<(Int, Text, Int)> = Set(),
 }
 
 fn written(figures: [Int; 3]) -> Text { "red={figures[0]} blue={figures[1]} total={figures[2]}" }
@@ -311,6 +317,19 @@ fn owed_to_checkers(heard: [Heard], quorum: Int) -> List<List<Text>> {
   owed
 }
 
+// The notice that the checkers are owed, if any, should this report be refused.
+fn Model.refuse(edit self, station: Int, report: Heard) -> Text? {
+  heard = @stations[station]
+  if not is_refused(heard, report) { return none }
+  if heard.any(earlier => blocks(earlier, report) and earlier.team == report.team) { return none }
+  number = 1 + try heard.find_where(earlier => blocks(earlier, report))
+  if not @refusals.add((station, report.team, number)) { return none }
+
+  Heard { observer, team, source, figures, .. } = report
+  "REFUSED station=v{station} status={status_word(heard, @quorum)} blocked_by={number}"
+    + " | observer={observer} team={team} source={source} : {written(figures)}"
+}
+
 // ## The comparison
 
 // Most reports agree, and names overlap now and then, so that stations go in and out of the total.
@@ -493,6 +512,7 @@ test "the checkers' notices always match the model" (seed: u64, needs_three: Boo
       had = heard.size
       hear(edit heard, report)
       if heard.size > had { owed = owed_to_checkers(heard, quorum) }
+      if model.refuse(0, report) is some(notice) { owed.push([notice]) }
       model.change(0, reports => reports = copy heard)
       _ = file_report(edit state, "v0", report.as_report()) catch :retracted {}
     }
@@ -502,6 +522,51 @@ test "the checkers' notices always match the model" (seed: u64, needs_three: Boo
     expect notices.size == owed.size
     for index, notice in notices {
       expect owed[index].any(choice => without_slips(notice) == "{latest + index + 1} {choice}")
+    }
+  }
+}
+
+// All that the desks and the checkers can see, but for the checkers' feed, and the teams' quotas.
+fn all_but_the_checkers_feed(state: State) -> List<Text> {
+  reports_and_versions(state)
+    + regions.flat_map(region => notices_for(state, :desk(region)) + [total(state, region)])
+    + state.reports_by_team.all().to_list().map(((team, sent)) => "{team}={sent}")
+}
+
+// With so few names, most reports come to be blocked, often by several of different teams.
+test "checkers hear of just the refusals that they're owed, and a refusal changes nothing else" (
+  seed: u64,
+) {
+  var rng = random.new(seed), model = Model { quorum: 2 }, state = State()
+  _ = state.adopt(election_for(model))
+
+  for _ in 0..60 {
+    station = rng.below(2)
+    filed = model.stations[station].size
+    if rng.below(4) == 0 and filed > 0 {
+      (index, is_strike) = (rng.below(filed), rng.below(2) == 0)
+      model.change(station, heard => { _ = heard[index].set_aside(is_strike) })
+      set_aside(edit state, "v{station}", index + 1, is_strike)
+      continue
+    }
+
+    report = Heard {
+      ..draw_report(edit rng, station),
+      observer: "o{rng.below(4)}",
+      team: "t{rng.below(4)}",
+      source: "{["p", "o", "t"][rng.below(3)]}{rng.below(3)}",
+    }
+
+    (had, latest) = (all_but_the_checkers_feed(state), Feed.checkers.latest(state))
+    reply = file_report(edit state, "v{station}", report.as_report()) catch e { e.reply() }
+    if is_refused(model.stations[station], report) {
+      expect reply == Rejection.retracted.reply()
+      expect all_but_the_checkers_feed(state) == had
+      owed = model.refuse(station, report).map(notice => "{latest + 1} {notice}")
+      expect notices_for(state, :checkers, after: latest).join("\n") == (owed else "")
+    } else {
+      expect reply.starts_with("OK ")
+      model.change(station, heard => hear(edit heard, report))
     }
   }
 }
