@@ -20,6 +20,7 @@
 14. A station is in exactly one region: the one that the latest accepted election file gives it.
 15. A move never loses or alters a report or a declared version, and never changes a station's status.
 16. A start makes all of its moves or none, even if it's refused or killed.
+17. A refused report changes no voice, status or total.
 
 ## Other rules
 - Names ignore case. They're 1 to 64 ASCII letters, digits, hyphens, underscores or dots.
@@ -29,7 +30,7 @@
 - One report of other figures that add up disputes a station, whether it comes before or after the others agree, until it's retracted or struck. So one team can hold a station back, but can't confirm one alone.
 - Figures that don't add up dispute a station only once as many voices give them as would confirm a tally, since the posted sheet may really say that. Until then they're taken for a slip, and only the checkers hear of them. If those voices later prove to be one, the dispute ends.
 - An observer's second report doesn't replace the first. If they differ and both add up, they dispute the station.
-- A retraction is final, and covers one report. Relays of it that are already on file stand until they're retracted too. A later report of the same figures from the same source is refused, so standing by them again takes a new source.
+- A retraction is final, and covers one report. Relays of it that are already on file stand until they're retracted too. A later report of the same figures from the same source is refused, so standing by them again takes a new source. That holds even if the retracted report is another team's, and the checkers then get `REFUSED`.
 - A struck report is a retracted one in all but its links. Striking or retracting it again gets that request's usual `OK`, changes nothing and sends no notice.
 - A team is told the station's status in each reply, since a volunteer who hears `disputed` can recheck the sheet on the spot. That lets it test a guess: if another team has reported, the right figures give `confirmed` and others give `disputed`. `ERR retracted` likewise shows a right guess at retracted figures. Each wrong guess is filed under the team's name, so it gets at most 32 for a station, and checkers hear of any that differs from a report that stands. Report numbers also show how many reports a station has.
 - Desks aren't warned if the data folder is replaced, and notice numbers are then used again. A `FOLLOW` is only refused if its number is past the end of the feed.

@@ -150,6 +150,7 @@ A **notice** begins with its number, which is what to pass to `FOLLOW` after rec
 | `MERGED` | checkers | A report showed that separate voices are one. |
 | `RETRACTED` | checkers | A report was set aside, and by whom. |
 | `STRUCK` | checkers | A report was struck, and by whom. It's the only notice that they get of a strike, apart from a `MISMATCH` or a `LAPSED`. |
+| `REFUSED` | checkers | A report wasn't filed, because it repeats the figures and source of other teams' retracted or struck reports. `blocked_by` is the lowest of their numbers. [See below.](#when-another-teams-report-blocks-a-volunteers) |
 | `MISMATCH` | both | A station has come to differ from what was declared. It has both tallies, and the slips as in `DISAGREEMENT`. |
 | `LAPSED` | both | That mismatch is taken back, because the tally was `disputed` or `withdrawn`, or the version was `replaced`. If a new version differs too, its own `MISMATCH` follows. When a station moves, only its old desk gets this, as `withdrawn`. |
 
@@ -164,6 +165,16 @@ The broker can't tell a false link from a true one, so a checker has to find out
 - **Strike** a report whose names are false, such as one that gives as its source a team that it never heard from. That can join separate voices, and so withdraw a station or end a dispute. A `MERGED` notice often points to it. The station's voices and status are then worked out again without the report, and `SHOW` gives it its own number as its voice. A report that's already retracted can still be struck.
 
 **A struck report's relays may then count as separate voices,** and could confirm a tally that only one person saw. So look for them with `SHOW`, and retract them first.
+
+## When another team's report blocks a volunteer's
+**The broker can't tell whose a source is, so one team can get another's report refused.** Say that hawks give `kofi-photo` as their source, and retract that report. Kofi's own report of those figures from that photo then gets `ERR retracted`, and disputes nothing. Striking the hawks' report doesn't lift that. The checkers get:
+
+    REFUSED station=d13 status=confirmed blocked_by=1 | observer=kofi team=lions source=kofi-photo : mensah=98 owusu=120 rejected=2 total=220
+
+- **The checker** should ring the volunteer, and look up the `blocked_by` report with `SHOW`. If its names are false, strike it, or it will join the two teams' voices. If the volunteer was only relaying it, the refusal was right.
+- **The volunteer,** if they saw the sheet themselves, should report again under a source that's theirs and is new to the station, such as `kofi-notes`. It can't be the blocking report's observer or team either. Nobody should rename a source that they only relayed.
+
+The notice is saved before the reply, and sent once for each station, team and `blocked_by`, so a teammate who's blocked by the same report isn't named. None is sent if one of the team's own reports blocks it too, or if it's refused for any other reason. The refused report isn't filed, links nothing and uses no quota.
 
 ## What's proved
 `stet prove` checks these for every input. They take the storage library on trust, and say nothing of a request that panics, which saves nothing. They begin once a file or a line has been read, so **that the broker uses the quorum, columns and regions written in the election file is only tested.**

@@ -1,5 +1,5 @@
 // Decides what the checkers should hear about.
-import ./evidence { Evidence }
+import ./evidence { Evidence, Report }
 import ./names { Name }
 import ./slips
 import ./tally { Tally }
@@ -14,6 +14,10 @@ pub type Cause =
   | merged                    // It showed that what had been separate voices are one.
   | retracted(caller: Name)
   | struck(checker: Name)
+
+// A report that isn't on file, because it relays another team's that was retracted or struck.
+// `blocked_by` is that one's number.
+pub data Refusal { station: Name, status: Status, blocked_by: Int, report: Report }
 
 // Why the newest report needs a checker's attention. `before` is the evidence without it.
 pub fn causes(before: Evidence, after: Evidence) -> List<Cause> {

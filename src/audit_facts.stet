@@ -65,7 +65,7 @@ spec fn State.mismatches_are_up_to_date(self) -> Bool {
   }
 }
 
-spec fn open_for_checkers(feed: store.Table<Int, CheckerNotice>, found: Mismatch) -> Int {
+spec fn open_for_checkers(feed: CheckerFeed, found: Mismatch) -> Int {
   opaque
   feed.sum(notice => notice.news.opens(found))
 }

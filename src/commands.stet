@@ -10,11 +10,16 @@ import ./state { State }
 import ./wording
 
 pub fn file_report(edit state: State, code: Name, report: Report) -> Text {
-  claim if succeeds {
+  claim if succeeds and result != Rejection.retracted.reply() {
     state.reports_at(code).entries.any(entry => entry.report == report and not entry.is_retracted)
   }
 
-  receipt = state.file(code, report)
+  receipt = state.file(code, report) catch :retracted {
+    // This refusal has something to save, so it's a reply and not a failure.
+    state.refuse(code, report)
+    return Rejection.retracted.reply()
+  }
+
   outcome = if receipt.is_new { "recorded" } else { "repeat" }
   adds_up = wording.yes_or_no(report.tally.adds_up())
   "OK {outcome} report={receipt.number} adds_up={adds_up} {status(state, code)}"

@@ -458,7 +458,7 @@ test "each desk's notices, total, audit and lists always match the model" (
     } else {
       report = draw_report(edit rng, station)
       model.change(station, heard => hear(edit heard, report))
-      _ = file_report(edit state, "v{station}", report.as_report()) catch :retracted {}
+      _ = file_report(edit state, "v{station}", report.as_report())
     }
 
     for region in regions {
@@ -514,7 +514,7 @@ test "the checkers' notices always match the model" (seed: u64, needs_three: Boo
       if heard.size > had { owed = owed_to_checkers(heard, quorum) }
       if model.refuse(0, report) is some(notice) { owed.push([notice]) }
       model.change(0, reports => reports = copy heard)
-      _ = file_report(edit state, "v0", report.as_report()) catch :retracted {}
+      _ = file_report(edit state, "v0", report.as_report())
     }
 
     for finding in model.findings { owed.push([finding]) }
@@ -558,7 +558,7 @@ test "checkers hear of just the refusals that they're owed, and a refusal change
     }
 
     (had, latest) = (all_but_the_checkers_feed(state), Feed.checkers.latest(state))
-    reply = file_report(edit state, "v{station}", report.as_report()) catch e { e.reply() }
+    reply = file_report(edit state, "v{station}", report.as_report())
     if is_refused(model.stations[station], report) {
       expect reply == Rejection.retracted.reply()
       expect all_but_the_checkers_feed(state) == had

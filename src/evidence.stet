@@ -36,6 +36,9 @@ pub data Entry { report: Report, voice: Int, is_retracted: Bool = false, is_stru
 
 fn Entry.links(self, other: Report) -> Bool { not @is_struck and @report.is_linked_to(other) }
 
+// A copy that arrives late mustn't bring back what was retracted.
+fn Entry.blocks(self, later: Report) -> Bool { @is_retracted and later.relays(@report) }
+
 pub fn Entry.backs(self, tally: Tally) -> Bool { not @is_retracted and @report.tally == tally }
 
 // Entries are never removed, and a report's number is its position, counting from 1.
@@ -231,10 +234,7 @@ pub fn Evidence.file(edit self, report: Report) -> Receipt {
   // of guesses at another's figures, and leave no trace.
   @check_room_for(report.team)
 
-  // A copy that arrives late mustn't bring back what was retracted.
-  if @entries.any(entry => entry.is_retracted and report.relays(entry.report)) {
-    fail Rejection.retracted
-  }
+  if @entries.any(entry => entry.blocks(report)) { fail Rejection.retracted }
 
   @entries = with_report(@entries, report)
   Receipt { number: @entries.size, is_new: true }
@@ -243,6 +243,15 @@ pub fn Evidence.file(edit self, report: Report) -> Receipt {
 // Returns none unless this very report is on file and stands.
 pub fn Evidence.number_of(self, report: Report) -> Int? {
   1 + try @entries.find_where(entry => entry.report == report and not entry.is_retracted)
+}
+
+// The number of the first report that blocks this one, unless one of its own team's does too.
+pub fn Evidence.blocked_by_others(self, report: Report) -> Int? {
+  if @entries.any(entry => entry.blocks(report) and entry.report.team == report.team) {
+    return none
+  }
+
+  1 + try @entries.find_where(entry => entry.blocks(report))
 }
 
 // Adds a report, and merges the voices that it's linked to.

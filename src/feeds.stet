@@ -50,6 +50,7 @@ fn Feed.notice(self, state: State, number: Int) -> Text {
           wording.alert(alert, station.evidence.entries, state.columns)
         }
         :finding(finding) => wording.finding(finding, state.columns)
+        :refusal(refusal) => wording.refusal(refusal, state.columns)
       }
     }
   }

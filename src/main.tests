@@ -1527,6 +1527,8 @@ test "a team that can't file a report can't test guesses at a retracted one" {
     for guess in [swapped, posted] {
       expect refusal("b", "REPORT v1 kofi b a {guess}") == "over_quota"
     }
+
+    expect not headlines("esi").has("REFUSED")
   })
 }
 
@@ -1781,6 +1783,36 @@ test "whatever fails, a strike is saved whole or not at all, and it's safe to se
     expect send("esi", "STRIKE d1 4") == "OK struck report=4 status=confirmed"
     expect headlines("volta") == ["CONFIRMED", "WITHDRAWN", "CONFIRMED"]
     expect headlines("esi") == ["MERGED", "STRUCK"]
+  })
+}
+
+test "when a team's volunteers are refused at once, the checkers hear of just one" {
+  with_server(() => {
+    _ = send("b", "REPORT v1 kofi b p1 {posted}\nRETRACT v1 1")
+    sign_in_as("yaw", "a")
+    replies = simulate(only: [], () => {
+      tasks.map(
+        ["a", "yaw"],
+        volunteer => refusal(volunteer, "REPORT v1 {volunteer} a p1 {posted}"),
+      )
+    })
+
+    expect replies.all(reply => reply == "retracted")
+    expect headlines("esi") == ["RETRACTED", "REFUSED"]
+  })
+}
+
+test "whatever fails, the checkers' notice is saved before a refusal, and it's safe to send again" {
+  with_server(() => {
+    _ = send("b", "REPORT v1 kofi b p1 {posted}\nRETRACT v1 1")
+    dissent = "REPORT v1 ama a p1 {posted}"
+    reply = simulate(() => refusal("a", dissent))
+
+    power_loss()
+    restart()
+    expect headlines("esi").has("REFUSED") or reply != "retracted"
+    expect refusal("a", dissent) == "retracted"
+    expect headlines("esi") == ["RETRACTED", "REFUSED"]
   })
 }
 

@@ -3,7 +3,7 @@ part state_facts, audit_facts, move_facts, state_rules
 
 import server/saved_state
 import server/store
-import ./alerts { Alert, Cause }
+import ./alerts { Alert, Cause, Refusal }
 import ./audit { Audit, Comparison }
 import ./declarations { Declaration, History }
 import ./election { Election, InvalidElection, Quorum }
@@ -30,7 +30,7 @@ pub data Bulletin { station: Name, status: Status, tally: Tally, total: Total }
 pub data Contest { station: Name, tally: Tally }
 
 pub type DeskNews = bulletin(Bulletin) | finding(Finding) | contest(Contest)
-pub type CheckerNews = alert(Alert) | finding(Finding)
+pub type CheckerNews = alert(Alert) | finding(Finding) | refusal(Refusal)
 
 // A feed's rows used to be bare bulletins or alerts, and only a record can be upgraded from those.
 pub data DeskNotice { news: DeskNews }
@@ -61,6 +61,19 @@ pub ByStation is store.Indexes<(Name, Int), DeskNotice> {
 
 pub type DeskFeeds = store.Table<(Name, Int), DeskNotice, store.InMemory, ByStation>
 
+// The checkers hear of a refusal once for each station, team and blocking report.
+pub data ByRefusal { refusal: store.Index<(Name, Name, Int)> }
+
+pub ByRefusal is store.Indexes<Int, CheckerNotice> {
+  fn add_keys(edit self, _number: Int, notice: CheckerNotice) {
+    if notice.news is :refusal(news) {
+      @refusal.add_unique((news.station, news.report.team, news.blocked_by))
+    }
+  }
+}
+
+pub type CheckerFeed = store.Table<Int, CheckerNotice, store.InMemory, ByRefusal>
+
 pub type State {
   pub readonly quorum: Quorum = 2,
   pub readonly columns: List<Name> = [],
@@ -71,7 +84,7 @@ pub type State {
   pub readonly audit: Audit = Audit(),
   // Each region's notices are numbered from 1, and so are the checkers'.
   pub readonly desk_feeds: DeskFeeds = store.Table(),
-  pub readonly checker_feed: store.Table<Int, CheckerNotice> = store.Table(),
+  pub readonly checker_feed: CheckerFeed = store.Table(),
 }
 
 pub State is store.Tables {
@@ -370,6 +383,16 @@ pub fn State.file(edit self, code: Name, report: Report) -> Receipt {
 
   @recheck(code, findings.lapse_for(status))
   receipt
+}
+
+// Follows up a report that `file` has refused as retracted. The broker can't tell whose its source
+// really is, so if only other teams' reports block it, the checkers are told.
+pub fn State.refuse(edit self, code: Name, report: Report) {
+  blocked_by = @station(code).evidence.blocked_by_others(report) else return
+  if @checker_feed.count_by(it => it.refusal, (code, report.team, blocked_by)) > 0 { return }
+
+  status = @verdict(code).status()
+  @add_for_checkers(:refusal(Refusal { station: code, status, blocked_by, report }))
 }
 
 // Gives the store something to save, and leaves the team's count of reports as it is.

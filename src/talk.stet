@@ -134,19 +134,25 @@ fn Session.respond(edit self, line: [u8]) -> Text {
       or any Rejection.reply returned reply { reply == result }
   }
 
-  @run(protocol.parse(line, database.state().columns)) catch e {
+  answer = @run(protocol.parse(line, database.state().columns)) catch e {
     match e {
       // The client may be speaking another protocol, so its later lines mustn't be run.
       Rejection(:unknown_command) => fail Rejection.unknown_command
-      // A wrong guess at retracted figures goes unfiled if the store can't save it, so a right one
-      // then has to get the same reply.
-      Rejection(:retracted) if not can_file_for(@caller.name) => Rejection.try_again.reply()
       Rejection(reason) => reason.reply()
       error.Error(failure) => {
         Log.line("can't save a change: {failure}")
         Rejection.try_again.reply()
       }
     }
+  }
+
+  // A wrong guess at retracted figures goes unfiled if the store can't save it, so a right one then
+  // has to get the same reply.
+  is_right_guess = answer == Rejection.retracted.reply()
+  if is_right_guess and not can_file_for(@caller.name) {
+    Rejection.try_again.reply()
+  } else {
+    answer
   }
 }
 

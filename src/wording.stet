@@ -1,5 +1,5 @@
 // How the broker's data is written in replies. A value is always one word, after its label.
-import ./alerts { Alert }
+import ./alerts { Alert, Refusal }
 import ./audit { Check, Sums }
 import ./declarations { Declaration }
 import ./evidence { Entry, Report }
@@ -54,6 +54,11 @@ pub fn alert(news: Alert, entries: [Entry], columns: [Name]) -> Text {
       "DISAGREEMENT {station} slips={likely} | {subject} | report={number} {report(rival, columns)}"
     }
   }
+}
+
+pub fn refusal(news: Refusal, columns: [Name]) -> Text {
+  station = "station={news.station} status={news.status.name}"
+  "REFUSED {station} blocked_by={news.blocked_by} | {report(news.report, columns)}"
 }
 
 pub fn finding(news: Finding, columns: [Name]) -> Text {
