@@ -2,7 +2,7 @@
 """When memory is short, a team can't test guesses at retracted figures and leave no trace."""
 import os
 from concurrent.futures import ThreadPoolExecutor
-from support.broker import Client, configure, figures, running
+from support.broker import Client, configure, figures, outcome, running
 
 STATIONS, CONNECTIONS = 3_000, 50
 COLUMNS = [f"party-{n}" for n in range(32)]
@@ -16,11 +16,6 @@ def fill(first):
         for number in range(24):
             team.ask(f"REPORT s{station} {'o' * 64} a {str(number).ljust(64, 'p')} {RIGHT}")
         team.ask(f"RETRACT s{station} 1")
-
-
-def outcome(name, request):
-    """Returns the reply's second word, such as `recorded` or `try_again`."""
-    return Client(name).ask(request, expected="").split()[1]
 
 
 configure(COLUMNS, {"volta": [f"s{n}" for n in range(STATIONS)]}, ["a", "b"])

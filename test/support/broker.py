@@ -45,6 +45,22 @@ def running(data, *flags, open_files=None, stderr=None):
             process.kill()
 
 
+def journal_size(data):
+    """Returns where the contents of the store's journal end, before its padding."""
+    with open(max(f"{data}/state.0", f"{data}/state.1", key=os.path.getsize), "rb") as file:
+        return len(file.read().rstrip(b"\0"))
+
+
+def leave_room(process, data, room):
+    """Limits the size of the broker's files, so that its journal can grow by that many bytes."""
+    resource.prlimit(process.pid, resource.RLIMIT_FSIZE, (journal_size(data) + room, resource.RLIM_INFINITY))
+
+
+def outcome(name, request):
+    """Returns the reply's second word, such as `recorded` or `try_again`."""
+    return Client(name).ask(request, expected="").split()[1]
+
+
 class Client:
     def __init__(self, name, tls=None, expected="OK"):
         self.socket = socket.create_connection(ADDRESS, timeout=120)
