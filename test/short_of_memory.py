@@ -1,5 +1,5 @@
 #!/usr/bin/env python3
-"""When memory is short, a team can't test guesses at retracted figures and leave no trace."""
+"""When memory is short, a team can't test guesses at another's figures and leave no trace."""
 import os
 from concurrent.futures import ThreadPoolExecutor
 from support.broker import Client, configure, figures, outcome, running
@@ -27,12 +27,13 @@ with ThreadPoolExecutor(CONNECTIONS) as pool, running("data"):
 for megabytes in range(80, 40, -2):
     os.environ["STET_MEMORY"] = f"{megabytes}M"
     with running("data"):
-        guesses = [outcome("b", f"REPORT s{megabytes} kofi b a {guess}") for guess in [WRONG, RIGHT]]
+        guesses = [outcome("b", f"REPORT s{megabytes} kofi b a {guess}") for guess in [WRONG, RIGHT, RIGHT]]
+        guesses.append(outcome("b", f"REPORT s{megabytes + 1} kofi b 1{'p' * 63} {RIGHT}"))  # That one stands.
 
     if megabytes == 80:
-        assert guesses == ["recorded", "retracted"], guesses
+        assert guesses == ["recorded", "retracted", "retracted", "recorded"], guesses
     if guesses[0] != "recorded":
-        assert guesses == ["try_again", "try_again"], (megabytes, guesses)
+        assert guesses == ["try_again"] * 4, (megabytes, guesses)
         break
 else:
     raise AssertionError("memory was never short")
