@@ -49,7 +49,7 @@
 - An election has at most 32 columns and 100,000 stations. A count is at most 999,999,999, and a request 4,096 bytes.
 - A station holds 256 reports. A team may send 32 for a station, and 200,000 in all. Retracted and struck reports count toward those, and exact repeats don't. A report that there's no room for is refused as such, even if its figures were retracted.
 - A full station takes no dissent. Its confirmed tally then can't be disputed by a new report, though a checker can still retract or strike those that it has.
-- While the disk is failing or memory is short, a report of retracted figures gets `ERR try_again`, as a wrong guess at them would.
+- A report that's refused as retracted, or that gives another team's figures, needs at least as much room as it would with any other figures. So while the disk is failing or nearly full, or memory is short, a right guess gets `ERR try_again` whenever a wrong one would, and sometimes a little sooner.
 - A line that's cut off by the end of input isn't run. A follower whose input ends is sent the notices so far, and then disconnected. Over TLS, input may end with or without TLS's closing message.
 - A connection is closed after a bad sign-in, an unknown command or an overlong line. Unless it follows a feed, it's also closed after five silent minutes.
 - A connection gives its name's place back however it ends. One whose client vanished without a word keeps it until those five minutes are up, or for a follower until TCP gives up on it.

@@ -9,6 +9,7 @@ A TCP broker that passes on a polling station's tally only after independent obs
 - On a real network, add `--certificate FILE --key FILE` to require TLS.
 - After the first start, set `DATA_THERE=1`, so that a wrong `--data` stops the broker instead of starting an empty election.
 - **If you replace the data folder,** as by restoring a backup, have every desk and checker discard what they hold and start again with `FOLLOW 0`. Notice numbers are used again, and the broker doesn't warn them.
+- **A data folder from before there was `CONTESTED`** opens as it is, but take a backup first, since the older broker may refuse it from then on.
 - **A data folder from before there was `DECLARE`** opens as it is, but take a backup first, since the older broker refuses it from then on. That first start adds every station to the audit, so allow about twice the memory that the data took. With too little, it stops and leaves the data as it was.
 
 ## Moving a station
@@ -224,7 +225,7 @@ It's only tested that those lines get written, that the right files are refused,
 **What a team can learn** ([privacy.stet](src/privacy.stet))
 - A team can only `REPORT` and `RETRACT`. Its replies show nothing of another station, a total or a declaration.
 - Of other teams' reports at that station, a reply can show only their pattern, and nothing more of their figures or names. The pattern is how many there are, and which of them stand, add up, agree or are one voice. It also has how the team's own report compares with each: whether it agrees, is linked to it, or names it as its source.
-- That pattern **does let a team test a guess,** up to its quota (see [NOTES.md](NOTES.md)). The proof doesn't cover how long a reply takes, or `ERR try_again`. That a failing disk or short memory gives a team no free guesses is only tested.
+- That pattern **does let a team test a guess,** up to its quota (see [NOTES.md](NOTES.md)). The proof doesn't cover how long a reply takes, or `ERR try_again`. That a failing disk, little room to write or short memory gives a team no free guesses is only tested ([padding.stet](src/padding.stet)). A disk that's really full hasn't been tried.
 
 **Only tested**
 - That a token signs in its owner with the role on its line, that the right callers are let in and their valid requests accepted, that the connection limit is the one that was set, and that a start with a bad file or limit saves nothing.
@@ -232,4 +233,4 @@ It's only tested that those lines get written, that the right files are refused,
 - That replies and notices are delivered, and that an acknowledged report, strike or version is really on disk, through races, crashes and disk faults.
 - The slips, and the checkers' notices, which are compared with the model too.
 - That an older broker's data opens with its notices as they were.
-- Scripts run the built broker at its limits, short of memory or of connections, with piped input over TLS and without it, and on 41,000 stations with 200 teams reporting at once. Another declares 41,000 stations while teams report and desks keep asking, and times the reports. Another moves 100,000 stations in one start, a quarter of them confirmed, and [a slow one](slow/largest_move.sh) does so with all of them confirmed.
+- Scripts run the built broker at its limits, short of memory, of room to write or of connections, with piped input over TLS and without it, and on 41,000 stations with 200 teams reporting at once. Another declares 41,000 stations while teams report and desks keep asking, and times the reports. Another moves 100,000 stations in one start, a quarter of them confirmed, and [a slow one](slow/largest_move.sh) does so with all of them confirmed.

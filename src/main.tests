@@ -1532,7 +1532,8 @@ test "a team that can't file a report can't test guesses at a retracted one" {
   })
 }
 
-// test/short_of_memory.py has the other reason that a report can't be saved.
+// test/short_of_memory.py and test/little_room.py have the other reasons that a report can't be
+// saved.
 test "while the disk is failing, a right guess at a retracted report looks like a wrong one" {
   with_server(() => {
     _ = send("a", "REPORT v1 ama a p1 {posted}\nRETRACT v1 1")

@@ -11,6 +11,7 @@ import ./evidence { Evidence, Receipt, Report }
 import ./findings { Finding, Lapse, Mismatch }
 import ./independence
 import ./names { Name }
+import ./padding { Padding }
 import ./rejection { Rejection }
 import ./results { Confirmed, Measure, Results, Total }
 import ./tally { Tally }
@@ -85,6 +86,7 @@ pub type State {
   // Each region's notices are numbered from 1, and so are the checkers'.
   pub readonly desk_feeds: DeskFeeds = store.Table(),
   pub readonly checker_feed: CheckerFeed = store.Table(),
+  pub padding: Padding = Padding(),
 }
 
 pub State is store.Tables {
@@ -373,6 +375,11 @@ pub fn State.file(edit self, code: Name, report: Report) -> Receipt {
   receipt = station.evidence.file(report)
   if not receipt.is_new { return receipt }
 
+  is_right_guess = before.evidence.entries.any(entry => {
+    entry.report.tally == report.tally and entry.report.team != report.team
+  })
+
+  if is_right_guess { @pad(code, report) }
   @reports_by_team.put(report.team, sent + 1)
   status = @revise(code, station)
   for cause in alerts.causes(before.evidence, station.evidence) {
@@ -388,18 +395,23 @@ pub fn State.file(edit self, code: Name, report: Report) -> Receipt {
 // Follows up a report that `file` has refused as retracted. The broker can't tell whose its source
 // really is, so if only other teams' reports block it, the checkers are told.
 pub fn State.refuse(edit self, code: Name, report: Report) {
-  blocked_by = @station(code).evidence.blocked_by_others(report) else return
+  // Filing a wrong guess would have written the whole station again, so this does too.
+  station = @station(code)
+  @stations.put(code, station)
+  @pad(code, report)
+
+  blocked_by = station.evidence.blocked_by_others(report) else return
   if @checker_feed.count_by(it => it.refusal, (code, report.team, blocked_by)) > 0 { return }
 
   status = @verdict(code).status()
   @add_for_checkers(:refusal(Refusal { station: code, status, blocked_by, report }))
 }
 
-// Gives the store something to save, and leaves the team's count of reports as it is.
-pub fn State.rewrite_count(edit self, team: Name) {
-  claim every name: Name { @sent_by(name) == (old self).sent_by(name) }
-
-  @reports_by_team.put(team, @reports_by_team.get(team) else 0)
+// Makes a report take at least as much room as it would have with other figures.
+fn State.pad(edit self, code: Name, report: Report) {
+  is_pending = @verdict(code) is :pending
+  desks = latest_notices(@desk_feeds, code).size
+  @padding.add(padding.size_for(code, report, is_pending, desks))
 }
 
 pub fn State.retract(edit self, code: Name, number: Int, caller: Name) {

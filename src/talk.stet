@@ -12,7 +12,6 @@ import ./access { Caller, Roster }
 import ./commands
 import ./declarations { Declaration }
 import ./feeds { Cursor, Feed }
-import ./names { Name }
 import ./places { Places }
 import ./protocol { Request }
 import ./rejection { Rejection }
@@ -146,24 +145,13 @@ fn Session.respond(edit self, line: [u8]) -> Text {
     }
   }
 
-  // A wrong guess at retracted figures goes unfiled if the store can't save it, so a right one then
-  // has to get the same reply.
-  is_right_guess = answer == Rejection.retracted.reply()
-  if is_right_guess and not can_file_for(@caller.name) {
-    Rejection.try_again.reply()
-  } else {
-    answer
-  }
-}
-
-// Only a write shows whether the disk works, so this makes one that alters nothing.
-fn can_file_for(team: Name) -> Bool {
-  if not config.has_memory_for_growth() { return false }
-  database.change(rules.no_caller(), (state, _) => state.rewrite_count(team)) catch _ {
-    return false
+  // When memory is nearly short, it could refuse a wrong guess one moment and not a right one the
+  // next.
+  if answer == Rejection.retracted.reply() and not config.has_memory_for_growth() {
+    return Rejection.try_again.reply()
   }
 
-  true
+  answer
 }
 
 spec fn is_saved(reply: Text) -> Bool {
@@ -200,9 +188,16 @@ fn Session.run(edit self, request: Request) -> Text {
 
   if not @caller.may(request) { fail Rejection.forbidden }
   match request {
-    :report(code, report) => database.change(rules.no_caller(), (state, _) => {
-      commands.file_report(edit state, code, report)
-    })
+    :report(code, report) => {
+      if database.state().padding.needs_clearing() {
+        database.change(rules.no_caller(), (state, _) => state.padding.clear())
+      }
+
+      database.change(
+        rules.no_caller(),
+        (state, _) => commands.file_report(edit state, code, report),
+      )
+    }
     :retract(code, number) => database.change(rules.no_caller(), (state, _) => {
       commands.retract(edit state, @caller, code, number)
     })

@@ -18,10 +18,23 @@ def fill(first):
         team.ask(f"RETRACT s{station} 1")
 
 
+def repeat_refusal(_):
+    """Together, these calls save about 60 MB of padding."""
+    team = Client("b")
+    for _ in range(200):
+        team.ask(f"REPORT s0 kofi b a {RIGHT}", "ERR retracted")
+
+
 configure(COLUMNS, {"volta": [f"s{n}" for n in range(STATIONS)]}, ["a", "b"])
 
 with ThreadPoolExecutor(CONNECTIONS) as pool, running("data"):
     list(pool.map(fill, range(CONNECTIONS)))
+
+# Refusals use no quota, so they mustn't be able to fill the memory.
+os.environ["STET_MEMORY"] = "80M"
+with ThreadPoolExecutor(CONNECTIONS) as pool, running("data"):
+    Client("b").ask(f"REPORT s0 kofi b p {WRONG}", "OK recorded report=25 adds_up=yes status=disputed")
+    list(pool.map(repeat_refusal, range(CONNECTIONS)))
 
 # The limit comes down until the store takes nothing more.
 for megabytes in range(80, 40, -2):

@@ -2,6 +2,7 @@
 import contextlib
 import json
 import os
+import re
 import resource
 import socket
 import ssl
@@ -46,9 +47,10 @@ def running(data, *flags, open_files=None, stderr=None):
 
 
 def journal_size(data):
-    """Returns where the contents of the store's journal end, before its padding."""
+    """Returns where the contents of the store's journal end. After them may come a short line that
+    the next change overwrites, and then zeros."""
     with open(max(f"{data}/state.0", f"{data}/state.1", key=os.path.getsize), "rb") as file:
-        return len(file.read().rstrip(b"\0"))
+        return len(re.sub(rb"\n\d+ =\d+\n\Z", b"", file.read().rstrip(b"\0")))
 
 
 def leave_room(process, data, room):
