@@ -190,10 +190,12 @@ The notice is saved before the reply, and sent once for each station, team and `
 
 These go by the names in the reports on file. **They don't show that two people really saw the sheet,** since two reports that name one sighting differently can count as two voices.
 
-**Saved data,** after every change ([state_facts.stet](src/state_facts.stet), [state_rules.stet](src/state_rules.stet))
+**Saved data,** after every change ([state_facts.stet](src/state_facts.stet), [contest_facts.stet](src/contest_facts.stet), [state_rules.stet](src/state_rules.stet))
 - Two reports are one voice just when a chain of reports that aren't struck joins them. A struck report is retracted, and is a voice by itself under its own number ([chain_lemmas.stet](src/chain_lemmas.stet)).
 - The confirmed stations are just those that their reports confirm, each with those figures and in its own region. Each figure in a region's total is the sum over them.
 - A notice of a tally joining or leaving a region's total is saved for that region's desk whenever that happens, and at no other time. So each desk is left holding just the tallies of the stations that are confirmed and in its region now.
+- When a station becomes disputed, no desk is left with `WITHDRAWN` as its latest notice of the tally. `CONTESTED` is saved only then, only for such a desk, and only with the figures that were withdrawn from it.
+- A refused report changes no report, voice, total, quota or desk's feed. Which refusals the checkers hear of is only tested.
 - The running total in each of those notices is the one before, plus or minus that tally, and the latest is the region's total. No saved notice ever changes.
 - No report is dropped, altered or renumbered, and no retraction or strike is undone. The quorum and the columns stay fixed.
 - A `REPORT`, a `RETRACT`, a `STRIKE` or a `DECLARE` gets `OK` only once it has been carried out and the store says that the change is saved. If that fails, the reply is `ERR` ([talk.stet](src/talk.stet)).
@@ -229,7 +231,7 @@ It's only tested that those lines get written, that the right files are refused,
 
 **Only tested**
 - That a token signs in its owner with the role on its line, that the right callers are let in and their valid requests accepted, that the connection limit is the one that was set, and that a start with a bad file or limit saves nothing.
-- Reading and writing lines, so that a request means what it says and a notice shows what was saved. Each desk's whole feed, audit and lists are compared with a slow model, which also checks whether a notice says `DISPUTED` or `WITHDRAWN`, and when `CONTESTED` is sent.
+- Reading and writing lines, so that a request means what it says and a notice shows what was saved. Each desk's whole feed, audit and lists are compared with a slow model, which also checks whether a notice says `DISPUTED` or `WITHDRAWN`.
 - That replies and notices are delivered, and that an acknowledged report, strike or version is really on disk, through races, crashes and disk faults.
 - The slips, and the checkers' notices, which are compared with the model too.
 - That an older broker's data opens with its notices as they were.

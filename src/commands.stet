@@ -10,8 +10,14 @@ import ./state { State }
 import ./wording
 
 pub fn file_report(edit state: State, code: Name, report: Report) -> Text {
-  claim if succeeds and result != Rejection.retracted.reply() {
-    state.reports_at(code).entries.any(entry => entry.report == report and not entry.is_retracted)
+  // A report is on file afterward, unless it's refused, and then only the checkers may hear of it.
+  claim if (old state).refusal(code, report) is some(reason) {
+    state.differs_only_for_checkers(old state)
+      and if succeeds { result == reason.reply() } else { fails reason }
+  } else {
+    succeeds
+      and state.reports_at(code).entries
+        .any(entry => entry.report == report and not entry.is_retracted)
   }
 
   receipt = state.file(code, report) catch :retracted {

@@ -1,5 +1,5 @@
 // The stored data, and the changes that can be made to it.
-part state_facts, audit_facts, move_facts, state_rules
+part state_facts, audit_facts, move_facts, contest_facts, state_rules
 
 import server/saved_state
 import server/store
@@ -349,6 +349,22 @@ pub spec fn State.refusal(self, code: Name, report: Report) -> Rejection? {
   }
 }
 
+// No report, voice, result, quota, version or desk's feed has changed.
+pub spec fn State.differs_only_for_checkers(self, before: State) -> Bool {
+  identical(self, State {
+    ..before,
+    stations: @stations,
+    checker_feed: @checker_feed,
+    padding: @padding,
+  }) and every code: Name { identical(@stations.row(code), before.stations.row(code)) }
+}
+
+spec fn State.keeps_checkers_notices(self, before: State) -> Bool {
+  every number: Int {
+    if before.checker_feed.row(number) is some(earlier) { @checker_feed.row(number) == earlier }
+  }
+}
+
 pub fn State.file(edit self, code: Name, report: Report) -> Receipt {
   // A report that gets a receipt is among its station's, under that number.
   claim if succeeds { @reports_at(code).holds(result.number, report) }
@@ -357,6 +373,10 @@ pub fn State.file(edit self, code: Name, report: Report) -> Receipt {
   }
 
   claim if (old self).refusal(code, report) is some(reason) { fails reason } else { succeeds }
+  claim if fails { identical(self, old self) }
+  claim @keeps_checkers_notices(old self)
+  claim if (old self).feeds_add_up() { @tells_of_disputes(old self) }
+  claim @contests_only_withdrawals(old self)
 
   // A new report uses one of its own team's quota, and a repeat uses none.
   claim if succeeds {
@@ -382,12 +402,7 @@ pub fn State.file(edit self, code: Name, report: Report) -> Receipt {
   if is_right_guess { @pad(code, report) }
   @reports_by_team.put(report.team, sent + 1)
   status = @revise(code, station)
-  for cause in alerts.causes(before.evidence, station.evidence) {
-    invariant if (old self).mismatches_are_up_to_date() { @mismatches_are_up_to_date() }
-
-    @tell_checkers(code, receipt.number, cause)
-  }
-
+  @tell_checkers_of_each(code, receipt.number, alerts.causes(before.evidence, station.evidence))
   @recheck(code, findings.lapse_for(status))
   receipt
 }
@@ -395,6 +410,9 @@ pub fn State.file(edit self, code: Name, report: Report) -> Receipt {
 // Follows up a report that `file` has refused as retracted. The broker can't tell whose its source
 // really is, so if only other teams' reports block it, the checkers are told.
 pub fn State.refuse(edit self, code: Name, report: Report) {
+  claim @differs_only_for_checkers(old self) and @keeps_checkers_notices(old self)
+  claim if (old self).mismatches_are_up_to_date() { @mismatches_are_up_to_date() }
+
   // Filing a wrong guess would have written the whole station again, so this does too.
   station = @station(code)
   @stations.put(code, station)
@@ -454,6 +472,7 @@ pub fn State.declare(edit self, code: Name, version: Int, declaration: Declarati
 // and the checkers of any mismatch that begins or ends. A change calls this last, since its other
 // notices have to come first. `reason` is given for a mismatch that ends.
 fn State.recheck(edit self, code: Name, reason: Lapse) {
+  claim has_only_added_findings(@desk_feeds, old @desk_feeds)
   claim if (old self).feeds_add_up() { @feeds_add_up() }
   claim if (old self).desks_are_up_to_date() { @desks_are_up_to_date() }
   claim if (old self).mismatches_are_up_to_date() { @mismatches_are_up_to_date() }
@@ -477,6 +496,8 @@ fn State.publish(edit self, region: Name, finding: Finding) {
 fn State.revise(edit self, code: Name, station: Station) -> Status {
   proved require @stations.row(code)?.region == station.region
 
+  claim if succeeds and (old self).feeds_add_up() { @tells_of_disputes(old self) }
+  claim if succeeds { @contests_only_withdrawals(old self) }
   claim if (old self).confirms_as_judged() { @confirms_as_judged() }
   claim if (old self).feeds_add_up() { @feeds_add_up() }
   claim if (old self).desks_are_up_to_date() { @desks_are_up_to_date() }
@@ -501,11 +522,29 @@ fn State.revise(edit self, code: Name, station: Station) -> Status {
 
 // Tells of a new dispute each desk whose latest notice of the station's tally withdrew it.
 fn State.contest(edit self, code: Name) {
+  claim has_only_contested(@desk_feeds, old @desk_feeds, code)
+  claim if have_no_gaps(old @desk_feeds) {
+    every desk: Name { is_not_left_withdrawn(@desk_feeds, desk, code) }
+  }
+
   claim if (old self).feeds_add_up() { @feeds_add_up() }
   claim if (old self).desks_are_up_to_date() { @desks_are_up_to_date() }
   claim if (old self).mismatches_are_up_to_date() { @mismatches_are_up_to_date() }
 
-  for region, number in latest_notices(@desk_feeds, code) {
+  numbers = latest_notices(@desk_feeds, code)
+  for region, number in numbers {
+    invariant has_only_contested(@desk_feeds, old @desk_feeds, code)
+    invariant if have_no_gaps(old @desk_feeds) { have_no_gaps(@desk_feeds) }
+    invariant every desk: Name {
+      if _rest.has(desk) {
+        every n: Int {
+          @desk_feeds.row((desk, n)) == (old @desk_feeds).row((desk, n))
+        }
+      } else if have_no_gaps(old @desk_feeds) {
+        is_not_left_withdrawn(@desk_feeds, desk, code)
+      }
+    }
+
     notice = @desk_feeds.get((region, number)) else panic("the index has only saved rows")
     if notice.news is :bulletin(news) and news.status is :pending {
       append(edit @desk_feeds, region, :contest(Contest { station: code, tally: news.tally }))
@@ -515,8 +554,25 @@ fn State.contest(edit self, code: Name) {
 
 // The number of each desk's latest notice of a station's tally, if it has had one.
 fn latest_notices(feeds: DeskFeeds, code: Name) -> Map<Name, Int> {
+  claim every desk: Name {
+    every number: Int {
+      (result.get(desk) == number) == is_latest(feeds, desk, number, code)
+    }
+  }
+
   var numbers = Map<Name, Int>()
-  for (region, number) in feeds.all_with_key(it => it.station, code).keys() {
+  ids = feeds.all_with_key(it => it.station, code).keys()
+  prove every desk: Name {
+    every n: Int { ids.has((desk, n)) == is_of_tally(feeds, desk, n, code) }
+  }
+
+  for done, (region, number) in ids {
+    invariant every desk: Name {
+      if numbers.get(desk) is some(n) { is_of_tally(feeds, desk, n, code) }
+    }
+
+    invariant every i in 0..done { numbers.get(ids[i].0) is some(n) and ids[i].1 <= n }
+
     numbers[region] = max(number, numbers.get(region) else number)
   }
 
@@ -579,12 +635,21 @@ fn append(edit feeds: DeskFeeds, region: Name, news: DeskNews) {
   feeds.insert((region, feeds.count_under(region) + 1), DeskNotice { news })
 }
 
+fn State.tell_checkers_of_each(edit self, station: Name, report: Int, causes: [Cause]) {
+  claim if @stations.row(station) is not none { succeeds }
+  claim @keeps_checkers_notices(old self)
+  claim if (old self).mismatches_are_up_to_date() { @mismatches_are_up_to_date() }
+
+  for cause in causes { @tell_checkers(station, report, cause) }
+}
+
 fn State.tell_checkers(edit self, station: Name, report: Int, cause: Cause) {
   alert = Alert { station, report, cause, status: @verdict(station).status() }
   @add_for_checkers(:alert(alert))
 }
 
 fn State.add_for_checkers(edit self, news: CheckerNews) {
+  claim @keeps_checkers_notices(old self)
   claim every found: Mismatch {
     open_for_checkers(@checker_feed, found)
       == open_for_checkers(old @checker_feed, found) + news.opens(found)

@@ -109,6 +109,10 @@ pub State is saved_state.Stored {
       proved require if before.desks_are_up_to_date() { after.desks_are_up_to_date() }
       proved require if before.confirms_as_judged() and before.feeds_add_up() { bulletins_are_true }
 
+      // These two are about the change itself, and are in contest_facts.stet.
+      proved require if before.feeds_add_up() { after.tells_of_disputes(before) }
+      proved require after.contests_only_withdrawals(before)
+
       // The same goes for those in audit_facts.stet.
       proved require if before.audit.adds_up() { after.audit.adds_up() }
       proved require if before.audit_is_current() { after.audit_is_current() }
