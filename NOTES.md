@@ -43,7 +43,7 @@
 - A disagreement compares the new report with one rival: for choice one that adds up, then the best supported, then the one that slips explain best.
 - The election and tokens files are read at startup, so revoking a token means deleting its line and restarting. A line with a role other than 1, 2 or 3 stops the broker from starting, and so does a name with two roles. The tokens file can't be a pipe.
 - The election is saved once all the files are accepted, even if the broker then can't listen. After that it may only gain stations and regions, and move stations between regions. Any other change to it stops the broker from starting. If several stations or regions are left out, the error names just the first.
-- A confirmed station takes its tally with it when it moves. Its old desk gets `WITHDRAWN` and its new one `CONFIRMED`, and from then on the old one hears of it only by one `CONTESTED`, if it's disputed. If it differs, the old desk then gets `LAPSED` and the new one `MISMATCH`. The checkers get no notice of a move, so their `MISMATCH` stands.
+- A confirmed station takes its tally with it when it moves. Its old desk gets `WITHDRAWN` and its new one `CONFIRMED`. If it differs, the old desk then gets `LAPSED` and the new one `MISMATCH`. After that, the old desk hears of it only by one `CONTESTED`, if it's disputed. The checkers get no notice of a move, so their `MISMATCH` stands.
 - A region whose stations have all moved away stays in the election file, with an empty list, and keeps its desk and its feed. A new region needs a station.
 - A start makes its moves in the file's order, and logs them once they're all saved. So one that's killed just then may have made moves that it didn't log.
 - An election has at most 32 columns and 100,000 stations. A count is at most 999,999,999, and a request 4,096 bytes.

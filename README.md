@@ -172,7 +172,7 @@ The broker can't tell a false link from a true one, so a checker has to find out
 
     REFUSED station=d13 status=confirmed blocked_by=1 | observer=kofi team=lions source=kofi-photo : mensah=98 owusu=120 rejected=2 total=220
 
-- **The checker** should ring the volunteer, and look up the `blocked_by` report with `SHOW`. If its names are false, strike it, or it will join the two teams' voices. If the volunteer was only relaying it, the refusal was right.
+- **The checker** should ring the volunteer, and look up the `blocked_by` report with `SHOW`. If its names are false, strike it, since it can still join separate voices. If the volunteer was only relaying it, the refusal was right.
 - **The volunteer,** if they saw the sheet themselves, should report again under a source that's theirs and is new to the station, such as `kofi-notes`. It can't be the blocking report's observer or team either. Nobody should rename a source that they only relayed.
 
 The notice is saved before the reply, and sent once for each station, team and `blocked_by`, so a teammate who's blocked by the same report isn't named. None is sent if one of the team's own reports blocks it too, or if it's refused for any other reason. The refused report isn't filed, links nothing and uses no quota.

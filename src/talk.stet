@@ -145,8 +145,8 @@ fn Session.respond(edit self, line: [u8]) -> Text {
     }
   }
 
-  // When memory is nearly short, it could refuse a wrong guess one moment and not a right one the
-  // next.
+  // The memory in use wavers, so near the store's limit a right guess might be saved just after a
+  // wrong one wasn't. This limit is a little lower.
   if answer == Rejection.retracted.reply() and not config.has_memory_for_growth() {
     return Rejection.try_again.reply()
   }
