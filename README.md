@@ -9,7 +9,7 @@ A TCP broker that passes on a polling station's tally only after independent obs
 - On a real network, add `--certificate FILE --key FILE` to require TLS.
 - After the first start, set `DATA_THERE=1`, so that a wrong `--data` stops the broker instead of starting an empty election.
 - **If you replace the data folder,** as by restoring a backup, have every desk and checker discard what they hold and start again with `FOLLOW 0`. Notice numbers are used again, and the broker doesn't warn them.
-- **A data folder from before there was `CONTESTED`** opens as it is, but take a backup first, since the older broker may refuse it from then on.
+- **A data folder from before there was `CONTESTED`** opens as it is, but take a backup first, since the older broker may refuse it from then on. If it has a withdrawn station that's disputed already, that station's desk gets no `CONTESTED` until another dispute begins. A checker finds the disputed stations with `LIST region waiting` and `LIST region unverified`.
 - **A data folder from before there was `DECLARE`** opens as it is, but take a backup first, since the older broker refuses it from then on. That first start adds every station to the audit, so allow about twice the memory that the data took. With too little, it stops and leaves the data as it was.
 
 ## Moving a station
