@@ -6,6 +6,10 @@ import server/scenarios {
   checkpoint, power_loss, set_disk_fault, run_command, send_sigterm, start, wait, write_bytes,
   write_file,
 }
+import ./scenes/client {
+  declare, feed_of, headlines, receive, reconnect, rejection, report, send, shown, sign_in,
+  sign_in_as,
+}
 
 with scenarios
 
@@ -42,37 +46,9 @@ fn with_server(scenario: fn()) {
   )
 }
 
-// Opens a connection that has the caller's name.
-fn sign_in(name: Str) { sign_in_as(name, name) }
-
-fn sign_in_as(connection: Str, name: Str) {
-  expect send(connection, "AUTH test-token-for-{name}").starts_with("OK")
-}
-
-fn reconnect(name: Str) {
-  scenarios.close(name)
-  sign_in(name)
-}
-
 fn restart() {
   start([])
   for name in everyone { reconnect(name) }
-}
-
-// Sends a request on the named connection, which stays open, and returns what comes back.
-fn send(connection: Str, request: Str) -> Text {
-  write_bytes(connection, "{request}\n", 10s).bytes().utf8_lossy().trim_end()
-}
-
-fn receive(connection: Str) -> Text {
-  write_bytes(connection, "", 1s).bytes().utf8_lossy().trim_end()
-}
-
-// Returns the name of the error that a request gets.
-fn refusal(connection: Str, request: Str) -> Text? {
-  reply = send(connection, request)
-  ["ERR", name, ..] = reply.words().list() else return none
-  name
 }
 
 // ## Starting and stopping
@@ -80,7 +56,7 @@ fn refusal(connection: Str, request: Str) -> Text? {
 test "the stations come from the election file" {
   with_server(() => {
     expect send("esi", "show V1") == "OK station=v1 region=volta status=pending reports=0"
-    expect refusal("esi", "SHOW v3") == "no_such_station"
+    expect rejection("esi", "SHOW v3") == "no_such_station"
   })
 }
 
@@ -147,7 +123,7 @@ test "a start that's refused for any of its files leaves the election as it was"
     start([])
     expect since.exit_codes() == []
     reconnect("esi")
-    expect refusal("esi", "SHOW v3") == "no_such_station"
+    expect rejection("esi", "SHOW v3") == "no_such_station"
   })
 }
 
@@ -182,14 +158,16 @@ test "a team may have several tokens" {
 
 test "only a team can report, and only as itself" {
   with_server(() => {
-    expect refusal("a", "REPORT v1 kofi b p2 {posted}") == "forbidden"
-    expect refusal("volta", "REPORT v1 kofi volta p2 {posted}") == "forbidden"
-    expect refusal("esi", "REPORT v1 esi esi p2 {posted}") == "forbidden"
+    expect rejection("a", "REPORT v1 kofi b p2 {posted}") == "forbidden"
+    expect rejection("volta", "REPORT v1 kofi volta p2 {posted}") == "forbidden"
+    expect rejection("esi", "REPORT v1 esi esi p2 {posted}") == "forbidden"
   })
 }
 
 test "only a checker can read reports" {
-  with_server(() => { expect refusal(each("a", "volta"), "SHOW v1") == "forbidden" })
+  with_server(() => {
+    expect rejection(each("a", "volta"), "SHOW v1") == "forbidden"
+  })
 }
 
 test "each request is granted to those whom README.md names, and forbidden to everyone else" {
@@ -215,7 +193,7 @@ test "each request is granted to those whom README.md names, and forbidden to ev
   with_server(() => {
     confirm("v1", posted)
     for caller in everyone {
-      if not allowed.words().has(caller) { expect refusal(caller, request) == "forbidden" }
+      if not allowed.words().has(caller) { expect rejection(caller, request) == "forbidden" }
     }
 
     expect send("esi", "SHOW v1") == """
@@ -319,7 +297,7 @@ test "a name's tokens share its limit, and a connection that ends gives its plac
     expect gets_in("lions", "test-token-for-b") and gets_in("desk", "test-token-for-volta")
     expect send("first", "REPORT v1 ama a p1 {posted}").starts_with("OK recorded")
 
-    expect refusal("first", "HELLO") == "unknown_command"
+    expect rejection("first", "HELLO") == "unknown_command"
     wait(6m)  // The second is closed for its silence.
     expect gets_in("fourth", "test-token-for-a") and gets_in("fifth", "test-token-for-a")
     expect not gets_in("sixth", "another-token-for-a")
@@ -415,7 +393,7 @@ test "a sign-in is refused just when its name has as many connections as the lim
       }
     }
 
-    for (connection, _) in open { expect refusal(connection, "SHOW") == "bad_arguments" }
+    for (connection, _) in open { expect rejection(connection, "SHOW") == "bad_arguments" }
   })
 }
 
@@ -453,7 +431,7 @@ test "acknowledged reports survive a power failure, and a repeat is still known 
 test "a report that can't be saved isn't acknowledged" {
   with_server(() => {
     set_disk_fault(:full)
-    expect refusal("a", "REPORT v1 ama a p1 {posted}") == "try_again"
+    expect rejection("a", "REPORT v1 ama a p1 {posted}") == "try_again"
     expect send("esi", "SHOW v1").ends_with("reports=0")
 
     set_disk_fault(:ok)
@@ -484,9 +462,9 @@ test "a region's total gains each confirmed station once, and loses a disputed o
 
 test "a total is for its region's desk and the checkers" {
   with_server(() => {
-    expect refusal(each("a", "oti"), "TOTAL volta") == "forbidden"
+    expect rejection(each("a", "oti"), "TOTAL volta") == "forbidden"
     expect send("esi", "TOTAL volta").starts_with("OK")
-    expect refusal("esi", "TOTAL bono") == "no_such_region"
+    expect rejection("esi", "TOTAL bono") == "no_such_region"
   })
 }
 
@@ -496,14 +474,14 @@ test "a dispute ends when the report's team or a checker retracts it" {
   with_server(() => {
     confirm("v1", posted)
     expect send("c", "REPORT v1 abena c p3 {swapped}").ends_with("status=disputed")
-    for caller in ["a", "volta"] { expect refusal(caller, "RETRACT v1 3") == "forbidden" }
+    for caller in ["a", "volta"] { expect rejection(caller, "RETRACT v1 3") == "forbidden" }
     for number in [0, 4] {
-      expect refusal("esi", "RETRACT v1 {number}") == "no_such_report"
+      expect rejection("esi", "RETRACT v1 {number}") == "no_such_report"
     }
 
     expect send(each("c", "esi"), "RETRACT v1 3") == "OK retracted report=3 status=confirmed"
     expect send("c", "RETRACT v1 3") == "OK retracted report=3 status=confirmed"
-    expect refusal("c", "REPORT v1 abena c p3 {swapped}") == "retracted"
+    expect rejection("c", "REPORT v1 abena c p3 {swapped}") == "retracted"
     expect send("volta", "TOTAL volta") == "OK region=volta stations=1 : {posted}"
     expect send("esi", "SHOW v1").contains("report=3 stands=no")
   })
@@ -532,27 +510,6 @@ fn with_five_teams(scenario: fn()) {
     },
   )
 }
-
-// Has the team that a report names send it, and returns the reply.
-fn report(words: Str) -> Text { send(words.words().list()[2], "REPORT {words}") }
-
-// The values that follow a label in a checker's view of a station.
-fn shown(station: Str, label: Str) -> List<Text> {
-  send("esi", "SHOW {station}").words().filter_map(word => {
-    value: Text = try word.strip_prefix("{label}=")
-    value
-  })
-}
-
-// All of the caller's notices so far.
-fn feed_of(name: Str) -> List<Text> {
-  sign_in_as("reader", name)
-  lines = send("reader", "FOLLOW 0").lines()[1..].map(line => copy line)
-  scenarios.close("reader")
-  lines
-}
-
-fn headlines(name: Str) -> List<Text> { feed_of(name).map(line => copy line.words().list()[1]) }
 
 fn all_that_shows() -> List<Text> {
   List.filled_by(4, index => send("esi", "SHOW d{index + 1}")) + feed_of("volta") + feed_of("esi")
@@ -609,9 +566,9 @@ test "strikes and retractions at four stations, one after another, and then a re
       expect send(caller, "RETRACT d1 4") == "OK retracted report=4 status=confirmed"
     }
 
-    expect refusal("snakes", "REPORT d1 yaw snakes lions {sheet}") == "retracted"
-    for caller in ["snakes", "volta"] { expect refusal(caller, "STRIKE d1 3") == "forbidden" }
-    expect refusal("esi", "STRIKE d1 9") == "no_such_report"
+    expect rejection("snakes", "REPORT d1 yaw snakes lions {sheet}") == "retracted"
+    for caller in ["snakes", "volta"] { expect rejection(caller, "STRIKE d1 3") == "forbidden" }
+    expect rejection("esi", "STRIKE d1 9") == "no_such_report"
     expect all_that_shows() == after_strike
 
     // A struck report doesn't link a later one.
@@ -655,8 +612,8 @@ test "only a checker learns whether there's such a report to strike" {
     ("STRIKE v9 1", "no_such_station"),
   )
   with_server(() => {
-    for caller in ["a", "volta"] { expect refusal(caller, request) == "forbidden" }
-    expect refusal("esi", request) == reason
+    for caller in ["a", "volta"] { expect rejection(caller, request) == "forbidden" }
+    expect rejection("esi", request) == reason
   })
 }
 
@@ -753,7 +710,7 @@ test "a version is only taken in its turn, and a repeat is known for one after a
     expect send("esi", "DECLARE v1 1 {posted}") == "OK repeat version=1 check=waiting"
     expect send("esi", "DECLARE v1 2 none") == "OK repeat version=2 check=waiting"
     for words in ["0 none", "1 none", "1 {swapped}", "2 {posted}", "4 none", "33 none"] {
-      expect refusal("esi", "DECLARE v1 {words}") == "wrong_version"
+      expect rejection("esi", "DECLARE v1 {words}") == "wrong_version"
     }
 
     expect send("esi", "HISTORY v1") == """
@@ -772,7 +729,7 @@ test "a station holds 32 versions" {
 
     expect send("esi", "DECLARE v1 33 none")
       == "ERR station_full that station has as many versions as it can hold"
-    expect refusal("esi", "DECLARE v1 34 none") == "wrong_version"
+    expect rejection("esi", "DECLARE v1 34 none") == "wrong_version"
     expect send("esi", "DECLARE v1 32 {posted}") == "OK repeat version=32 check=unverified"
     expect send("a", "REPORT v1 ama a p1 {posted}")
       == "OK recorded report=1 adds_up=yes status=pending"
@@ -935,8 +892,6 @@ const padded = "mensah=220 owusu=98 rejected=2 total=320"
 const d1_mismatch = "MISMATCH station=d1 version=1 slips=swapped_columns:mensah/owusu"
   + " | confirmed : {sheet} | declared : {crossed}"
 
-fn declare(words: Str) -> Text { send("esi", "DECLARE {words}") }
-
 fn declare_three_stations() {
   before = [send("volta", "TOTAL volta"), send("esi", "SHOW d1")]
   expect declare("d1 1 {crossed}") == "OK declared version=1 check=differs"
@@ -1007,7 +962,7 @@ fn replace_the_figures_for_d1() {
   expect declare("d1 1 {crossed}") == "OK repeat version=1 check=differs"
   expect declare("d1 2 {padded}") == "OK repeat version=2 check=differs"
   for version in [2, 4, 0] {
-    expect refusal("esi", "DECLARE d1 {version} {sheet}") == "wrong_version"
+    expect rejection("esi", "DECLARE d1 {version} {sheet}") == "wrong_version"
   }
 
   expect declare("d1 3 none") == "OK declared version=3 check=undeclared"
@@ -1033,7 +988,7 @@ fn declare_before_any_reports() {
     expect declare("e001 {version} {sheet}").starts_with("OK declared")
   }
 
-  expect refusal("esi", "DECLARE e001 33 {sheet}") == "station_full"
+  expect rejection("esi", "DECLARE e001 33 {sheet}") == "station_full"
   expect declare("e001 32 {sheet}") == "OK repeat version=32 check=unverified"
   expect ["volta", "oti", "esi"].map(name => feed_of(name).size) == [22, 0, 26]
 }
@@ -1058,7 +1013,7 @@ fn send_what_is_refused() {
     ("esi", "LIST volta late", "bad_check"),
     ("esi", "DECLARE d2 1 mensah=120 total=220", "bad_figures"),
   ] {
-    expect refusal(caller, request) == reason
+    expect rejection(caller, request) == reason
   }
 
   expect send("esi", "HISTORY d2") == "OK station=d2 versions=0"
@@ -1246,7 +1201,7 @@ fn expect_e001_in_volta_and_e002_in_bono() {
     "station=d3 version=1 | declared : {miscopied}",
     "station=e001 version=32 | declared : {sheet}",
   ]
-  expect refusal("esi", "DECLARE e001 33 {sheet}") == "station_full"
+  expect rejection("esi", "DECLARE e001 33 {sheet}") == "station_full"
 }
 
 fn move_two_stations_and_crash(edit regions: Map<Text, Text>) {
@@ -1439,7 +1394,7 @@ test "an emptied region has an audit and lists, whichever broker made that start
       expect send(caller, "LIST volta differs") == "OK region=volta check=differs lines=0 more=no"
     }
 
-    expect refusal("esi", "AUDIT nowhere") == "no_such_region"
+    expect rejection("esi", "AUDIT nowhere") == "no_such_region"
   })
 }
 
@@ -1525,7 +1480,7 @@ test "a team that can't file a report can't test guesses at a retracted one" {
     _ = send("a", "REPORT v1 ama a p1 {posted}\nRETRACT v1 1")
     for number in 0..32 { _ = send("b", "REPORT v1 kofi b b{number} {unbalanced}") }
     for guess in [swapped, posted] {
-      expect refusal("b", "REPORT v1 kofi b a {guess}") == "over_quota"
+      expect rejection("b", "REPORT v1 kofi b a {guess}") == "over_quota"
     }
 
     expect not headlines("esi").has("REFUSED")
@@ -1540,13 +1495,13 @@ test "while the disk is failing, a right guess at a retracted report looks like 
     set_disk_fault(each(scenarios.DiskFault.full, :error))
     pause = each(0s, 20s)
     for guess in [swapped, posted, swapped, posted] {
-      expect refusal("b", "REPORT v1 kofi b a {guess}") == "try_again"
+      expect rejection("b", "REPORT v1 kofi b a {guess}") == "try_again"
       wait(pause)
     }
 
     set_disk_fault(:ok)
     wait(1m)
-    expect refusal("b", "REPORT v1 kofi b a {posted}") == "retracted"
+    expect rejection("b", "REPORT v1 kofi b a {posted}") == "retracted"
   })
 }
 
@@ -1589,7 +1544,7 @@ test "a desk that was offline hears of the dispute when it's back, even after a 
 
     power_loss()
     restart()
-    expect refusal("volta", "FOLLOW 3") == "no_such_notice"
+    expect rejection("volta", "FOLLOW 3") == "no_such_notice"
     expect send("volta", "FOLLOW 1")
       == "OK following latest=2\n2 DISPUTED station=v1 : {posted} | {empty_volta}"
     expect send("volta", "TOTAL volta") == "OK {empty_volta}"
@@ -1613,7 +1568,7 @@ test "a desk hears nothing of figures that were never confirmed, and a team has 
     _ = send("a", "REPORT v1 ama a p1 {posted}")
     _ = send("c", "REPORT v1 abena c p3 {swapped}")
     expect send("volta", "FOLLOW 0") == "OK following latest=0"
-    expect refusal("a", "FOLLOW 0") == "forbidden"
+    expect rejection("a", "FOLLOW 0") == "forbidden"
   })
 }
 
@@ -1794,7 +1749,7 @@ test "when a team's volunteers are refused at once, the checkers hear of just on
     replies = simulate(only: [], () => {
       tasks.map(
         ["a", "yaw"],
-        volunteer => refusal(volunteer, "REPORT v1 {volunteer} a p1 {posted}"),
+        volunteer => rejection(volunteer, "REPORT v1 {volunteer} a p1 {posted}"),
       )
     })
 
@@ -1807,12 +1762,12 @@ test "whatever fails, the checkers' notice is saved before a refusal, and it's s
   with_server(() => {
     _ = send("b", "REPORT v1 kofi b p1 {posted}\nRETRACT v1 1")
     dissent = "REPORT v1 ama a p1 {posted}"
-    reply = simulate(() => refusal("a", dissent))
+    reply = simulate(() => rejection("a", dissent))
 
     power_loss()
     restart()
     expect headlines("esi").has("REFUSED") or reply != "retracted"
-    expect refusal("a", dissent) == "retracted"
+    expect rejection("a", dissent) == "retracted"
     expect headlines("esi") == ["RETRACTED", "REFUSED"]
   })
 }
