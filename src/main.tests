@@ -1,5 +1,4 @@
 // These tests run the real main on a simulated network, disk and clock.
-import json
 import random
 import tasks
 import server/scenarios {
@@ -487,383 +486,7 @@ test "a dispute ends when the report's team or a checker retracts it" {
   })
 }
 
-const teams: List<Text> = ["eagles", "lions", "hawks", "owls", "snakes"]
-
-const sheet = "mensah=120 owusu=98 rejected=2 total=220"
-
-// ## Declared results
-
-test "a declaration is checked against the confirmed figures, and needn't add up" {
-  with_server(() => {
-    confirm("v1", posted)
-    for version, (figures, if_confirmed, if_not) in [
-      ("none", "undeclared", "waiting"),
-      (posted, "matches", "unverified"),
-      (posted, "matches", "unverified"),
-      (unbalanced, "differs", "unverified"),
-      ("red=120 blue=98 total=219", "differs", "unverified"),
-      ("none", "undeclared", "waiting"),
-    ] {
-      for (station, check) in [("v1", if_confirmed), ("v2", if_not)] {
-        expect send("esi", "DECLARE {station} {version + 1} {figures}")
-          == "OK declared version={version + 1} check={check}"
-      }
-    }
-  })
-}
-
-test "a version is only taken in its turn, and a repeat is known for one after a power failure" {
-  with_server(() => {
-    _ = send("esi", "DECLARE v1 1 {posted}")
-    _ = send("esi", "DECLARE v1 2 none")
-    power_loss()
-    restart()
-    expect send("esi", "DECLARE v1 1 {posted}") == "OK repeat version=1 check=waiting"
-    expect send("esi", "DECLARE v1 2 none") == "OK repeat version=2 check=waiting"
-    for words in ["0 none", "1 none", "1 {swapped}", "2 {posted}", "4 none", "33 none"] {
-      expect rejection("esi", "DECLARE v1 {words}") == "wrong_version"
-    }
-
-    expect send("esi", "HISTORY v1") == """
-      OK station=v1 versions=2
-      version=1 by=esi : {posted}
-      version=2 by=esi : none
-      """
-  })
-}
-
-test "a station holds 32 versions" {
-  with_server(() => {
-    for version in 1..=32 {
-      expect send("esi", "DECLARE v1 {version} {posted}").starts_with("OK declared")
-    }
-
-    expect send("esi", "DECLARE v1 33 none")
-      == "ERR station_full that station has as many versions as it can hold"
-    expect rejection("esi", "DECLARE v1 34 none") == "wrong_version"
-    expect send("esi", "DECLARE v1 32 {posted}") == "OK repeat version=32 check=unverified"
-    expect send("a", "REPORT v1 ama a p1 {posted}")
-      == "OK recorded report=1 adds_up=yes status=pending"
-  })
-}
-
 const zero = "red=0 blue=0 total=0"
-
-test "an audit's sums gain a station once it has both tallies, and lose it with either" {
-  with_server(() => {
-    _ = send("esi", "DECLARE v1 1 {swapped}")
-    confirm("v2", "red=5 blue=7 total=12")
-    expect send("volta", "AUDIT volta")
-      == "OK region=volta all=2 matches=0 differs=0 unverified=1 undeclared=1 waiting=0"
-        + " | confirmed : {zero} | declared : {zero}"
-
-    confirm("v1", posted)
-    _ = send("esi", "DECLARE v2 1 red=5 blue=7 total=12")
-    expect send("volta", "AUDIT volta")
-      == "OK region=volta all=2 matches=1 differs=1 unverified=0 undeclared=0 waiting=0"
-        + " | confirmed : red=125 blue=105 total=230 | declared : red=103 blue=127 total=230"
-
-    (caller, request, counts) = each(
-      ("c", "REPORT v1 abena c p3 {swapped}", "unverified=1 undeclared=0"),
-      ("a", "RETRACT v1 1", "unverified=1 undeclared=0"),
-      ("esi", "STRIKE v1 1", "unverified=1 undeclared=0"),
-      ("esi", "DECLARE v1 2 none", "unverified=0 undeclared=1"),
-    )
-    _ = send(caller, request)
-    expect send("volta", "AUDIT volta")
-      == "OK region=volta all=2 matches=1 differs=0 {counts} waiting=0"
-        + " | confirmed : red=5 blue=7 total=12 | declared : red=5 blue=7 total=12"
-    expect send("oti", "AUDIT oti")
-      == "OK region=oti all=1 matches=0 differs=0 unverified=0 undeclared=0 waiting=1"
-        + " | confirmed : {zero} | declared : {zero}"
-  })
-}
-
-test "a desk's list shows nothing of reports that aren't confirmed, and a checker's counts them" {
-  with_server(() => {
-    _ = send("esi", "DECLARE v1 1 {unbalanced}")
-    _ = send("a", "REPORT v1 ama a p1 {posted}")
-    heading = "OK region=volta check=unverified lines=1 more=no\nstation=v1 version=1"
-    for (rival, progress) in [(unbalanced, "pending reports=2"), (swapped, "disputed reports=3")] {
-      _ = send("c", "REPORT v1 abena c p3 {rival}")
-      expect send("volta", "LIST volta unverified") == "{heading} | declared : {unbalanced}"
-      expect send("esi", "LIST volta unverified")
-        == "{heading} status={progress} | declared : {unbalanced}"
-    }
-  })
-}
-
-test "a list is in ASCII order of the lowercase names, and can start after any name" {
-  in_order: List<Text> = ["-", "0", "_", "a", "v1", "v1-", "v1.", "v10", "v1_", "v1a", "v2", "z"]
-  with_server(() => {
-    added = `"Z", "v1A", "v1_", "v10", "v1.", "v1-", "a", "_", "0", "-"`
-    write_file("election.json", election_file.replace(`"v2"`, `"v2", ` + added))
-    restart()
-    for (after, skipped) in [("", 0), ("-", 1), ("V1", 5), ("v100", 8), ("z", 12)] {
-      expect send("volta", "LIST volta waiting {after}").lines()[1..].join("\n")
-        == in_order[skipped..].map(code => "station={code} version=0").join("\n")
-    }
-  })
-}
-
-test "a follower hears of a mismatch as it's saved, and again for a new version of the same figures" {
-  with_server(() => {
-    confirm("v1", posted)
-    for (name, latest) in [("volta", 1), ("oti", 0), ("esi", 0)] {
-      _ = send(name, "FOLLOW {latest}")
-    }
-
-    sign_in_as("esi-2", "esi")
-    for version in [1, 1, 2] { _ = send("esi-2", "DECLARE v1 {version} {swapped}") }
-
-    found = "slips=swapped_columns:red/blue | confirmed : {posted} | declared : {swapped}"
-    for (name, latest) in [("volta", 1), ("esi", 0)] {
-      expect receive(name) == """
-        {latest + 1} MISMATCH station=v1 version=1 {found}
-        {latest + 2} LAPSED station=v1 version=1 reason=replaced
-        {latest + 3} MISMATCH station=v1 version=2 {found}
-        """
-    }
-
-    expect receive("oti") == ""
-  })
-}
-
-// The broker from before there were declarations ran the test of strikes at four stations. These
-// are the files that it saved, and the notices that it then gave.
-const older_state_0: [u8] = embed "../test/older_broker/state.0"
-const older_state_1: [u8] = embed "../test/older_broker/state.1"
-const older_volta_feed: Str = embed "../test/older_broker/volta.txt"
-const older_checkers_feed: Str = embed "../test/older_broker/esi.txt"
-
-const others: List<Text> = ["volta", "oti", "esi", "abena"]
-
-// The region of each station: that data's four and another in Volta, and 501 in Oti.
-fn first_regions() -> Map<Text, Text> {
-  var regions = Map<Text, Text>()
-  for number in [1, 2, 3, 4, 10] { regions["d{number}"] = "volta" }
-  for number in 1..=501 { regions["e{number.zero_pad(3)}"] = "oti" }
-  regions
-}
-
-fn election_with(regions: Map<Text, Text>) -> Text {
-  var stations = Map<Text, List<Text>>()
-  for station, region in regions { stations.get_or_insert(region, []).push(station) }
-  `{"columns": ["mensah", "owusu", "rejected"], "regions": ` + json.encode(stations) + "}"
-}
-
-fn tokens_with(desks: [Text]) -> Text {
-  teams.map(team => "{team} 1 test-token-for-{team}\n").join("")
-    + desks.map(desk => "{desk} 2 test-token-for-{desk}\n").join("")
-    + ["esi", "abena"].map(checker => "{checker} 3 test-token-for-{checker}\n").join("")
-}
-
-// Starts on that data, with those stations and a second checker.
-fn with_older_data(scenario: fn()) { with_older_data_in(first_regions(), scenario) }
-
-fn with_older_data_in(regions: Map<Text, Text>, scenario: fn()) {
-  with_data(older_state_0, older_state_1, election_with(regions), scenario)
-}
-
-fn with_data(state_0: [u8], state_1: [u8], stations: Str, scenario: fn()) {
-  scenarios.run(
-    main,
-    settings: arguments.words().list(),
-    files: [
-      ("election.json", stations),
-      ("tokens", tokens_with(["volta", "oti"])),
-      ("data/state.0", state_0),
-      ("data/state.1", state_1),
-    ],
-    () => {
-      for name in teams + others { sign_in(name) }
-      scenario()
-    },
-  )
-}
-
-const no_sums = "mensah=0 owusu=0 rejected=0 total=0"
-
-test "an older broker's data opens with its notices as they were, and every station in the audit" {
-  with_older_data(() => {
-    expect feed_of("volta").join("\n") == older_volta_feed.trim_end()
-    expect feed_of("esi").join("\n") == older_checkers_feed.trim_end()
-    expect send("volta", "AUDIT volta")
-      == "OK region=volta all=5 matches=0 differs=0 unverified=0 undeclared=2 waiting=3"
-        + " | confirmed : {no_sums} | declared : {no_sums}"
-  })
-}
-
-// ## A night's declarations, which go on from that data
-
-const crossed = "mensah=98 owusu=120 rejected=2 total=220"
-const miscopied = "mensah=102 owusu=98 rejected=2 total=220"
-const padded = "mensah=220 owusu=98 rejected=2 total=320"
-
-const d1_mismatch = "MISMATCH station=d1 version=1 slips=swapped_columns:mensah/owusu"
-  + " | confirmed : {sheet} | declared : {crossed}"
-
-fn declare_three_stations() {
-  before = [send("volta", "TOTAL volta"), send("esi", "SHOW d1")]
-  expect declare("d1 1 {crossed}") == "OK declared version=1 check=differs"
-  expect declare("d4 1 {sheet}") == "OK declared version=1 check=matches"
-  expect declare("d3 1 {miscopied}") == "OK declared version=1 check=unverified"
-  expect feed_of("volta")[10..] == ["11 {d1_mismatch}"]
-  expect feed_of("esi")[15..] == ["16 {d1_mismatch}"]
-  expect send("volta", "AUDIT volta")
-    == "OK region=volta all=5 matches=1 differs=1 unverified=1 undeclared=0 waiting=2"
-      + " | confirmed : mensah=240 owusu=196 rejected=4 total=440"
-      + " | declared : mensah=218 owusu=218 rejected=4 total=440"
-  expect [send("volta", "TOTAL volta"), send("esi", "SHOW d1")] == before
-}
-
-fn list_stations() {
-  expect send("volta", "LIST volta differs") == """
-    OK region=volta check=differs lines=1 more=no
-    station=d1 version=1 | confirmed : {sheet} | declared : {crossed}
-    """
-  expect send("volta", "LIST volta unverified").lines()[1..]
-    == ["station=d3 version=1 | declared : {miscopied}"]
-  expect send("esi", "LIST volta unverified").lines()[1..]
-    == ["station=d3 version=1 status=pending reports=3 | declared : {miscopied}"]
-  expect send("esi", "LIST volta waiting") == """
-    OK region=volta check=waiting lines=2 more=no
-    station=d10 version=0 status=pending reports=0
-    station=d2 version=0 status=disputed reports=6
-    """
-  expect send("volta", "LIST volta waiting D10").lines()[1..] == ["station=d2 version=0"]
-
-  for (after, first, more) in [("", 1, "yes"), ("e001", 2, "no")] {
-    lines = List.filled_by(500, index => "station=e{(first + index).zero_pad(3)} version=0")
-    expect send("oti", "LIST oti waiting {after}")
-      == "OK region=oti check=waiting lines=500 more={more}\n{lines.join("\n")}"
-  }
-
-  expect send("oti", "LIST oti waiting z") == "OK region=oti check=waiting lines=0 more=no"
-}
-
-fn dispute_d1_and_settle_it() {
-  expect report("d1 efua hawks efua-photo {crossed}")
-    == "OK recorded report=5 adds_up=yes status=disputed"
-  expect send("volta", "AUDIT volta")
-    == "OK region=volta all=5 matches=1 differs=0 unverified=2 undeclared=0 waiting=2"
-      + " | confirmed : {sheet} | declared : {sheet}"
-  _ = send("hawks", "RETRACT d1 5")
-
-  lapsed = "LAPSED station=d1 version=1 reason=disputed"
-  expect headlines("volta")[11..] == ["DISPUTED", "LAPSED", "CONFIRMED", "MISMATCH"]
-  expect headlines("esi")[16..] == ["DISAGREEMENT", "LAPSED", "RETRACTED", "MISMATCH"]
-  expect feed_of("volta")[12] == "13 {lapsed}" and feed_of("volta")[14] == "15 {d1_mismatch}"
-  expect feed_of("esi")[17] == "18 {lapsed}" and feed_of("esi")[19] == "20 {d1_mismatch}"
-}
-
-fn confirm_d3_and_withdraw_it() {
-  expect report("d3 kojo owls kojo-photo {sheet}").ends_with("status=confirmed")
-  _ = send("esi", "STRIKE d3 4")
-  expect headlines("volta")[15..] == ["CONFIRMED", "MISMATCH", "WITHDRAWN", "LAPSED"]
-  expect headlines("esi")[20..] == ["MISMATCH", "STRUCK", "LAPSED"]
-  expect feed_of("volta")[16]
-    == "17 MISMATCH station=d3 version=1 slips=swapped_digits:mensah"
-      + " | confirmed : {sheet} | declared : {miscopied}"
-  expect feed_of("volta")[18] == "19 LAPSED station=d3 version=1 reason=withdrawn"
-}
-
-fn replace_the_figures_for_d1() {
-  expect send("abena", "DECLARE d1 2 {padded}") == "OK declared version=2 check=differs"
-  expect declare("d1 1 {crossed}") == "OK repeat version=1 check=differs"
-  expect declare("d1 2 {padded}") == "OK repeat version=2 check=differs"
-  for version in [2, 4, 0] {
-    expect rejection("esi", "DECLARE d1 {version} {sheet}") == "wrong_version"
-  }
-
-  expect declare("d1 3 none") == "OK declared version=3 check=undeclared"
-  expect feed_of("volta")[19..] == [
-    "20 LAPSED station=d1 version=1 reason=replaced",
-    "21 MISMATCH station=d1 version=2 slips=wrong_digit:mensah,wrong_digit:total"
-      + " | confirmed : {sheet} | declared : {padded}",
-    "22 LAPSED station=d1 version=2 reason=replaced",
-  ]
-  expect send("esi", "HISTORY d1") == """
-    OK station=d1 versions=3
-    version=1 by=esi : {crossed}
-    version=2 by=abena : {padded}
-    version=3 by=esi : none
-    """
-}
-
-fn declare_before_any_reports() {
-  expect declare("d10 1 {sheet}") == "OK declared version=1 check=unverified"
-  expect report("d10 ama eagles ama-photo {sheet}")
-    == "OK recorded report=1 adds_up=yes status=pending"
-  for version in 1..=32 {
-    expect declare("e001 {version} {sheet}").starts_with("OK declared")
-  }
-
-  expect rejection("esi", "DECLARE e001 33 {sheet}") == "station_full"
-  expect declare("e001 32 {sheet}") == "OK repeat version=32 check=unverified"
-  expect ["volta", "oti", "esi"].map(name => feed_of(name).size) == [22, 0, 26]
-}
-
-fn send_what_is_refused() {
-  for (caller, request, reason) in [
-    ("eagles", "DECLARE d2 1 {sheet}", "forbidden"),
-    ("eagles", "DECLARE d9 1 {sheet}", "forbidden"),
-    ("eagles", "AUDIT volta", "forbidden"),
-    ("eagles", "AUDIT eagles", "forbidden"),
-    ("eagles", "LIST volta differs", "forbidden"),
-    ("eagles", "HISTORY d1", "forbidden"),
-    ("volta", "DECLARE d2 1 {sheet}", "forbidden"),
-    ("volta", "HISTORY d1", "forbidden"),
-    ("volta", "HISTORY d9", "forbidden"),
-    ("volta", "AUDIT oti", "forbidden"),
-    ("volta", "LIST nowhere differs", "forbidden"),
-    ("esi", "DECLARE d9 1 {sheet}", "no_such_station"),
-    ("esi", "HISTORY d9", "no_such_station"),
-    ("esi", "AUDIT nowhere", "no_such_region"),
-    ("esi", "LIST nowhere differs", "no_such_region"),
-    ("esi", "LIST volta late", "bad_check"),
-    ("esi", "DECLARE d2 1 mensah=120 total=220", "bad_figures"),
-  ] {
-    expect rejection(caller, request) == reason
-  }
-
-  expect send("esi", "HISTORY d2") == "OK station=d2 versions=0"
-}
-
-fn declare_d4_and_crash() {
-  (volta_had, checkers_had) = (feed_of("volta"), feed_of("esi"))
-  expect declare("d4 2 {padded}") == "OK declared version=2 check=differs"
-  if each(true, false) { scenarios.kill() } else { power_loss() }
-  start([])
-  reconnect("volta")
-
-  mismatch = "MISMATCH station=d4 version=2 slips=wrong_digit:mensah,wrong_digit:total"
-    + " | confirmed : {sheet} | declared : {padded}"
-  expect feed_of("volta") == volta_had + ["23 {mismatch}"]
-  expect feed_of("esi") == checkers_had + ["27 {mismatch}"]
-  expect send("volta", "AUDIT volta")
-    == "OK region=volta all=5 matches=0 differs=1 unverified=2 undeclared=1 waiting=1"
-      + " | confirmed : {sheet} | declared : {padded}"
-}
-
-fn declare_all_night() {
-  declare_three_stations()
-  list_stations()
-  dispute_d1_and_settle_it()
-  confirm_d3_and_withdraw_it()
-  replace_the_figures_for_d1()
-  declare_before_any_reports()
-  send_what_is_refused()
-  declare_d4_and_crash()
-}
-
-test "declarations, disputes and corrections at several stations, and then a restart" {
-  with_older_data(() => {
-    declare_all_night()
-    expect feed_of("volta")[..10].join("\n") == older_volta_feed.trim_end()
-    expect feed_of("esi")[..15].join("\n") == older_checkers_feed.trim_end()
-  })
-}
 
 // ## Moving a station
 
@@ -950,279 +573,6 @@ test "a change of case or of order in the election file is no move" {
     confirm("v1", posted)
     expect restart_with(`"OTI": ["o1"], "Volta": ["v2", "V1"]`) == []
     expect feed_of("volta") == ["1 {v1_confirmed}"]
-  })
-}
-
-// ## A night's moves, which go on from its declarations
-
-fn write_files(regions: Map<Text, Text>) {
-  write_file("election.json", election_with(regions))
-  write_file("tokens", tokens_with(Set.of(regions.values()).keys()))
-}
-
-// Returns what the broker logs about stations.
-fn start_with(regions: Map<Text, Text>) -> List<Text> {
-  write_files(regions)
-  since = checkpoint()
-  start([])
-  for name in teams + others { reconnect(name) }
-  since.log_lines().filter(line => line.contains("station"))
-}
-
-const volta_without_d10 = "OK region=volta all=4 matches=0 differs=1 unverified=1 undeclared=1"
-  + " waiting=1 | confirmed : {sheet} | declared : {padded}"
-
-fn move_d10_to_oti(edit regions: Map<Text, Text>) {
-  regions["d10"] = "oti"
-  expect start_with(regions) == ["moved station d10 from volta to oti"]
-  expect send("esi", "SHOW d10") == """
-    OK station=d10 region=oti status=pending reports=1
-    report=1 stands=yes voice=1 observer=ama team=eagles source=ama-photo : {sheet}
-    """
-  expect send("esi", "HISTORY d10") == "OK station=d10 versions=1\nversion=1 by=esi : {sheet}"
-
-  expect send("volta", "AUDIT volta") == volta_without_d10
-  expect send("oti", "AUDIT oti")
-    == "OK region=oti all=502 matches=0 differs=0 unverified=2 undeclared=0 waiting=500"
-      + " | confirmed : {no_sums} | declared : {no_sums}"
-  expect send("oti", "LIST oti unverified").lines()[1..] == [
-    "station=d10 version=1 | declared : {sheet}",
-    "station=e001 version=32 | declared : {sheet}",
-  ]
-  expect send("volta", "LIST volta unverified").lines()[1..]
-    == ["station=d3 version=1 | declared : {miscopied}"]
-}
-
-fn confirm_d10_in_oti() {
-  expect report("d10 ama eagles ama-photo {sheet}")
-    == "OK repeat report=1 adds_up=yes status=pending"
-  expect report("d10 kofi lions kofi-photo {sheet}")
-    == "OK recorded report=2 adds_up=yes status=confirmed"
-  expect feed_of("oti") == ["1 CONFIRMED station=d10 : {sheet} | region=oti stations=1 : {sheet}"]
-}
-
-fn expect_e001_in_volta_and_e002_in_bono() {
-  sign_in("bono")
-  expect send("bono", "AUDIT bono")
-    == "OK region=bono all=1 matches=0 differs=0 unverified=0 undeclared=0 waiting=1"
-      + " | confirmed : {no_sums} | declared : {no_sums}"
-  scenarios.close("bono")
-
-  expect send("volta", "LIST volta unverified").lines()[1..] == [
-    "station=d3 version=1 | declared : {miscopied}",
-    "station=e001 version=32 | declared : {sheet}",
-  ]
-  expect rejection("esi", "DECLARE e001 33 {sheet}") == "station_full"
-}
-
-fn move_two_stations_and_crash(edit regions: Map<Text, Text>) {
-  regions["e001"] = "volta"
-  regions["e002"] = "bono"
-  expect start_with(regions)
-    == ["moved station e001 from oti to volta", "moved station e002 from oti to bono"]
-  expect_e001_in_volta_and_e002_in_bono()
-
-  scenarios.kill()
-  expect start_with(regions) == []
-  expect_e001_in_volta_and_e002_in_bono()
-}
-
-fn leave_out_a_station_and_a_region(regions: Map<Text, Text>) {
-  var without_e501 = copy regions, without_bono = copy regions
-  without_e501["e003"] = "volta"
-  without_e501.swap_remove("e501")
-  without_bono["e002"] = "oti"
-
-  send_sigterm()
-  for (refused, named) in [(without_e501, "station e501"), (without_bono, "region bono")] {
-    write_files(refused)
-    outcome = run_command(arguments)
-    expect outcome.exit_code == 2 and outcome.stderr.contains(named)
-    expect not outcome.stderr.contains("moved")
-  }
-
-  expect start_with(regions) == []
-  expect_e001_in_volta_and_e002_in_bono()
-}
-
-fn move_e001_back(edit regions: Map<Text, Text>) {
-  regions["e001"] = "oti"
-  expect start_with(regions) == ["moved station e001 from volta to oti"]
-  expect send("oti", "AUDIT oti")
-    == "OK region=oti all=501 matches=1 differs=0 unverified=1 undeclared=0 waiting=499"
-      + " | confirmed : {sheet} | declared : {sheet}"
-  expect send("volta", "AUDIT volta") == volta_without_d10
-  expect send("esi", "HISTORY e001").starts_with("OK station=e001 versions=32\n")
-}
-
-fn move_all_night(edit regions: Map<Text, Text>) {
-  move_d10_to_oti(edit regions)
-  confirm_d10_in_oti()
-  move_two_stations_and_crash(edit regions)
-  leave_out_a_station_and_a_region(regions)
-  move_e001_back(edit regions)
-}
-
-test "stations move to another region, to a new one and back, and two starts are refused" {
-  with_older_data(() => {
-    declare_all_night()
-    volta_had = feed_of("volta")
-    var regions = first_regions()
-    move_all_night(edit regions)
-    expect volta_had.size == 23 and feed_of("volta") == volta_had
-  })
-}
-
-test "a station can move in the very start that gives an older broker's data its audit" {
-  var regions = first_regions()
-  regions["d1"] = "oti"
-  with_older_data_in(regions, () => {
-    expect send("esi", "LIST oti undeclared").lines()[1..]
-      == ["station=d1 version=0 status=confirmed reports=4 | confirmed : {sheet}"]
-    expect send("volta", "AUDIT volta").contains(" all=4 ")
-    expect feed_of("oti") == ["1 CONFIRMED station=d1 : {sheet} | region=oti stations=1 : {sheet}"]
-    expect feed_of("volta")[10..]
-      == ["11 WITHDRAWN station=d1 : {sheet} | region=volta stations=1 : {sheet}"]
-  })
-}
-
-// ## A night's disputes, which go on from its moves
-
-fn feed_sizes() -> List<Int> {
-  ["volta", "oti", "bono", "esi"].map(name => feed_of(name).size)
-}
-
-fn dispute_d3_twice(edit regions: Map<Text, Text>) {
-  for station in ["d11", "d12", "d13"] { regions[station] = "volta" }
-  expect start_with(regions) == [] and feed_sizes() == [23, 1, 0, 27]
-
-  expect report("d3 efua hawks efua-photo {crossed}")
-    == "OK recorded report=5 adds_up=yes status=disputed"
-  expect send("volta", "TOTAL volta")
-    == "OK region=volta stations=2 : mensah=240 owusu=196 rejected=4 total=440"
-  expect send("hawks", "RETRACT d3 5").ends_with("status=pending")
-  expect report("d3 efua hawks efua-notes {crossed}").ends_with("status=disputed")
-  expect feed_of("volta")[23..] == ["24 CONTESTED station=d3 : {sheet}"]
-}
-
-fn correct_a_report_at_d11() {
-  _ = report("d11 ama eagles ama-photo {sheet}")
-  _ = report("d11 kofi lions kofi-photo {sheet}")
-  _ = send("lions", "RETRACT d11 2")
-  _ = report("d11 kofi lions kofi-photo {crossed}")
-  expect feed_of("volta")[26..] == ["27 CONTESTED station=d11 : {sheet}"]
-
-  _ = send("lions", "RETRACT d11 3")
-  _ = report("d11 kofi lions kofi-notes {sheet}")
-  _ = report("d11 efua hawks efua-photo {crossed}")
-  expect headlines("volta")[24..]
-    == ["CONFIRMED", "WITHDRAWN", "CONTESTED", "CONFIRMED", "DISPUTED"]
-}
-
-fn move_d12_and_dispute_it(edit regions: Map<Text, Text>) {
-  _ = report("d12 ama eagles ama-photo {sheet}")
-  _ = report("d12 kofi lions kofi-photo {sheet}")
-  regions["d12"] = "oti"
-  _ = start_with(regions)
-  expect headlines("volta")[29..] == ["CONFIRMED", "WITHDRAWN"]
-
-  _ = report("d12 efua hawks efua-photo {crossed}")
-  _ = send("hawks", "RETRACT d12 3")
-  expect feed_of("volta")[31..] == ["32 CONTESTED station=d12 : {sheet}"]
-  expect headlines("oti")[1..] == ["CONFIRMED", "DISPUTED", "CONFIRMED"]
-  expect feed_of("bono") == []
-}
-
-fn refuse_kofi_at_d13_and_crash() {
-  _ = report("d13 yaw hawks kofi-photo {crossed}")
-  _ = send("hawks", "RETRACT d13 1")
-  _ = report("d13 ama eagles ama-photo {sheet}")
-  _ = report("d13 kojo owls kojo-photo {sheet}")
-  expect report("d13 kofi lions kofi-photo {crossed}").starts_with("ERR retracted ")
-  if each(true, false) { scenarios.kill() } else { power_loss() }
-  start([])
-  for name in teams + others { reconnect(name) }
-
-  for names in ["kofi lions kofi-photo", "adjoa lions yaw", "yaw hawks kofi-photo"] {
-    expect feed_of("esi")[37..] == [
-      "38 REFUSED station=d13 status=confirmed blocked_by=1"
-        + " | observer=kofi team=lions source=kofi-photo : {crossed}",
-    ]
-    expect report("d13 {names} {crossed}").starts_with("ERR retracted ")
-  }
-
-  expect feed_sizes() == [33, 4, 0, 38]
-  expect send("esi", "SHOW d13").contains(" status=confirmed reports=3\n")
-}
-
-fn refuse_abla_and_hear_kofi() {
-  _ = send("esi", "STRIKE d13 1")
-  expect report("d13 abla snakes yaw {crossed}").starts_with("ERR retracted ")
-  expect feed_of("esi")[39..] == [
-    "40 REFUSED station=d13 status=confirmed blocked_by=1"
-      + " | observer=abla team=snakes source=yaw : {crossed}",
-  ]
-  expect report("d13 kofi lions kofi-notes {crossed}")
-    == "OK recorded report=4 adds_up=yes status=disputed"
-  expect feed_of("volta")[33].starts_with("34 DISPUTED station=d13 ")
-}
-
-test "desks hear once of disputes after withdrawals, and checkers once of refused dissent" {
-  with_older_data(() => {
-    var regions = first_regions()
-    declare_all_night()
-    move_all_night(edit regions)
-    dispute_d3_twice(edit regions)
-    correct_a_report_at_d11()
-    move_d12_and_dispute_it(edit regions)
-    refuse_kofi_at_d13_and_crash()
-    refuse_abla_and_hear_kofi()
-  })
-}
-
-// ## A region that was emptied by the first start on older data
-
-// The broker from before there was CONTESTED made that start, with all four stations in Oti. Hawks
-// then disputed d1, and owls confirmed d3 and retracted their report. It saved these files.
-const emptied_state_0: [u8] = embed "../test/emptied_region/state.0"
-const emptied_state_1: [u8] = embed "../test/emptied_region/state.1"
-
-fn with_volta_emptied(state_0: [u8], state_1: [u8], scenario: fn()) {
-  stations = `{"columns": ["mensah", "owusu", "rejected"],`
-    + ` "regions": {"volta": [], "oti": ["d1", "d2", "d3", "d4"]}}`
-  with_data(state_0, state_1, stations, scenario)
-}
-
-test "an emptied region has an audit and lists, whichever broker made that start" {
-  (state_0, state_1) = each((older_state_0, older_state_1), (emptied_state_0, emptied_state_1))
-  with_volta_emptied(state_0, state_1, () => {
-    if each(false, true) { start([]) }
-    for caller in ["volta", "esi"] {
-      reconnect(caller)
-      expect send(caller, "AUDIT volta")
-        == "OK region=volta all=0 matches=0 differs=0 unverified=0 undeclared=0 waiting=0"
-          + " | confirmed : {no_sums} | declared : {no_sums}"
-      expect send(caller, "LIST volta differs") == "OK region=volta check=differs lines=0 more=no"
-    }
-
-    expect rejection("esi", "AUDIT nowhere") == "no_such_region"
-  })
-}
-
-test "a withdrawal that an earlier broker saved is contested by the next dispute to begin" {
-  with_volta_emptied(emptied_state_0, emptied_state_1, () => {
-    // D1 was disputed already.
-    expect report("d1 kojo owls kojo-photo {crossed}").ends_with("status=disputed")
-    expect feed_of("volta").size == 12 and feed_of("oti").size == 5
-
-    for station in ["d3", "d4"] { _ = report("{station} efua hawks efua-photo {crossed}") }
-    _ = send("hawks", "RETRACT d1 5")
-    expect send("owls", "RETRACT d1 6").ends_with("status=confirmed")
-    _ = report("d1 efua hawks efua-notes {crossed}")
-    expect feed_of("volta")[12..]
-      == ["13 CONTESTED station=d4 : {sheet}", "14 CONTESTED station=d1 : {sheet}"]
-    expect feed_of("oti")[5] == "6 CONTESTED station=d3 : {sheet}"
-    expect headlines("oti")[6..] == ["DISPUTED", "CONFIRMED", "DISPUTED"]
   })
 }
 
@@ -1541,82 +891,6 @@ test "whatever fails, the checkers' notice is saved before a refusal, and it's s
     expect headlines("esi").has("REFUSED") or reply != "retracted"
     expect rejection("a", dissent) == "retracted"
     expect headlines("esi") == ["RETRACTED", "REFUSED"]
-  })
-}
-
-test "when two checkers send the same version at once, neither overwrites the other" {
-  with_older_data(() => {
-    sent = [("esi", crossed), ("abena", each(crossed, padded))]
-    replies = simulate(only: [], () => {
-      tasks.map(sent, ((checker, figures)) => send(checker, "DECLARE d1 1 {figures}"))
-    })
-
-    first = replies.find("OK declared version=1 check=differs") else panic("one is taken")
-    expect replies[1 - first].starts_with(
-      if sent[0].1 == sent[1].1 {
-        "OK repeat version=1 check=differs"
-      } else {
-        "ERR wrong_version "
-      }
-    )
-    expect send("esi", "HISTORY d1")
-      == "OK station=d1 versions=1\nversion=1 by={sent[first].0} : {sent[first].1}"
-    expect headlines("volta")[10..] == ["MISMATCH"]
-  })
-}
-
-test "when a declaration, a dispute and an audit come at once, no mismatch is left standing" {
-  with_server(() => {
-    confirm("v1", posted)
-    requests = [
-      ("esi", "DECLARE v1 1 {swapped}"),
-      ("c", "REPORT v1 abena c p3 {swapped}"),
-      ("volta", "AUDIT volta"),
-    ]
-    replies = simulate(only: [], () => {
-      tasks.map(requests, ((connection, request)) => send(connection, request))
-    })
-
-    nothing = "waiting=1 | confirmed : {zero} | declared : {zero}"
-    if replies[0].ends_with("check=differs") {
-      expect headlines("volta") == ["CONFIRMED", "MISMATCH", "DISPUTED", "LAPSED"]
-      expect headlines("esi") == ["MISMATCH", "DISAGREEMENT", "LAPSED"]
-    } else {
-      expect replies[0] == "OK declared version=1 check=unverified"
-      expect headlines("volta") == ["CONFIRMED", "DISPUTED"]
-      expect headlines("esi") == ["DISAGREEMENT"]
-    }
-
-    // The audit shows one moment: before both, between them or after both.
-    expect [
-      "differs=0 unverified=0 undeclared=1 {nothing}",
-      if replies[0].ends_with("check=differs") {
-        "differs=1 unverified=0 undeclared=0 waiting=1 | confirmed : {posted} | declared : {swapped}"
-      } else {
-        "differs=0 unverified=0 undeclared=0 waiting=2 | confirmed : {zero} | declared : {zero}"
-      },
-      "differs=0 unverified=1 undeclared=0 {nothing}",
-    ].any(moment => replies[2] == "OK region=volta all=2 matches=0 {moment}")
-  })
-}
-
-test "whatever fails, a version is saved with its notices or not at all, and it's safe to send again" {
-  with_server(() => {
-    confirm("v1", posted)
-    _ = declare("v1 1 {swapped}")
-    reply = simulate(() => declare("v1 2 {unbalanced}"))
-
-    power_loss()
-    restart()
-    was_saved = send("esi", "HISTORY v1").starts_with("OK station=v1 versions=2\n")
-    expect was_saved or not reply.starts_with("OK")
-    expect send("volta", "AUDIT volta").ends_with(if was_saved { unbalanced } else { swapped })
-    expect feed_of("esi").size == 1 + 2 * Int(was_saved)
-
-    outcome = if was_saved { "repeat" } else { "declared" }
-    expect declare("v1 2 {unbalanced}") == "OK {outcome} version=2 check=differs"
-    expect headlines("volta") == ["CONFIRMED", "MISMATCH", "LAPSED", "MISMATCH"]
-    expect headlines("esi") == ["MISMATCH", "LAPSED", "MISMATCH"]
   })
 }
 

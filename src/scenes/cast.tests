@@ -3,7 +3,7 @@
 import json
 import server/scenarios { checkpoint, start, write_file }
 import ../main
-import ./client { reconnect, sign_in }
+import ./client { reconnect, report, sign_in }
 
 pub const arguments = "--listen 127.0.0.1:8090 --election election.json --tokens tokens --data data"
 
@@ -12,6 +12,7 @@ pub const arguments = "--listen 127.0.0.1:8090 --election election.json --tokens
 pub const posted = "mensah=120 owusu=98 rejected=2 total=220"
 pub const swapped = "mensah=98 owusu=120 rejected=2 total=220"
 pub const inflated = "mensah=220 owusu=98 rejected=2 total=320"
+pub const few = "mensah=5 owusu=7 rejected=0 total=12"
 pub const zero = "mensah=0 owusu=0 rejected=0 total=0"
 
 // These two don't add up.
@@ -47,11 +48,15 @@ pub fn tokens_file(regions: Str = usual_regions) -> Text {
 
 // ## Starting the broker
 
-// `saved` has the name and the contents of each file that's in the data folder already.
+// `saved` is an embedded folder, whose state files are put in the data folder first.
 pub fn with_broker(regions: Str = usual_regions, saved: [(Str, [u8])] = [], scenario: fn()) {
   (election, tokens) = (election_file(regions), tokens_file(regions))
   var files: List<(Str, [u8])> = [("election.json", election), ("tokens", tokens)]
-  files.extend(saved)
+  for (name, contents) in saved {
+    if name == "state.0" { files.push(("data/state.0", contents)) }
+    if name == "state.1" { files.push(("data/state.1", contents)) }
+  }
+
   scenarios.run(main.main, settings: arguments.words().list(), files: files, () => {
     for name in everyone { sign_in(name) }
     scenario()
@@ -61,4 +66,24 @@ pub fn with_broker(regions: Str = usual_regions, saved: [(Str, [u8])] = [], scen
 pub fn restart() {
   start([])
   for name in everyone { reconnect(name) }
+}
+
+pub fn write_files(regions: Str) {
+  write_file("election.json", election_file(regions))
+  write_file("tokens", tokens_file(regions))
+}
+
+// Starts the broker again with these regions, and returns what it logs about stations.
+pub fn restart_with(regions: Str) -> List<Text> {
+  write_files(regions)
+  since = checkpoint()
+  restart()
+  since.log_lines().filter(line => line.contains("station"))
+}
+
+// ## Confirming a station
+
+pub fn confirm(station: Str, figures: Str) {
+  _ = report("{station} ama eagles p1 {figures}")
+  expect report("{station} kofi lions p2 {figures}").ends_with("status=confirmed")
 }
