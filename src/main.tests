@@ -488,94 +488,6 @@ test "a dispute ends when the report's team or a checker retracts it" {
 
 const zero = "red=0 blue=0 total=0"
 
-// ## Moving a station
-
-fn write_regions(regions: Str) {
-  write_file("election.json", `{"columns": ["red", "blue"], "regions": {` + regions + "}}")
-}
-
-// Starts the broker again with these regions, and returns what it logs about stations.
-fn restart_with(regions: Str) -> List<Text> {
-  write_regions(regions)
-  since = checkpoint()
-  restart()
-  since.log_lines().filter(line => line.contains("station"))
-}
-
-const v1_in_oti = `"volta": ["v2"], "oti": ["o1", "v1"]`
-
-test "a station that isn't confirmed moves with its reports and versions, and nobody gets a notice" {
-  with_server(() => {
-    _ = send("a", "REPORT v1 ama a p1 {posted}\nREPORT v1 yaw a p4 {swapped}\nRETRACT v1 2")
-    _ = send("b", "REPORT v1 kofi b a {posted}\nREPORT v1 kofi b p2 {unbalanced}")
-    _ = send("esi", "STRIKE v1 3\nDECLARE v1 1 none\nDECLARE v1 2 {posted}")
-    if each(true, false) { _ = send("c", "REPORT v1 abena c p3 {swapped}") }
-    (had, notices) = (send("esi", "SHOW v1\nHISTORY v1"), feed_of("esi"))
-    expect shown("v1", "stands")[..4] == ["yes", "no", "struck", "yes"]
-
-    expect restart_with(v1_in_oti) == ["moved station v1 from volta to oti"]
-    expect send("esi", "SHOW v1\nHISTORY v1") == had.replace("region=volta", "region=oti")
-    expect feed_of("volta") == [] and feed_of("oti") == [] and feed_of("esi") == notices
-  })
-}
-
-test "a confirmed station's tally and mismatch pass to its new desk, and both hear of a dispute" {
-  mismatch = "MISMATCH station=v1 version=1 slips=swapped_columns:red/blue"
-    + " | confirmed : {posted} | declared : {swapped}"
-  with_server(() => {
-    confirm("v1", posted)
-    _ = declare("v1 1 {swapped}")
-    _ = restart_with(v1_in_oti)
-    expect shown("v1", "status") == ["confirmed"]
-    expect send("volta", "TOTAL volta") == "OK {empty_volta}"
-    expect send("oti", "TOTAL oti") == "OK region=oti stations=1 : {posted}"
-    expect feed_of("esi") == ["1 {mismatch}"]
-
-    _ = send("c", "REPORT v1 abena c p3 {swapped}")
-    expect feed_of("volta") == [
-      "1 {v1_confirmed}",
-      "2 {mismatch}",
-      "3 WITHDRAWN station=v1 : {posted} | {empty_volta}",
-      "4 LAPSED station=v1 version=1 reason=withdrawn",
-      "5 CONTESTED station=v1 : {posted}",
-    ]
-    expect feed_of("oti") == [
-      "1 CONFIRMED station=v1 : {posted} | region=oti stations=1 : {posted}",
-      "2 {mismatch}",
-      "3 DISPUTED station=v1 : {posted} | region=oti stations=0 : {zero}",
-      "4 LAPSED station=v1 version=1 reason=disputed",
-    ]
-    expect headlines("esi") == ["MISMATCH", "DISAGREEMENT", "LAPSED"]
-  })
-}
-
-test "a region's last station can move away and come back, and its desk is told meanwhile" {
-  with_server(() => {
-    confirm("o1", posted)
-    emptied = `"volta": ["v1", "v2", "o1"], "oti": []`
-    expect restart_with(emptied) == ["moved station o1 from oti to volta"]
-    expect restart_with(emptied) == []
-    expect headlines("oti") == ["CONFIRMED", "WITHDRAWN"]
-    expect send("oti", "TOTAL oti") == "OK region=oti stations=0 : {zero}"
-    expect send("oti", "AUDIT oti")
-      == "OK region=oti all=0 matches=0 differs=0 unverified=0 undeclared=0 waiting=0"
-        + " | confirmed : {zero} | declared : {zero}"
-
-    expect restart_with(`"volta": ["v1", "v2"], "oti": ["o1"]`)
-      == ["moved station o1 from volta to oti"]
-    expect headlines("oti") == ["CONFIRMED", "WITHDRAWN", "CONFIRMED"]
-    expect headlines("volta") == ["CONFIRMED", "WITHDRAWN"]
-  })
-}
-
-test "a change of case or of order in the election file is no move" {
-  with_server(() => {
-    confirm("v1", posted)
-    expect restart_with(`"OTI": ["o1"], "Volta": ["v2", "V1"]`) == []
-    expect feed_of("volta") == ["1 {v1_confirmed}"]
-  })
-}
-
 // ## What a team can learn
 
 // Team c tries every kind of request, at stations where other teams' reports are pending,
@@ -666,130 +578,8 @@ test "while the disk is failing, a right guess at a retracted report looks like 
   })
 }
 
-// ## Desks
-
 const v1_confirmed = "CONFIRMED station=v1 : {posted} | region=volta stations=1 : {posted}"
 const empty_volta = "region=volta stations=0 : red=0 blue=0 total=0"
-
-test "every desk of a region hears of a confirmation once, and of a dispute hours later" {
-  with_server(() => {
-    expect send("volta-2", "AUTH test-token-for-volta") == "OK desk=volta"
-    for desk in ["volta", "volta-2", "oti"] {
-      expect send(desk, "FOLLOW 0") == "OK following latest=0"
-    }
-
-    _ = send("a", "REPORT v1 ama a p1 {posted}")
-    expect receive("volta") == ""
-
-    _ = send("b", "REPORT v1 kofi b p2 {posted}")
-    _ = send("b", "REPORT v1 yaw b p2 {posted}")
-    for desk in ["volta", "volta-2"] { expect receive(desk) == "1 {v1_confirmed}" }
-
-    wait(2h)
-    reconnect("c")
-    _ = send("c", "REPORT v1 abena c p3 {swapped}")
-    for desk in ["volta", "volta-2"] {
-      expect receive(desk) == "2 DISPUTED station=v1 : {posted} | {empty_volta}"
-    }
-
-    expect receive("oti") == ""
-  })
-}
-
-test "a desk that was offline hears of the dispute when it's back, even after a restart" {
-  with_server(() => {
-    confirm("v1", posted)
-    expect send("volta", "FOLLOW 0") == "OK following latest=1\n1 {v1_confirmed}"
-    reconnect("volta")
-    _ = send("c", "REPORT v1 abena c p3 {swapped}")
-
-    power_loss()
-    restart()
-    expect rejection("volta", "FOLLOW 3") == "no_such_notice"
-    expect send("volta", "FOLLOW 1")
-      == "OK following latest=2\n2 DISPUTED station=v1 : {posted} | {empty_volta}"
-    expect send("volta", "TOTAL volta") == "OK {empty_volta}"
-
-    _ = send("esi", "RETRACT v1 3")
-    expect receive("volta") == "3 {v1_confirmed}"
-  })
-}
-
-test "a tally is withdrawn if it loses a voice, by a retraction or a merger" {
-  with_server(() => {
-    confirm("v1", posted)
-    _ = send("volta", "FOLLOW 1")
-    _ = send("a", each("RETRACT v1 1", "REPORT v1 yaw a p2 {posted}"))
-    expect receive("volta") == "2 WITHDRAWN station=v1 : {posted} | {empty_volta}"
-  })
-}
-
-test "a desk hears nothing of figures that were never confirmed, and a team has no feed" {
-  with_server(() => {
-    _ = send("a", "REPORT v1 ama a p1 {posted}")
-    _ = send("c", "REPORT v1 abena c p3 {swapped}")
-    expect send("volta", "FOLLOW 0") == "OK following latest=0"
-    expect rejection("a", "FOLLOW 0") == "forbidden"
-  })
-}
-
-test "a desk that's more than a batch behind gets every notice, in order" {
-  with_server(() => {
-    confirm("v1", posted)
-    for number in 3..23 {
-      _ = send("c", "REPORT v1 abena c p{number} {swapped}\nRETRACT v1 {number}")
-    }
-
-    numbers = send("volta", "FOLLOW 0").lines()[1..].map(line => line.cut(' ').0.to_int())
-    expect numbers == List.filled_by(41, i => some(i + 1))
-  })
-}
-
-// ## Checkers
-
-test "checkers hear of each disagreement, with its likely slips, and of how it ends" {
-  with_server(() => {
-    expect send("esi", "FOLLOW 0") == "OK following latest=0"
-    confirm("v1", posted)
-    expect receive("esi") == ""
-
-    first = "report=1 observer=ama team=a source=p1 : {posted}"
-    third = "report=3 observer=abena team=c source=p3 : {unbalanced}"
-    for _ in 0..2 { _ = send("c", "REPORT v1 abena c p3 {unbalanced}") }
-    expect receive("esi") == """
-      1 UNBALANCED station=v1 status=confirmed sum=200 | {third}
-      2 DISAGREEMENT station=v1 status=confirmed slips=swapped_digits:red | {third} | {first}
-      """
-
-    fourth = "report=4 observer=yaw team=c source=p4 : {swapped}"
-    _ = send("c", "REPORT v1 yaw c p4 {swapped}")
-    for _ in 0..2 { _ = send("c", "RETRACT v1 4") }
-    expect receive("esi") == """
-      3 DISAGREEMENT station=v1 status=disputed slips=swapped_columns:red/blue | {fourth} | {first}
-      4 RETRACTED station=v1 status=confirmed by=c | {fourth}
-      """
-  })
-}
-
-test "checkers hear of a report that merges two voices" {
-  with_server(() => {
-    confirm("v1", posted)
-    _ = send("a", "REPORT v1 yaw a p2 {posted}")
-    expect send("esi", "FOLLOW 0") == """
-      OK following latest=1
-      1 MERGED station=v1 status=pending | report=3 observer=yaw team=a source=p2 : {posted}
-      """
-  })
-}
-
-test "several slips are listed together" {
-  with_server(() => {
-    confirm("v1", posted)
-    _ = send("c", "REPORT v1 abena c p3 red=12 blue=41 total=278")
-    expect send("esi", "FOLLOW 0")
-      .contains(" slips=missing_digit:red,unexplained:blue,wrong_digit:total ")
-  })
-}
 
 // ## Races and failures
 
@@ -806,18 +596,6 @@ test "when three teams report at once, each report is kept and the station is co
       "OK recorded report=3 adds_up=yes status=confirmed",
     ]
     expect receive("volta") == "1 {v1_confirmed}"
-  })
-}
-
-test "a desk that starts to follow just as a dispute arrives doesn't miss it" {
-  with_server(() => {
-    confirm("v1", posted)
-    (reply, _) = simulate(only: [], () => {
-      tasks.all(() => send("volta", "FOLLOW 0"), () => send("c", "REPORT v1 abena c p3 {swapped}"))
-    })
-
-    expect "{reply}\n{receive("volta")}".trim_end().lines()[1..]
-      == ["1 {v1_confirmed}", "2 DISPUTED station=v1 : {posted} | {empty_volta}"]
   })
 }
 
@@ -861,69 +639,6 @@ test "whatever fails, a dispute is saved whole or not at all, and it's safe to s
     expect send("volta", "FOLLOW 1")
       == "OK following latest=2\n2 DISPUTED station=v1 : {posted} | {empty_volta}"
     expect send("esi", "FOLLOW 0").starts_with("OK following latest=1\n1 DISAGREEMENT")
-  })
-}
-
-test "when a team's volunteers are refused at once, the checkers hear of just one" {
-  with_server(() => {
-    _ = send("b", "REPORT v1 kofi b p1 {posted}\nRETRACT v1 1")
-    sign_in_as("yaw", "a")
-    replies = simulate(only: [], () => {
-      tasks.map(
-        ["a", "yaw"],
-        volunteer => rejection(volunteer, "REPORT v1 {volunteer} a p1 {posted}"),
-      )
-    })
-
-    expect replies.all(reply => reply == "retracted")
-    expect headlines("esi") == ["RETRACTED", "REFUSED"]
-  })
-}
-
-test "whatever fails, the checkers' notice is saved before a refusal, and it's safe to send again" {
-  with_server(() => {
-    _ = send("b", "REPORT v1 kofi b p1 {posted}\nRETRACT v1 1")
-    dissent = "REPORT v1 ama a p1 {posted}"
-    reply = simulate(() => rejection("a", dissent))
-
-    power_loss()
-    restart()
-    expect headlines("esi").has("REFUSED") or reply != "retracted"
-    expect rejection("a", dissent) == "retracted"
-    expect headlines("esi") == ["RETRACTED", "REFUSED"]
-  })
-}
-
-// A command isn't started again after a fault, as the scene's own broker would be.
-test "whatever fails, a start makes all of its moves or none, and logs none that it didn't make" {
-  set_time_limit(120s)
-  with_server(() => {
-    confirm("v1", posted)
-    _ = declare("v1 1 {swapped}")
-    _ = send("a", "REPORT o1 ama a p1 {posted}")
-    had = send("esi", "SHOW v1\nHISTORY v1\nSHOW o1")
-    send_sigterm()
-
-    write_regions(`"volta": ["o1", "v2"], "oti": ["v1"]`)
-    broker = simulate(() => {
-      process = scenarios.start_command(arguments)
-      wait(1s)
-      process
-    })
-
-    // The first file then undoes whichever moves were saved.
-    power_loss()
-    undone = restart_with(`"volta": ["v1", "v2"], "oti": ["o1"]`)
-    expect send("esi", "SHOW v1\nHISTORY v1\nSHOW o1") == had
-    if undone.is_empty() {
-      expect not broker.stderr().contains("moved") and not broker.stdout().contains("listening")
-      expect headlines("volta") == ["CONFIRMED", "MISMATCH"] and headlines("oti") == []
-    } else {
-      there_and_back: List<Text> = ["CONFIRMED", "MISMATCH", "WITHDRAWN", "LAPSED"]
-      expect undone == ["moved station v1 from oti to volta", "moved station o1 from volta to oti"]
-      expect headlines("volta") == there_and_back + ["CONFIRMED", "MISMATCH"]
-      expect headlines("oti") == there_and_back
-    }
   })
 }
 

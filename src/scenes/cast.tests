@@ -87,3 +87,7 @@ pub fn confirm(station: Str, figures: Str) {
   _ = report("{station} ama eagles p1 {figures}")
   expect report("{station} kofi lions p2 {figures}").ends_with("status=confirmed")
 }
+
+// What Volta's desk hears when d1 is its first station to be confirmed.
+pub const d1_confirmed = "CONFIRMED station=d1 : {posted} | region=volta stations=1 : {posted}"
+pub const empty_volta = "region=volta stations=0 : {zero}"
