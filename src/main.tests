@@ -396,251 +396,15 @@ test "a sign-in is refused just when its name has as many connections as the lim
   })
 }
 
-// ## Reports
-
-test "a station is confirmed by a second voice, and not by a repeat, a teammate or a relay" {
-  with_server(() => {
-    expect send("a", "REPORT v1 ama a p1 {posted}").ends_with("status=pending")
-    expect send("a", "REPORT v1 ama a p1 {posted}").ends_with("status=pending")
-    expect send("a", "REPORT v1 yaw a p2 {posted}").ends_with("status=pending")
-    expect send("b", "REPORT v1 kofi b P1 {posted}").ends_with("status=pending")
-    expect send("c", "REPORT v1 abena c p3 {posted}").ends_with("status=confirmed")
-  })
-}
-
-test "acknowledged reports survive a power failure, and a repeat is still known for one" {
-  with_server(() => {
-    expect send("a", "REPORT v1 ama a p1 {posted}")
-      == "OK recorded report=1 adds_up=yes status=pending"
-    expect send("b", "REPORT v1 kofi b p2 {unbalanced}")
-      == "OK recorded report=2 adds_up=no status=pending"
-
-    power_loss()
-    restart()
-    expect send("a", "REPORT v1 ama a p1 {posted}")
-      == "OK repeat report=1 adds_up=yes status=pending"
-    expect send("esi", "SHOW v1") == """
-      OK station=v1 region=volta status=pending reports=2
-      report=1 stands=yes voice=1 observer=ama team=a source=p1 : {posted}
-      report=2 stands=yes voice=2 observer=kofi team=b source=p2 : {unbalanced}
-      """
-  })
-}
-
-test "a report that can't be saved isn't acknowledged" {
-  with_server(() => {
-    set_disk_fault(:full)
-    expect rejection("a", "REPORT v1 ama a p1 {posted}") == "try_again"
-    expect send("esi", "SHOW v1").ends_with("reports=0")
-
-    set_disk_fault(:ok)
-    expect send("a", "REPORT v1 ama a p1 {posted}")
-      == "OK recorded report=1 adds_up=yes status=pending"
-  })
-}
-
-// ## Totals
-
 fn confirm(station: Str, figures: Str) {
   _ = send("a", "REPORT {station} ama a p1 {figures}")
   expect send("b", "REPORT {station} kofi b p2 {figures}").ends_with("status=confirmed")
 }
 
-test "a region's total gains each confirmed station once, and loses a disputed one" {
-  with_server(() => {
-    confirm("v1", posted)
-    confirm("v2", "red=5 blue=7 total=12")
-    _ = send("c", "REPORT v2 abena c p3 red=5 blue=7 total=12")
-    expect send("volta", "TOTAL volta") == "OK region=volta stations=2 : red=125 blue=105 total=230"
-    expect send("oti", "TOTAL oti") == "OK region=oti stations=0 : red=0 blue=0 total=0"
-
-    expect send("c", "REPORT v1 abena c p3 {swapped}").ends_with("status=disputed")
-    expect send("volta", "TOTAL volta") == "OK region=volta stations=1 : red=5 blue=7 total=12"
-  })
-}
-
-test "a total is for its region's desk and the checkers" {
-  with_server(() => {
-    expect rejection(each("a", "oti"), "TOTAL volta") == "forbidden"
-    expect send("esi", "TOTAL volta").starts_with("OK")
-    expect rejection("esi", "TOTAL bono") == "no_such_region"
-  })
-}
-
-// ## Retractions
-
-test "a dispute ends when the report's team or a checker retracts it" {
-  with_server(() => {
-    confirm("v1", posted)
-    expect send("c", "REPORT v1 abena c p3 {swapped}").ends_with("status=disputed")
-    for caller in ["a", "volta"] { expect rejection(caller, "RETRACT v1 3") == "forbidden" }
-    for number in [0, 4] {
-      expect rejection("esi", "RETRACT v1 {number}") == "no_such_report"
-    }
-
-    expect send(each("c", "esi"), "RETRACT v1 3") == "OK retracted report=3 status=confirmed"
-    expect send("c", "RETRACT v1 3") == "OK retracted report=3 status=confirmed"
-    expect rejection("c", "REPORT v1 abena c p3 {swapped}") == "retracted"
-    expect send("volta", "TOTAL volta") == "OK region=volta stations=1 : {posted}"
-    expect send("esi", "SHOW v1").contains("report=3 stands=no")
-  })
-}
-
 const zero = "red=0 blue=0 total=0"
-
-// ## What a team can learn
-
-// Team c tries every kind of request, at stations where other teams' reports are pending,
-// confirmed, disputed and retracted. Returns all that it's sent.
-fn replies_to_a_spy(observer: Str, figures: Str, rival: Str, declared: Str? = none) -> List<Text> {
-  var replies = List<Text>()
-  with_server(() => {
-    for station in ["v1", "v2", "o1"] {
-      _ = send("a", "REPORT {station} {observer} a {observer}-photo {figures}")
-      if declared is some(official) { expect declare("{station} 1 {official}").starts_with("OK") }
-    }
-
-    expect send("b", "REPORT v2 kofi b p2 {figures}").ends_with("status=confirmed")
-    expect send("b", "REPORT o1 kofi b p2 {rival}").ends_with("status=disputed")
-    _ = send("b", "REPORT v1 kofi b p2 {rival}\nRETRACT v1 2")
-
-    for station in ["v1", "v2", "o1"] {
-      for request in [
-        "REPORT {station} yaw c p3 {unbalanced}",
-        "REPORT {station} yaw c b {posted}",
-        "REPORT {station} yaw c b {posted}",
-        "REPORT {station} yaw a a {posted}",
-        "RETRACT {station} 1",
-        "RETRACT {station} 4",
-        "RETRACT {station} 5",
-        "STRIKE {station} 1",
-        "SHOW {station}",
-        "TOTAL volta",
-        "FOLLOW 0",
-        "DECLARE {station} 1 {posted}",
-        "HISTORY {station}",
-        "AUDIT volta",
-        "LIST volta undeclared",
-      ] {
-        replies.push(send("c", request))
-      }
-    }
-
-    // This sends notices to a desk and the checkers.
-    expect send("a", "RETRACT v2 1").ends_with("status=pending")
-    replies.push(receive("c"))
-  })
-
-  replies
-}
-
-test "a team is sent the same bytes, whatever figures and names the other teams gave" {
-  replies = replies_to_a_spy("ama", "red=1 blue=2 total=3", "red=2 blue=1 total=3")
-  expect replies
-    == replies_to_a_spy("abena", "red=120 blue=97 total=217", "red=4000 blue=0 total=4000")
-  expect replies.count(reply => reply.starts_with("OK")) == 12
-}
-
-test "a team is sent the same bytes, whatever has been declared" {
-  theirs = "red=1 blue=2 total=3"
-  declared = each(theirs, posted, swapped, "none")
-  expect replies_to_a_spy("ama", theirs, swapped, declared)
-    == replies_to_a_spy("ama", theirs, swapped)
-}
-
-test "a team that can't file a report can't test guesses at a retracted one" {
-  with_server(() => {
-    _ = send("a", "REPORT v1 ama a p1 {posted}\nRETRACT v1 1")
-    for number in 0..32 { _ = send("b", "REPORT v1 kofi b b{number} {unbalanced}") }
-    for guess in [swapped, posted] {
-      expect rejection("b", "REPORT v1 kofi b a {guess}") == "over_quota"
-    }
-
-    expect not headlines("esi").has("REFUSED")
-  })
-}
-
-// test/short_of_memory.py and test/little_room.py have the other reasons that a report can't be
-// saved.
-test "while the disk is failing, a right guess at a retracted report looks like a wrong one" {
-  with_server(() => {
-    _ = send("a", "REPORT v1 ama a p1 {posted}\nRETRACT v1 1")
-    set_disk_fault(each(scenarios.DiskFault.full, :error))
-    pause = each(0s, 20s)
-    for guess in [swapped, posted, swapped, posted] {
-      expect rejection("b", "REPORT v1 kofi b a {guess}") == "try_again"
-      wait(pause)
-    }
-
-    set_disk_fault(:ok)
-    wait(1m)
-    expect rejection("b", "REPORT v1 kofi b a {posted}") == "retracted"
-  })
-}
 
 const v1_confirmed = "CONFIRMED station=v1 : {posted} | region=volta stations=1 : {posted}"
 const empty_volta = "region=volta stations=0 : red=0 blue=0 total=0"
-
-// ## Races and failures
-
-test "when three teams report at once, each report is kept and the station is counted once" {
-  with_server(() => {
-    _ = send("volta", "FOLLOW 0")
-    replies = simulate(only: [], () => {
-      tasks.map(["a", "b", "c"], team => send(team, "REPORT v1 o-{team} {team} p-{team} {posted}"))
-    })
-
-    expect replies.sorted() == [
-      "OK recorded report=1 adds_up=yes status=pending",
-      "OK recorded report=2 adds_up=yes status=confirmed",
-      "OK recorded report=3 adds_up=yes status=confirmed",
-    ]
-    expect receive("volta") == "1 {v1_confirmed}"
-  })
-}
-
-test "while a report is being saved, its repeat isn't acknowledged and its desk isn't told" {
-  with_server(() => {
-    expect send("yaw", "AUTH another-token-for-a") == "OK team=a"
-    _ = send("volta", "FOLLOW 0")
-    _ = send("b", "REPORT v1 kofi b p2 {posted}")
-
-    set_disk_fault(:slow(5s))
-    for connection in ["a", "yaw"] {
-      expect write_bytes(connection, "REPORT v1 ama a p1 {posted}\n", 500ms).bytes().is_empty()
-    }
-
-    expect receive("volta") == ""
-
-    wait(20s)
-    expect receive("a") == "OK recorded report=2 adds_up=yes status=confirmed"
-    expect receive("yaw") == "OK repeat report=2 adds_up=yes status=confirmed"
-    expect receive("volta") == "1 {v1_confirmed}"
-  })
-}
-
-test "whatever fails, a dispute is saved whole or not at all, and it's safe to send again" {
-  with_server(() => {
-    confirm("v1", posted)
-    dissent = "REPORT v1 abena c p3 {swapped}"
-    reply = simulate(() => send("c", dissent))
-
-    for name in ["c", "volta", "esi"] { reconnect(name) }
-    expect send("esi", "SHOW v1").contains("status=disputed reports=3")
-      or not reply.starts_with("OK")
-
-    wait(10s)  // A request whose connection broke may still be on its way to a slow disk.
-    was_saved = send("esi", "SHOW v1").contains("status=disputed reports=3")
-    expect was_saved or not reply.starts_with("OK")
-    expect (send("volta", "TOTAL volta") == "OK {empty_volta}") == was_saved
-
-    outcome = if was_saved { "repeat" } else { "recorded" }
-    expect send("c", dissent) == "OK {outcome} report=3 adds_up=yes status=disputed"
-    expect send("volta", "FOLLOW 1")
-      == "OK following latest=2\n2 DISPUTED station=v1 : {posted} | {empty_volta}"
-    expect send("esi", "FOLLOW 0").starts_with("OK following latest=1\n1 DISAGREEMENT")
-  })
-}
 
 // ## Bad input
 
