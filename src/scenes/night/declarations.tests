@@ -1,5 +1,5 @@
 // The tickets' cases make one long night, which begins on an older broker's data. These are its
-// declarations, and its moves and then its disputes go on from them.
+// declarations. Its moves, its disputes and its ending follow, in that order.
 import json
 import server/scenarios { power_loss }
 import ../cast { inflated, posted, restart, swapped, unbalanced, with_broker }

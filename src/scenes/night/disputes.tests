@@ -8,7 +8,7 @@ import ./moves { move_all_night }
 
 with scenarios
 
-fn feed_sizes() -> List<Int> {
+pub fn feed_sizes() -> List<Int> {
   ["volta", "oti", "bono", "esi"].map(name => feed_of(name).size)
 }
 
@@ -86,15 +86,19 @@ fn refuse_abla_and_hear_kofi() {
   expect feed_of("volta")[33].starts_with("34 DISPUTED station=d13 ")
 }
 
+pub fn dispute_all_night(edit regions: Map<Text, Text>) {
+  dispute_d3_twice(edit regions)
+  correct_a_report_at_d11()
+  move_d12_and_dispute_it(edit regions)
+  refuse_kofi_at_d13_and_crash()
+  refuse_abla_and_hear_kofi()
+}
+
 test "desks hear once of disputes after withdrawals, and checkers once of refused dissent" {
   with_broker(listed(first_regions()), older_data, () => {
     var regions = first_regions()
     declare_all_night()
     move_all_night(edit regions)
-    dispute_d3_twice(edit regions)
-    correct_a_report_at_d11()
-    move_d12_and_dispute_it(edit regions)
-    refuse_kofi_at_d13_and_crash()
-    refuse_abla_and_hear_kofi()
+    dispute_all_night(edit regions)
   })
 }
