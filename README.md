@@ -190,7 +190,7 @@ The notice is saved before the reply, and sent once for each station, team and `
 
 These go by the names in the reports on file. **They don't show that two people really saw the sheet,** since two reports that name one sighting differently can count as two voices.
 
-**Saved data,** after every change ([state_facts.stet](src/state_facts.stet), [contest_facts.stet](src/contest_facts.stet), [state_rules.stet](src/state_rules.stet))
+**Saved data,** after every change ([facts.stet](src/state/facts.stet), [contest_facts.stet](src/state/contest_facts.stet), [rules.stet](src/state/rules.stet))
 - Two reports are one voice just when a chain of reports that aren't struck joins them. A struck report is retracted, and is a voice by itself under its own number ([chain_lemmas.stet](src/chain_lemmas.stet)).
 - The confirmed stations are just those that their reports confirm, each with those figures and in its own region. Each figure in a region's total is the sum over them.
 - A notice of a tally joining or leaving a region's total is saved for that region's desk whenever that happens, and at no other time. So each desk is left holding just the tallies of the stations that are confirmed and in its region now.
@@ -202,7 +202,7 @@ These go by the names in the reports on file. **They don't show that two people 
 
 Those hold of a data folder that began empty. The rules on confirmed stations, on when a notice is saved, and on what never changes are also **checked at run time,** on the rows that each change edits. The sums aren't.
 
-**Declared results,** after every change ([declarations.stet](src/declarations.stet), [audit.stet](src/audit.stet), [audit_facts.stet](src/audit_facts.stet))
+**Declared results,** after every change ([declarations.stet](src/declarations.stet), [audit.stet](src/audit.stet), [audit_facts.stet](src/state/audit_facts.stet))
 - A station takes only its next version, up to the 32nd. One that's on file is a repeat if it has the same figures, and anything else is refused. No version is dropped or altered.
 - A declaration changes no report, no confirmed station, no total and no quota.
 - While a station's confirmed figures differ from its latest version's, its desk and the checkers each have one `MISMATCH` for it that hasn't lapsed, with those figures and that version. Otherwise they have none, and no other desk ever has one that hasn't lapsed. A lapse's reason, and the order of one change's notices, are only tested.
@@ -211,7 +211,7 @@ Those hold of a data folder that began empty. The rules on confirmed stations, o
 
 Those are about what's saved, and also hold of a folder from before there was `DECLARE`. That no version changes, and that a desk gets only its own stations' notices of a mismatch, are also checked at run time.
 
-**Moves** ([state.stet](src/state.stet), [move_facts.stet](src/move_facts.stet))
+**Moves** ([starts.stet](src/state/starts.stet), [move_facts.stet](src/state/move_facts.stet))
 - Once an election file is accepted, the broker has just its stations, each in the region that it gives. A start keeps all the rules above, and no request moves a station.
 - A start changes no report, voice, version, quota or confirmed tally, and sends the checkers nothing.
 - A start's list of moves for the log has just those that it made.

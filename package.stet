@@ -5,5 +5,5 @@ limits src/main.stet
   may listen on $--listen
   may read $--election, $BACKUP_SENT, $--tokens, $--certificate, $--key
   may edit $--data
-  // A change that skipped its proof could break the rules in src/state_rules.stet.
+  // A change that skipped its proof could break the rules in src/state/rules.stet.
   nobody may use saved_state.Tx.skip_proof

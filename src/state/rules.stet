@@ -97,7 +97,7 @@ pub State is saved_state.Stored {
     kept_notices = tx.keeps_rule("a notice is never changed or removed", notices_are_fixed)
     proved require kept_notices
 
-    // With `new_state_is_valid`, this shows that the facts in state_facts.stet always hold.
+    // With `new_state_is_valid`, this shows that the facts in facts.stet always hold.
     if not tx.skips_proof {
       proved require if before.results.add_up() { after.results.add_up() }
       proved require if before.confirms_as_judged() { after.confirms_as_judged() }

@@ -1,0 +1,31 @@
+// Adding to the checkers' feed.
+part of state
+
+spec fn State.keeps_checkers_notices(self, before: State) -> Bool {
+  every number: Int {
+    if before.checker_feed.row(number) is some(earlier) { @checker_feed.row(number) == earlier }
+  }
+}
+
+fn State.tell_checkers_of_each(edit self, station: Name, report: Int, causes: [Cause]) {
+  claim if @stations.row(station) is not none { succeeds }
+  claim @keeps_checkers_notices(old self)
+  claim if (old self).mismatches_are_up_to_date() { @mismatches_are_up_to_date() }
+
+  for cause in causes { @tell_checkers(station, report, cause) }
+}
+
+fn State.tell_checkers(edit self, station: Name, report: Int, cause: Cause) {
+  alert = Alert { station, report, cause, status: @verdict(station).status() }
+  @add_for_checkers(:alert(alert))
+}
+
+fn State.add_for_checkers(edit self, news: CheckerNews) {
+  claim @keeps_checkers_notices(old self)
+  claim every found: Mismatch {
+    open_for_checkers(@checker_feed, found)
+      == open_for_checkers(old @checker_feed, found) + news.opens(found)
+  }
+
+  @checker_feed.insert(@checker_feed.size() + 1, CheckerNotice { news })
+}

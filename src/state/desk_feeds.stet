@@ -1,0 +1,117 @@
+// Adding to the desks' feeds.
+part of state
+
+fn State.release(edit self, code: Name, outcome: Confirmed) {
+  claim if (old self).feeds_add_up() { @feeds_add_up() }
+  claim if (old self).desks_are_up_to_date() { @desks_are_up_to_date() }
+  claim if (old self).mismatches_are_up_to_date() { @mismatches_are_up_to_date() }
+
+  @results.confirm(code, outcome)
+  total = @results.total(outcome.region)
+  append(edit @desk_feeds, outcome.region, :bulletin(Bulletin {
+    station: code,
+    status: :confirmed,
+    tally: outcome.tally,
+    total,
+  }))
+}
+
+fn State.take_back(edit self, code: Name, outcome: Confirmed, status: Status) {
+  proved require @results.confirmed.row(code) == outcome and status is not :confirmed
+
+  claim if (old self).feeds_add_up() { @feeds_add_up() }
+  claim if (old self).desks_are_up_to_date() { @desks_are_up_to_date() }
+  claim if (old self).mismatches_are_up_to_date() { @mismatches_are_up_to_date() }
+
+  @results.withdraw(code)
+  total = @results.total(outcome.region)
+  append(edit @desk_feeds, outcome.region, :bulletin(Bulletin {
+    station: code,
+    status,
+    tally: outcome.tally,
+    total,
+  }))
+}
+
+// Tells of a new dispute each desk whose latest notice of the station's tally withdrew it.
+fn State.contest(edit self, code: Name) {
+  claim has_only_contested(@desk_feeds, old @desk_feeds, code)
+  claim if have_no_gaps(old @desk_feeds) {
+    every desk: Name { is_not_left_withdrawn(@desk_feeds, desk, code) }
+  }
+
+  claim if (old self).feeds_add_up() { @feeds_add_up() }
+  claim if (old self).desks_are_up_to_date() { @desks_are_up_to_date() }
+  claim if (old self).mismatches_are_up_to_date() { @mismatches_are_up_to_date() }
+
+  numbers = latest_notices(@desk_feeds, code)
+  for region, number in numbers {
+    invariant has_only_contested(@desk_feeds, old @desk_feeds, code)
+    invariant if have_no_gaps(old @desk_feeds) { have_no_gaps(@desk_feeds) }
+    invariant every desk: Name {
+      if _rest.has(desk) {
+        every n: Int {
+          @desk_feeds.row((desk, n)) == (old @desk_feeds).row((desk, n))
+        }
+      } else if have_no_gaps(old @desk_feeds) {
+        is_not_left_withdrawn(@desk_feeds, desk, code)
+      }
+    }
+
+    notice = @desk_feeds.get((region, number)) else panic("the index has only saved rows")
+    if notice.news is :bulletin(news) and news.status is :pending {
+      append(edit @desk_feeds, region, :contest(Contest { station: code, tally: news.tally }))
+    }
+  }
+}
+
+// The number of each desk's latest notice of a station's tally, if it has had one.
+fn latest_notices(feeds: DeskFeeds, code: Name) -> Map<Name, Int> {
+  claim every desk: Name {
+    every number: Int {
+      (result.get(desk) == number) == is_latest(feeds, desk, number, code)
+    }
+  }
+
+  var numbers = Map<Name, Int>()
+  ids = feeds.all_with_key(it => it.station, code).keys()
+  prove every desk: Name {
+    every n: Int { ids.has((desk, n)) == is_of_tally(feeds, desk, n, code) }
+  }
+
+  for done, (region, number) in ids {
+    invariant every desk: Name {
+      if numbers.get(desk) is some(n) { is_of_tally(feeds, desk, n, code) }
+    }
+
+    invariant every i in 0..done { numbers.get(ids[i].0) is some(n) and ids[i].1 <= n }
+
+    numbers[region] = max(number, numbers.get(region) else number)
+  }
+
+  numbers
+}
+
+// Adds a notice to the end of a region's feed.
+fn append(edit feeds: DeskFeeds, region: Name, news: DeskNews) {
+  claim if have_no_gaps(old feeds) { have_no_gaps(feeds) }
+  claim if have_no_gaps(old feeds)
+      and totals_follow_on(old feeds)
+      and news.follows(latest(old feeds, region)) {
+    totals_follow_on(feeds)
+  }
+
+  claim every desk: Name {
+    every holding: Holding {
+      change = if desk == region { news.effect_on(holding) } else { 0 }
+      held_by(feeds, desk, holding) == held_by(old feeds, desk, holding) + change
+    }
+  }
+
+  claim latest(feeds, region) == (news.as_bulletin() else latest(old feeds, region))
+  claim every other: Name {
+    if other != region { latest(feeds, other) == latest(old feeds, other) }
+  }
+
+  feeds.insert((region, feeds.count_under(region) + 1), DeskNotice { news })
+}

@@ -1,0 +1,55 @@
+// What the feeds hold.
+part of state
+
+// Tells a desk that a tally has joined its region's total, if `status` is confirmed, or else has
+// left it. `total` is the new total. A tally that leaves undisputed is given as pending, even if
+// it's because its station has moved.
+pub data Bulletin { station: Name, status: Status, tally: Tally, total: Total }
+
+// Tells a desk that a station is disputed, when this tally had been withdrawn from it already.
+pub data Contest { station: Name, tally: Tally }
+
+pub type DeskNews = bulletin(Bulletin) | finding(Finding) | contest(Contest)
+pub type CheckerNews = alert(Alert) | finding(Finding) | refusal(Refusal)
+
+// A feed's rows used to be bare bulletins or alerts, and only a record can be upgraded from those.
+pub data DeskNotice { news: DeskNews }
+pub data CheckerNotice { news: CheckerNews }
+
+pub DeskNotice is store.Row {
+  version = 2
+  fn upgrade(take old: Bulletin) -> DeskNotice { DeskNotice { news: :bulletin(old) } }
+}
+
+pub CheckerNotice is store.Row {
+  version = 2
+  fn upgrade(take old: Alert) -> CheckerNotice { CheckerNotice { news: :alert(old) } }
+}
+
+// Finds the notices of a station's tally, in every desk's feed.
+pub data ByStation { station: store.Index<Name> }
+
+pub ByStation is store.Indexes<(Name, Int), DeskNotice> {
+  fn add_keys(edit self, _id: (Name, Int), notice: DeskNotice) {
+    match notice.news {
+      :bulletin(news) => @station.add(news.station)
+      :contest(news) => @station.add(news.station)
+      :finding(_) => {}
+    }
+  }
+}
+
+pub type DeskFeeds = store.Table<(Name, Int), DeskNotice, store.InMemory, ByStation>
+
+// The checkers hear of a refusal once for each station, team and blocking report.
+pub data ByRefusal { refusal: store.Index<(Name, Name, Int)> }
+
+pub ByRefusal is store.Indexes<Int, CheckerNotice> {
+  fn add_keys(edit self, _number: Int, notice: CheckerNotice) {
+    if notice.news is :refusal(news) {
+      @refusal.add_unique((news.station, news.report.team, news.blocked_by))
+    }
+  }
+}
+
+pub type CheckerFeed = store.Table<Int, CheckerNotice, store.InMemory, ByRefusal>

@@ -1,0 +1,183 @@
+// The changes that teams and checkers ask for.
+part of state
+
+// The most reports that a team may send in all, so that it can't fill the broker's memory.
+const team_quota = 200_000
+
+spec fn State.sent_by(self, team: Name) -> Int { @reports_by_team.row(team) else 0 }
+
+// Why a report is refused, if it is.
+pub spec fn State.refusal(self, code: Name, report: Report) -> Rejection? {
+  station = @stations.row(code) else return :no_such_station
+  has_quota = @sent_by(report.team) < 200_000
+  if has_quota or station.evidence.original(report) is not none {
+    station.evidence.refusal(report)
+  } else {
+    :over_quota
+  }
+}
+
+// No report, voice, result, quota, version or desk's feed has changed.
+pub spec fn State.differs_only_for_checkers(self, before: State) -> Bool {
+  identical(self, State {
+    ..before,
+    stations: @stations,
+    checker_feed: @checker_feed,
+    padding: @padding,
+  }) and every code: Name { identical(@stations.row(code), before.stations.row(code)) }
+}
+
+pub fn State.file(edit self, code: Name, report: Report) -> Receipt {
+  // A report that gets a receipt is among its station's, under that number.
+  claim if succeeds { @reports_at(code).holds(result.number, report) }
+  claim if succeeds {
+    result.records((old self).reports_at(code), report, @reports_at(code))
+  }
+
+  claim if (old self).refusal(code, report) is some(reason) { fails reason } else { succeeds }
+  claim if fails { identical(self, old self) }
+  claim @keeps_checkers_notices(old self)
+  claim if (old self).feeds_add_up() { @tells_of_disputes(old self) }
+  claim @contests_only_withdrawals(old self)
+
+  // A new report uses one of its own team's quota, and a repeat uses none.
+  claim if succeeds {
+    every team: Name {
+      @sent_by(team) == (old self).sent_by(team) + Int(result.is_new and team == report.team)
+    }
+  }
+
+  before = @station(code)
+
+  // The quota comes first, so that a team which has used it learns nothing from why it's refused.
+  sent = @reports_by_team.get(report.team) else 0
+  if sent >= team_quota and before.evidence.number_of(report) is none { fail Rejection.over_quota }
+
+  var station = copy before
+  receipt = station.evidence.file(report)
+  if not receipt.is_new { return receipt }
+
+  is_right_guess = before.evidence.entries.any(entry => {
+    entry.report.tally == report.tally and entry.report.team != report.team
+  })
+
+  if is_right_guess { @pad(code, report) }
+  @reports_by_team.put(report.team, sent + 1)
+  status = @revise(code, station)
+  @tell_checkers_of_each(code, receipt.number, alerts.causes(before.evidence, station.evidence))
+  @recheck(code, findings.lapse_for(status))
+  receipt
+}
+
+// Follows up a report that `file` has refused as retracted. The broker can't tell whose its source
+// really is, so if only other teams' reports block it, the checkers are told.
+pub fn State.refuse(edit self, code: Name, report: Report) {
+  claim @differs_only_for_checkers(old self) and @keeps_checkers_notices(old self)
+  claim if (old self).mismatches_are_up_to_date() { @mismatches_are_up_to_date() }
+
+  // Filing a wrong guess would have written the whole station again, so this does too.
+  station = @station(code)
+  @stations.put(code, station)
+  @pad(code, report)
+
+  blocked_by = station.evidence.blocked_by_others(report) else return
+  if @checker_feed.count_by(it => it.refusal, (code, report.team, blocked_by)) > 0 { return }
+
+  status = @verdict(code).status()
+  @add_for_checkers(:refusal(Refusal { station: code, status, blocked_by, report }))
+}
+
+// Makes a report take at least as much room as it would have with other figures.
+fn State.pad(edit self, code: Name, report: Report) {
+  is_pending = @verdict(code) is :pending
+  desks = latest_notices(@desk_feeds, code).size
+  @padding.add(padding.size_for(code, report, is_pending, desks))
+}
+
+pub fn State.retract(edit self, code: Name, number: Int, caller: Name) {
+  var station = @station(code)
+  if station.evidence.entry(number).is_retracted { return }
+  station.evidence.retract(number)
+  status = @revise(code, station)
+  @tell_checkers(code, number, :retracted(caller))
+  @recheck(code, findings.lapse_for(status))
+}
+
+pub fn State.strike(edit self, code: Name, number: Int, checker: Name) {
+  var station = @station(code)
+  if station.evidence.entry(number).is_struck { return }
+  station.evidence.strike(number)
+  status = @revise(code, station)
+  @tell_checkers(code, number, :struck(checker))
+  @recheck(code, findings.lapse_for(status))
+}
+
+// Returns false if this version is already on file with the same figures.
+pub fn State.declare(edit self, code: Name, version: Int, declaration: Declaration) -> Bool {
+  // It's no voice: the reports, the results and the teams' quotas are just as they were.
+  claim identical(self, State {
+    ..old self,
+    declarations: @declarations,
+    audit: @audit,
+    desk_feeds: @desk_feeds,
+    checker_feed: @checker_feed,
+  })
+
+  var history = @history(code)
+  if not history.add(version, declaration) { return false }
+  @declarations.put(code, history)
+  @recheck(code, :replaced)
+  true
+}
+
+// Saves a station whose reports have changed, brings the results into line with it, and tells its
+// desks of any difference. Returns the station's new status.
+fn State.revise(edit self, code: Name, station: Station) -> Status {
+  proved require @stations.row(code)?.region == station.region
+
+  claim if succeeds and (old self).feeds_add_up() { @tells_of_disputes(old self) }
+  claim if succeeds { @contests_only_withdrawals(old self) }
+  claim if (old self).confirms_as_judged() { @confirms_as_judged() }
+  claim if (old self).feeds_add_up() { @feeds_add_up() }
+  claim if (old self).desks_are_up_to_date() { @desks_are_up_to_date() }
+  claim if (old self).mismatches_are_up_to_date() { @mismatches_are_up_to_date() }
+
+  judged = verdict.judge(station.evidence, @quorum)
+  if judged is :disputed and @verdict(code) is not :disputed { @contest(code) }
+
+  @stations.put(code, station)
+  if @results.confirmed.get(code) is some(released) {
+    if judged == :confirmed(released.tally) { return :confirmed }
+    @take_back(code, released, if judged is :pending { :pending } else { :disputed })
+  }
+
+  if judged is :confirmed(tally) {
+    // allow(slow-guard): it adds up at most 32 numbers.
+    @release(code, Confirmed { region: station.region, tally })
+  }
+
+  judged.status()
+}
+
+// Brings the audit into line with a station's confirmed and declared figures, and tells its desk
+// and the checkers of any mismatch that begins or ends. A change calls this last, since its other
+// notices have to come first. `reason` is given for a mismatch that ends.
+fn State.recheck(edit self, code: Name, reason: Lapse) {
+  claim has_only_added_findings(@desk_feeds, old @desk_feeds)
+  claim if (old self).feeds_add_up() { @feeds_add_up() }
+  claim if (old self).desks_are_up_to_date() { @desks_are_up_to_date() }
+  claim if (old self).mismatches_are_up_to_date() { @mismatches_are_up_to_date() }
+
+  was = @comparison(code)
+  now = @compare(code, was.region)
+  if now == was { return }
+
+  @audit.put(code, now)
+  if findings.mismatch(code, was) is some(stale) { @publish(now.region, :lapsed(stale, reason)) }
+  if findings.mismatch(code, now) is some(fresh) { @publish(now.region, :raised(fresh)) }
+}
+
+fn State.publish(edit self, region: Name, finding: Finding) {
+  append(edit @desk_feeds, region, :finding(finding))
+  @add_for_checkers(:finding(finding))
+}
