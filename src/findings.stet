@@ -2,7 +2,6 @@
 import ./audit { Comparison }
 import ./names { Name }
 import ./tally { Tally }
-import ./verdict { Status }
 
 // It has its own copy of the figures, so that a notice reads the same once they're replaced.
 pub data Mismatch { station: Name, version: Int, confirmed: Tally, declared: Tally }
@@ -38,9 +37,4 @@ pub fn mismatch(code: Name, station: Comparison) -> Mismatch? {
     confirmed: try station.confirmed,
     declared: try station.declared,
   }
-}
-
-// Why a mismatch lapses if its tally leaves the total, given the station's status afterward.
-pub fn lapse_for(status: Status) -> Lapse {
-  if status is :pending { :withdrawn } else { :disputed }
 }

@@ -76,7 +76,7 @@ pub fn Results.open_region(edit self, region: Name, column_count: Size) {
 }
 
 pub fn Results.confirm(edit self, code: Name, station: Confirmed) {
-  require not @confirmed.has(code)
+  proved require @confirmed.row(code) is none
 
   claim if (old self).add_up() { @add_up() }
   claim @has_moved(old self, station, times: 1)

@@ -159,13 +159,13 @@ test "a tally can't move to another region without a word to both desks" {
 }
 
 test "a desk can't be told that a tally has joined or left its total when it hasn't" {
-  (station, status) =
-    each(("v2", Status.confirmed), ("v1", :confirmed), ("v1", :disputed), ("v2", :pending))
+  (station, headline) =
+    each(("v2", Headline.confirmed), ("v1", :confirmed), ("v1", :disputed), ("v2", :withdrawn))
   expect not is_allowed(with_v1_confirmed(), state => {
     total = state.results.total("volta")
     append(edit state.desk_feeds, "volta", :bulletin(Bulletin {
       station,
-      status,
+      headline,
       tally: posted,
       total,
     }))

@@ -7,9 +7,8 @@ import ./findings { Finding }
 import ./names { Name }
 import ./results { Total }
 import ./slips { Slip }
-import ./state { Bulletin, Contest }
+import ./state { Bulletin, Contest, Headline }
 import ./tally { Tally }
-import ./verdict { Status }
 
 pub fn tally(figures: Tally, columns: [Name]) -> Text {
   labeled(columns, column => figures.parts[column], figures.total)
@@ -91,17 +90,17 @@ fn label(figure: Size, columns: [Name]) -> Str {
 
 pub fn bulletin(region: Name, news: Bulletin, columns: [Name]) -> Text {
   station = "station={news.station} : {tally(news.tally, columns)}"
-  "{headline(news.status)} {station} | {total(region, news.total, columns)}"
+  "{headline(news.headline)} {station} | {total(region, news.total, columns)}"
+}
+
+table headline(news: Headline) -> Str {
+  :confirmed => "CONFIRMED"
+  :disputed  => "DISPUTED"
+  :withdrawn => "WITHDRAWN"
 }
 
 pub fn contest(news: Contest, columns: [Name]) -> Text {
   "CONTESTED station={news.station} : {tally(news.tally, columns)}"
-}
-
-table headline(status: Status) -> Str {
-  :confirmed => "CONFIRMED"
-  :disputed  => "DISPUTED"
-  :pending   => "WITHDRAWN"
 }
 
 pub fn declaration(version: Int, sent: Declaration, columns: [Name]) -> Text {

@@ -46,7 +46,7 @@ spec fn is_latest(feeds: DeskFeeds, desk: Name, number: Int, code: Name) -> Bool
 // The tally that this notice withdrew, if that's what it did.
 spec fn withdrawn_by(feeds: DeskFeeds, desk: Name, number: Int) -> Tally? {
   some(:bulletin(news)) = feeds.row((desk, number))?.news else return none
-  if news.status is :pending { news.tally } else { none }
+  if news.headline is :withdrawn { news.tally } else { none }
 }
 
 // This desk's latest notice of the station's tally, if it has had one, isn't WITHDRAWN.

@@ -1,36 +1,37 @@
 // Adding to the desks' feeds.
 part of state
 
-fn State.release(edit self, code: Name, outcome: Confirmed) {
-  claim if (old self).feeds_add_up() { @feeds_add_up() }
-  claim if (old self).desks_are_up_to_date() { @desks_are_up_to_date() }
-  claim if (old self).mismatches_are_up_to_date() { @mismatches_are_up_to_date() }
-
-  @results.confirm(code, outcome)
-  total = @results.total(outcome.region)
-  append(edit @desk_feeds, outcome.region, :bulletin(Bulletin {
-    station: code,
-    status: :confirmed,
-    tally: outcome.tally,
-    total,
-  }))
+// Why a tally leaves a region's total, and how that's put in the notices that say so.
+table Departure | headline: Headline | lapse: Lapse {
+  disputed      | :disputed          | :disputed
+  withdrawn     | :withdrawn         | :withdrawn
 }
 
-fn State.take_back(edit self, code: Name, outcome: Confirmed, status: Status) {
-  proved require @results.confirmed.row(code) == outcome and status is not :confirmed
+// Makes `outcome` a station's result, and tells the desks of the tally that leaves a total, for
+// this reason, and then of the one that joins a total.
+fn State.replace_result(edit self, code: Name, outcome: Confirmed?, reason: Departure) {
+  claim if (old self).feeds_add_up() { @feeds_add_up() }
+  claim if (old self).desks_are_up_to_date() { @desks_are_up_to_date() }
+  claim if (old self).mismatches_are_up_to_date() { @mismatches_are_up_to_date() }
+
+  was = @results.confirmed.get(code)
+  if was == outcome { return }
+  if was is some(left) { @announce(code, left, reason.headline) }
+  if outcome is some(joined) { @announce(code, joined, :confirmed) }
+}
+
+// Adds a tally to its region's total or takes it out, as the headline says, and sends the bulletin.
+fn State.announce(edit self, code: Name, outcome: Confirmed, headline: Headline) {
+  proved require @results.confirmed.row(code) == if headline is :confirmed { none } else { outcome }
 
   claim if (old self).feeds_add_up() { @feeds_add_up() }
   claim if (old self).desks_are_up_to_date() { @desks_are_up_to_date() }
   claim if (old self).mismatches_are_up_to_date() { @mismatches_are_up_to_date() }
 
-  @results.withdraw(code)
+  if headline is :confirmed { @results.confirm(code, outcome) } else { @results.withdraw(code) }
   total = @results.total(outcome.region)
-  append(edit @desk_feeds, outcome.region, :bulletin(Bulletin {
-    station: code,
-    status,
-    tally: outcome.tally,
-    total,
-  }))
+  bulletin = Bulletin { station: code, headline, tally: outcome.tally, total }
+  append(edit @desk_feeds, outcome.region, :bulletin(bulletin))
 }
 
 // Tells of a new dispute each desk whose latest notice of the station's tally withdrew it.
@@ -59,7 +60,7 @@ fn State.contest(edit self, code: Name) {
     }
 
     notice = @desk_feeds.get((region, number)) else panic("the index has only saved rows")
-    if notice.news is :bulletin(news) and news.status is :pending {
+    if notice.news is :bulletin(news) and news.headline is :withdrawn {
       append(edit @desk_feeds, region, :contest(Contest { station: code, tally: news.tally }))
     }
   }

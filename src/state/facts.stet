@@ -88,7 +88,7 @@ spec fn held_after(feeds: DeskFeeds, region: Name, holding: Holding, count: Int)
 spec fn DeskNews.effect_on(self, holding: Holding) -> Int {
   match (self, holding) {
     (:bulletin(news), :tally(code, tally))
-      if news.station == code and news.tally == tally => if news.status is :confirmed {
+      if news.station == code and news.tally == tally => if news.headline is :confirmed {
         1
       } else {
         -1
@@ -138,7 +138,7 @@ spec fn DeskNews.follows(self, previous: Bulletin?) -> Bool {
   :bulletin(news) = self else return true
   every measure: Measure {
     share = results.share_of(news.tally, measure)
-    change = if news.status is :confirmed { share } else { -share }
+    change = if news.headline is :confirmed { share } else { -share }
     news.total.measure(measure) == (previous?.total.measure(measure) else 0) + change
   }
 }

@@ -45,7 +45,7 @@ spec fn State.may_tell(self, desk: Name, news: DeskNews, to: Name) -> Bool {
   @would_move(news.station(), to) and match news {
     :bulletin(bulletin) => @results.confirmed.row(bulletin.station) is some(released)
       and released.tally == bulletin.tally
-      and desk == if bulletin.status is :confirmed { to } else { released.region }
+      and desk == if bulletin.headline is :confirmed { to } else { released.region }
     :finding(:raised(_)) => desk == to
     :finding(:lapsed(found, _)) => match @audit.stations.row(found.station) {
       some(compared) => desk == compared.region and compared.declared is not none

@@ -1,10 +1,14 @@
 // What the feeds hold.
 part of state
 
-// Tells a desk that a tally has joined its region's total, if `status` is confirmed, or else has
-// left it. `total` is the new total. A tally that leaves undisputed is given as pending, even if
-// it's because its station has moved.
-pub data Bulletin { station: Name, status: Status, tally: Tally, total: Total }
+// Tells a desk that a tally has joined its region's total or left it. `total` is the new total.
+pub data Bulletin { station: Name, headline: Headline, tally: Tally, total: Total }
+
+pub type Headline = withdrawn | confirmed | disputed
+
+// These keep the names that are on disk, where a headline was first saved as a station's status.
+pub Bulletin is store.Row { headline as "status" }
+pub Headline is store.Row { withdrawn as "pending" }
 
 // Tells a desk that a station is disputed, when this tally had been withdrawn from it already.
 pub data Contest { station: Name, tally: Tally }

@@ -63,9 +63,9 @@ pub fn State.file(edit self, code: Name, report: Report) -> Receipt {
 
   if is_right_guess { @pad(code, report) }
   @reports_by_team.put(report.team, sent + 1)
-  status = @revise(code, station)
+  departure = @revise(code, station)
   @tell_checkers_of_each(code, receipt.number, alerts.causes(before.evidence, station.evidence))
-  @recheck(code, findings.lapse_for(status))
+  @recheck(code, departure.lapse)
   receipt
 }
 
@@ -98,18 +98,18 @@ pub fn State.retract(edit self, code: Name, number: Int, caller: Name) {
   var station = @station(code)
   if station.evidence.entry(number).is_retracted { return }
   station.evidence.retract(number)
-  status = @revise(code, station)
+  departure = @revise(code, station)
   @tell_checkers(code, number, :retracted(caller))
-  @recheck(code, findings.lapse_for(status))
+  @recheck(code, departure.lapse)
 }
 
 pub fn State.strike(edit self, code: Name, number: Int, checker: Name) {
   var station = @station(code)
   if station.evidence.entry(number).is_struck { return }
   station.evidence.strike(number)
-  status = @revise(code, station)
+  departure = @revise(code, station)
   @tell_checkers(code, number, :struck(checker))
-  @recheck(code, findings.lapse_for(status))
+  @recheck(code, departure.lapse)
 }
 
 // Returns false if this version is already on file with the same figures.
@@ -131,8 +131,8 @@ pub fn State.declare(edit self, code: Name, version: Int, declaration: Declarati
 }
 
 // Saves a station whose reports have changed, brings the results into line with it, and tells its
-// desks of any difference. Returns the station's new status.
-fn State.revise(edit self, code: Name, station: Station) -> Status {
+// desks of any difference. Returns why its tally left the total, in case it did.
+fn State.revise(edit self, code: Name, station: Station) -> Departure {
   proved require @stations.row(code)?.region == station.region
 
   claim if succeeds and (old self).feeds_add_up() { @tells_of_disputes(old self) }
@@ -146,17 +146,15 @@ fn State.revise(edit self, code: Name, station: Station) -> Status {
   if judged is :disputed and @verdict(code) is not :disputed { @contest(code) }
 
   @stations.put(code, station)
-  if @results.confirmed.get(code) is some(released) {
-    if judged == :confirmed(released.tally) { return :confirmed }
-    @take_back(code, released, if judged is :pending { :pending } else { :disputed })
-  }
-
-  if judged is :confirmed(tally) {
+  departure: Departure = if judged is :pending { :withdrawn } else { :disputed }
+  outcome: Confirmed? = match judged {
     // allow(slow-guard): it adds up at most 32 numbers.
-    @release(code, Confirmed { region: station.region, tally })
+    :confirmed(tally) => Confirmed { region: station.region, tally }
+    :pending | :disputed => none
   }
 
-  judged.status()
+  @replace_result(code, outcome, departure)
+  departure
 }
 
 // Brings the audit into line with a station's confirmed and declared figures, and tells its desk

@@ -68,7 +68,7 @@ pub State is saved_state.Stored {
       some(:bulletin(bulletin)) = now?.news else return true
       was_in = before.results.counts(bulletin.station, region, bulletin.tally)
       is_in = after.results.counts(bulletin.station, region, bulletin.tally)
-      was_in != is_in and is_in == (bulletin.status is :confirmed)
+      was_in != is_in and is_in == (bulletin.headline is :confirmed)
     })
 
     tx.guard_rule(
@@ -140,7 +140,7 @@ fn Station.keeps(self, earlier: Station) -> Bool {
 fn State.follows_verdict(self, code: Name) -> Bool {
   station = @stations.get(code) else return false
   match verdict.judge(station.evidence, @quorum) {
-    :confirmed(tally) => @results.confirmed.get(code) == Confirmed { region: station.region, tally }
+    :confirmed(tally) => @results.counts(code, station.region, tally)
     :pending | :disputed => not @results.confirmed.has(code)
   }
 }
@@ -151,7 +151,7 @@ fn State.announced_since(self, before: State) -> Map<(Name, Bool), (Name, Tally)
   var announced = Map<(Name, Bool), (Name, Tally)>()
   _ = @desk_feeds.all_changes(before.desk_feeds, ((region, _), _, now) => {
     if now?.news is some(:bulletin(bulletin)) {
-      announced[(bulletin.station, bulletin.status is :confirmed)] = (region, bulletin.tally)
+      announced[(bulletin.station, bulletin.headline is :confirmed)] = (region, bulletin.tally)
     }
 
     true

@@ -187,8 +187,7 @@ fn State.move(edit self, code: Name, region: Name) {
   station = @stations.get(code) else panic("only a saved station is moved")
   @stations.put(code, Station { ..station, region })
   if @results.confirmed.get(code) is some(released) {
-    @take_back(code, released, :pending)
-    @release(code, Confirmed { ..released, region })
+    @replace_result(code, Confirmed { ..released, region }, :withdrawn)
   }
 
   @move_in_audit(code, region)
