@@ -15,8 +15,8 @@ pub type Cause =
   | retracted(caller: Name)
   | struck(checker: Name)
 
-// A report that isn't on file, because it relays another team's that was retracted or struck.
-// `blocked_by` is that one's number.
+// The REFUSED notice, of a report that was rejected because it relays another team's that was
+// retracted or struck. `blocked_by` is that one's number. No other Rejection has a notice.
 pub data Refusal { station: Name, status: Status, blocked_by: Int, report: Report }
 
 // Why the newest report needs a checker's attention. `before` is the evidence without it.

@@ -11,7 +11,7 @@ import ./wording
 
 pub fn file_report(edit state: State, code: Name, report: Report) -> Text {
   // A report is on file afterward, unless it's refused, and then only the checkers may hear of it.
-  claim if (old state).refusal(code, report) is some(reason) {
+  claim if (old state).rejection(code, report) is some(reason) {
     state.differs_only_for_checkers(old state)
       and if succeeds { result == reason.reply() } else { fails reason }
   } else {

@@ -11,8 +11,8 @@ pub type Quorum = Int where it >= 2
 pub data Election {
   quorum: Quorum,
   columns: List<Name>,
-  regions: Map<Name, Name>,  // The region of each station.
-  region_names: Set<Name>,   // This also has the regions that are listed with no stations.
+  region_of: Map<Name, Name>,  // The region of each station.
+  regions: Set<Name>,          // This also has the regions that are listed with no stations.
 }
 
 pub data InvalidElection { reason: LogLine }
@@ -31,8 +31,8 @@ pub fn parse(contents: [u8]) -> Election {
   Election {
     quorum: file.quorum,
     columns: parse_columns(file.columns),
-    regions: parse_regions(file.regions),
-    region_names: Set.of(file.regions.map((region, _) => parse_name(region))),
+    region_of: parse_regions(file.regions),
+    regions: Set.of(file.regions.map((region, _) => parse_name(region))),
   }
 }
 
@@ -55,23 +55,23 @@ fn parse_columns(texts: [Text]) -> List<Name> {
 }
 
 fn parse_regions(stations_by_region: Map<Text, List<Text>>) -> Map<Name, Name> {
-  var regions = Map<Name, Name>()
+  var region_of = Map<Name, Name>()
   for region, stations in stations_by_region {
     for text in stations {
       station = parse_name(text)
-      if regions.has(station) {
+      if region_of.has(station) {
         fail InvalidElection { reason: "station {text} is listed twice" }
       }
 
-      regions[station] = parse_name(region)
+      region_of[station] = parse_name(region)
     }
   }
 
-  if not (1 <= regions.size <= max_stations) {
+  if not (1 <= region_of.size <= max_stations) {
     fail InvalidElection { reason: "there have to be 1 to {max_stations} stations" }
   }
 
-  regions
+  region_of
 }
 
 fn parse_name(text: Str) -> Name {

@@ -7,8 +7,8 @@ test "names are read without regard to case, and the quorum is two by default" {
   election = parse(`{"columns": ["Red", "blue"], "regions": {"Volta": ["V1", "v2"]}}`)
   expect election.quorum == 2
   expect election.columns == ["red", "blue"]
-  expect election.regions.keys() == ["v1", "v2"]
-  expect election.regions.values() == ["volta", "volta"]
+  expect election.region_of.keys() == ["v1", "v2"]
+  expect election.region_of.values() == ["volta", "volta"]
 }
 
 test "one voice can't be a quorum" {

@@ -167,8 +167,8 @@ pub spec fn Evidence.original(self, report: Report) -> Int? {
   @entries.find_where(entry => entry.report == report and not entry.is_retracted)
 }
 
-// Why a report is refused, if it is. The limits are NOTES.md's, so a slip in a constant shows.
-pub spec fn Evidence.refusal(self, report: Report) -> Rejection? {
+// Why a report is rejected, if it is. The limits are NOTES.md's, so a slip in a constant shows.
+pub spec fn Evidence.rejection(self, report: Report) -> Rejection? {
   opaque
   if @original(report) is not none { return none }
   if @entries.size >= 256 { return :station_full }
@@ -196,7 +196,7 @@ pub fn Evidence.file(edit self, report: Report) -> Receipt {
   claim if succeeds { result.records(old self, report, self) } else { self == old self }
 
   // A report is accepted if there's room for it, unless it relays one that was retracted.
-  claim if (old self).refusal(report) is some(reason) { fails reason } else { succeeds }
+  claim if (old self).rejection(report) is some(reason) { fails reason } else { succeeds }
 
   claim if voices_have_chains(old @entries) { voices_have_chains(@entries) }
 

@@ -158,7 +158,7 @@ fn main() {
   options = cli.read<Options>("tally-wire")
   identity = load_identity(options)
   described = read_election(options.election.path())
-  roster = access.read_roster(options.tokens.path(), described.region_names.keys())
+  roster = access.read_roster(options.tokens.path(), described.regions.keys())
   with saved_state.Store = database.open_in(options.data.path(), store_options) {
     adopt_election(described)  // This can't be undone, so every file is checked before it.
     with Places = Register(options.connections_per_name, roster.names()) {

@@ -62,10 +62,10 @@ spec fn are_owned_alike(one: [Entry], other: [Entry], team: Name) -> Bool {
   }
 }
 
-type Outcome = replied(Text) | refused(Rejection)
+type Outcome = replied(Text) | rejected(Rejection)
 
 fn outcome(command: fn() -> Text fails Rejection) -> Outcome {
-  :replied(command() catch reason { return :refused(reason) })
+  :replied(command() catch reason { return :rejected(reason) })
 }
 
 pub fn reporting_reveals_only_the_pattern(

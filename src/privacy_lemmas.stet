@@ -33,7 +33,7 @@ proof fn filing_is_alike(
   require compare_alike(one.entries, other.entries, sent)
 
   claim one.original(sent) == other.original(sent)
-  claim one.refusal(sent) == other.refusal(sent)
+  claim one.rejection(sent) == other.rejection(sent)
 
   claim if evidence.is_added(one.entries, sent, one_after.entries)
       and evidence.is_added(other.entries, sent, other_after.entries) {

@@ -57,7 +57,8 @@ pub spec fn Results.add_up(self) -> Bool {
   }
 }
 
-spec fn Results.has_moved(self, before: Results, station: Confirmed, times: Int) -> Bool {
+// The totals differ from `before`'s by just this station's tally, taken that many times.
+spec fn Results.has_added(self, before: Results, station: Confirmed, times: Int) -> Bool {
   every region: Name {
     every measure: Measure {
       @measure(region, measure)
@@ -79,7 +80,7 @@ pub fn Results.confirm(edit self, code: Name, station: Confirmed) {
   proved require @confirmed.row(code) is none
 
   claim if (old self).add_up() { @add_up() }
-  claim @has_moved(old self, station, times: 1)
+  claim @has_added(old self, station, times: 1)
 
   @totals.put(station.region, @total(station.region).plus(1, station.tally))
   @confirmed.insert(code, station)
@@ -88,7 +89,7 @@ pub fn Results.confirm(edit self, code: Name, station: Confirmed) {
 // Does nothing unless the station is confirmed.
 pub fn Results.withdraw(edit self, code: Name) {
   claim if (old self).add_up() { @add_up() }
-  claim if (old @confirmed).row(code) is some(station) { @has_moved(old self, station, times: -1) }
+  claim if (old @confirmed).row(code) is some(station) { @has_added(old self, station, times: -1) }
 
   station = @confirmed.get(code) else return
   @totals.put(station.region, @total(station.region).plus(-1, station.tally))

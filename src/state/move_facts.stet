@@ -28,7 +28,7 @@ spec fn State.would_move(self, code: Name, region: Name) -> Bool {
 
 spec fn State.calls_for(self, move: Move, election: Election) -> Bool {
   @stations.row(move.station)?.region == move.from
-    and election.regions.get(move.station) == move.to
+    and election.region_of.get(move.station) == move.to
     and move.from != move.to
 }
 
@@ -75,7 +75,7 @@ spec fn State.has_told_of_moves(self, before: State, election: Election) -> Bool
       if before.desk_feeds.row((desk, number)) is some(earlier) {
         @desk_feeds.row((desk, number)) == earlier
       } else if @desk_feeds.row((desk, number)) is some(notice) {
-        election.regions.get(notice.news.station()) is some(to)
+        election.region_of.get(notice.news.station()) is some(to)
           and before.may_tell(desk, notice.news, to)
       }
     }

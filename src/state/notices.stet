@@ -1,4 +1,18 @@
-// What the feeds hold.
+// What the feeds hold. Each desk has a feed, and the checkers share one.
+//
+// A *notice* is one numbered row of a feed, which a follower is sent as one line. Its *news* is
+// what it says, and is one of five kinds:
+//
+//     Kind      For       About                          The line begins
+//     bulletin  a desk    a tally and the total          CONFIRMED, DISPUTED or WITHDRAWN
+//     contest   a desk    a tally that was withdrawn     CONTESTED
+//     alert     checkers  a report that's on file        DISAGREEMENT, UNBALANCED, MERGED,
+//                                                        RETRACTED or STRUCK
+//     refusal   checkers  a report that isn't on file    REFUSED
+//     finding   both      a station's declared figures   MISMATCH or LAPSED
+//
+// Alerts and refusals are in alerts.stet, and findings in findings.stet. A *rejection* isn't a
+// notice, but the reason that an ERR reply gives.
 part of state
 
 // Tells a desk that a tally has joined its region's total or left it. `total` is the new total.

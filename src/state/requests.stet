@@ -6,12 +6,12 @@ const team_quota = 200_000
 
 spec fn State.sent_by(self, team: Name) -> Int { @reports_by_team.row(team) else 0 }
 
-// Why a report is refused, if it is.
-pub spec fn State.refusal(self, code: Name, report: Report) -> Rejection? {
+// Why a report is rejected, if it is.
+pub spec fn State.rejection(self, code: Name, report: Report) -> Rejection? {
   station = @stations.row(code) else return :no_such_station
   has_quota = @sent_by(report.team) < 200_000
   if has_quota or station.evidence.original(report) is not none {
-    station.evidence.refusal(report)
+    station.evidence.rejection(report)
   } else {
     :over_quota
   }
@@ -34,7 +34,7 @@ pub fn State.file(edit self, code: Name, report: Report) -> Receipt {
     result.records((old self).reports_at(code), report, @reports_at(code))
   }
 
-  claim if (old self).refusal(code, report) is some(reason) { fails reason } else { succeeds }
+  claim if (old self).rejection(code, report) is some(reason) { fails reason } else { succeeds }
   claim if fails { identical(self, old self) }
   claim @keeps_checkers_notices(old self)
   claim if (old self).feeds_add_up() { @tells_of_disputes(old self) }

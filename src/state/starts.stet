@@ -8,7 +8,7 @@ pub data Move { station: Name, from: Name, to: Name }
 pub fn State.adopt(edit self, election: Election) -> List<Move> {
   // Each station is then where the file puts it, and there are no others.
   claim if succeeds {
-    every code: Name { @stations.row(code)?.region == election.regions.get(code) }
+    every code: Name { @stations.row(code)?.region == election.region_of.get(code) }
   }
 
   // Nothing is reported, declared or confirmed by a start, and nothing is lost.
@@ -31,7 +31,7 @@ pub fn State.adopt(edit self, election: Election) -> List<Move> {
   // Each of the file's regions is answered for, whether or not it has a station.
   claim if succeeds {
     every region: Name {
-      if election.region_names.has(region) { @answers_for(region) }
+      if election.regions.has(region) { @answers_for(region) }
     }
   }
 
@@ -48,14 +48,14 @@ pub fn State.adopt(edit self, election: Election) -> List<Move> {
 
   @check_stations(election)
   @check_regions(election)
-  @open_regions(election.region_names)
+  @open_regions(election.regions)
 
   var moves = List<Move>()
   spec before = self
-  for code, to in election.regions {
+  for code, to in election.region_of {
     invariant @has_told_of_moves(before, election)
     invariant every other: Name {
-      if election.regions.get(other) is some(region) and not _rest.has(other) {
+      if election.region_of.get(other) is some(region) and not _rest.has(other) {
         @has_placed(before, other, region)
       } else {
         @is_unchanged_at(before, other)
@@ -85,10 +85,10 @@ pub fn State.adopt(edit self, election: Election) -> List<Move> {
 }
 
 fn State.check_stations(self, election: Election) {
-  claim succeeds == every code: Name { @stations.row(code) is none or election.regions.has(code) }
+  claim succeeds == every code: Name { @stations.row(code) is none or election.region_of.has(code) }
 
   for row in @stations.all() {
-    if not election.regions.has(row.key()) {
+    if not election.region_of.has(row.key()) {
       region = row.value().region
       fail InvalidElection { reason: "station {row.key()} of region {region} can't be left out" }
     }
@@ -98,15 +98,15 @@ fn State.check_stations(self, election: Election) {
 // A region stays even if all its stations move away, but a new one has to have some.
 fn State.check_regions(self, election: Election) {
   for region in @results.totals.all().keys() {
-    if not election.region_names.has(region) {
+    if not election.regions.has(region) {
       fail InvalidElection {
         reason: "region {region} can't be left out, but its list may be empty",
       }
     }
   }
 
-  with_stations = Set.of(election.regions.values())
-  for region in election.region_names {
+  with_stations = Set.of(election.region_of.values())
+  for region in election.regions {
     if not with_stations.has(region) and not @results.totals.has(region) {
       fail InvalidElection { reason: "region {region} has no stations" }
     }
