@@ -227,7 +227,7 @@ It's only tested that those lines get written, that the right files are refused,
 **What a team can learn** ([privacy.stet](src/privacy.stet))
 - A team can only `REPORT` and `RETRACT`. Its replies show nothing of another station, a total or a declaration.
 - Of other teams' reports at that station, a reply can show only their pattern, and nothing more of their figures or names. The pattern is how many there are, and which of them stand, add up, agree or are one voice. It also has how the team's own report compares with each: whether it agrees, is linked to it, or names it as its source.
-- That pattern **does let a team test a guess,** up to its quota (see [NOTES.md](NOTES.md)). The proof doesn't cover how long a reply takes, or `ERR try_again`. That a failing disk, little room to write or short memory gives a team no free guesses is only tested ([padding.stet](src/padding.stet)). A disk that's really full hasn't been tried.
+- That pattern **does let a team test a guess,** up to its quota (see [NOTES.md](NOTES.md)). The proof doesn't cover how long a reply takes, or `ERR try_again`. That a failing disk, little room to write or short memory gives a team no free guesses is only tested ([guesses.stet](src/guesses.stet)). A disk that's really full hasn't been tried.
 
 **Only tested**
 - That a token signs in its owner with the role on its line, that the right callers are let in and their valid requests accepted, that the connection limit is the one that was set, and that a start with a bad file or limit saves nothing.

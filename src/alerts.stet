@@ -19,9 +19,14 @@ pub type Cause =
 // retracted or struck. `blocked_by` is that one's number. No other Rejection has a notice.
 pub data Refusal { station: Name, status: Status, blocked_by: Int, report: Report }
 
+// One report may be unbalanced, disagree with a rival and merge voices.
+pub const max_causes = 3
+
 // Why the newest report needs a checker's attention. `before` is the evidence without it.
 pub fn causes(before: Evidence, after: Evidence) -> List<Cause> {
   require after.entries.size == before.entries.size + 1
+
+  claim result.size <= max_causes
 
   figures = after.entries[before.entries.size].report.tally
   var found = List<Cause>()

@@ -10,22 +10,16 @@ import ./state { State }
 import ./wording
 
 pub fn file_report(edit state: State, code: Name, report: Report) -> Text {
-  // A report is on file afterward, unless it's refused, and then only the checkers may hear of it.
+  // A report is on file afterward, unless it's rejected, and then nothing changes.
   claim if (old state).rejection(code, report) is some(reason) {
-    state.differs_only_for_checkers(old state)
-      and if succeeds { result == reason.reply() } else { fails reason }
+    fails reason and identical(state, old state)
   } else {
     succeeds
       and state.reports_at(code).entries
         .any(entry => entry.report == report and not entry.is_retracted)
   }
 
-  receipt = state.file(code, report) catch :retracted {
-    // This refusal has something to save, so it's a reply and not a failure.
-    state.refuse(code, report)
-    return Rejection.retracted.reply()
-  }
-
+  receipt = state.file(code, report)
   outcome = if receipt.is_new { "recorded" } else { "repeat" }
   adds_up = wording.yes_or_no(report.tally.adds_up())
   "OK {outcome} report={receipt.number} adds_up={adds_up} {status(state, code)}"

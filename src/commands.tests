@@ -4,6 +4,7 @@ import json
 import random
 import ./election { Election }
 import ./feeds { Feed }
+import ./guesses
 import ./protocol
 import ./state { Move }
 import ./tally { Tally }
@@ -458,7 +459,7 @@ test "each desk's notices, total, audit and lists always match the model" (
     } else {
       report = draw_report(edit rng, station)
       model.change(station, heard => hear(edit heard, report))
-      _ = file_report(edit state, "v{station}", report.as_report())
+      _ = guesses.attempt(edit state, "v{station}", report.as_report())
     }
 
     for region in regions {
@@ -514,7 +515,7 @@ test "the checkers' notices always match the model" (seed: u64, needs_three: Boo
       if heard.size > had { owed = owed_to_checkers(heard, quorum) }
       if model.refuse(0, report) is some(notice) { owed.push([notice]) }
       model.change(0, reports => reports = copy heard)
-      _ = file_report(edit state, "v0", report.as_report())
+      _ = guesses.attempt(edit state, "v0", report.as_report())
     }
 
     for finding in model.findings { owed.push([finding]) }
@@ -558,14 +559,14 @@ test "checkers hear of just the refusals that they're owed, and a refusal change
     }
 
     (had, latest) = (all_but_the_checkers_feed(state), Feed.checkers.latest(state))
-    reply = file_report(edit state, "v{station}", report.as_report())
+    attempt = guesses.attempt(edit state, "v{station}", report.as_report())
     if is_refused(model.stations[station], report) {
-      expect reply == Rejection.retracted.reply()
+      expect attempt == :blocked
       expect all_but_the_checkers_feed(state) == had
       owed = model.refuse(station, report).map(notice => "{latest + 1} {notice}")
       expect notices_for(state, :checkers, after: latest).join("\n") == (owed else "")
     } else {
-      expect reply.starts_with("OK ")
+      expect attempt is :filed(reply) and reply.starts_with("OK ")
       model.change(station, heard => hear(edit heard, report))
     }
   }

@@ -230,8 +230,7 @@ pub fn Evidence.file(edit self, report: Report) -> Receipt {
 
   if @number_of(report) is some(number) { return Receipt { number, is_new: false } }
 
-  // This comes before the next test, or a team with no room could use that to try out any number
-  // of guesses at another's figures, and leave no trace.
+  // This has to come before the next test, as guesses.stet explains.
   @check_room_for(report.team)
 
   if @entries.any(entry => entry.blocks(report)) { fail Rejection.retracted }

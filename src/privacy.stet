@@ -10,6 +10,7 @@ import ./access { Caller }
 import ./commands
 import ./election { Quorum }
 import ./evidence { Entry, Evidence, Report }
+import ./guesses
 import ./independence { came_from, ties }
 import ./names { Name }
 import ./rejection { Rejection }
@@ -62,9 +63,9 @@ spec fn are_owned_alike(one: [Entry], other: [Entry], team: Name) -> Bool {
   }
 }
 
-type Outcome = replied(Text) | rejected(Rejection)
+type Outcome<T> = replied(T) | rejected(Rejection)
 
-fn outcome(command: fn() -> Text fails Rejection) -> Outcome {
+fn outcome<T>(command: fn() -> T fails Rejection) -> Outcome<T> {
   :replied(command() catch reason { return :rejected(reason) })
 }
 
@@ -84,8 +85,8 @@ pub fn reporting_reveals_only_the_pattern(
 
   spec a = one.reports_at(code)
   spec b = other.reports_at(code)
-  first = outcome(() => commands.file_report(edit one, code, sent))
-  second = outcome(() => commands.file_report(edit other, code, sent))
+  first = outcome(() => guesses.attempt(edit one, code, sent))
+  second = outcome(() => guesses.attempt(edit other, code, sent))
   proof filing_is_alike(a, b, one.reports_at(code), other.reports_at(code), sent)
   proof pattern_decides_status(one.reports_at(code), other.reports_at(code), one.quorum)
   first == second

@@ -4,7 +4,6 @@ import cores
 import error
 import net
 import tls
-import server/config
 import server/listener
 import server/rules
 import server/saved_state
@@ -12,6 +11,7 @@ import ./access { Caller, Roster }
 import ./commands
 import ./declarations { Declaration }
 import ./feeds { Cursor, Feed }
+import ./guesses
 import ./places { Places }
 import ./protocol { Request }
 import ./rejection { Rejection }
@@ -133,7 +133,7 @@ fn Session.respond(edit self, line: [u8]) -> Text {
       or any Rejection.reply returned reply { reply == result }
   }
 
-  answer = @run(protocol.parse(line, database.state().columns)) catch e {
+  @run(protocol.parse(line, database.state().columns)) catch e {
     match e {
       // The client may be speaking another protocol, so its later lines mustn't be run.
       Rejection(:unknown_command) => fail Rejection.unknown_command
@@ -144,14 +144,6 @@ fn Session.respond(edit self, line: [u8]) -> Text {
       }
     }
   }
-
-  // The memory in use wavers, so near the store's limit a right guess might be saved just after a
-  // wrong one wasn't. This limit is a little lower.
-  if answer == Rejection.retracted.reply() and not config.has_memory_for_growth() {
-    return Rejection.try_again.reply()
-  }
-
-  answer
 }
 
 spec fn is_saved(reply: Text) -> Bool {
@@ -161,7 +153,7 @@ spec fn is_saved(reply: Text) -> Bool {
 fn Session.run(edit self, request: Request) -> Text {
   // A report, a retraction, a strike or a version is only acknowledged once the store has saved it.
   claim if succeeds and request is :report(code, report) {
-    is_saved(result) and commands.file_report(_, code, report) returned _
+    guesses.was_saved(:filed(result)) and commands.file_report(_, code, report) returned _
   }
 
   claim if succeeds and request is :retract(code, number) {
@@ -188,16 +180,7 @@ fn Session.run(edit self, request: Request) -> Text {
 
   if not @caller.may(request) { fail Rejection.forbidden }
   match request {
-    :report(code, report) => {
-      if database.state().padding.needs_clearing() {
-        database.change(rules.no_caller(), (state, _) => state.padding.clear())
-      }
-
-      database.change(
-        rules.no_caller(),
-        (state, _) => commands.file_report(edit state, code, report),
-      )
-    }
+    :report(code, report) => guesses.save_report(code, report)
     :retract(code, number) => database.change(rules.no_caller(), (state, _) => {
       commands.retract(edit state, @caller, code, number)
     })

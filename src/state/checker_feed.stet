@@ -20,6 +20,19 @@ fn State.tell_checkers(edit self, station: Name, report: Int, cause: Cause) {
   @add_for_checkers(:alert(alert))
 }
 
+// Follows up a report that `file` has rejected as retracted. The broker can't tell whose its source
+// really is, so if only other teams' reports block it, the checkers are told.
+pub fn State.tell_of_refusal(edit self, code: Name, report: Report) {
+  claim @differs_only_for_checkers(old self) and @keeps_checkers_notices(old self)
+  claim if (old self).mismatches_are_up_to_date() { @mismatches_are_up_to_date() }
+
+  blocked_by = @station(code).evidence.blocked_by_others(report) else return
+  if @checker_feed.count_by(it => it.refusal, (code, report.team, blocked_by)) > 0 { return }
+
+  status = @verdict(code).status()
+  @add_for_checkers(:refusal(Refusal { station: code, status, blocked_by, report }))
+}
+
 fn State.add_for_checkers(edit self, news: CheckerNews) {
   claim @keeps_checkers_notices(old self)
   claim every found: Mismatch {

@@ -66,6 +66,9 @@ fn State.contest(edit self, code: Name) {
   }
 }
 
+// How many desks have had a notice of the station's tally.
+pub fn State.count_desks_told(self, code: Name) -> Size { latest_notices(@desk_feeds, code).size }
+
 // The number of each desk's latest notice of a station's tally, if it has had one.
 fn latest_notices(feeds: DeskFeeds, code: Name) -> Map<Name, Int> {
   claim every desk: Name {

@@ -49,7 +49,7 @@ pub fn State.file(edit self, code: Name, report: Report) -> Receipt {
 
   before = @station(code)
 
-  // The quota comes first, so that a team which has used it learns nothing from why it's refused.
+  // The quota has to come first, as guesses.stet explains.
   sent = @reports_by_team.get(report.team) else 0
   if sent >= team_quota and before.evidence.number_of(report) is none { fail Rejection.over_quota }
 
@@ -57,11 +57,6 @@ pub fn State.file(edit self, code: Name, report: Report) -> Receipt {
   receipt = station.evidence.file(report)
   if not receipt.is_new { return receipt }
 
-  is_right_guess = before.evidence.entries.any(entry => {
-    entry.report.tally == report.tally and entry.report.team != report.team
-  })
-
-  if is_right_guess { @pad(code, report) }
   @reports_by_team.put(report.team, sent + 1)
   departure = @revise(code, station)
   @tell_checkers_of_each(code, receipt.number, alerts.causes(before.evidence, station.evidence))
@@ -69,29 +64,11 @@ pub fn State.file(edit self, code: Name, report: Report) -> Receipt {
   receipt
 }
 
-// Follows up a report that `file` has refused as retracted. The broker can't tell whose its source
-// really is, so if only other teams' reports block it, the checkers are told.
-pub fn State.refuse(edit self, code: Name, report: Report) {
-  claim @differs_only_for_checkers(old self) and @keeps_checkers_notices(old self)
-  claim if (old self).mismatches_are_up_to_date() { @mismatches_are_up_to_date() }
+// Saves a station's row just as it is.
+pub fn State.write_again(edit self, code: Name) {
+  claim @differs_only_for_checkers(old self)
 
-  // Filing a wrong guess would have written the whole station again, so this does too.
-  station = @station(code)
-  @stations.put(code, station)
-  @pad(code, report)
-
-  blocked_by = station.evidence.blocked_by_others(report) else return
-  if @checker_feed.count_by(it => it.refusal, (code, report.team, blocked_by)) > 0 { return }
-
-  status = @verdict(code).status()
-  @add_for_checkers(:refusal(Refusal { station: code, status, blocked_by, report }))
-}
-
-// Makes a report take at least as much room as it would have with other figures.
-fn State.pad(edit self, code: Name, report: Report) {
-  is_pending = @verdict(code) is :pending
-  desks = latest_notices(@desk_feeds, code).size
-  @padding.add(padding.size_for(code, report, is_pending, desks))
+  @stations.put(code, @station(code))
 }
 
 pub fn State.retract(edit self, code: Name, number: Int, caller: Name) {
