@@ -10,7 +10,7 @@ spec fn State.keeps_checkers_notices(self, before: State) -> Bool {
 fn State.tell_checkers_of_each(edit self, station: Name, report: Int, causes: [Cause]) {
   claim if @stations.row(station) is not none { succeeds }
   claim @keeps_checkers_notices(old self)
-  claim if (old self).mismatches_are_up_to_date() { @mismatches_are_up_to_date() }
+  claim @keeps_feeds_in_step(old self)
 
   for cause in causes { @tell_checkers(station, report, cause) }
 }
@@ -24,7 +24,7 @@ fn State.tell_checkers(edit self, station: Name, report: Int, cause: Cause) {
 // really is, so if only other teams' reports block it, the checkers are told.
 pub fn State.tell_of_refusal(edit self, code: Name, report: Report) {
   claim @differs_only_for_checkers(old self) and @keeps_checkers_notices(old self)
-  claim if (old self).mismatches_are_up_to_date() { @mismatches_are_up_to_date() }
+  claim @keeps_feeds_in_step(old self)
 
   blocked_by = @station(code).evidence.blocked_by_others(report) else return
   if @checker_feed.count_by(it => it.refusal, (code, report.team, blocked_by)) > 0 { return }

@@ -10,9 +10,7 @@ table Departure | headline: Headline | lapse: Lapse {
 // Makes `outcome` a station's result, and tells the desks of the tally that leaves a total, for
 // this reason, and then of the one that joins a total.
 fn State.replace_result(edit self, code: Name, outcome: Confirmed?, reason: Departure) {
-  claim if (old self).feeds_add_up() { @feeds_add_up() }
-  claim if (old self).desks_are_up_to_date() { @desks_are_up_to_date() }
-  claim if (old self).mismatches_are_up_to_date() { @mismatches_are_up_to_date() }
+  claim @keeps_feeds_in_step(old self)
 
   was = @results.confirmed.get(code)
   if was == outcome { return }
@@ -24,9 +22,7 @@ fn State.replace_result(edit self, code: Name, outcome: Confirmed?, reason: Depa
 fn State.announce(edit self, code: Name, outcome: Confirmed, headline: Headline) {
   proved require @results.confirmed.row(code) == if headline is :confirmed { none } else { outcome }
 
-  claim if (old self).feeds_add_up() { @feeds_add_up() }
-  claim if (old self).desks_are_up_to_date() { @desks_are_up_to_date() }
-  claim if (old self).mismatches_are_up_to_date() { @mismatches_are_up_to_date() }
+  claim @keeps_feeds_in_step(old self)
 
   if headline is :confirmed { @results.confirm(code, outcome) } else { @results.withdraw(code) }
   total = @results.total(outcome.region)
@@ -41,9 +37,7 @@ fn State.contest(edit self, code: Name) {
     every desk: Name { is_not_left_withdrawn(@desk_feeds, desk, code) }
   }
 
-  claim if (old self).feeds_add_up() { @feeds_add_up() }
-  claim if (old self).desks_are_up_to_date() { @desks_are_up_to_date() }
-  claim if (old self).mismatches_are_up_to_date() { @mismatches_are_up_to_date() }
+  claim @keeps_feeds_in_step(old self)
 
   numbers = latest_notices(@desk_feeds, code)
   for region, number in numbers {

@@ -50,6 +50,14 @@ spec fn State.voices_have_chains(self) -> Bool {
   }
 }
 
+// The feeds still agree with the totals, the confirmed tallies and the mismatches, if they did
+// before. The functions that send notices claim this, so that the rules can be proved from them.
+spec fn State.keeps_feeds_in_step(self, before: State) -> Bool {
+  (if before.feeds_add_up() { @feeds_add_up() })
+    and (if before.desks_are_up_to_date() { @desks_are_up_to_date() })
+    and (if before.mismatches_are_up_to_date() { @mismatches_are_up_to_date() })
+}
+
 // In each desk's feed, each bulletin that confirmed a tally has been matched by one that took it
 // back, except for one if the station has that tally now, and is in that desk's region.
 spec fn State.desks_are_up_to_date(self) -> Bool {

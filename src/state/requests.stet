@@ -115,9 +115,7 @@ fn State.revise(edit self, code: Name, station: Station) -> Departure {
   claim if succeeds and (old self).feeds_add_up() { @tells_of_disputes(old self) }
   claim if succeeds { @contests_only_withdrawals(old self) }
   claim if (old self).confirms_as_judged() { @confirms_as_judged() }
-  claim if (old self).feeds_add_up() { @feeds_add_up() }
-  claim if (old self).desks_are_up_to_date() { @desks_are_up_to_date() }
-  claim if (old self).mismatches_are_up_to_date() { @mismatches_are_up_to_date() }
+  claim @keeps_feeds_in_step(old self)
 
   judged = verdict.judge(station.evidence, @quorum)
   if judged is :disputed and @verdict(code) is not :disputed { @contest(code) }
@@ -139,9 +137,7 @@ fn State.revise(edit self, code: Name, station: Station) -> Departure {
 // notices have to come first. `reason` is given for a mismatch that ends.
 fn State.recheck(edit self, code: Name, reason: Lapse) {
   claim has_only_added_findings(@desk_feeds, old @desk_feeds)
-  claim if (old self).feeds_add_up() { @feeds_add_up() }
-  claim if (old self).desks_are_up_to_date() { @desks_are_up_to_date() }
-  claim if (old self).mismatches_are_up_to_date() { @mismatches_are_up_to_date() }
+  claim @keeps_feeds_in_step(old self)
 
   was = @comparison(code)
   now = @compare(code, was.region)

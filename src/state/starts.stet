@@ -66,16 +66,7 @@ pub fn State.adopt(edit self, election: Election) -> List<Move> {
       moves.has(move) == (before.calls_for(move, election) and not _rest.has(move.station))
     }
 
-    invariant @keeps_regions_of(before)
-    invariant if before.results.add_up() { @results.add_up() }
-    invariant if before.confirms_as_judged() { @confirms_as_judged() }
-    invariant if before.feeds_add_up() { @feeds_add_up() }
-    invariant if before.desks_are_up_to_date() { @desks_are_up_to_date() }
-    invariant if before.audit.adds_up() { @audit.adds_up() }
-    invariant if before.audit_is_current() { @audit_is_current() }
-    invariant if before.audit_is_current() and before.mismatches_are_up_to_date() {
-      @mismatches_are_up_to_date()
-    }
+    invariant @keeps_facts_of(before)
 
     from = @place(code, to)
     if from != to { moves.push(Move { station: code, from, to }) }
@@ -136,16 +127,7 @@ fn State.place(edit self, code: Name, region: Name) -> Name {
     if other != code { @is_unchanged_at(old self, other) }
   }
 
-  claim @keeps_regions_of(old self)
-  claim if (old self).results.add_up() { @results.add_up() }
-  claim if (old self).confirms_as_judged() { @confirms_as_judged() }
-  claim if (old self).feeds_add_up() { @feeds_add_up() }
-  claim if (old self).desks_are_up_to_date() { @desks_are_up_to_date() }
-  claim if (old self).audit.adds_up() { @audit.adds_up() }
-  claim if (old self).audit_is_current() { @audit_is_current() }
-  claim if (old self).audit_is_current() and (old self).mismatches_are_up_to_date() {
-    @mismatches_are_up_to_date()
-  }
+  claim @keeps_facts_of(old self)
 
   from = @enroll(code, region)
   if from != region { @move(code, region) }
@@ -154,10 +136,7 @@ fn State.place(edit self, code: Name, region: Name) -> Name {
 
 // Adds a station to this region if it's new. Returns the region that it's in.
 fn State.enroll(edit self, code: Name, region_if_new: Name) -> Name {
-  claim if (old self).audit_is_current() { @audit_is_current() }
-  claim if (old self).audit_is_current() and (old self).mismatches_are_up_to_date() {
-    @mismatches_are_up_to_date()
-  }
+  claim @keeps_audit_of(old self)
 
   saved = @stations.get(code)?.region
   region = saved else region_if_new
@@ -179,9 +158,7 @@ fn State.move(edit self, code: Name, region: Name) {
     if other != code { @is_unchanged_at(old self, other) }
   }
 
-  claim if (old self).feeds_add_up() { @feeds_add_up() }
-  claim if (old self).desks_are_up_to_date() { @desks_are_up_to_date() }
-  claim if (old self).mismatches_are_up_to_date() { @mismatches_are_up_to_date() }
+  claim @keeps_feeds_in_step(old self)
   claim if (old self).audit_is_current() { @audit_is_current() }
 
   station = @stations.get(code) else panic("only a saved station is moved")
@@ -194,9 +171,7 @@ fn State.move(edit self, code: Name, region: Name) {
 }
 
 fn State.move_in_audit(edit self, code: Name, region: Name) {
-  claim if (old self).feeds_add_up() { @feeds_add_up() }
-  claim if (old self).desks_are_up_to_date() { @desks_are_up_to_date() }
-  claim if (old self).mismatches_are_up_to_date() { @mismatches_are_up_to_date() }
+  claim @keeps_feeds_in_step(old self)
 
   was = @comparison(code)
   @audit.put(code, Comparison { ..was, region })
