@@ -63,25 +63,9 @@ spec fn may_contest(feeds: DeskFeeds, desk: Name, news: Contest) -> Bool {
   }
 }
 
-// The only new notices are such contests of this station, and the others are as they were.
+// The only new notices are such contests of this station.
 spec fn has_only_contested(feeds: DeskFeeds, before: DeskFeeds, code: Name) -> Bool {
-  every desk: Name {
-    every number: Int {
-      if before.row((desk, number)) is some(earlier) {
-        feeds.row((desk, number)) == earlier
-      } else if feeds.row((desk, number)) is some(notice) {
-        notice.news is :contest(news) and news.station == code and may_contest(before, desk, news)
-      }
-    }
-  }
-}
-
-spec fn has_only_added_findings(feeds: DeskFeeds, before: DeskFeeds) -> Bool {
-  every desk: Name {
-    every number: Int {
-      feeds.row((desk, number)) == before.row((desk, number))
-        or (before.row((desk, number)) is none
-          and feeds.row((desk, number))?.news is some(:finding(_)))
-    }
-  }
+  have_only_gained(feeds, before, (desk, news) => {
+    news is :contest(contest) and contest.station == code and may_contest(before, desk, contest)
+  })
 }

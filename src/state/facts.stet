@@ -120,6 +120,23 @@ spec fn State.feeds_add_up(self) -> Bool {
   }
 }
 
+// The feeds have only grown: each earlier notice is as it was, and each new one is due to its desk.
+spec fn have_only_gained(
+  feeds: DeskFeeds,
+  before: DeskFeeds,
+  is_due: fn(Name, DeskNews) -> Bool,
+) -> Bool {
+  every desk: Name {
+    every number: Int {
+      if before.row((desk, number)) is some(earlier) {
+        feeds.row((desk, number)) == earlier
+      } else if feeds.row((desk, number)) is some(notice) {
+        is_due(desk, notice.news)
+      }
+    }
+  }
+}
+
 spec fn have_no_gaps(feeds: DeskFeeds) -> Bool {
   opaque
   every region: Name {

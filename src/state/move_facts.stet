@@ -73,29 +73,16 @@ spec fn State.may_tell(self, desk: Name, news: DeskNews, to: Name) -> Bool {
   }
 }
 
-// The only new notices are about this station's move, and the others are as they were.
-spec fn State.has_told_of(self, before: State, code: Name, to: Name) -> Bool {
-  every desk: Name {
-    every number: Int {
-      if before.desk_feeds.row((desk, number)) is some(earlier) {
-        @desk_feeds.row((desk, number)) == earlier
-      } else if @desk_feeds.row((desk, number)) is some(notice) {
-        notice.news.station() == code and before.may_tell(desk, notice.news, to)
-      }
-    }
-  }
+// The only new notices are about this station's move.
+spec fn State.has_told_of_move(self, before: State, code: Name, to: Name) -> Bool {
+  have_only_gained(@desk_feeds, before.desk_feeds, (desk, news) => {
+    news.station() == code and before.may_tell(desk, news, to)
+  })
 }
 
 // The same, for all of an election's moves.
 spec fn State.has_told_of_moves(self, before: State, election: Election) -> Bool {
-  every desk: Name {
-    every number: Int {
-      if before.desk_feeds.row((desk, number)) is some(earlier) {
-        @desk_feeds.row((desk, number)) == earlier
-      } else if @desk_feeds.row((desk, number)) is some(notice) {
-        election.region_of.get(notice.news.station()) is some(to)
-          and before.may_tell(desk, notice.news, to)
-      }
-    }
-  }
+  have_only_gained(@desk_feeds, before.desk_feeds, (desk, news) => {
+    election.region_of.get(news.station()) is some(to) and before.may_tell(desk, news, to)
+  })
 }

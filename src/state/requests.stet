@@ -136,7 +136,7 @@ fn State.revise(edit self, code: Name, station: Station) -> Departure {
 // and the checkers of any mismatch that begins or ends. A change calls this last, since its other
 // notices have to come first. `reason` is given for a mismatch that ends.
 fn State.recheck(edit self, code: Name, reason: Lapse) {
-  claim has_only_added_findings(@desk_feeds, old @desk_feeds)
+  claim have_only_gained(@desk_feeds, old @desk_feeds, (_, news) => news is :finding(_))
   claim @keeps_feeds_in_step(old self)
 
   was = @comparison(code)

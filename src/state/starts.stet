@@ -122,7 +122,7 @@ fn State.open_regions(edit self, regions: Set<Name>) {
 fn State.place(edit self, code: Name, region: Name) -> Name {
   claim result == ((old @stations).row(code)?.region else region)
   claim @has_placed(old self, code, region)
-  claim @has_told_of(old self, code, region)
+  claim @has_told_of_move(old self, code, region)
   claim every other: Name {
     if other != code { @is_unchanged_at(old self, other) }
   }
@@ -153,7 +153,7 @@ fn State.move(edit self, code: Name, region: Name) {
   proved require @would_move(code, region)
 
   claim @has_placed(old self, code, region)
-  claim @has_told_of(old self, code, region)
+  claim @has_told_of_move(old self, code, region)
   claim every other: Name {
     if other != code { @is_unchanged_at(old self, other) }
   }
