@@ -7,17 +7,12 @@ spec fn State.keeps_checkers_notices(self, before: State) -> Bool {
   }
 }
 
-fn State.tell_checkers_of_each(edit self, station: Name, report: Int, causes: [Cause]) {
-  claim if @stations.row(station) is not none { succeeds }
-  claim @keeps_checkers_notices(old self)
-  claim @keeps_feeds_in_step(old self)
+fn State.alert_checkers(edit self, station: Name, report: Int, causes: [Cause], status: Status) {
+  claim @keeps_feeds_in_step(old self) and @keeps_checkers_notices(old self)
 
-  for cause in causes { @tell_checkers(station, report, cause) }
-}
-
-fn State.tell_checkers(edit self, station: Name, report: Int, cause: Cause) {
-  alert = Alert { station, report, cause, status: @verdict(station).status() }
-  @add_for_checkers(:alert(alert))
+  for cause in causes {
+    @add_for_checkers(:alert(Alert { station, report, cause, status }))
+  }
 }
 
 // Follows up a report that `file` has rejected as retracted. The broker can't tell whose its source

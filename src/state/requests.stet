@@ -58,9 +58,7 @@ pub fn State.file(edit self, code: Name, report: Report) -> Receipt {
   if not receipt.is_new { return receipt }
 
   @reports_by_team.put(report.team, sent + 1)
-  departure = @revise(code, station)
-  @tell_checkers_of_each(code, receipt.number, alerts.causes(before.evidence, station.evidence))
-  @recheck(code, departure.lapse)
+  @revise(code, station, receipt.number, alerts.causes(before.evidence, station.evidence))
   receipt
 }
 
@@ -75,18 +73,14 @@ pub fn State.retract(edit self, code: Name, number: Int, caller: Name) {
   var station = @station(code)
   if station.evidence.entry(number).is_retracted { return }
   station.evidence.retract(number)
-  departure = @revise(code, station)
-  @tell_checkers(code, number, :retracted(caller))
-  @recheck(code, departure.lapse)
+  @revise(code, station, number, [:retracted(caller)])
 }
 
 pub fn State.strike(edit self, code: Name, number: Int, checker: Name) {
   var station = @station(code)
   if station.evidence.entry(number).is_struck { return }
   station.evidence.strike(number)
-  departure = @revise(code, station)
-  @tell_checkers(code, number, :struck(checker))
-  @recheck(code, departure.lapse)
+  @revise(code, station, number, [:struck(checker)])
 }
 
 // Returns false if this version is already on file with the same figures.
@@ -107,15 +101,15 @@ pub fn State.declare(edit self, code: Name, version: Int, declaration: Declarati
   true
 }
 
-// Saves a station whose reports have changed, brings the results into line with it, and tells its
-// desks of any difference. Returns why its tally left the total, in case it did.
-fn State.revise(edit self, code: Name, station: Station) -> Departure {
+// Saves a station whose report with this number is new or has changed, brings the results and the
+// audit into line with it, and sends the notices. The checkers get an alert for each of `causes`.
+fn State.revise(edit self, code: Name, station: Station, number: Int, causes: [Cause]) {
   proved require @stations.row(code)?.region == station.region
 
   claim if succeeds and (old self).feeds_add_up() { @tells_of_disputes(old self) }
   claim if succeeds { @contests_only_withdrawals(old self) }
   claim if (old self).confirms_as_judged() { @confirms_as_judged() }
-  claim @keeps_feeds_in_step(old self)
+  claim @keeps_feeds_in_step(old self) and @keeps_checkers_notices(old self)
 
   judged = verdict.judge(station.evidence, @quorum)
   if judged is :disputed and @verdict(code) is not :disputed { @contest(code) }
@@ -129,7 +123,8 @@ fn State.revise(edit self, code: Name, station: Station) -> Departure {
   }
 
   @replace_result(code, outcome, departure)
-  departure
+  @alert_checkers(code, number, causes, judged.status())
+  @recheck(code, departure.lapse)
 }
 
 // Brings the audit into line with a station's confirmed and declared figures, and tells its desk
