@@ -30,6 +30,8 @@ pub fn retract(edit state: State, caller: Caller, code: Name, number: Int) -> Te
     state.reports_at(code).entries.get(number - 1)?.is_retracted == true
   }
 
+  claim state.is_sound_revision(old state)
+
   station = state.station(code)
   if not caller.may_retract(station.evidence.entry(number).report) { fail Rejection.forbidden }
   state.retract(code, number, caller.name)
@@ -40,6 +42,8 @@ pub fn strike(edit state: State, checker: Name, code: Name, number: Int) -> Text
   claim if succeeds {
     state.reports_at(code).entries.get(number - 1)?.is_struck == true
   }
+
+  claim state.is_sound_revision(old state)
 
   state.strike(code, number, checker)
   "OK struck report={number} {status(state, code)}"

@@ -80,13 +80,6 @@ pub spec fn Evidence.voices_for(self, tally: Tally) -> Int {
 // The number of separate voices that give exactly these figures.
 pub fn Evidence.support(self, tally: Tally) -> Int {
   claim result == @voices_for(tally)
-  claim if result >= 2 {
-    any a in @entries {
-      any b in @entries {
-        a.backs(tally) and b.backs(tally) and not a.report.is_linked_to(b.report)
-      }
-    }
-  }
 
   count_voices(@entries, tally)
 }

@@ -26,7 +26,7 @@ import ./state { State, database }
 pub fn save_report(code: Name, report: Report) -> Text {
   // Neither reply that could show a right guess is given until the store has saved a change.
   claim if succeeds { was_saved(:filed(result)) }
-  claim if fails :retracted { was_saved(:blocked) }
+  claim if fails :retracted and not has_failed_to_save() { was_saved(:blocked) }
 
   // A store that's full still takes a change that adds nothing on balance, so this can't be part of
   // the report's own.
@@ -52,6 +52,9 @@ pub spec fn was_saved(outcome: Attempt) -> Bool {
   any saved_state.Database<State>.change<Attempt> returned saved { saved == outcome }
 }
 
+// The store passes on `attempt`'s own failures, and `retracted` is never one of those.
+spec fn has_failed_to_save() -> Bool { saved_state.Database<State>.change<Attempt> failed _ }
+
 pub fn attempt(edit state: State, code: Name, report: Report) -> Attempt {
   // A report is on file afterward, unless it's rejected, and then only the checkers may hear of it.
   claim match (old state).rejection(code, report) {
@@ -63,6 +66,9 @@ pub fn attempt(edit state: State, code: Name, report: Report) -> Attempt {
       succeeds and result is :blocked and state.differs_only_for_checkers(old state)
     some(reason) => fails reason and state.differs_only_for_checkers(old state)
   }
+
+  claim never fails :retracted
+  claim state.is_sound_revision(old state)
 
   before = copy state
   reply = commands.file_report(edit state, code, report) catch :retracted {

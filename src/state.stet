@@ -1,8 +1,13 @@
 // The stored data. Only this module can change it, and its parts in state/ do so: a start's changes
 // are in starts.stet and a request's in requests.stet, and both add to the feeds. rules.stet has
-// what every change has to keep to, in terms of the four files of facts.
+// what every change has to keep to, in terms of the files of facts.
 part state/notices, state/starts, state/requests, state/desk_feeds, state/checker_feed
-part state/rules, state/facts, state/audit_facts, state/move_facts, state/contest_facts
+part state/rules
+part state/facts
+part state/audit_facts
+part state/contest_facts
+part state/move_facts
+part state/revision_facts
 
 import server/saved_state
 import server/store

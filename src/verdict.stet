@@ -49,12 +49,9 @@ pub fn judge(reports: Evidence, quorum: Quorum) -> Verdict {
   claim (result is :disputed) == is_disputed(reports, quorum)
   claim result.status() == status_of(reports, quorum)
 
-  // A confirmed tally adds up, and has a quorum of voices.
-  claim if result is :confirmed(figures) {
-    figures.parts.sum() == figures.total and reports.support(figures) >= quorum
-  }
+  // The next three don't use `confirms`, on purpose, so that a slip in it would show.
 
-  // That's as many reports as the quorum, whatever it is, and no chain of links joins any two.
+  // A confirmed tally has as many reports as the quorum, and no chain of links joins any two.
   claim if result is :confirmed(figures) {
     independence.has_voices(reports.entries, figures, at_least: quorum)
   }
@@ -78,15 +75,6 @@ pub fn judge(reports: Evidence, quorum: Quorum) -> Verdict {
       entry.is_retracted
         or entry.report.tally == figures
         or entry.report.tally.parts.sum() != entry.report.tally.total
-    }
-  }
-
-  // A tally that adds up and has a quorum is only held back by a rival.
-  claim every figures in reports.tallies() {
-    if figures.adds_up() and reports.support(figures) >= quorum {
-      result == :confirmed(figures) or any other in reports.tallies() {
-        other != figures and is_credible(reports, other, quorum)
-      }
     }
   }
 

@@ -31,6 +31,13 @@ spec fn State.is_current_at(self, code: Name) -> Bool {
     and row.declared == if versions.is_empty() { none } else { versions[versions.size - 1].tally }
 }
 
+// An audit that was current still is, and then the mismatches that were sent still match it.
+spec fn State.keeps_audit_of(self, before: State) -> Bool {
+  if before.audit_is_current() {
+    @audit_is_current() and if before.mismatches_are_up_to_date() { @mismatches_are_up_to_date() }
+  }
+}
+
 spec fn State.versions_at(self, code: Name) -> [Declaration] {
   if @declarations.row(code) is some(history) { history.versions } else { [] }
 }

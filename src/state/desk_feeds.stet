@@ -10,6 +10,7 @@ table Departure | headline: Headline | lapse: Lapse {
 // Makes `outcome` a station's result, and tells the desks of the tally that leaves a total, for
 // this reason, and then of the one that joins a total.
 fn State.replace_result(edit self, code: Name, outcome: Confirmed?, reason: Departure) {
+  claim @has_new_result(old self, code, outcome) and @has_announced(old self, code, reason)
   claim @keeps_feeds_in_step(old self)
 
   was = @results.confirmed.get(code)

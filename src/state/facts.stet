@@ -50,6 +50,17 @@ spec fn State.voices_have_chains(self) -> Bool {
   }
 }
 
+// Each of the facts about results, feeds and the audit still holds, if it did before.
+spec fn State.keeps_facts_of(self, before: State) -> Bool {
+  @keeps_regions_of(before)
+    and @keeps_audit_of(before)
+    and (if before.results.add_up() { @results.add_up() })
+    and (if before.confirms_as_judged() { @confirms_as_judged() })
+    and (if before.feeds_add_up() { @feeds_add_up() })
+    and (if before.desks_are_up_to_date() { @desks_are_up_to_date() })
+    and (if before.audit.adds_up() { @audit.adds_up() })
+}
+
 // The feeds still agree with the totals, the confirmed tallies and the mismatches, if they did
 // before. The functions that send notices claim this, so that the rules can be proved from them.
 spec fn State.keeps_feeds_in_step(self, before: State) -> Bool {
@@ -103,6 +114,14 @@ spec fn DeskNews.effect_on(self, holding: Holding) -> Int {
       }
     (:finding(finding), :mismatch(found)) => finding.opens(found)
     else => 0
+  }
+}
+
+spec fn DeskNews.station(self) -> Name {
+  match self {
+    :bulletin(news) => news.station
+    :finding(:raised(found) | :lapsed(found, _)) => found.station
+    :contest(news) => news.station
   }
 }
 

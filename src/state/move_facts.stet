@@ -1,24 +1,6 @@
 // What a start does to the saved State, as it adds and moves stations.
 part of state
 
-// Placing a station keeps each of the facts that held before.
-spec fn State.keeps_facts_of(self, before: State) -> Bool {
-  @keeps_regions_of(before)
-    and @keeps_audit_of(before)
-    and (if before.results.add_up() { @results.add_up() })
-    and (if before.confirms_as_judged() { @confirms_as_judged() })
-    and (if before.feeds_add_up() { @feeds_add_up() })
-    and (if before.desks_are_up_to_date() { @desks_are_up_to_date() })
-    and (if before.audit.adds_up() { @audit.adds_up() })
-}
-
-// An audit that was current still is, and then the mismatches that were sent still match it.
-spec fn State.keeps_audit_of(self, before: State) -> Bool {
-  if before.audit_is_current() {
-    @audit_is_current() and if before.mismatches_are_up_to_date() { @mismatches_are_up_to_date() }
-  }
-}
-
 spec fn State.is_unchanged_at(self, before: State, code: Name) -> Bool {
   identical(@stations.row(code), before.stations.row(code))
     and @results.confirmed.row(code) == before.results.confirmed.row(code)
@@ -48,14 +30,6 @@ spec fn State.calls_for(self, move: Move, election: Election) -> Bool {
   @stations.row(move.station)?.region == move.from
     and election.region_of.get(move.station) == move.to
     and move.from != move.to
-}
-
-spec fn DeskNews.station(self) -> Name {
-  match self {
-    :bulletin(news) => news.station
-    :finding(:raised(found) | :lapsed(found, _)) => found.station
-    :contest(news) => news.station
-  }
 }
 
 // Whether a desk may be told this, if the station that it's about is then put in region `to`.

@@ -36,9 +36,7 @@ pub fn State.file(edit self, code: Name, report: Report) -> Receipt {
 
   claim if (old self).rejection(code, report) is some(reason) { fails reason } else { succeeds }
   claim if fails { identical(self, old self) }
-  claim @keeps_checkers_notices(old self)
-  claim if (old self).feeds_add_up() { @tells_of_disputes(old self) }
-  claim @contests_only_withdrawals(old self)
+  claim @is_sound_revision(old self)
 
   // A new report uses one of its own team's quota, and a repeat uses none.
   claim if succeeds {
@@ -106,10 +104,7 @@ pub fn State.declare(edit self, code: Name, version: Int, declaration: Declarati
 fn State.revise(edit self, code: Name, station: Station, number: Int, causes: [Cause]) {
   proved require @stations.row(code)?.region == station.region
 
-  claim if succeeds and (old self).feeds_add_up() { @tells_of_disputes(old self) }
-  claim if succeeds { @contests_only_withdrawals(old self) }
-  claim if (old self).confirms_as_judged() { @confirms_as_judged() }
-  claim @keeps_feeds_in_step(old self) and @keeps_checkers_notices(old self)
+  claim succeeds and @is_sound_revision(old self)
 
   judged = verdict.judge(station.evidence, @quorum)
   if judged is :disputed and @verdict(code) is not :disputed { @contest(code) }
@@ -125,14 +120,22 @@ fn State.revise(edit self, code: Name, station: Station, number: Int, causes: [C
   @replace_result(code, outcome, departure)
   @alert_checkers(code, number, causes, judged.status())
   @recheck(code, departure.lapse)
+  prove @keeps_feeds_in_step(old self)
+  prove if (old self).confirms_as_judged() { @confirms_as_judged() }
+  prove @keeps_audit_of(old self)
+  prove @keeps_facts_of(old self)
+  prove @keeps_checkers_notices(old self)
+  prove @contests_only_withdrawals(old self)
+  prove if (old self).feeds_add_up() { @tells_of_disputes(old self) }
+  prove @has_told_desks_truly(old self)
 }
 
 // Brings the audit into line with a station's confirmed and declared figures, and tells its desk
 // and the checkers of any mismatch that begins or ends. A change calls this last, since its other
 // notices have to come first. `reason` is given for a mismatch that ends.
 fn State.recheck(edit self, code: Name, reason: Lapse) {
-  claim have_only_gained(@desk_feeds, old @desk_feeds, (_, news) => news is :finding(_))
-  claim @keeps_feeds_in_step(old self)
+  claim @has_rechecked(old self, code)
+  claim @keeps_feeds_in_step(old self) and @keeps_checkers_notices(old self)
 
   was = @comparison(code)
   now = @compare(code, was.region)
