@@ -1,16 +1,55 @@
-// Compares the broker with the slow model in model.tests.
+// Compares the broker with the slow model in model.tests, over random runs of steps.
 import json
 import random
 import ./election { Election }
 import ./feeds { Feed }
 import ./guesses
-import ./model {
-  Heard, Model, hear, is_refused, owed_to_checkers, quoted, regions, status_word, tally_notices,
-  written,
-}
+import ./model { Heard, Model, regions, status_word, tally_notices, written }
 import ./protocol
 import ./state { Move }
 import ./tally { Tally }
+
+// ## Drawing a step
+
+type Step =
+  | report(station: Int, heard: Heard)
+  | set_aside(station: Int, index: Int, is_strike: Bool)
+  | declare(station: Int, version: Int, figures: [Int; 3]?)
+  | restart(region_of: List<Name>)
+
+// How long a run is, and what its steps are drawn from.
+data Mix {
+  steps: Int,
+  stations: List<Int>,
+  has_only_reports: Bool = false,  // They may still be retracted or struck.
+  has_few_names: Bool = false,
+}
+
+fn draw_step(edit rng: random.Rng, model: Model, mix: Mix) -> Step {
+  station = mix.stations[rng.below(mix.stations.size)]
+  if not mix.has_only_reports {
+    // Each station is put in either region, which may leave one of them empty.
+    if rng.below(8) == 0 {
+      return :restart(List.filled_by(3, _ => copy regions[rng.below(2)]))
+    }
+
+    if rng.below(4) == 0 { return draw_declaration(edit rng, model, station) }
+  }
+
+  filed = model.stations[station].size
+  if rng.below(4) == 0 and filed > 0 {
+    return :set_aside(station, rng.below(filed), rng.below(2) == 0)
+  }
+
+  var heard = draw_report(edit rng, station)
+  if mix.has_few_names {
+    heard.observer = "o{rng.below(4)}"
+    heard.team = "t{rng.below(4)}"
+    heard.source = "{["p", "o", "t"][rng.below(3)]}{rng.below(3)}"
+  }
+
+  :report(station, heard)
+}
 
 // Most reports agree, and names overlap now and then, so that stations go in and out of the total.
 // Each station has figures of its own, so that one can't pass for another in a sum.
@@ -28,45 +67,72 @@ fn draw_report(edit rng: random.Rng, station: Int) -> Heard {
   }
 }
 
-fn Heard.as_report(self) -> Report {
-  line = "REPORT s {@observer} {@team} {@source} {written(@figures)}"
-  :report(_, report) = protocol.parse(line, ["red", "blue"]) else panic("that's a report")
-  report
-}
-
-fn set_aside(edit state: State, code: Name, number: Int, is_strike: Bool) {
-  _ = if is_strike {
-    strike(edit state, "esi", code, number)
-  } else {
-    retract(edit state, Caller { role: :checker, name: "esi" }, code, number)
-  }
-}
-
 // Most declarations come in their turn. They give the figures that a report might, or none.
-fn declare_at_random(edit rng: random.Rng, edit model: Model, edit state: State, station: Int) {
+fn draw_declaration(edit rng: random.Rng, model: Model, station: Int) -> Step {
   next = model.versions[station].size + 1
   version = if rng.below(3) == 0 { rng.below(next + 2) } else { next }
-  heard = draw_report(edit rng, station)
-  (figures, tally): ([Int; 3]?, Tally?) = match rng.below(6) {
-    0 => (none, none)
-    1 | 2 => ([1, 2, 4], Tally { parts: [1, 2], total: 4 })
-    else => (heard.figures, heard.as_report().tally)
+  figures: [Int; 3]? = match rng.below(6) {
+    0 => none
+    1 | 2 => [1, 2, 4]
+    else => draw_report(edit rng, station).figures
   }
 
-  declaration = Declaration { checker: "esi", tally }
-  reply = declare(edit state, "v{station}", version, declaration) catch reason { copy reason.name }
-  expect reply == model.declare(station, version, figures)
+  :declare(station, version, figures)
 }
 
-// Starts again with each station in either region, which may leave one of them empty.
-fn move_at_random(edit rng: random.Rng, edit model: Model, edit state: State) {
-  model.findings.clear()
-  drawn = List.filled_by(3, _ => copy regions[rng.below(2)])
+// ## Taking a step in both
+
+// After each step, `compare` is given the model, the State before the step, and the State now.
+fn play(seed: u64, quorum: Int, mix: Mix, compare: fn(Model, State, State) fails Rejection) {
+  var rng = random.new(seed), model = Model { quorum }, state = State()
+  _ = state.adopt(election_for(model))
+  for _ in 0..mix.steps {
+    before = copy state
+    take_step(edit model, edit state, draw_step(edit rng, model, mix))
+    compare(model, before, state)
+  }
+}
+
+fn take_step(edit model: Model, edit state: State, step: Step) {
+  match step {
+    :report(station, heard) => take_report(edit model, edit state, station, heard)
+    :set_aside(station, index, is_strike) => {
+      model.set_aside(station, index, is_strike)
+      _ = if is_strike {
+        strike(edit state, "esi", "v{station}", index + 1)
+      } else {
+        retract(edit state, esi, "v{station}", index + 1)
+      }
+    }
+    :declare(station, version, figures) => {
+      declaration = Declaration { checker: "esi", tally: figures.map(drawn => as_tally(drawn)) }
+      reply = declare(edit state, "v{station}", version, declaration) catch reason {
+        copy reason.name
+      }
+
+      expect reply == model.declare(station, version, figures)
+    }
+    :restart(region_of) => take_restart(edit model, edit state, region_of)
+  }
+}
+
+fn take_report(edit model: Model, edit state: State, station: Int, heard: Heard) {
+  before = copy state
+  attempt = guesses.attempt(edit state, "v{station}", heard.as_report())
+  if model.hear(station, heard) {
+    expect attempt is :filed(reply) and reply.starts_with("OK ")
+  } else {
+    expect attempt == :blocked
+    expect all_but_the_checkers_feed(state) == all_but_the_checkers_feed(before)
+  }
+}
+
+fn take_restart(edit model: Model, edit state: State, region_of: [Name]) {
   var moves = List<Move>()
   for to in regions {
     for station in 0..3 {
       from = copy model.region_of[station]
-      if drawn[station] != to or from == to { continue }
+      if region_of[station] != to or from == to { continue }
       model.move(station, to)
       moves.push(Move { station: "v{station}", from, to })
     }
@@ -80,11 +146,16 @@ fn move_at_random(edit rng: random.Rng, edit model: Model, edit state: State) {
   }
 }
 
-fn reports_and_versions(state: State) -> List<Text> {
-  [0, 1, 2].map(n => {
-    words = show(state, "v{n}").words().filter(word => not word.starts_with("region="))
-    "{words.join(" ")}\n{history(state, "v{n}")}"
-  })
+const esi = Caller { role: :checker, name: "esi" }
+
+fn Heard.as_report(self) -> Report {
+  line = "REPORT s {@observer} {@team} {@source} {written(@figures)}"
+  :report(_, report) = protocol.parse(line, ["red", "blue"]) else panic("that's a report")
+  report
+}
+
+fn as_tally(figures: [Int; 3]) -> Tally {
+  Heard { observer: "o", team: "t", source: "p", figures }.as_report().tally
 }
 
 fn election_for(model: Model) -> Election {
@@ -93,14 +164,30 @@ fn election_for(model: Model) -> Election {
   election.parse("\{\"quorum\": {model.quorum}, {rest}}")
 }
 
-fn without_slips(notice: Str) -> Text {
-  notice.words().filter(word => not word.starts_with("slips=")).join(" ")
-}
+// ## Comparing them
 
 fn notices_for(state: State, feed: Feed, after: Int = 0) -> List<Text> {
   var cursor = feed.follow_after(state, after), lines = ""
   while cursor.is_behind(state) { lines.add(cursor.advance(state)) }
   lines.lines().map(line => copy line)
+}
+
+fn without_slips(notice: Str) -> Text {
+  notice.split(' ').filter(word => not word.starts_with("slips=")).join(" ")
+}
+
+fn reports_and_versions(state: State) -> List<Text> {
+  [0, 1, 2].map(n => {
+    words = show(state, "v{n}").words().filter(word => not word.starts_with("region="))
+    "{words.join(" ")}\n{history(state, "v{n}")}"
+  })
+}
+
+// All that the desks and the checkers can see, but for the checkers' feed, and the teams' quotas.
+fn all_but_the_checkers_feed(state: State) -> List<Text> {
+  reports_and_versions(state)
+    + regions.flat_map(region => notices_for(state, :desk(region)) + [total(state, region)])
+    + state.reports_by_team.all().to_list().map(((team, sent)) => "{team}={sent}")
 }
 
 // This goes by the desk's own feed, and not by the notices that the model gives.
@@ -116,137 +203,55 @@ fn expect_desk_is_not_misled(feed: [Text], station: Int, is_disputed: Bool) {
   for index, (_, figures) in told { expect told[..index + 1].has(("CONFIRMED", figures)) }
 }
 
+fn expect_desks_match(model: Model, state: State) {
+  for region in regions {
+    notices = notices_for(state, :desk(region)).map(notice => without_slips(notice))
+    for number, heard in model.stations {
+      expect_desk_is_not_misled(notices, number, status_word(heard, model.quorum) == "disputed")
+    }
+
+    expect notices == (model.feeds.get(region) else [])
+    expect total(state, region) == "OK {model.total(region)}"
+    expect audit_region(state, region) == model.audit(region)
+    for check in Check.all {
+      for caller in [Caller { role: :desk, name: region }, esi] {
+        expect list(state, caller, region, check, none)
+          == model.list(region, check.name, caller.role is :checker)
+      }
+    }
+  }
+}
+
+// This compares the notices since `before`.
+fn expect_checkers_match(model: Model, before: State, state: State) {
+  had = Feed.checkers.latest(before)
+  notices = notices_for(state, :checkers, after: had)
+  expect had + notices.size == model.checkers_feed.size
+  for index, notice in notices {
+    choices = model.checkers_feed[had + index]
+    expect choices.any(choice => without_slips(notice) == "{had + index + 1} {choice}")
+  }
+}
+
 test "each desk's notices, total, audit and lists always match the model" (
   seed: u64,
   needs_three: Bool,
 ) {
-  quorum = if needs_three { 3 } else { 2 }
-  var rng = random.new(seed), model = Model { quorum }, state = State()
-  _ = state.adopt(election_for(model))
-
-  for _ in 0..69 {
-    station = rng.below(3)
-    if rng.below(8) == 0 {
-      move_at_random(edit rng, edit model, edit state)
-    } else if rng.below(4) == 0 {
-      declare_at_random(edit rng, edit model, edit state, station)
-    } else if rng.below(4) == 0 and not model.stations[station].is_empty() {
-      index = rng.below(model.stations[station].size)
-      is_strike = rng.below(2) == 0
-      model.change(station, heard => { _ = heard[index].set_aside(is_strike) })
-      set_aside(edit state, "v{station}", index + 1, is_strike)
-    } else {
-      report = draw_report(edit rng, station)
-      model.change(station, heard => hear(edit heard, report))
-      _ = guesses.attempt(edit state, "v{station}", report.as_report())
-    }
-
-    for region in regions {
-      notices = notices_for(state, :desk(region)).map(notice => without_slips(notice))
-      for number, heard in model.stations {
-        expect_desk_is_not_misled(notices, number, status_word(heard, quorum) == "disputed")
-      }
-
-      expect notices == (model.feeds.get(region) else [])
-      expect total(state, region) == "OK {model.total(region)}"
-      expect audit_region(state, region) == model.audit(region)
-      for check in Check.all {
-        for caller in [
-          Caller { role: :desk, name: region },
-          Caller { role: :checker, name: "esi" },
-        ] {
-          expect list(state, caller, region, check, none)
-            == model.list(region, check.name, caller.role is :checker)
-        }
-      }
-    }
-  }
+  mix = Mix { steps: 69, stations: [0, 1, 2] }
+  play(seed, 2 + Int(needs_three), mix, (model, _, state) => expect_desks_match(model, state))
 }
 
+// One station gets every step, so that it comes to have many rivals and voices.
 test "the checkers' notices always match the model" (seed: u64, needs_three: Bool) {
-  quorum = if needs_three { 3 } else { 2 }
-  var rng = random.new(seed), model = Model { quorum }, state = State()
-  _ = state.adopt(election_for(model))
-
-  for _ in 0..31 {
-    latest = Feed.checkers.latest(state)
-    var owed = List<List<Text>>()
-    var heard = copy model.stations[0]
-    if rng.below(8) == 0 {
-      move_at_random(edit rng, edit model, edit state)
-    } else if rng.below(4) == 0 {
-      declare_at_random(edit rng, edit model, edit state, 0)
-    } else if rng.below(4) == 0 and not heard.is_empty() {
-      index = rng.below(heard.size)
-      is_strike = rng.below(2) == 0
-      if heard[index].set_aside(is_strike) {
-        headline = if is_strike { "STRUCK" } else { "RETRACTED" }
-        station = "station=v0 status={status_word(heard, quorum)}"
-        owed.push(["{headline} {station} by=esi | {quoted(heard, index)}"])
-      }
-
-      model.change(0, reports => reports = copy heard)
-      set_aside(edit state, "v0", index + 1, is_strike)
-    } else {
-      report = draw_report(edit rng, 0)
-      had = heard.size
-      hear(edit heard, report)
-      if heard.size > had { owed = owed_to_checkers(0, heard, quorum) }
-      if model.refuse(0, report) is some(notice) { owed.push([notice]) }
-      model.change(0, reports => reports = copy heard)
-      _ = guesses.attempt(edit state, "v0", report.as_report())
-    }
-
-    for finding in model.findings { owed.push([finding]) }
-    notices = notices_for(state, :checkers, after: latest)
-    expect notices.size == owed.size
-    for index, notice in notices {
-      expect owed[index].any(choice => without_slips(notice) == "{latest + index + 1} {choice}")
-    }
-  }
-}
-
-// All that the desks and the checkers can see, but for the checkers' feed, and the teams' quotas.
-fn all_but_the_checkers_feed(state: State) -> List<Text> {
-  reports_and_versions(state)
-    + regions.flat_map(region => notices_for(state, :desk(region)) + [total(state, region)])
-    + state.reports_by_team.all().to_list().map(((team, sent)) => "{team}={sent}")
+  mix = Mix { steps: 31, stations: [Int(seed % 3)] }
+  play(seed, 2 + Int(needs_three), mix, expect_checkers_match)
 }
 
 // With so few names, most reports come to be blocked, often by several of different teams.
+// `take_report` checks that those change nothing else.
 test "checkers hear of just the refusals that they're owed, and a refusal changes nothing else" (
   seed: u64,
 ) {
-  var rng = random.new(seed), model = Model { quorum: 2 }, state = State()
-  _ = state.adopt(election_for(model))
-
-  for _ in 0..60 {
-    station = rng.below(2)
-    filed = model.stations[station].size
-    if rng.below(4) == 0 and filed > 0 {
-      (index, is_strike) = (rng.below(filed), rng.below(2) == 0)
-      model.change(station, heard => { _ = heard[index].set_aside(is_strike) })
-      set_aside(edit state, "v{station}", index + 1, is_strike)
-      continue
-    }
-
-    report = Heard {
-      ..draw_report(edit rng, station),
-      observer: "o{rng.below(4)}",
-      team: "t{rng.below(4)}",
-      source: "{["p", "o", "t"][rng.below(3)]}{rng.below(3)}",
-    }
-
-    (had, latest) = (all_but_the_checkers_feed(state), Feed.checkers.latest(state))
-    attempt = guesses.attempt(edit state, "v{station}", report.as_report())
-    if is_refused(model.stations[station], report) {
-      expect attempt == :blocked
-      expect all_but_the_checkers_feed(state) == had
-      owed = model.refuse(station, report).map(notice => "{latest + 1} {notice}")
-      expect notices_for(state, :checkers, after: latest).join("\n") == (owed else "")
-    } else {
-      expect attempt is :filed(reply) and reply.starts_with("OK ")
-      model.change(station, heard => hear(edit heard, report))
-    }
-  }
+  mix = Mix { steps: 60, stations: [0, 1], has_only_reports: true, has_few_names: true }
+  play(seed, 2, mix, expect_checkers_match)
 }

@@ -57,22 +57,6 @@ fn blocks(earlier: Heard, report: Heard) -> Bool {
   not earlier.stands and earlier.figures == report.figures and is_from(report, earlier)
 }
 
-pub fn is_refused(heard: [Heard], report: Heard) -> Bool {
-  not heard.has(report) and heard.any(earlier => blocks(earlier, report))
-}
-
-pub fn hear(edit heard: List<Heard>, report: Heard) {
-  if not is_refused(heard, report) { heard.push_unique(report) }
-}
-
-// Returns whether that changed the report.
-pub fn Heard.set_aside(edit self, is_strike: Bool) -> Bool {
-  was = copy self
-  @stands = false
-  if is_strike { @is_struck = true }
-  self != was
-}
-
 // Oti's name begins Oti-north's, so their notices are stored side by side.
 pub const regions: List<Name> = ["oti", "oti-north"]
 
@@ -82,8 +66,9 @@ pub data Model {
   stations: [List<Heard>; 3] = [[], [], []],
   versions: [List<[Int; 3]?>; 3] = [[], [], []],
   feeds: Map<Name, List<Text>> = Map(),
-  // What the latest request gave rise to, which the checkers are owed as well as the desk.
-  findings: List<Text> = [],
+  // The checkers' notices, less their numbers and slips. Each is a list of choices, since the slips
+  // decide between rivals that tie.
+  checkers_feed: List<List<Text>> = [],
   // The station, team and blocking report of each refusal that the checkers have heard of.
   refusals: Set<(Int, Text, Int)> = Set(),
 }
@@ -104,13 +89,39 @@ pub fn Model.total(self, region: Name) -> Text {
   "region={region} stations={count} : {written(sum)}"
 }
 
-// Edits a station's reports, and adds any notice that its desk is then owed.
-pub fn Model.change(edit self, station: Int, make_edit: fn(edit List<Heard>)) {
+// Returns false if the report is blocked.
+pub fn Model.hear(edit self, station: Int, report: Heard) -> Bool {
+  heard = copy @stations[station]
+  if heard.has(report) { return true }
+  if heard.any(earlier => blocks(earlier, report)) {
+    if @refuse(station, report) is some(notice) { @checkers_feed.push([notice]) }
+    return false
+  }
+
+  @checkers_feed.append(owed_to_checkers(station, heard + [report], @quorum))
+  @change(station, heard + [report])
+  true
+}
+
+// Esi retracts a report, or strikes it.
+pub fn Model.set_aside(edit self, station: Int, index: Int, is_strike: Bool) {
+  var heard = copy @stations[station]
+  heard[index].stands = false
+  if is_strike { heard[index].is_struck = true }
+  if heard == @stations[station] { return }
+
+  headline = if is_strike { "STRUCK" } else { "RETRACTED" }
+  about = "station=v{station} status={status_word(heard, @quorum)}"
+  @checkers_feed.push(["{headline} {about} by=esi | {quoted(heard, index)}"])
+  @change(station, heard)
+}
+
+// Replaces a station's reports, and adds the notices of its tally and of any mismatch.
+fn Model.change(edit self, station: Int, heard: List<Heard>) {
   was = confirmed_figures(@stations[station], @quorum)
   was_disputed = credible_figures(@stations[station], @quorum).size > 1
   did_differ = @check(station) == "differs"
-  @findings.clear()
-  make_edit(edit @stations[station])
+  @stations[station] = heard
   now = confirmed_figures(@stations[station], @quorum)
   is_disputed = credible_figures(@stations[station], @quorum).size > 1
   if is_disputed and not was_disputed { @contest(station) }
@@ -185,7 +196,7 @@ fn Model.tallies(self, station: Int) -> Text {
 
 fn Model.find(edit self, station: Int, notice: Str) {
   @tell(@region_of[station], notice)
-  @findings.push(notice)
+  @checkers_feed.push([notice])
 }
 
 fn Model.lapse(edit self, station: Int, reason: Str) {
@@ -199,7 +210,6 @@ fn Model.raise_any_mismatch(edit self, station: Int) {
 
 // Returns the reply, or the reason for refusing it.
 pub fn Model.declare(edit self, station: Int, version: Int, figures: [Int; 3]?) -> Text {
-  @findings.clear()
   for index, on_file in @versions[station] {
     if index + 1 == version and on_file == figures {
       return "OK repeat version={version} check={@check(station)}"
@@ -269,7 +279,7 @@ pub fn status_word(heard: [Heard], quorum: Int) -> Str {
   if confirmed_figures(heard, quorum) is none { "pending" } else { "confirmed" }
 }
 
-pub fn quoted(heard: [Heard], index: Int) -> Text {
+fn quoted(heard: [Heard], index: Int) -> Text {
   Heard { observer, team, source, figures, .. } = heard[index]
   "report={index + 1} observer={observer} team={team} source={source} : {written(figures)}"
 }
@@ -287,9 +297,8 @@ fn likeliest_rivals(heard: [Heard], figures: [Int; 3]) -> List<Int> {
   ranked.filter(one => ranked.all(other => other.0 <= one.0)).map(one => one.1)
 }
 
-// The notices that the checkers are owed for the newest report, less their numbers and slips. Each
-// is a list of choices, since the slips decide between rivals that tie.
-pub fn owed_to_checkers(station: Int, heard: [Heard], quorum: Int) -> List<List<Text>> {
+// The notices that the checkers are owed for the newest report.
+fn owed_to_checkers(station: Int, heard: [Heard], quorum: Int) -> List<List<Text>> {
   newest = heard.size - 1
   [red, blue, sum] = heard[newest].figures
   about = "station=v{station} status={status_word(heard, quorum)}"
@@ -311,10 +320,9 @@ pub fn owed_to_checkers(station: Int, heard: [Heard], quorum: Int) -> List<List<
   owed
 }
 
-// The notice that the checkers are owed, if any, should this report be refused.
-pub fn Model.refuse(edit self, station: Int, report: Heard) -> Text? {
+// The notice that the checkers are owed, if any, of a report that's blocked.
+fn Model.refuse(edit self, station: Int, report: Heard) -> Text? {
   heard = @stations[station]
-  if not is_refused(heard, report) { return none }
   if heard.any(earlier => blocks(earlier, report) and earlier.team == report.team) { return none }
   number = 1 + try heard.find_where(earlier => blocks(earlier, report))
   if not @refusals.add((station, report.team, number)) { return none }
