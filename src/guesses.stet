@@ -93,7 +93,7 @@ fn is_right_guess(reports: Evidence, report: Report) -> Bool {
 }
 
 // ## How much padding
-// These have to grow if a report comes to save more. test/room_for_guesses.py measures them.
+// These have to grow if a report comes to save more. test/padding_sizes.py measures them.
 
 const row_bytes = 64    // The most that the store adds to the names and figures in a row.
 const figure_bytes = 8  // The most that a figure takes, even in a region's total.

@@ -1,14 +1,12 @@
 #!/usr/bin/env python3
 """41,000 stations are declared while the teams report and every desk keeps asking."""
-import random
 import threading
 import time
 from concurrent.futures import ThreadPoolExecutor
-from support.broker import Client, configure, figures, running
+from support.broker import Client, figures, running
+from support.national import COLUMNS, POSTED, REGIONS, STATIONS, configure_nation, stations_in
 
-STATIONS, REGIONS, CONNECTIONS, PADDED_EVERY = 41_000, 16, 20, 3
-COLUMNS = [f"party-{n}" for n in range(13)] + ["rejected"]
-POSTED = [random.Random(station).sample(range(400), len(COLUMNS)) for station in range(STATIONS)]
+CONNECTIONS, PADDED_EVERY = 20, 3
 is_over = threading.Event()
 
 
@@ -48,7 +46,7 @@ def keep_asking(region):
     while not is_over.wait(0.25):
         counts, confirmed, declared = desk.ask(f"AUDIT r{region}").split(" | ")
         everything, *by_check = [int(word.split("=")[1]) for word in counts.split()[2:]]
-        assert everything == sum(by_check) == len(range(region, STATIONS, REGIONS)), counts
+        assert everything == sum(by_check) == len(stations_in(region)), counts
         assert int(declared.split("total=")[1]) - int(confirmed.split("total=")[1]) == 100 * by_check[1]
         names = [line.split()[0] for line in listed(desk, region, "differs")]
         assert names == sorted(set(names))
@@ -59,7 +57,7 @@ def summed(tallies):
 
 
 def check_region(region):
-    desk, stations = Client(f"r{region}"), range(region, STATIONS, REGIONS)
+    desk, stations = Client(f"r{region}"), stations_in(region)
     padded = sorted((station for station in stations if station % PADDED_EVERY == 0), key=str)
     assert desk.ask(f"AUDIT r{region}") == (
         f"OK region=r{region} all={len(stations)} matches={len(stations) - len(padded)}"
@@ -77,11 +75,7 @@ def check_region(region):
     assert sorted(words[2] for words in notices if words[1] == "MISMATCH") == [f"station=s{n}" for n in padded]
 
 
-configure(
-    COLUMNS,
-    {f"r{region}": [f"s{n}" for n in range(region, STATIONS, REGIONS)] for region in range(REGIONS)},
-    ["a", "b"],
-)
+configure_nation(["a", "b"])
 
 with ThreadPoolExecutor(REGIONS + 3 * CONNECTIONS) as pool, running("data"):
     desks = pool.map(keep_asking, range(REGIONS))

@@ -1,33 +1,28 @@
 #!/usr/bin/env python3
 """An election the size of Ghana's, with 200 connections reporting at once while the desks listen."""
-import random
 from concurrent.futures import ThreadPoolExecutor
-from support.broker import Client, configure, figures, running
+from support.broker import Client, figures, running
+from support.national import COLUMNS, POSTED, REGIONS, STATIONS, configure_nation, stations_in
 
-STATIONS, REGIONS, PAIRS_OF_TEAMS, DISPUTED_EVERY = 41_000, 16, 100, 51
-COLUMNS = [f"party-{n}" for n in range(13)] + ["rejected"]
-
-
-def parts_at(station):
-    return random.Random(station).sample(range(400), len(COLUMNS))
+PAIRS_OF_TEAMS, DISPUTED_EVERY = 100, 51
 
 
 def report_share(team):
     client = Client(f"t{team}")
     for station in range(team // 2, STATIONS, PAIRS_OF_TEAMS):
-        client.ask(f"REPORT s{station} o{team} t{team} p{team} {figures(COLUMNS, parts_at(station))}")
+        client.ask(f"REPORT s{station} o{team} t{team} p{team} {figures(COLUMNS, POSTED[station])}")
 
 
 def dispute_some():
     client = Client("late")
     for station in range(0, STATIONS, DISPUTED_EVERY):
-        first, second, *rest = parts_at(station)
+        first, second, *rest = POSTED[station]
         client.ask(f"REPORT s{station} yaw late photo {figures(COLUMNS, [second, first, *rest])}")
 
 
 def follow(region):
     """Checks each notice's total against the desk's own sum, and returns the last."""
-    stations = range(region, STATIONS, REGIONS)
+    stations = stations_in(region)
     undisputed = {station for station in stations if station % DISPUTED_EVERY}
     desk = Client(f"r{region}")
     desk.ask("FOLLOW 0")
@@ -36,7 +31,7 @@ def follow(region):
         line = desk.read()
         station = int(line.split()[2].removeprefix("station=s"))
         headline, sign = ("DISPUTED", -1) if station in held else ("CONFIRMED", 1)
-        parts = parts_at(station)
+        parts = POSTED[station]
         held ^= {station}
         sums = [so_far + sign * part for so_far, part in zip(sums, parts)]
         total = f"region=r{region} stations={len(held)} : {figures(COLUMNS, sums)}"
@@ -46,11 +41,7 @@ def follow(region):
 
 
 teams = range(2 * PAIRS_OF_TEAMS)
-configure(
-    COLUMNS,
-    {f"r{region}": [f"s{n}" for n in range(region, STATIONS, REGIONS)] for region in range(REGIONS)},
-    [f"t{team}" for team in teams] + ["late"],
-)
+configure_nation([f"t{team}" for team in teams] + ["late"])
 
 with ThreadPoolExecutor(REGIONS + len(teams)) as pool, running("data"):
     desks = pool.map(follow, range(REGIONS))

@@ -6,10 +6,10 @@ import itertools
 import socket
 import ssl
 import time
-from support.broker import ADDRESS, Client, configure, configure_tls, running
+from support.broker import ADDRESS, Client, configure, configure_tls, long_name, running
 
 STATIONS = 1_000
-COLUMNS = [f"party-{n}-".ljust(64, "x") for n in range(32)]  # A feed won't fit in a socket's buffers.
+COLUMNS = [long_name(f"party-{n}") for n in range(32)]  # A feed won't fit in a socket's buffers.
 PLAIN, TLS_CLOSED, TLS_CUT = ENDINGS = ["plain", "tls-with-closing-message", "tls-without-it"]
 
 
@@ -83,6 +83,21 @@ def check(ending):
             assert len(lines) - len(notices) == 1 + rest.count("\n")
 
 
+def check_cut_over_tls_socket():
+    """A desk on an ordinary TLS socket shuts down its side of the TCP connection in mid-line."""
+    for team in ["a", "b"]:
+        client = Client(team, tls)
+        client.socket.sendall("".join(f"REPORT v{n} {team} {team} {team} red=7 total=7\n" for n in range(2_000)).encode())
+        assert all(client.read().startswith("OK recorded") for _ in range(2_000))
+
+    desk = Client("volta", tls)
+    desk.socket.sendall(b"FOLLOW 0\nTOT")
+    socket.socket.shutdown(desk.socket, socket.SHUT_WR)
+    assert desk.read() == "OK following latest=2000"
+    numbers = [line.split()[0] for line in desk.lines]
+    assert numbers == [str(n) for n in range(1, 2_001)], f"the desk got {len(numbers)} notices"
+
+
 configure(COLUMNS, {"volta": [f"v{n}" for n in range(STATIONS)]}, ["a", "b", "c"])
 flags, tls = configure_tls()
 
@@ -90,3 +105,7 @@ for ending in ENDINGS:
     print(ending, flush=True)
     with running(ending, *([] if ending == PLAIN else flags)):
         check(ending)
+
+configure(["red"], {"volta": [f"v{n}" for n in range(2_000)]}, ["a", "b"])
+with running("many-short-notices", *flags):
+    check_cut_over_tls_socket()

@@ -1,22 +1,17 @@
 #!/usr/bin/env python3
 """Every command at the limits: the most stations, columns and reports, with the longest names."""
-from support.broker import Client, configure, figures, running
+from support.broker import Client, configure, figures, long_name, running
 
-
-def name(prefix, number):
-    return f"{prefix}{number}-".ljust(64, "x")
-
-
-columns = [name("c", n) for n in range(32)]
-region, station = name("r", 0), name("s", 0)
-configure(columns, {region: [name("s", n) for n in range(100_000)]}, [name("t", n) for n in range(257)])
+columns = [long_name(f"c{n}") for n in range(32)]
+region, station = long_name("r0"), long_name("s0")
+configure(columns, {region: [long_name(f"s{n}") for n in range(100_000)]}, [long_name(f"t{n}") for n in range(257)])
 
 
 def report(number, count, expected):
     """Sends a report from a voice of its own. Only a count of 31,000,000 adds up."""
-    team = name("t", number)
+    observer, team, source = (long_name(f"{prefix}{number}") for prefix in "otp")
     parts = " ".join(f"{column}={count}" for column in columns)
-    request = f"REPORT {station} {name('o', number)} {team} {name('p', number)} {parts} total=992000000"
+    request = f"REPORT {station} {observer} {team} {source} {parts} total=992000000"
     Client(team).ask(request, expected)
 
 
@@ -47,10 +42,10 @@ with running("data"):
 
 confirmed = figures(columns, [31_000_000] * 32)
 declared = " ".join(f"{column}=999999999" for column in columns + ["total"])
-differing = sorted(name("s", n) for n in range(1, 502))
+differing = sorted(long_name(f"s{n}") for n in range(1, 502))
 
 with running("data"):
-    checker, desk, teams = Client("esi"), Client(region), [name("t", 0), name("t", 1)]
+    checker, desk, teams = Client("esi"), Client(region), [long_name("t0"), long_name("t1")]
     for team in teams:
         client = Client(team)
         for code in differing:

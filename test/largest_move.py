@@ -4,19 +4,14 @@ moves them back. The first argument, if any, is how many are confirmed and diffe
 import sys
 import time
 from concurrent.futures import ThreadPoolExecutor
-from support.broker import Client, configure, figures, running
+from support.broker import Client, configure, figures, long_name, running
 
 STATIONS, CONNECTIONS = 100_000, 50
 DIFFERING = int(sys.argv[1]) if sys.argv[1:] else 25_000  # Their moves save well over 64 MB.
 
-
-def name(prefix, number):
-    return f"{prefix}{number:06}".ljust(64, "x")
-
-
-columns, teams = [name("c", n) for n in range(32)], [name("t", n) for n in range(2)]
-stations = [name("s", n) for n in range(STATIONS)]
-first, second = name("r", 0), name("r", 1)
+columns, teams = [long_name(f"c{n}") for n in range(32)], [long_name(f"t{n}") for n in range(2)]
+stations = [long_name(f"s{n:06}") for n in range(STATIONS)]
+first, second = long_name("r0"), long_name("r1")
 
 
 def confirmed(times=1):

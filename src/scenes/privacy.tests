@@ -84,8 +84,8 @@ test "a team that can't file a report can't test guesses at a retracted one" {
   })
 }
 
-// test/short_of_memory.py and test/little_room.py have the other reasons that a report can't be
-// saved.
+// test/short_of_memory.py and test/run_of_guesses.py have the other reasons that a report can't
+// be saved.
 test "while the disk is failing, a right guess at a retracted report looks like a wrong one" {
   with_broker(() => {
     _ = send("eagles", "REPORT d1 ama eagles p1 {posted}\nRETRACT d1 1")

@@ -81,6 +81,11 @@ class Client:
         return reply
 
 
+def long_name(word, size=64):
+    """Fills a word out to that size, which by default is the most that a name may have."""
+    return word.ljust(size, "x")
+
+
 def figures(columns, parts):
     labeled = " ".join(f"{column}={part}" for column, part in zip(columns, parts))
     return f"{labeled} total={sum(parts)}"

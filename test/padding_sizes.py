@@ -1,19 +1,25 @@
 #!/usr/bin/env python3
-"""Whatever a station holds, a right guess at another team's figures needs as much room as a wrong
-one. Each wrong guess is measured on one copy of the data, and has a few bytes too little on another.
-The copies are small, so that the store doesn't rewrite its journal meanwhile."""
+"""The padding is large enough: whatever a station holds, a right guess at another team's figures
+needs as much room as a wrong one. Each wrong guess is measured on one copy of the data, and has a
+few bytes too little on another. The copies are small, so that the store doesn't rewrite its journal
+meanwhile."""
+import functools
 import itertools
 import shutil
 import subprocess
-from support.broker import Client, configure, figures, journal_size, leave_room, outcome, running
+from support.broker import Client, configure, figures, journal_size, leave_room, long_name, outcome, running
 
 STATUSES = ["pending", "confirmed", "disputed"]
 TARGETS = ["retracted", "retracted, and the checkers have heard", "standing"]  # Of the right guess.
 
 
+def unbalanced(tally):
+    """Drops the last digit of the total, so that the figures don't add up."""
+    return tally[:-1]
+
+
 def check(column_count, name_size, moves, more_reports):
-    def name(word):
-        return word.ljust(name_size, "x")
+    name = functools.partial(long_name, size=name_size)
 
     def report(team, observer, source, tally):
         return name(team), f"REPORT {station} {name(observer)} {name(team)} {name(source)} {tally}"
@@ -28,12 +34,12 @@ def check(column_count, name_size, moves, more_reports):
 
     def prepare(status, target):
         """Returns a right guess, and a wrong one that merges voices and begins or ends a dispute."""
-        observer, wrong = ("oc", other[:-1]) if status == "disputed" else ("oa", other)
+        observer, wrong = ("oc", unbalanced(other)) if status == "disputed" else ("oa", other)
         if status == "pending":
             send("esi", f"RETRACT {station} {3 + more_reports}")
-        if status == "disputed":
-            send(*report("c", "oc", "pc", sheet[:-1]))
-            send(*report("d", "od", "pe", sheet[:-1]))
+        if status == "disputed":  # It takes two voices, so a report that merges them ends the dispute.
+            send(*report("c", "oc", "pc", unbalanced(sheet)))
+            send(*report("d", "od", "pe", unbalanced(sheet)))
         if "heard" in target:
             send(*report("g", observer, "pe", retracted), "ERR retracted")
         return [report("g", observer, "pe", tally) for tally in [sheet if target == "standing" else retracted, wrong]]
