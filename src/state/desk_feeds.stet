@@ -42,6 +42,7 @@ fn State.contest(edit self, code: Name) {
 
   numbers = latest_notices(@desk_feeds, code)
   for region, number in numbers {
+    // Each desk that's done has had any notice that it's owed, and the others' feeds are untouched.
     invariant has_only_contested(@desk_feeds, old @desk_feeds, code)
     invariant if have_no_gaps(old @desk_feeds) { have_no_gaps(@desk_feeds) }
     invariant every desk: Name {

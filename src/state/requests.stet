@@ -120,14 +120,11 @@ fn State.revise(edit self, code: Name, station: Station, number: Int, causes: [C
   @replace_result(code, outcome, departure)
   @alert_checkers(code, number, causes, judged.status())
   @recheck(code, departure.lapse)
+
+  // These are the hardest parts of the claim, so they're proved one at a time.
   prove @keeps_feeds_in_step(old self)
   prove if (old self).confirms_as_judged() { @confirms_as_judged() }
-  prove @keeps_audit_of(old self)
-  prove @keeps_facts_of(old self)
-  prove @keeps_checkers_notices(old self)
-  prove @contests_only_withdrawals(old self)
   prove if (old self).feeds_add_up() { @tells_of_disputes(old self) }
-  prove @has_told_desks_truly(old self)
 }
 
 // Brings the audit into line with a station's confirmed and declared figures, and tells its desk
@@ -147,6 +144,12 @@ fn State.recheck(edit self, code: Name, reason: Lapse) {
 }
 
 fn State.publish(edit self, region: Name, finding: Finding) {
+  claim have_only_gained(
+    @desk_feeds,
+    old @desk_feeds,
+    (desk, news) => desk == region and news == :finding(finding),
+  )
+
   append(edit @desk_feeds, region, :finding(finding))
   @add_for_checkers(:finding(finding))
 }

@@ -167,6 +167,7 @@ fn State.move(edit self, code: Name, region: Name) {
     @replace_result(code, Confirmed { ..released, region }, :withdrawn)
   }
 
+  prove @has_told_of_move(old self, code, region)  // The bulletins are as they should be.
   @move_in_audit(code, region)
 }
 
