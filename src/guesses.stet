@@ -17,10 +17,12 @@ import server/rules
 import server/saved_state
 import ./alerts
 import ./commands
+import ./election { Quorum }
 import ./evidence { Evidence, Report }
 import ./names { Name, max_name_size }
 import ./rejection { Rejection }
-import ./state { State, database }
+import ./state { DeskFeeds, State, count_desks_told, database }
+import ./verdict
 
 // Returns the reply once the report is on disk.
 pub fn save_report(code: Name, report: Report) -> Text {
@@ -70,7 +72,12 @@ pub fn attempt(edit state: State, code: Name, report: Report) -> Attempt {
   claim never fails :retracted
   claim state.is_sound_revision(old state)
 
-  before = copy state
+  before = Snapshot {
+    reports: state.station(code).evidence,
+    quorum: state.quorum,
+    feeds: copy state.desk_feeds,
+  }
+
   reply = commands.file_report(edit state, code, report) catch :retracted {
     state.write_again(code)  // Filing a wrong guess would have written the whole station.
     state.padding.add(room_for_any_figures(before, code, report))
@@ -78,7 +85,7 @@ pub fn attempt(edit state: State, code: Name, report: Report) -> Attempt {
     return :blocked
   }
 
-  if is_right_guess(before.station(code).evidence, report) {
+  if is_right_guess(before.reports, report) {
     state.padding.add(room_for_any_figures(before, code, report))
   }
 
@@ -102,9 +109,13 @@ const figure_bytes = 8  // The most that a figure takes, even in a region's tota
 // gets a bulletin and a finding, and the checkers get that finding too.
 const rows_for_a_new_result = 2 + 2 + 3
 
+// What the padding depends on, as it was before the report. It's only looked at once the report has
+// passed its quota, so that a team without one can't time a guess.
+data Snapshot { reports: Evidence, quorum: Quorum, feeds: DeskFeeds }
+
 // The most that a report with these names could add to its station's row and to other tables,
 // whatever its figures.
-fn room_for_any_figures(state: State, code: Name, report: Report) -> Size {
+fn room_for_any_figures(before: Snapshot, code: Name, report: Report) -> Size {
   tally_bytes = figure_bytes * (report.tally.parts.size + 1)
   entry = row_bytes + report.observer.size + report.team.size + report.source.size + tally_bytes
   quota = row_bytes + report.team.size
@@ -112,8 +123,8 @@ fn room_for_any_figures(state: State, code: Name, report: Report) -> Size {
 
   // Each desk that has had the station's tally may hear of a dispute. New figures can't confirm a
   // pending station, but at any other they may change the result.
-  may_change_result = state.verdict(code) is not :pending
-  other_rows = state.count_desks_told(code)
+  may_change_result = verdict.judge(before.reports, before.quorum) is not :pending
+  other_rows = count_desks_told(before.feeds, code)
     + if may_change_result { rows_for_a_new_result } else { 0 }
   entry + quota + its_alerts + other_rows * (row_bytes + 2 * max_name_size + 2 * tally_bytes)
 }

@@ -55,7 +55,8 @@ pub fn State.station(self, code: Name) -> Station {
 }
 
 pub fn State.verdict(self, code: Name) -> Verdict {
-  verdict.judge(@station(code).evidence, @quorum)
+  @stations.read(code, station => verdict.judge(station.evidence, @quorum))
+    else fail Rejection.no_such_station
 }
 
 pub fn State.history(self, code: Name) -> History {

@@ -63,7 +63,7 @@ fn State.contest(edit self, code: Name) {
 }
 
 // How many desks have had a notice of the station's tally.
-pub fn State.count_desks_told(self, code: Name) -> Size { latest_notices(@desk_feeds, code).size }
+pub fn count_desks_told(feeds: DeskFeeds, code: Name) -> Size { latest_notices(feeds, code).size }
 
 // The number of each desk's latest notice of a station's tally, if it has had one.
 fn latest_notices(feeds: DeskFeeds, code: Name) -> Map<Name, Int> {
