@@ -6,7 +6,7 @@ import ./tally { Tally }
 
 pub type Verdict = pending | confirmed(Tally) | disputed
 
-// The rules in NOTES.md, for claims to use.
+// NOTES.md's rules on confirming and disputing, for claims to use.
 pub spec fn confirms(reports: Evidence, figures: Tally, quorum: Quorum) -> Bool {
   figures.parts.sum() == figures.total
     and reports.voices_for(figures) >= quorum
