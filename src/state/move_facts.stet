@@ -47,6 +47,18 @@ spec fn State.may_tell(self, desk: Name, news: DeskNews, to: Name) -> Bool {
   }
 }
 
+// The only new notices lapse this station's mismatch at its old desk, and raise it at the new one.
+spec fn State.has_passed_on_mismatch(self, before: State, code: Name, to: Name) -> Bool {
+  was = before.audit.stations.row(code) else return false
+  have_only_gained(@desk_feeds, before.desk_feeds, (desk, news) => {
+    news.station() == code and match news {
+      :finding(:raised(_)) => desk == to
+      :finding(:lapsed(_, _)) => desk == was.region and was.declared is not none
+      :bulletin(_) | :contest(_) => false
+    }
+  })
+}
+
 // The only new notices are about this station's move.
 spec fn State.has_told_of_move(self, before: State, code: Name, to: Name) -> Bool {
   have_only_gained(@desk_feeds, before.desk_feeds, (desk, news) => {

@@ -167,12 +167,11 @@ fn State.move(edit self, code: Name, region: Name) {
     @replace_result(code, Confirmed { ..released, region }, :withdrawn)
   }
 
-  prove @has_told_of_move(old self, code, region)  // The bulletins are as they should be.
   @move_in_audit(code, region)
 }
 
 fn State.move_in_audit(edit self, code: Name, region: Name) {
-  claim @keeps_feeds_in_step(old self)
+  claim @has_passed_on_mismatch(old self, code, region) and @keeps_feeds_in_step(old self)
 
   was = @comparison(code)
   @audit.put(code, Comparison { ..was, region })
